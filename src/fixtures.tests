@@ -1,0 +1,24 @@
+// Short ways to write a design in tests. Lengths here are in metres.
+import ./rope { LoadCase, Pylon }
+import ./units { Stretch }
+
+pub fn stretch(from: Int, to: Int) -> Stretch { Stretch { from: from * 1000, to: to * 1000 } }
+
+// Makes P1, P2 and so on from each one's distance and rope elevation.
+pub fn pylons(places: [(Int, Int)]) -> List<Pylon> {
+  List.filled_by(places.size, i => {
+    Pylon { name: "P{i + 1}", at: places[i].0 * 1000, rope: places[i].1 * 1000 }
+  })
+}
+
+// A bare rope that sags by exactly `sag` in a level span of 200 m.
+pub fn sagging(name: Str, sag: Int, drop: Int = 4) -> LoadCase {
+  LoadCase {
+    name,
+    tension_newtons: 490_333 / sag + 1,
+    rope_grams_per_metre: 10_000,
+    cabin_grams: 0,
+    spacing: 60_000,
+    drop: drop * 1000,
+  }
+}

@@ -1,0 +1,163 @@
+// The line, with every span hung in every case. This is where the worst case is chosen.
+import ./geometry { Curve, Edge, true_clearance }
+import ./rope { LoadCase, Pylon }
+import ./units { Distance, Stretch }
+
+// `floors` has the path of the cabin floors in each case, in the order of the line's cases.
+pub data Span { extent: Stretch, floors: List<Curve> }
+  where every floor in floors { floor.extent == extent }
+
+pub type Line {
+  pub readonly pylons: List<Pylon>,
+  pub readonly cases: List<LoadCase>,
+  pub readonly spans: List<Span>,
+}
+  claim @pylons.size >= 2 and @cases.size >= 1 and @spans.size == @pylons.size - 1
+  claim every i in 0..@spans.size { is_hung(@spans[i], @pylons[i], @pylons[i + 1], @cases) }
+
+// The span runs from one pylon to the next, and has a floor for each case.
+spec fn is_hung(span: Span, left: Pylon, right: Pylon, cases: [LoadCase]) -> Bool {
+  span.extent.from == left.at
+    and span.extent.to == right.at
+    and left.at < right.at
+    and span.floors.size == cases.size
+    and every case in 0..cases.size {
+      floor = span.floors[case]
+      floor.start == left.rope and floor.end == right.rope and floor.drop == cases[case].drop
+    }
+}
+
+// A case whose sag is out of range, in the span that starts at `pylon`.
+pub data TooSlack { case: Text, pylon: Text }
+
+// The pylons have to be in order. The first and the last are the stations.
+pub fn Line.new(take pylons: List<Pylon>, take cases: List<LoadCase>) -> Line {
+  require pylons.size >= 2, cases.size >= 1
+
+  var spans = List<Span>()
+  for i in 0..pylons.size - 1 {
+    invariant spans.size == i
+    invariant every done in 0..i { is_hung(spans[done], pylons[done], pylons[done + 1], cases) }
+
+    spans.push(hang(pylons[i], pylons[i + 1], cases))
+  }
+
+  Line { pylons, cases, spans }
+}
+
+fn hang(left: Pylon, right: Pylon, cases: [LoadCase]) -> Span {
+  require left.at < right.at
+  claim if succeeds { is_hung(result, left, right, cases) }
+
+  extent = Stretch { from: left.at, to: right.at }
+  var floors = List<Curve>()
+  for case in cases {
+    sag = case.sag(left, right) else fail TooSlack { case: case.name, pylon: left.name }
+    floors.push(Curve { extent, start: left.rope, end: right.rope, sag, drop: case.drop })
+  }
+
+  Span { extent, floors }
+}
+
+// From one station to the other.
+pub fn Line.extent(self) -> Stretch {
+  Stretch { from: @pylons[0].at, to: @pylons[@pylons.size - 1].at }
+}
+
+// Where the cabin floors come closest to something, and in which span and case.
+pub data Approach { at: Distance, clearance: Int, span: Size, case: Size }
+
+// The case that `approach` names really does have that clearance over the edge, at that place.
+pub spec fn Span.gives(self, edge: Edge, within: Stretch, approach: Approach) -> Bool {
+  within.has(approach.at)
+    and edge.extent.has(approach.at)
+    and @extent.has(approach.at)
+    and approach.case < @floors.size
+    and approach.clearance == true_clearance(@floors[approach.case], edge, approach.at)
+}
+
+// No case has less than `least` over the edge anywhere in `within`. If `least` is none, the span
+// doesn't pass over the edge there.
+pub spec fn Span.stays_above(self, edge: Edge, within: Stretch, least: Int?) -> Bool {
+  every at in within.from..=within.to {
+    if @extent.has(at) and edge.extent.has(at) {
+      least is some(bound) and every floor in @floors { bound <= true_clearance(floor, edge, at) }
+    }
+  }
+}
+
+// Returns the least clearance over the edge in one span, of all cases. A tie goes to the first.
+pub fn Line.closest_in_span(self, index: Size, edge: Edge, within: Stretch) -> Approach? {
+  require index < @spans.size
+  claim if result is some(found) {
+    found.span == index and @spans[index].gives(edge, within, found)
+  }
+
+  claim @spans[index].stays_above(edge, within, result?.clearance)
+
+  span = @spans[index]
+  under = try span.extent.overlap(try edge.extent.overlap(within))
+  var closest: Approach? = none
+  for case, floor in span.floors {
+    invariant (closest is none) == (case == 0)
+    invariant if closest is some(found) {
+      found.span == index and span.gives(edge, within, found) and every done in 0..case {
+        every at in under.from..=under.to {
+          found.clearance <= true_clearance(span.floors[done], edge, at)
+        }
+      }
+    }
+
+    at = floor.closest_approach(edge, under)
+    clearance = floor.clearance(edge, at)
+    if closest is some(found) and found.clearance <= clearance { continue }
+    closest = Approach { at, clearance, span: index, case }
+  }
+
+  closest
+}
+
+pub spec fn Line.gives(self, edge: Edge, within: Stretch, approach: Approach) -> Bool {
+  approach.span < @spans.size and @spans[approach.span].gives(edge, within, approach)
+}
+
+pub spec fn Line.stays_above(self, edge: Edge, within: Stretch, least: Int?) -> Bool {
+  every span in @spans { span.stays_above(edge, within, least) }
+}
+
+// Returns the least clearance over the part of the edge that's in `within`, of all spans and cases.
+// It's none if the line doesn't pass over that part.
+pub fn Line.closest(self, edge: Edge, within: Stretch) -> Approach? {
+  claim if result is some(found) { @gives(edge, within, found) }
+  claim @stays_above(edge, within, result?.clearance)
+
+  var closest: Approach? = none
+  for index in 0..@spans.size {
+    invariant if closest is some(found) { @gives(edge, within, found) }
+    invariant every done in 0..index { @spans[done].stays_above(edge, within, closest?.clearance) }
+
+    approach = @closest_in_span(index, edge, within) else continue
+    if closest is some(found) and found.clearance <= approach.clearance { continue }
+    closest = approach
+  }
+
+  closest
+}
+
+// The least force on a pylon of any case, which is negative if the rope pulls upward.
+pub data PylonLoad { newtons: F64, case: Size }
+
+pub fn PylonLoad.is_uplift(self) -> Bool { @newtons < 0.0 }
+
+// It's none at the two stations, which anchor the rope.
+pub fn Line.least_load(self, pylon: Size) -> PylonLoad? {
+  require pylon < @pylons.size
+
+  if pylon == 0 or pylon == @pylons.size - 1 { return none }
+  loads = List.filled_by(@cases.size, case => {
+    newtons = @cases[case].least_load(@pylons[pylon - 1], @pylons[pylon], @pylons[pylon + 1])
+    PylonLoad { newtons, case }
+  })
+
+  loads.min_by(load => load.newtons)
+}

@@ -1,0 +1,36 @@
+import ./fixtures { pylons, sagging, stretch }
+
+test "the worst case is named, and it can change along a span" {
+  cases: List<LoadCase> = [sagging("long hanger", 2, drop: 6), sagging("slack", 10)]
+  line = Line(pylons([(0, 50), (200, 50)]), cases)
+  ground = Edge.flat(stretch(0, 200), 0)
+  expect line.closest(ground, stretch(0, 200))
+    == Approach { at: 100_000, clearance: 36_000, span: 0, case: 1 }
+  expect line.closest(ground, stretch(0, 0))
+    == Approach { at: 0, clearance: 44_000, span: 0, case: 0 }
+}
+
+test "an edge under a pylon is checked against both spans" {
+  line = Line(pylons([(0, 50), (200, 50), (400, 50)]), [sagging("only", 10)])
+  expect line.closest(Edge.flat(stretch(190, 230), 0), line.extent())?.span == 1
+  expect line.closest(Edge.flat(stretch(170, 210), 0), line.extent())?.span == 0
+}
+
+test "nothing is measured beyond the stations" {
+  line = Line(pylons([(0, 50), (200, 50)]), [sagging("only", 10)])
+  expect line.closest(Edge.flat(stretch(201, 210), 0), stretch(-500, 500)) is none
+  expect line.closest(Edge.flat(stretch(200, 210), 0), stretch(-500, 500))?.at == 200_000
+}
+
+test "uplift is found in the one case that has it" {
+  cases: List<LoadCase> = [sagging("slack", 10), sagging("taut", 1), sagging("usual", 8)]
+  line = Line(pylons([(0, 50), (200, 40), (400, 50), (600, 20)]), cases)
+  expect line.least_load(1) is some(load) and load.is_uplift() and load.case == 1
+  expect line.least_load(2)?.is_uplift() == false
+  expect line.least_load(0) is none and line.least_load(3) is none
+}
+
+test "a case with no tension to speak of is refused" {
+  limp = LoadCase { ..sagging("limp", 1), tension_newtons: 1 }
+  expect Line(pylons([(0, 50), (200, 50)]), [limp]) fails TooSlack { case: "limp", pylon: "P1" }
+}
