@@ -1,5 +1,6 @@
 // Short ways to write a design in tests. Lengths here are in metres.
 import ./rope { LoadCase, Pylon }
+import ./survey { GroundPoint, Roof }
 import ./units { Stretch }
 
 pub fn stretch(from: Int, to: Int) -> Stretch { Stretch { from: from * 1000, to: to * 1000 } }
@@ -21,4 +22,13 @@ pub fn sagging(name: Str, sag: Int, drop: Int = 4) -> LoadCase {
     spacing: 60_000,
     drop: drop * 1000,
   }
+}
+
+// Makes ground points from each one's distance and elevation.
+pub fn ground(places: [(Int, Int)]) -> List<GroundPoint> {
+  places.map(((at, level)) => GroundPoint { at: at * 1000, level: level * 1000 })
+}
+
+pub fn roof(name: Str, from: Int, to: Int, top: Int) -> Roof {
+  Roof { name, extent: stretch(from, to), top: top * 1000 }
 }

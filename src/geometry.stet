@@ -13,6 +13,13 @@ pub fn Edge.flat(extent: Stretch, level: Level) -> Edge {
   Edge { extent, start: level, end: level }
 }
 
+// Returns the edge's elevation, rounded up.
+pub fn Edge.level(self, at: Distance) -> Int {
+  require @extent.has(at)
+
+  @start + ((@end - @start) * (at - @extent.from)).ceil_div(max(@extent.length(), 1))
+}
+
 // The height of the curve above the edge at a position that both cover, rounded down. The two
 // levels are fractions, so they're subtracted over a common denominator.
 pub spec fn true_clearance(curve: Curve, edge: Edge, at: Int) -> Int {

@@ -28,6 +28,17 @@ pub fn Stretch.overlap(self, other: Stretch) -> Stretch? {
   if from <= to { Stretch { from, to } } else { none }
 }
 
+// The elevations from `low` to `high`.
+pub data Levels { low: Int, high: Int } where low <= high
+
+pub fn Levels.between(a: Int, b: Int) -> Levels { Levels { low: min(a, b), high: max(a, b) } }
+
+// Returns the least range that has both.
+pub fn Levels.joined(self, other: Levels?) -> Levels {
+  both = other else return self
+  Levels { low: min(@low, both.low), high: max(@high, both.high) }
+}
+
 // Writes millimetres as metres with two decimals. It rounds down, so that it never overstates a
 // clearance.
 pub fn metres(millimetres: Int) -> Text {
