@@ -1,6 +1,8 @@
 // Short ways to write a design in tests. Lengths here are in metres.
+import ./line { Line }
+import ./profile { Profile }
 import ./rope { LoadCase, Pylon }
-import ./survey { GroundPoint, Roof }
+import ./survey { GroundPoint, Roof, Survey }
 import ./units { Stretch }
 
 pub fn stretch(from: Int, to: Int) -> Stretch { Stretch { from: from * 1000, to: to * 1000 } }
@@ -31,4 +33,16 @@ pub fn ground(places: [(Int, Int)]) -> List<GroundPoint> {
 
 pub fn roof(name: Str, from: Int, to: Int, top: Int) -> Roof {
   Roof { name, extent: stretch(from, to), top: top * 1000 }
+}
+
+// Level ground at elevation 0, with a point every 10 m.
+pub fn plain(from: Int, to: Int) -> List<GroundPoint> {
+  ground(List.filled_by((to - from) / 10 + 1, i => (from + i * 10, 0)))
+}
+
+// Two level spans of 200 m, with the rope at 50 m. In the worst case, "Full", the cabin floors dip
+// to 36 m at 100 m and at 300 m. They need 5 m of clearance.
+pub fn two_spans(points: [GroundPoint], roofs: [Roof]) -> Profile {
+  line = Line(pylons([(0, 50), (200, 50), (400, 50)]), [sagging("Empty", 2), sagging("Full", 10)])
+  Profile(line, Survey(points, roofs, 25_000), 5_000)
 }

@@ -57,6 +57,13 @@ pub fn Survey.edge(self, point: Size) -> Edge {
     result == Edge { extent: roof.extent, start: roof.top, end: roof.top }
   }
 
+  claim if point + 1 < @ground.size {
+    next = @ground[point + 1]
+    if next.at > @ground[point].at and @covers(Stretch { from: @ground[point].at, to: next.at }) {
+      result.extent.to == next.at and result.end == next.level
+    }
+  }
+
   if @roof(point) is some(roof) { return Edge.flat(roof.extent, roof.top) }
   here = @ground[point]
   if @ground.get(point + 1) is some(next) and next.at > here.at and not @has_gap_after(point) {

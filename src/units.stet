@@ -21,6 +21,13 @@ pub fn Stretch.length(self) -> Int { @to - @from }
 
 pub fn Stretch.has(self, at: Int) -> Bool { @from <= at <= @to }
 
+pub fn Stretch.contains(self, other: Stretch) -> Bool { @from <= other.from and other.to <= @to }
+
+// Returns the least stretch that has both.
+pub fn Stretch.joined(self, other: Stretch) -> Stretch {
+  Stretch { from: min(@from, other.from), to: max(@to, other.to) }
+}
+
 // Returns the positions that are in both stretches, or none if there aren't any.
 pub fn Stretch.overlap(self, other: Stretch) -> Stretch? {
   from = max(@from, other.from)
