@@ -31,7 +31,7 @@ test "the largest numbers don't overflow" {
   (start, end) = each((-max_level, max_level), (max_level, -max_level))
   curve = Curve { extent: all, start, end, sag: max_distance, drop: max_distance }
   edge = Edge { extent: all, start: end, end: start }
-  expect curve.clearance(edge, curve.closest_approach(edge, all)) == -201_000_000
+  expect curve.clearance(edge, curve.closest_approach(edge, all)) == -200_810_000
 }
 
 test "the clearance agrees with floating point" (curve: Curve, edge: Edge) {

@@ -2,7 +2,9 @@
 
 // The ranges are far beyond any cable car, and keep the geometry's products inside an i128.
 pub const max_distance = 100_000_000
-pub const max_level = 10_000_000
+
+// This is above any mountain, and keeps out the -9999 that survey software writes for "no data".
+pub const max_level = 9_000_000
 
 // A horizontal position along the route.
 pub type Distance = Int where -max_distance <= it <= max_distance

@@ -1,0 +1,177 @@
+// Reads a design from the text of its four CSV files. Any row that makes no sense is a failure,
+// since a skipped one could be the obstacle that matters.
+import csv
+import ./line { Line, TooSlack }
+import ./profile { Profile }
+import ./rope { LoadCase, Pylon }
+import ./survey { GroundPoint, Roof, Survey }
+import ./units { Distance, Length, Level, Stretch, max_distance, max_level, metres }
+
+pub data Files { ground: Text, roofs: Text, pylons: Text, cases: Text }
+
+pub data Criteria { min_clearance: Length, max_gap: Length }
+
+pub data BadFile { file: Text, problem: Text }
+
+type BadRow { problem: Text }
+
+data GroundRow is csv.Csv { distance_m: F64, elevation_m: F64? }
+data RoofRow is csv.Csv { name: Text, from_m: F64, to_m: F64, elevation_m: F64 }
+data PylonRow is csv.Csv { name: Text, distance_m: F64, rope_elevation_m: F64 }
+
+data CaseRow is csv.Csv {
+  name: Text,
+  tension_kn: F64,
+  rope_kg_per_m: F64,
+  cabin_kg: F64,
+  spacing_m: F64,
+  drop_m: F64,
+}
+
+pub fn read_design(files: Files, criteria: Criteria) -> Profile {
+  ground = Survey(read_ground(files.ground), [], criteria.max_gap)
+  roofs = read_roofs(files.roofs, ground)
+  line = Line(read_pylons(files.pylons), read_cases(files.cases)) catch TooSlack(slack) {
+    problem = "in the case {slack.case}, the span after {slack.pylon} sags by more than 100 km"
+    fail BadFile { file: "cases.csv", problem }
+  }
+
+  Profile(line, Survey(ground.ground, roofs, criteria.max_gap), criteria.min_clearance)
+}
+
+fn read_ground(text: Str) -> List<GroundPoint> {
+  var points = List<GroundPoint>(), previous = -max_distance, follows_break = false
+  each_row<GroundRow>("ground.csv", text, row => {
+    at = distance("distance_m", row.distance_m)
+    if at < previous {
+      fail BadRow { problem: "distance_m is less than in the row before" }
+    }
+
+    previous = at
+    if row.elevation_m is some(elevation) {
+      points.push(GroundPoint { at, level: level("elevation_m", elevation), follows_break })
+    }
+
+    follows_break = row.elevation_m is none
+  })
+
+  points
+}
+
+fn read_roofs(text: Str, ground: Survey) -> List<Roof> {
+  var roofs = List<Roof>()
+  each_row<RoofRow>("roofs.csv", text, row => {
+    (from, to) = (distance("from_m", row.from_m), distance("to_m", row.to_m))
+    if to < from { fail BadRow { problem: "to_m is less than from_m" } }
+    (extent, top) = (Stretch { from, to }, level("elevation_m", row.elevation_m))
+
+    // A height above the street, given by mistake, would bury the roof and make it look harmless.
+    if ground.is_surveyed(extent)
+        and ground.ground_levels(extent) is some(below)
+        and top < below.low {
+      problem = "the roof is below the ground, which is at {metres(below.low)}"
+      fail BadRow { problem }
+    }
+
+    roofs.push(Roof { name: if row.name.is_empty() { "a roof" } else { row.name }, extent, top })
+  })
+
+  roofs
+}
+
+fn read_pylons(text: Str) -> List<Pylon> {
+  var pylons = List<Pylon>()
+  each_row<PylonRow>("pylons.csv", text, row => {
+    if row.name.is_empty() { fail BadRow { problem: "the pylon has no name" } }
+    at = distance("distance_m", row.distance_m)
+    if pylons.last() is some(previous) and at <= previous.at {
+      fail BadRow { problem: "distance_m has to be more than in the row before" }
+    }
+
+    pylons.push(Pylon { name: row.name, at, rope: level("rope_elevation_m", row.rope_elevation_m) })
+  })
+
+  if pylons.size < 2 {
+    fail BadFile { file: "pylons.csv", problem: "a line needs two stations" }
+  }
+
+  pylons
+}
+
+fn read_cases(text: Str) -> List<LoadCase> {
+  var cases = List<LoadCase>()
+  each_row<CaseRow>("cases.csv", text, row => {
+    if row.name.is_empty() { fail BadRow { problem: "the case has no name" } }
+    if cases.any(case => case.name == row.name) {
+      fail BadRow { problem: "an earlier case has the same name" }
+    }
+
+    cases.push(LoadCase {
+      name: row.name,
+      tension_newtons: number("tension_kn", row.tension_kn, 1, Int.max_value()),
+      rope_grams_per_metre: number("rope_kg_per_m", row.rope_kg_per_m, 0, Int.max_value()),
+      cabin_grams: number("cabin_kg", row.cabin_kg, 0, Int.max_value()),
+      spacing: number("spacing_m", row.spacing_m, 1, max_distance),
+      drop: number("drop_m", row.drop_m, 0, max_distance),
+    })
+  })
+
+  if cases.is_empty() {
+    fail BadFile { file: "cases.csv", problem: "there are no cases" }
+  }
+
+  cases
+}
+
+// Spreadsheets that separate cells by semicolons write a decimal comma, as they do in Bolivia.
+fn each_row<Row: csv.Csv + Owned>(file: Str, text: Str, handle: fn(Row) fails BadRow) {
+  separator = csv.guess_separator(text)
+  options = csv.RecordOptions {
+    trim_cells: true,
+    decimal_mark: if separator == ';' { :comma } else { :point },
+  }
+
+  var reader = csv.named_reader(text, separator) catch e { fail BadFile { file, problem: "{e}" } }
+
+  // Without this, a file that has lost its header could pass for one with no rows.
+  for column in csv.column_names<Row>() {
+    if not reader.names.any(name => name.trim() == column) {
+      fail BadFile { file, problem: "the first row has to name the column {column}" }
+    }
+  }
+
+  {
+    while reader.next() { handle(reader.decode<Row>(options)) }
+  } catch e {
+    problem = match e {
+      BadRow(row) => "line {reader.line}: {row.problem}"
+      csv.ParseError(syntax) => "line {syntax.line}: {syntax.kind.message()}"
+      csv.RecordError(cell) => "line {cell.line}: {cell.column} {cell.message}"
+    }
+
+    fail BadFile { file, problem }
+  }
+}
+
+fn distance(column: Str, value: F64) -> Distance {
+  number(column, value, -max_distance, max_distance)
+}
+
+fn level(column: Str, value: F64) -> Level { number(column, value, -max_level, max_level) }
+
+// Returns the value in thousandths of the column's unit, which have to be in `low..=high`.
+fn number(column: Str, value: F64, low: Int, high: Int) -> Int {
+  require low <= high
+
+  if value.is_nan() { fail BadRow { problem: "{column} must be a number" } }
+  thousandths = (value * 1000.0).round()
+  thousandths.to_int(low, high) else {
+    bound = if thousandths > 0.0 {
+      "at most {F64(high) / 1000.0}"
+    } else {
+      "at least {F64(low) / 1000.0}"
+    }
+
+    fail BadRow { problem: "{column} has to be {bound}" }
+  }
+}

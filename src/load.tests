@@ -1,0 +1,102 @@
+const ground_header = "distance_m,elevation_m\n"
+const roofs_header = "name,from_m,to_m,elevation_m\n"
+const pylons_header = "name,distance_m,rope_elevation_m\n"
+const cases_header = "name,tension_kn,rope_kg_per_m,cabin_kg,spacing_m,drop_m\n"
+
+const good = Files {
+  ground: "{ground_header}0,3600\n20,3601.5\n25,\n30,3602.12345\n40,3603\n",
+  roofs: "{roofs_header}School,12,18,3610\n,3,3,3607\n",
+  pylons: "{pylons_header}Bottom,0,3620\nTop,40,3630\n",
+  cases: "{cases_header}Full,450.5,10.2,1650,60,4.3\n",
+}
+
+const criteria = Criteria { min_clearance: 5_000, max_gap: 25_000 }
+
+fn refusal(files: Files) -> Text {
+  _ = read_design(files, criteria) catch e { return "{e.file}: {e.problem}" }
+  "accepted"
+}
+
+test "each column is read in its own unit" {
+  profile = read_design(good, criteria)
+  expect profile.survey.ground.map(point => (point.at, point.level))
+    == [(0, 3_600_000), (20_000, 3_601_500), (30_000, 3_602_123), (40_000, 3_603_000)]
+  expect profile.survey.gaps(profile.line.extent()) == [Stretch { from: 20_000, to: 30_000 }]
+  expect profile.survey.roofs == [
+    Roof { name: "a roof", extent: Stretch.point(3_000), top: 3_607_000 },
+    Roof { name: "School", extent: Stretch { from: 12_000, to: 18_000 }, top: 3_610_000 },
+  ]
+  expect profile.line.pylons[1] == Pylon { name: "Top", at: 40_000, rope: 3_630_000 }
+  expect profile.line.cases[0] == LoadCase {
+    name: "Full",
+    tension_newtons: 450_500,
+    rope_grams_per_metre: 10_200,
+    cabin_grams: 1_650_000,
+    spacing: 60_000,
+    drop: 4_300,
+  }
+}
+
+test "a spreadsheet's semicolons, decimal commas and extra columns are read" {
+  ground = "\u{feff}note;elevation_m;distance_m\r\nkerb; 3600,25 ;0\r\n;3601;10,5\r\n"
+  expect read_design(Files { ..good, ground }, criteria).survey.ground
+    == [GroundPoint { at: 0, level: 3_600_250 }, GroundPoint { at: 10_500, level: 3_601_000 }]
+}
+
+test "a bad ground row is refused by its line" {
+  wrong_count = csv.ErrorKind.wrong_cell_count.message()
+  (row, problem) = each(
+    ("-1,3600", "line 3: distance_m is less than in the row before"),
+    ("100001,3600", "line 3: distance_m has to be at most 100000"),
+    ("5,-9999", "line 3: elevation_m has to be at least -9000"),
+    ("5,tall", "line 3: elevation_m must be a number"),
+    ("5,NaN", "line 3: elevation_m must be a number"),
+    ("5,3600,5", "line 3: {wrong_count}"),
+    ("5", "line 3: {wrong_count}"),
+  )
+  expect refusal(Files { ..good, ground: "{ground_header}0,3600\n{row}\n" })
+    == "ground.csv: {problem}"
+}
+
+test "a bad roof is refused" {
+  (roofs, problem) = each(
+    ("{roofs_header}Shop,9,8,3610", "line 2: to_m is less than from_m"),
+    ("{roofs_header}Shop,0,8,", "line 2: elevation_m is empty, but must be a number"),
+    ("{roofs_header}Shop,0,8,12", "line 2: the roof is below the ground, which is at 3,600.00 m"),
+    ("Shop,0,8,3610", "the first row has to name the column name"),
+    ("", "the first row has to name the column name"),
+  )
+  expect refusal(Files { ..good, roofs }) == "roofs.csv: {problem}"
+}
+
+test "there may be no roofs, and one may be cut into the hillside" {
+  expect refusal(Files { ..good, roofs: roofs_header }) == "accepted"
+  expect refusal(Files { ..good, roofs: "{roofs_header}Shop,0,20,3601" }) == "accepted"
+}
+
+test "bad pylons are refused" {
+  (rows, problem) = each(
+    ("A,0,3620", "a line needs two stations"),
+    ("A,0,3620\nB,0,3630", "line 3: distance_m has to be more than in the row before"),
+    ("A,0,3620\n,9,3630", "line 3: the pylon has no name"),
+  )
+  expect refusal(Files { ..good, pylons: "{pylons_header}{rows}" }) == "pylons.csv: {problem}"
+}
+
+test "bad cases are refused" {
+  (rows, problem) = each(
+    ("", "there are no cases"),
+    (",450,10,1650,60,4", "line 2: the case has no name"),
+    ("A,450,10,1650,60,4\nA,400,10,1650,60,4", "line 3: an earlier case has the same name"),
+    ("A,0,10,1650,60,4", "line 2: tension_kn has to be at least 0.001"),
+    ("A,450,10,-1,60,4", "line 2: cabin_kg has to be at least 0"),
+    ("A,450,10,1650,0,4", "line 2: spacing_m has to be at least 0.001"),
+    ("A,0.001,10,1650,60,4", "in the case A, the span after Bottom sags by more than 100 km"),
+  )
+  expect refusal(Files { ..good, cases: "{cases_header}{rows}" }) == "cases.csv: {problem}"
+}
+
+test "no text makes it panic" (rows: Text) {
+  _ = refusal(Files { ..good, ground: "{ground_header}{rows}" })
+  _ = refusal(Files { ..good, roofs: rows })
+}
