@@ -1,5 +1,5 @@
 // The gap between a parabola and a straight edge below it, in exact arithmetic.
-import ./units { Distance, Length, Level, Stretch }
+import ./units { Distance, Length, Level, Levels, Stretch }
 
 // A parabola that hangs `drop` below the chord from `start` to `end` at both ends of its extent,
 // and `sag` further in the middle.
@@ -56,6 +56,12 @@ pub fn Curve.clearance(self, edge: Edge, at: Distance) -> Int {
 
 // Returns the curve's elevation, rounded down.
 pub fn Curve.level(self, at: Distance) -> Int { @clearance(Edge.flat(@extent, 0), at) }
+
+// Returns the lowest and the highest that the curve gets in `within`.
+pub fn Curve.levels(self, within: Stretch) -> Levels {
+  low = @level(@closest_approach(Edge.flat(@extent, 0), within))
+  Levels { low, high: max(@level(within.from), @level(within.to)) }
+}
 
 // Returns the position in `within` where the curve comes closest to the edge. That's where their
 // slopes are equal, which may be far from any surveyed point.

@@ -2,6 +2,8 @@
 import extra/term_ui as ui
 import extra/tui { Run, Style }
 import ./app { App, Review }
+import ./chart
+import ./columns { gather }
 import ./units { metres }
 import ./viewport { Width }
 import ./wording { muted }
@@ -16,9 +18,10 @@ pub fn show(review: Review, edit app: App) {
       return ui.text("The window has to be {min_columns} by {min_rows} or more. Press q to quit.")
     }
 
-    width = columns
+    width = columns - chart.gutter
     move_keys(edit app, width)
     heading(review)
+    side_view(review, app, width)
     readout(review, app, width)
     ui.label("←→ pan  ↑↓ zoom  q quit", style: muted)
   })
@@ -52,6 +55,13 @@ fn heading(review: Review) {
     "{points}: {tally.passing} pass, {tally.failing} too close, {tally.off_line} beyond the stations",
     style: muted,
   )
+}
+
+fn side_view(review: Review, app: App, width: Width) {
+  view = app.viewport(width)
+  ui.canvas((edit frame) => {
+    chart.draw(edit frame, review.profile, view, gather(review.profile, view), app.cursor)
+  })
 }
 
 fn readout(review: Review, app: App, width: Width) {

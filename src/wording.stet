@@ -14,6 +14,7 @@ pub table look(verdict: Verdict) -> Look {
 }
 
 pub const muted = Style { dim: true }
+pub const uplift_style = Style { color: :numbered(208), bold: true }
 
 // This is the only way that a clearance is written, so its case always comes with it.
 pub fn clearance(profile: Profile, reading: Reading) -> Text {

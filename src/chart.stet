@@ -1,0 +1,193 @@
+// Draws the side view: ground and roofs in blocks, and the rope and the band of cabin floors in
+// braille dots, which are two across and four down in each cell.
+import extra/tui { Frame, Style }
+import ./columns { Column, sweep }
+import ./profile { Profile }
+import ./units { Distance, Levels, Stretch }
+import ./viewport { Viewport }
+import ./wording { look, muted }
+
+// The columns to the left of the picture, for its labels.
+pub const gutter = 7
+
+const ground_style = Style { color: :numbered(94) }
+pub const roof_style = Style { color: :numbered(174) }
+pub const pole_style = Style { color: :numbered(210), bold: true }
+const band_style = Style { color: :cyan }
+const gap_style = Style { color: :magenta, dim: true }
+
+const eighth_blocks: [Str; 9] = [" ", "▁", "▂", "▃", "▄", "▅", "▆", "▇", "█"]
+
+// Maps elevations to rows, which are counted up from the bottom. Each row is `step` tall, and the
+// middle of the lowest is at `base`.
+type Ruler { base: Int, step: Int, rows: Int }
+
+// Returns the finest round step at which all of `levels` fits.
+fn Ruler.fitting(levels: Levels, rows: Int) -> Ruler {
+  require rows >= 4
+
+  var power = 100
+  loop {
+    for factor in [10, 15, 20, 25, 30, 40, 50, 60, 80] {
+      step = factor * power
+      ruler = Ruler { base: levels.low.floor_div(step) * step, step, rows }
+      if step % 1000 == 0 and ruler.row(levels.high) < rows - 1 { return ruler }
+    }
+
+    power *= 10
+  }
+}
+
+// Returns how many whole `parts` of a row lie between the bottom of the picture and this level.
+fn Ruler.height(self, level: Int, parts: Int) -> Int {
+  ((level - @base + @step / 2) * parts).floor_div(@step)
+}
+
+fn Ruler.row(self, level: Int) -> Int { @height(level, 1) }
+
+fn Ruler.put(self, edit frame: Frame, column: Int, row: Int, text: Str, style: Style) {
+  frame.put(gutter + column, @rows - 1 - row, text, style)
+}
+
+// Fills the frame. Later layers cover earlier ones.
+pub fn draw(
+  edit frame: Frame,
+  profile: Profile,
+  view: Viewport,
+  columns: [Column],
+  cursor: Distance,
+) {
+  ruler = Ruler.fitting(levels_in_view(profile, view, columns), frame.rows)
+  draw_elevations(edit frame, ruler)
+  for index, column in columns {
+    if index == view.column_of(cursor) {
+      for row in 0..ruler.rows { ruler.put(edit frame, index, row, "┊", Style {}) }
+    } else if not column.assessment.is_surveyed {
+      for row in 0..ruler.rows { ruler.put(edit frame, index, row, "\u{2571}", gap_style) }
+    }
+
+    draw_city(edit frame, ruler, index, column)
+  }
+
+  draw_pylons(edit frame, ruler, profile, view, columns)
+  for index, column in columns {
+    draw_band(edit frame, ruler, profile, index, column)
+    draw_roof_tops(edit frame, ruler, index, column)
+  }
+}
+
+fn levels_in_view(profile: Profile, view: Viewport, columns: [Column]) -> Levels {
+  swept = sweep(profile, view.extent()) else panic("the view is between the stations")
+  var levels = swept.floors.joined(swept.rope)
+  for column in columns {
+    levels = levels.joined(column.ground)
+    for top in [column.block_top, column.pole_top] {
+      levels = levels.joined(top.map(level => Levels.between(level, level)))
+    }
+  }
+
+  levels
+}
+
+fn draw_elevations(edit frame: Frame, ruler: Ruler) {
+  for row in 0..ruler.rows {
+    level = ruler.base + row * ruler.step
+    label = if level / ruler.step % 2 == 0 { "{level / 1000}m┤" } else { "│" }
+    ruler.put(edit frame, -label.char_count(), row, label, muted)
+  }
+}
+
+// The ground and the blocks are drawn to an eighth of a row.
+fn draw_city(edit frame: Frame, ruler: Ruler, index: Int, column: Column) {
+  ground = column.ground.map(levels => ruler.height(levels.high, 8))
+  roof = column.block_top.map(top => ruler.height(top, 8))
+  for row in 0..ruler.rows {
+    ground_fill = ((ground else 0) - 8 * row).clamp(0, 8)
+    roof_fill = ((roof else 0) - 8 * row).clamp(0, 8)
+    if roof_fill > ground_fill {
+      if roof_fill == 8 and ground_fill > 0 {
+        style = Style { ..ground_style, background: roof_style.color }
+        ruler.put(edit frame, index, row, eighth_blocks[ground_fill], style)
+      } else {
+        ruler.put(edit frame, index, row, eighth_blocks[roof_fill], roof_style)
+      }
+    } else if ground_fill > 0 {
+      ruler.put(edit frame, index, row, eighth_blocks[ground_fill], ground_style)
+    } else if column.pole_top is some(top) and row < ruler.row(top) {
+      ruler.put(edit frame, index, row, "┃", pole_style)
+    }
+  }
+}
+
+// These go over the band, since a roof that reaches the band is the last thing to hide.
+fn draw_roof_tops(edit frame: Frame, ruler: Ruler, index: Int, column: Column) {
+  does_strike = column.assessment.verdict is :strikes
+  style = if does_strike { look(:strikes).style } else { pole_style }
+  if column.block_top is some(top) and does_strike {
+    height = ruler.height(top, 8)
+    ruler.put(edit frame, index, height / 8, eighth_blocks[height % 8 + 1], style)
+  }
+
+  top = column.pole_top else return
+  if column.block_top is some(block) and block >= top { return }
+  is_tall = ruler.height(top, 2) % 2 == 1
+  ruler.put(edit frame, index, ruler.row(top), if is_tall { "┃" } else { "╻" }, style)
+}
+
+// A name goes above the rope, and is left out if it would run into the one before.
+fn draw_pylons(
+  edit frame: Frame,
+  ruler: Ruler,
+  profile: Profile,
+  view: Viewport,
+  columns: [Column],
+) {
+  var free_from = 0
+  for number, pylon in profile.line.pylons {
+    index = view.column_of(pylon.at)
+    column = columns.get(index) else continue
+    is_lifted = profile.line.least_load(number) is some(load) and load.is_uplift()
+    style = if is_lifted { wording.uplift_style } else { Style {} }
+    top = ruler.row(pylon.rope)
+    foot = if column.ground is some(levels) { ruler.row(levels.high) + 1 } else { 0 }
+    for row in foot..=top { ruler.put(edit frame, index, row, "║", style) }
+
+    label = if is_lifted { "↑{pylon.name}" } else { pylon.name }
+    size = tui.display_width(label)
+    start = max(min(index - size / 2, frame.columns - gutter - size), 0)
+    if start < free_from { continue }
+    below = view.cell(min(start, index)).joined(view.cell(min(start + size, view.columns - 1)))
+    swept = sweep(profile, below) else panic("the view is between the stations")
+    ruler.put(edit frame, start, max(top, ruler.row(swept.rope.high)) + 1, label, style)
+    free_from = start + size + 1
+  }
+}
+
+fn draw_band(edit frame: Frame, ruler: Ruler, profile: Profile, index: Int, column: Column) {
+  cell = column.cell
+  middle = cell.from + cell.length() / 2
+  var floor_dots = List.filled(ruler.rows, u8(0)), rope_dots = List.filled(ruler.rows, u8(0))
+  for side, half in [Stretch { ..cell, to: middle }, Stretch { ..cell, from: middle }] {
+    swept = sweep(profile, half) else panic("a cell is between the stations")
+    set_dots(edit floor_dots, ruler, side, swept.floors)
+    set_dots(edit rope_dots, ruler, side, Levels { ..swept.rope, high: swept.rope.low })
+  }
+
+  verdict = column.assessment.verdict
+  style = if verdict is :clear { band_style } else { look(verdict).style }
+  for row in 0..ruler.rows {
+    dots = floor_dots[row] | rope_dots[row]
+    if dots == 0 { continue }
+    glyph = Char(0x2800 + u32(dots))
+    ruler.put(edit frame, index, row, "{glyph}", if floor_dots[row] == 0 { muted } else { style })
+  }
+}
+
+// The bit of each dot in a braille character, for its left and right sides, from the bottom up.
+const dot_bits: [[u8; 4]; 2] = [[0x40, 0x04, 0x02, 0x01], [0x80, 0x20, 0x10, 0x08]]
+
+fn set_dots(edit rows: [u8], ruler: Ruler, side: Int, levels: Levels) {
+  for dot in ruler.height(levels.low, 4)..=ruler.height(levels.high, 4) {
+    rows[dot / 4] |= dot_bits[side][dot % 4]
+  }
+}

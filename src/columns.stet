@@ -1,0 +1,55 @@
+// What each column of the side view holds, before any of it is drawn.
+import ./profile { Assessment, Profile }
+import ./units { Levels, Stretch }
+import ./viewport { Viewport }
+
+// Each top is the highest of its kind that reaches into the column at all. A *pole* is a roof that
+// fills less than a quarter of a column, and a *narrow* roof is any that doesn't fill one.
+pub data Column {
+  cell: Stretch,
+  assessment: Assessment,
+  ground: Levels?,
+  block_top: Int? = none,
+  pole_top: Int? = none,
+  has_narrow_roof: Bool = false,
+}
+
+pub fn gather(profile: Profile, view: Viewport) -> List<Column> {
+  var columns = List.filled_by(view.columns, index => {
+    cell = view.cell(index)
+    Column { cell, assessment: profile.assess(cell), ground: profile.survey.ground_levels(cell) }
+  })
+
+  in_view = view.extent()
+  for roof in profile.survey.roofs {
+    part = roof.extent.overlap(in_view) else continue
+    width = roof.extent.length()
+    for index in view.column_of(part.from)..=view.column_of(part.to) {
+      edit column = columns[index]
+      if width < view.scale { column.has_narrow_roof = true }
+      edit top = if 4 * width < view.scale { column.pole_top } else { column.block_top }
+      top = max(top else roof.top, roof.top)
+    }
+  }
+
+  columns
+}
+
+// The elevations that the cabin floors sweep through in all of the cases, and those of the lowest
+// rope that carries them.
+pub data Sweep { floors: Levels, rope: Levels }
+
+// It's none beyond the stations.
+pub fn sweep(profile: Profile, within: Stretch) -> Sweep? {
+  var floors: Levels? = none, rope: Levels? = none
+  for span in profile.line.spans {
+    part = span.extent.overlap(within) else continue
+    for floor in span.floors { floors = floor.levels(part).joined(floors) }
+
+    slackest = span.floors.max_by(floor => floor.sag) else panic("a line has a case")
+    under = slackest.levels(part)
+    rope = Levels { low: under.low + slackest.drop, high: under.high + slackest.drop }.joined(rope)
+  }
+
+  Sweep { floors: try floors, rope: try rope }
+}
