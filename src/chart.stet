@@ -146,7 +146,7 @@ fn draw_pylons(
   for number, pylon in profile.line.pylons {
     index = view.column_of(pylon.at)
     column = columns.get(index) else continue
-    is_lifted = profile.line.least_load(number) is some(load) and load.is_uplift()
+    is_lifted = profile.line.is_lifted(number)
     style = if is_lifted { wording.uplift_style } else { Style {} }
     top = ruler.row(pylon.rope)
     foot = if column.ground is some(levels) { ruler.row(levels.high) + 1 } else { 0 }

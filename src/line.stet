@@ -161,3 +161,8 @@ pub fn Line.least_load(self, pylon: Size) -> PylonLoad? {
 
   loads.min_by(load => load.newtons)
 }
+
+// Returns whether the rope would pull upward on this pylon in any case.
+pub fn Line.is_lifted(self, pylon: Size) -> Bool {
+  @least_load(pylon) is some(load) and load.is_uplift()
+}

@@ -1,15 +1,16 @@
 // What the screen shows, and what each key does.
 import extra/term_ui as ui
-import extra/tui { Run, Style }
+import extra/tui { Frame, Run, Style }
 import ./app { App, Review }
 import ./chart
 import ./columns { gather }
+import ./strips
 import ./units { metres }
-import ./viewport { Width }
+import ./viewport { Viewport, Width }
 import ./wording { muted }
 
 const min_columns = 40
-const min_rows = 16
+const min_rows = 18
 
 pub fn show(review: Review, edit app: App) {
   if ui.is_pressed(:char('q')) { ui.quit() }
@@ -59,8 +60,16 @@ fn heading(review: Review) {
 
 fn side_view(review: Review, app: App, width: Width) {
   view = app.viewport(width)
+  profile = review.profile
   ui.canvas((edit frame) => {
-    chart.draw(edit frame, review.profile, view, gather(review.profile, view), app.cursor)
+    columns = gather(profile, view)
+    var picture = Frame.new((frame.columns, frame.rows - strips.rows))
+    chart.draw(edit picture, profile, view, columns, app.cursor)
+    frame.put_frame(0, 0, picture)
+
+    var below = Frame.new((frame.columns, strips.rows))
+    strips.draw(edit below, profile, view, Viewport.whole(view.route, width), columns)
+    frame.put_frame(0, picture.rows, below)
   })
 }
 

@@ -1,6 +1,8 @@
 // A Session runs the view with no terminal.
 import ./fixtures { plain, roof, two_spans }
 import ./profile { Profile }
+import ./survey { Roof }
+import ./units { Stretch }
 
 // Returns the text on the screen after these keys are typed.
 fn screen_after(profile: Profile, keys: Str, size: (Int, Int) = (80, 24)) -> Text {
@@ -44,4 +46,38 @@ test "unsurveyed ground has no clearance" {
 
 test "a window that's too small says so" {
   expect screen_after(town(), "l", (39, 24)).contains("The window has to be")
+}
+
+// Returns the symbols of the strip that has this label.
+fn strip(screen: Str, label: Str) -> Text {
+  row = screen.lines().first_where(line => line.starts_with(label)) else panic("it has no such row")
+  row[label.size..].trim()
+}
+
+test "the strips mark roofs, tight spots and gaps" {
+  screen = screen_after(town(), "0", (47, 24))
+  expect screen.contains("roofs   ▬▬▬     ▲")
+  expect strip(screen, "check") == "─────────!──────────────?????????───────"
+  expect strip(screen, "route") == strip(screen, "check")
+  expect screen.contains("metres ╵0                 ╵200")
+}
+
+type Position = Int where 0 <= it <= 400_000
+type ScreenWidth = Int where 40 <= it <= 200
+type Zooms = Int where 0 <= it <= 10
+
+test "a wire with no width is marked at any zoom" (at: Position, width: ScreenWidth, zooms: Zooms) {
+  wire = Roof { name: "Wire", extent: Stretch.point(at), top: 47_000 }
+  screen = screen_after(two_spans(plain(0, 400), [wire]), "0" + "+".repeat(zooms), (width, 20))
+  expect strip(screen, "roofs") == "▲"
+  expect strip(screen, "check").count("X") == 1 and strip(screen, "route").count("X") == 1
+}
+
+test "a gap of 2 mm is never drawn as clear" (at: Position, width: ScreenWidth) {
+  from = min(at, 399_998)
+  var points = plain(0, 400).filter(point => point.at < from or point.at > from + 2)
+  points.push(survey.GroundPoint { at: from, level: 0 })
+  points.push(survey.GroundPoint { at: from + 2, level: 0, follows_break: true })
+  screen = screen_after(two_spans(points, []), "0", (width, 20))
+  expect strip(screen, "check").contains("?") and strip(screen, "route").contains("?")
 }
