@@ -1,5 +1,5 @@
 // Where the user is looking, and what they can do about it. This module draws nothing.
-import ./findings { Finding, Tally }
+import ./findings { Finding, Kind, Tally }
 import ./profile { Profile, Reading }
 import ./units { Distance, Stretch }
 import ./viewport { Scale, Viewport, Width }
@@ -12,17 +12,30 @@ pub fn Review.new(take profile: Profile) -> Review {
   Review { closest, findings: findings.find_all(profile), tally: findings.tally(profile), profile }
 }
 
+pub fn Review.count(self, kind: Kind) -> Int { @findings.count(finding => finding.kind() == kind) }
+
+pub type Direction = forward | backward
+
+// What the last jump came to: a finding, by its position in the list, or none of that kind.
+pub type Arrival = found(Size) | none_of(Kind)
+
 // At this scale a house is a few columns wide, and a span or two fits on the screen.
 const first_scale = 5_000
 
 // A `zoom` of none fits the whole route on the screen, whatever its size.
-pub type App { route: Stretch, pub readonly cursor: Distance, zoom: Scale? = first_scale }
-  where route.has(cursor)
+pub type App {
+  route: Stretch,
+  pub readonly cursor: Distance,
+  zoom: Scale? = first_scale,
+  pub readonly arrival: Arrival? = none,
+} where route.has(cursor)
 
 // It starts where the cabins come closest to something.
 pub fn App.new(review: Review) -> App {
   route = review.profile.line.extent()
-  App { route, cursor: review.closest?.approach.at else route.from }
+  var app = App { route, cursor: route.from }
+  app.jump_to_closest(review)
+  app
 }
 
 fn App.scale(self, width: Width) -> Scale {
@@ -41,7 +54,54 @@ pub fn App.cursor_cell(self, width: Width) -> Stretch {
 }
 
 // Moves the cursor, which stops at the stations.
-pub fn App.go_to(edit self, at: Int) { @cursor = at.clamp(@route.from, @route.to) }
+pub fn App.go_to(edit self, at: Int) {
+  @cursor = at.clamp(@route.from, @route.to)
+  @arrival = none
+}
+
+pub fn App.go_to_finding(edit self, review: Review, index: Size) {
+  @go_to(review.findings[index].at)
+  @arrival = :found(index)
+}
+
+// Goes to the next finding of this kind, and round to the first after the last. Findings can share
+// a position, so from one of them it goes by the order of the list.
+pub fn App.jump(edit self, review: Review, kind: Kind, direction: Direction) {
+  all = review.findings
+  (behind, ahead) = if @arrival is some(:found(index)) {
+    (index, index + 1)
+  } else {
+    (
+      all.partition_point(finding => finding.at < @cursor),
+      all.partition_point(finding => finding.at <= @cursor),
+    )
+  }
+
+  for step in 0..all.size {
+    next = match direction {
+      :forward => (ahead + step) % all.size
+      :backward => (behind - 1 - step).floor_mod(all.size)
+    }
+
+    if all[next].kind() == kind { return @go_to_finding(review, next) }
+  }
+
+  @arrival = :none_of(kind)
+}
+
+pub fn App.jump_to_pylon(edit self, review: Review, direction: Direction) {
+  pylons = review.profile.line.pylons
+  next = match direction {
+    :forward => pylons.first_where(pylon => pylon.at > @cursor)
+    :backward => pylons.last_where(pylon => pylon.at < @cursor)
+  }
+
+  if next is some(pylon) { @go_to(pylon.at) }
+}
+
+pub fn App.jump_to_closest(edit self, review: Review) {
+  if review.closest is some(reading) { @go_to(reading.approach.at) }
+}
 
 pub fn App.pan(edit self, columns: Int, width: Width) { @go_to(@cursor + columns * @scale(width)) }
 

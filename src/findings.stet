@@ -1,21 +1,34 @@
 // The places that a designer has to look at, and an account of every survey point.
 import ./geometry { Edge }
-import ./line { PylonLoad }
 import ./profile { Profile, Reading }
 import ./units { Distance, Stretch }
 
 // A tight spot is a roof, or an unbroken run of ground, that has too little clearance.
-pub type Problem = tight(Reading) | uplift(pylon: Size, PylonLoad) | gap(Stretch)
+pub type Problem = tight(Reading) | uplift(pylon: Size) | gap(Stretch)
 
 pub data Finding { at: Distance, problem: Problem }
+
+pub table Kind | noun: Str           | plural: Str {
+  tight        | "tight spot"        | "tight spots"
+  uplift       | "pylon with uplift" | "pylons with uplift"
+  gap          | "survey gap"        | "survey gaps"
+}
+
+pub fn Finding.kind(self) -> Kind {
+  match @problem {
+    :tight(_) => :tight
+    :uplift(_) => :uplift
+    :gap(_) => :gap
+  }
+}
 
 // Returns all of the findings, in order along the route.
 pub fn find_all(profile: Profile) -> List<Finding> {
   var findings =
     tight_spots(profile).map(spot => { Finding { at: spot.approach.at, problem: :tight(spot) } })
   for index, pylon in profile.line.pylons {
-    if profile.line.least_load(index) is some(load) and load.is_uplift() {
-      findings.push(Finding { at: pylon.at, problem: :uplift(index, load) })
+    if profile.line.is_lifted(index) {
+      findings.push(Finding { at: pylon.at, problem: :uplift(index) })
     }
   }
 

@@ -6,7 +6,7 @@ import ./survey { Roof, Survey }
 fn outline(profile: Profile) -> List<Text> {
   find_all(profile).map(finding => match finding.problem {
     :tight(_) => "tight {finding.at / 1000}"
-    :uplift(_, _) => "uplift {finding.at / 1000}"
+    :uplift(_) => "uplift {finding.at / 1000}"
     :gap(_) => "gap {finding.at / 1000}"
   })
 }

@@ -4,8 +4,9 @@ import extra/tui { Frame, Run, Style }
 import ./app { App, Review }
 import ./chart
 import ./columns { gather }
+import ./findings { Kind }
 import ./strips
-import ./units { metres }
+import ./units { Stretch, metres }
 import ./viewport { Viewport, Width }
 import ./wording { muted }
 
@@ -21,10 +22,11 @@ pub fn show(review: Review, edit app: App) {
 
     width = columns - chart.gutter
     move_keys(edit app, width)
+    jump_keys(review, edit app)
     heading(review)
     side_view(review, app, width)
     readout(review, app, width)
-    ui.label("←→ pan  ↑↓ zoom  q quit", style: muted)
+    ui.label("←→ pan  ↑↓ zoom  n tight  u uplift  g gap  q quit", style: muted)
   })
 }
 
@@ -40,6 +42,18 @@ fn move_keys(edit app: App, width: Width) {
   if ui.is_pressed(:char('0')) { app.zoom_to_fit() }
 }
 
+fn jump_keys(review: Review, edit app: App) {
+  if ui.is_pressed(:char('n')) { app.jump(review, :tight, :forward) }
+  if ui.is_pressed(:char('N')) { app.jump(review, :tight, :backward) }
+  if ui.is_pressed(:char('u')) { app.jump(review, :uplift, :forward) }
+  if ui.is_pressed(:char('U')) { app.jump(review, :uplift, :backward) }
+  if ui.is_pressed(:char('g')) { app.jump(review, :gap, :forward) }
+  if ui.is_pressed(:char('G')) { app.jump(review, :gap, :backward) }
+  if ui.is_pressed(:char('p')) { app.jump_to_pylon(review, :forward) }
+  if ui.is_pressed(:char('P')) { app.jump_to_pylon(review, :backward) }
+  if ui.is_pressed(:char('c')) { app.jump_to_closest(review) }
+}
+
 fn heading(review: Review) {
   closest = if review.closest is some(reading) {
     "Closest surveyed: {wording.clearance(review.profile, reading)}"
@@ -49,6 +63,8 @@ fn heading(review: Review) {
 
   needed = Run { text: " · needs {metres(review.profile.required)}" }
   ui.styled_text([Run { text: closest, style: Style { bold: true } }, needed], wraps: false)
+
+  ui.label(Kind.all.map(kind => review.count(kind).with_noun(kind.noun, kind.plural)).join(" · "))
 
   tally = review.tally
   points = review.profile.survey.size().with_noun("survey point", "survey points")
@@ -80,4 +96,29 @@ fn readout(review: Review, app: App, width: Width) {
   ui.styled_text(wording.verdict_line(review.profile, found), wraps: false)
   ui.label(wording.place_line(review.profile, found))
   ui.label("Cursor: {wording.stretch_text(cell)} · {points}", style: muted)
+  ui.styled_text([remark(review, app, cell)], wraps: false)
+}
+
+// Describes the finding that the user jumped to, which may not be the worst in its column, or else
+// a pylon under the cursor.
+fn remark(review: Review, app: App, cell: Stretch) -> Run {
+  profile = review.profile
+  match app.arrival {
+    some(:none_of(kind)) => Run { text: "There are no {kind.plural}." }
+    some(:found(index)) => {
+      finding = review.findings[index]
+      kind = finding.kind()
+      number = review.findings[..index].count(earlier => earlier.kind() == kind) + 1
+      text = "{number} of {review.count(kind)}: {wording.finding_text(profile, finding)}"
+      Run { text, style: wording.finding_style(finding) }
+    }
+    none => {
+      pylons = profile.line.pylons
+      nearest = pylons.find_min_by(pylon => (not cell.has(pylon.at), (pylon.at - app.cursor).abs()))
+        else panic("a line has pylons")
+      if not cell.has(pylons[nearest].at) { return Run { text: "" } }
+      style = if profile.line.is_lifted(nearest) { wording.uplift_style } else { Style {} }
+      Run { text: wording.pylon_text(profile, nearest), style }
+    }
+  }
 }

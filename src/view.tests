@@ -1,7 +1,8 @@
 // A Session runs the view with no terminal.
-import ./fixtures { plain, roof, two_spans }
+import ./fixtures { plain, pylons, roof, sagging, two_spans }
+import ./line { Line }
 import ./profile { Profile }
-import ./survey { Roof }
+import ./survey { GroundPoint, Roof, Survey }
 import ./units { Stretch }
 
 // Returns the text on the screen after these keys are typed.
@@ -76,8 +77,51 @@ test "a wire with no width is marked at any zoom" (at: Position, width: ScreenWi
 test "a gap of 2 mm is never drawn as clear" (at: Position, width: ScreenWidth) {
   from = min(at, 399_998)
   var points = plain(0, 400).filter(point => point.at < from or point.at > from + 2)
-  points.push(survey.GroundPoint { at: from, level: 0 })
-  points.push(survey.GroundPoint { at: from + 2, level: 0, follows_break: true })
+  points.push(GroundPoint { at: from, level: 0 })
+  points.push(GroundPoint { at: from + 2, level: 0, follows_break: true })
   screen = screen_after(two_spans(points, []), "0", (width, 20))
   expect strip(screen, "check").contains("?") and strip(screen, "route").contains("?")
+}
+
+test "n and N visit every tight spot and go round, even where two share a position" {
+  roofs: List<Roof> = [roof("A", 100, 100, 34), roof("B", 100, 100, 33), roof("C", 300, 300, 32)]
+  (keys, expected) = each(
+    ("\x1b[Hn", "1 of 3: 2.00 m, worst case Full, over A"),
+    ("\x1b[Hnn", "2 of 3: 3.00 m, worst case Full, over B"),
+    ("\x1b[Hnnn", "3 of 3: 4.00 m, worst case Full, over C"),
+    ("\x1b[Hnnnn", "1 of 3"),
+    ("N", "3 of 3"),
+    ("NN", "2 of 3"),
+    ("NNN", "1 of 3"),
+    ("nc", "over A at 100.00 m"),
+  )
+  expect screen_after(two_spans(plain(0, 400), roofs), keys).contains(expected)
+}
+
+fn valley() -> Profile {
+  line = Line(pylons([(0, 80), (200, 50), (400, 80)]), [sagging("Slack", 10), sagging("Taut", 1)])
+  Profile(line, Survey(plain(0, 400), [], 25_000), 5_000)
+}
+
+test "u goes to a pylon that's pulled upward, and names the case" {
+  screen = screen_after(valley(), "u")
+  expect screen.contains("0 tight spots · 1 pylon with uplift · 0 survey gaps")
+  expect screen.contains("1 of 1: P2 is pulled UP by 125.7 kN, worst case Taut")
+  expect screen.contains("Cursor: 200.00 m") and screen.contains("↑P2")
+  expect strip(screen, "route").count("↑") == 1
+}
+
+test "g goes to a gap" {
+  expect screen_after(town(), "g").contains("1 of 1: 80.00 m unsurveyed, from 250.00 m to 330.00 m")
+}
+
+test "p and P go from pylon to pylon" {
+  expect screen_after(town(), "p").contains("P2 is pressed down by at least 19.6 kN")
+  expect screen_after(town(), "ppp").contains("P3 is a station")
+  expect screen_after(town(), "P").contains("P1 is a station")
+}
+
+test "a jump with nowhere to go says so, and stays put" {
+  screen = screen_after(town(), "u")
+  expect screen.contains("There are no pylons with uplift.") and screen.contains("Cursor: 100.00 m")
 }

@@ -1,5 +1,6 @@
 // The words and colours in which results are shown.
 import extra/tui { Run, Style }
+import ./findings { Finding }
 import ./profile { Assessment, Profile, Reading, Verdict }
 import ./units { Stretch, metres }
 
@@ -22,11 +23,14 @@ pub fn clearance(profile: Profile, reading: Reading) -> Text {
   "{metres(reading.approach.clearance)}, worst case {case.name}"
 }
 
-pub fn place(profile: Profile, reading: Reading) -> Text {
-  obstacle = profile.survey.roof(reading.point)?.name else "the ground"
+fn obstacle(profile: Profile, reading: Reading) -> Text {
+  profile.survey.roof(reading.point)?.name else "the ground"
+}
+
+fn place(profile: Profile, reading: Reading) -> Text {
   span = reading.approach.span
   (left, right) = (profile.line.pylons[span], profile.line.pylons[span + 1])
-  "over {obstacle} at {metres(reading.approach.at)}, span {left.name}–{right.name}"
+  "over {obstacle(profile, reading)} at {metres(reading.approach.at)}, span {left.name}–{right.name}"
 }
 
 pub fn stretch_text(stretch: Stretch) -> Text { "{metres(stretch.from)} to {metres(stretch.to)}" }
@@ -45,4 +49,34 @@ pub fn place_line(profile: Profile, found: Assessment) -> Text {
   closest = found.closest else return "Nothing was surveyed here."
   if found.is_surveyed { return place(profile, closest) }
   "Some ground is unsurveyed. Closest known: {place(profile, closest)}"
+}
+
+pub fn pylon_text(profile: Profile, number: Size) -> Text {
+  name = profile.line.pylons[number].name
+  load = profile.line.least_load(number) else return "{name} is a station, which anchors the rope"
+  case = profile.line.cases[load.case].name
+
+  // This rounds toward uplift, so that a slight one doesn't read as zero.
+  force = ((load.newtons / 100.0).floor().abs() / 10.0).to_fixed(1)
+  if load.is_uplift() {
+    return "{name} is pulled UP by {force} kN, worst case {case}"
+  }
+
+  "{name} is pressed down by at least {force} kN, worst case {case}"
+}
+
+pub fn finding_text(profile: Profile, finding: Finding) -> Text {
+  match finding.problem {
+    :tight(reading) => "{clearance(profile, reading)}, over {obstacle(profile, reading)}"
+    :uplift(pylon) => pylon_text(profile, pylon)
+    :gap(gap) => "{metres(gap.length())} unsurveyed, from {stretch_text(gap)}"
+  }
+}
+
+pub fn finding_style(finding: Finding) -> Style {
+  match finding.problem {
+    :tight(reading) => look(if reading.approach.clearance < 0 { :strikes } else { :tight }).style
+    :uplift(_) => uplift_style
+    :gap(_) => look(:unsurveyed).style
+  }
 }
