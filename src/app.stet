@@ -28,6 +28,7 @@ pub type App {
   pub readonly cursor: Distance,
   zoom: Scale? = first_scale,
   pub readonly arrival: Arrival? = none,
+  pub readonly mark: Stretch? = none,
 } where route.has(cursor)
 
 // It starts where the cabins come closest to something.
@@ -48,9 +49,20 @@ pub fn App.viewport(self, width: Width) -> Viewport {
 }
 
 // Returns the stretch that the cursor's column takes in.
-pub fn App.cursor_cell(self, width: Width) -> Stretch {
+fn App.cursor_cell(self, width: Width) -> Stretch {
   view = @viewport(width)
   view.cell(view.column_of(@cursor))
+}
+
+// Starts measuring from the cursor's column, or stops.
+pub fn App.toggle_mark(edit self, width: Width) {
+  @mark = if @mark is none { @cursor_cell(width) } else { none }
+}
+
+// Returns the stretch that's being measured: the cursor's column, and all the way to any mark.
+pub fn App.selection(self, width: Width) -> Stretch {
+  cell = @cursor_cell(width)
+  cell.joined(@mark else cell)
 }
 
 // Moves the cursor, which stops at the stations.

@@ -4,18 +4,20 @@ import extra/tui { Frame, Style }
 import ./chart { gutter }
 import ./columns { Column }
 import ./profile { Profile }
+import ./units { Stretch }
 import ./viewport { Viewport }
 import ./wording { look, muted }
 
 pub const rows = 4
 
-// `whole` is the whole route, at the width of the picture.
+// `whole` is the whole route, at the width of the picture. The selection is highlighted.
 pub fn draw(
   edit frame: Frame,
   profile: Profile,
   view: Viewport,
   whole: Viewport,
   columns: [Column],
+  selection: Stretch,
 ) {
   for row, label in ["roofs", "check", "metres", "route"] { frame.put(0, row, label, muted) }
   for index, column in columns {
@@ -26,7 +28,8 @@ pub fn draw(
     }
 
     shown = look(column.assessment.verdict)
-    frame.put(gutter + index, 1, shown.symbol, shown.style)
+    is_selected = column.cell.overlap(selection) is not none
+    frame.put(gutter + index, 1, shown.symbol, Style { ..shown.style, reverse: is_selected })
   }
 
   draw_distances(edit frame, 2, view)

@@ -5,6 +5,7 @@ import ./app { App, Review }
 import ./chart
 import ./columns { gather }
 import ./findings { Kind }
+import ./profile { Assessment }
 import ./strips
 import ./units { Stretch, metres }
 import ./viewport { Viewport, Width }
@@ -23,10 +24,14 @@ pub fn show(review: Review, edit app: App) {
     width = columns - chart.gutter
     move_keys(edit app, width)
     jump_keys(review, edit app)
+    if ui.is_pressed(:char('m')) or (app.mark is not none and ui.is_pressed(:escape)) {
+      app.toggle_mark(width)
+    }
+
     heading(review)
     side_view(review, app, width)
     readout(review, app, width)
-    ui.label("←→ pan  ↑↓ zoom  n tight  u uplift  g gap  q quit", style: muted)
+    ui.label("←→ pan  ↑↓ zoom  n tight  u uplift  g gap  m measure  q quit", style: muted)
   })
 }
 
@@ -76,6 +81,7 @@ fn heading(review: Review) {
 
 fn side_view(review: Review, app: App, width: Width) {
   view = app.viewport(width)
+  whole = Viewport.whole(view.route, width)
   profile = review.profile
   ui.canvas((edit frame) => {
     columns = gather(profile, view)
@@ -84,24 +90,31 @@ fn side_view(review: Review, app: App, width: Width) {
     frame.put_frame(0, 0, picture)
 
     var below = Frame.new((frame.columns, strips.rows))
-    strips.draw(edit below, profile, view, Viewport.whole(view.route, width), columns)
+    strips.draw(edit below, profile, view, whole, columns, app.selection(width))
     frame.put_frame(0, picture.rows, below)
   })
 }
 
 fn readout(review: Review, app: App, width: Width) {
-  cell = app.cursor_cell(width)
-  found = review.profile.assess(cell)
-  points = review.profile.survey.count_in(cell).with_noun("survey point", "survey points")
+  selection = app.selection(width)
+  found = review.profile.assess(selection)
+  points = review.profile.survey.count_in(selection).with_noun("survey point", "survey points")
   ui.styled_text(wording.verdict_line(review.profile, found), wraps: false)
   ui.label(wording.place_line(review.profile, found))
-  ui.label("Cursor: {wording.stretch_text(cell)} · {points}", style: muted)
-  ui.styled_text([remark(review, app, cell)], wraps: false)
+  if app.mark is none {
+    ui.label("Cursor: {wording.stretch_text(selection)} · {points}", style: muted)
+  } else {
+    // Both ends are part of the stretch, so it's a millimetre longer than they're apart.
+    length = metres(selection.length() + 1)
+    ui.label("Measuring {length}: {wording.stretch_text(selection)} · {points}")
+  }
+
+  ui.styled_text([remark(review, app, selection, found)], wraps: false)
 }
 
 // Describes the finding that the user jumped to, which may not be the worst in its column, or else
-// a pylon under the cursor.
-fn remark(review: Review, app: App, cell: Stretch) -> Run {
+// a pylon in the selection, or else the two elevations that make up the clearance.
+fn remark(review: Review, app: App, selection: Stretch, found: Assessment) -> Run {
   profile = review.profile
   match app.arrival {
     some(:none_of(kind)) => Run { text: "There are no {kind.plural}." }
@@ -114,9 +127,15 @@ fn remark(review: Review, app: App, cell: Stretch) -> Run {
     }
     none => {
       pylons = profile.line.pylons
-      nearest = pylons.find_min_by(pylon => (not cell.has(pylon.at), (pylon.at - app.cursor).abs()))
-        else panic("a line has pylons")
-      if not cell.has(pylons[nearest].at) { return Run { text: "" } }
+      nearest = pylons.find_min_by(pylon => {
+        (not selection.has(pylon.at), (pylon.at - app.cursor).abs())
+      }) else panic("a line has pylons")
+
+      if not selection.has(pylons[nearest].at) {
+        text = found.closest.map(reading => wording.elevations(profile, reading)) else ""
+        return Run { text, style: muted }
+      }
+
       style = if profile.line.is_lifted(nearest) { wording.uplift_style } else { Style {} }
       Run { text: wording.pylon_text(profile, nearest), style }
     }

@@ -125,3 +125,25 @@ test "a jump with nowhere to go says so, and stays put" {
   screen = screen_after(town(), "u")
   expect screen.contains("There are no pylons with uplift.") and screen.contains("Cursor: 100.00 m")
 }
+
+test "the readout has the two elevations" {
+  expect screen_after(town(), "").contains("cabin floor 36.00 m, of what's below it 33.00 m")
+}
+
+test "m measures the least clearance from the mark to the cursor" {
+  screen = screen_after(town(), each("hhmllll", "llmhhhh"))
+  expect screen.contains("Measuring 25.00 m: 90.00 m to 114.99 m · 4 survey points")
+  expect screen.contains(" TIGHT  3.00 m, worst case Full") and screen.contains("over Mast")
+  expect screen_after(town(), "ml" + each("m", "\x1b")).contains("Cursor: 105.00 m")
+}
+
+test "a measurement across a gap isn't clear" {
+  screen = screen_after(town(), "pm\x1b[F")
+  expect screen.contains(" UNSURVEYED  at most 36.90 m, worst case Full")
+  expect screen.contains("Some ground is unsurveyed")
+}
+
+test "measuring the whole route counts each point once, at any zoom" (zooms: Zooms) {
+  screen = screen_after(town(), "0" + "+".repeat(zooms) + "\x1b[Hm\x1b[F")
+  expect screen.contains("Measuring 400.00 m: 0.00 m to 400.00 m · 36 survey points")
+}

@@ -33,6 +33,13 @@ fn place(profile: Profile, reading: Reading) -> Text {
   "over {obstacle(profile, reading)} at {metres(reading.approach.at)}, span {left.name}–{right.name}"
 }
 
+pub fn elevations(profile: Profile, reading: Reading) -> Text {
+  approach = reading.approach
+  floor = profile.line.spans[approach.span].floors[approach.case].level(approach.at)
+  top = profile.survey.edge(reading.point).level(approach.at)
+  "Elevation of the cabin floor {metres(floor)}, of what's below it {metres(top)}"
+}
+
 pub fn stretch_text(stretch: Stretch) -> Text { "{metres(stretch.from)} to {metres(stretch.to)}" }
 
 pub fn verdict_line(profile: Profile, found: Assessment) -> List<Run> {
