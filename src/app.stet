@@ -19,6 +19,8 @@ pub type Direction = forward | backward
 // What the last jump came to: a finding, by its position in the list, or none of that kind.
 pub type Arrival = found(Size) | none_of(Kind)
 
+pub type Dialog = help | findings(selected: Size)
+
 // At this scale a house is a few columns wide, and a span or two fits on the screen.
 const first_scale = 5_000
 
@@ -29,6 +31,7 @@ pub type App {
   zoom: Scale? = first_scale,
   pub readonly arrival: Arrival? = none,
   pub readonly mark: Stretch? = none,
+  pub dialog: Dialog? = none,
 } where route.has(cursor)
 
 // It starts where the cabins come closest to something.
@@ -122,3 +125,8 @@ pub fn App.zoom_in(edit self, width: Width) { @zoom = viewport.finer(@scale(widt
 pub fn App.zoom_out(edit self, width: Width) { @zoom = viewport.coarser(@scale(width)) }
 
 pub fn App.zoom_to_fit(edit self) { @zoom = none }
+
+// The list opens at the first finding that's not behind the cursor.
+pub fn App.open_findings(edit self, review: Review) {
+  @dialog = :findings(review.findings.partition_point(finding => finding.at < @cursor))
+}

@@ -4,6 +4,7 @@ import extra/tui { Frame, Run, Style }
 import ./app { App, Review }
 import ./chart
 import ./columns { gather }
+import ./dialogs
 import ./findings { Kind }
 import ./profile { Assessment }
 import ./strips
@@ -13,6 +14,7 @@ import ./wording { muted }
 
 const min_columns = 40
 const min_rows = 18
+const hints = "? help  q quit  ←→ pan  ↑↓ zoom  n tight  u uplift  g gap  m measure  f list"
 
 pub fn show(review: Review, edit app: App) {
   if ui.is_pressed(:char('q')) { ui.quit() }
@@ -28,10 +30,14 @@ pub fn show(review: Review, edit app: App) {
       app.toggle_mark(width)
     }
 
+    if ui.is_pressed(:char('f')) { app.open_findings(review) }
+    if ui.is_pressed(:char('?')) { app.dialog = :help }
+
     heading(review)
     side_view(review, app, width)
     readout(review, app, width)
-    ui.label("←→ pan  ↑↓ zoom  n tight  u uplift  g gap  m measure  q quit", style: muted)
+    ui.label(hints, style: muted)
+    dialogs.show(review, edit app)
   })
 }
 

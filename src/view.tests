@@ -2,6 +2,7 @@
 import ./fixtures { plain, pylons, roof, sagging, two_spans }
 import ./line { Line }
 import ./profile { Profile }
+import ./rope { LoadCase, Pylon }
 import ./survey { GroundPoint, Roof, Survey }
 import ./units { Stretch }
 
@@ -146,4 +147,41 @@ test "a measurement across a gap isn't clear" {
 test "measuring the whole route counts each point once, at any zoom" (zooms: Zooms) {
   screen = screen_after(town(), "0" + "+".repeat(zooms) + "\x1b[Hm\x1b[F")
   expect screen.contains("Measuring 400.00 m: 0.00 m to 400.00 m · 36 survey points")
+}
+
+test "f lists the findings, and Enter goes to one" {
+  screen = screen_after(town(), "f")
+  expect screen.contains("100.00 m  3.00 m, worst case Full, over Mast")
+  expect screen.contains("290.00 m  80.00 m unsurveyed")
+  expect screen_after(town(), "f\x1b[B\r").contains("Cursor: 290.00 m")
+  expect screen_after(town(), "\x1b[Ff\r").contains("Cursor: 290.00 m")
+  expect screen_after(two_spans(plain(0, 400), []), "f\r").contains("No tight spots")
+}
+
+test "? shows the help, and it closes again" {
+  expect screen_after(town(), "?").contains("Keys and symbols")
+  expect not screen_after(town(), each("??", "?\x1b")).contains("Keys and symbols")
+}
+
+type Side = Int where 1 <= it <= 130
+
+test "no design, keys or window size makes it panic" (
+  first: Pylon,
+  second: Pylon,
+  case: LoadCase,
+  points: List<GroundPoint>,
+  roofs: List<Roof>,
+  size: (Side, Side),
+  choices: List<u8>,
+) {
+  if first.at == second.at { return }
+  line = Line([first, second].sorted_by(pylon => pylon.at), [case]) catch _ { return }
+  review = Review(Profile(line, Survey(points, roofs, 25_000), 5_000))
+  var app = App(review), session = ui.Session.new(size)
+  for choice in [0] + choices.first_items(15) {
+    _ = session.render((edit provider) => with ui.View = edit provider { show(review, edit app) })
+    events = session.active_events()
+    session.send_event(events[choice % events.size])
+    expect review.profile.line.extent().contains(app.selection(max(size.0 - chart.gutter, 1)))
+  }
 }

@@ -1,0 +1,70 @@
+// The list of findings and the help, which open over the side view.
+import extra/term_ui as ui
+import ./app { App, Review }
+import ./units { metres }
+import ./wording { muted }
+
+const help = """
+  ← →  h l     move the cursor a column
+  PgUp PgDn    move it half a screen (also H and L)
+  Home End     go to a station
+  ↑ ↓  + -     zoom in and out, and 0 fits the whole route
+  n u g p      next tight spot, uplift, gap or pylon
+  N U G P      the same, backward
+  c            go to the closest place of all
+  f            list all of the findings
+  m            start or stop measuring from the cursor
+  q            quit
+
+  ⣿⣿⣿          the band of cabin floors, in all cases
+  ▲  ▬         a roof that's narrower than a column, or wider
+  ─  !  X      clear, too tight, or the cabins would strike
+  ?  \u{2571}\u{2571}\u{2571}       unsurveyed
+  ↑            the rope would pull upward on this pylon
+  """
+
+pub fn show(review: Review, edit app: App) {
+  match app.dialog {
+    some(:help) => help_dialog(edit app)
+    some(:findings(selected)) => findings_dialog(review, edit app, selected)
+    none => {}
+  }
+}
+
+fn help_dialog(edit app: App) {
+  ui.dialog("help", "Keys and symbols (Esc closes this)", width: :at_most(64), () => {
+    ui.text(help)
+    close_keys(edit app, '?')
+  })
+}
+
+fn findings_dialog(review: Review, edit app: App, selected: Size) {
+  ui.dialog("findings", "Findings", width: :percent(96), height: :percent(80), () => {
+    findings = review.findings
+    if findings.is_empty() {
+      ui.label("No tight spots, no uplift and no gaps in the survey.")
+    }
+
+    chosen = ui.list("findings", findings.size, selected, index => {
+      finding = findings[index]
+      text = "{metres(finding.at).pad_start(12)}  {wording.finding_text(review.profile, finding)}"
+      ui.text(text, style: wording.finding_style(finding))
+    })
+
+    app.dialog = :findings(chosen)
+    ui.label("↑↓ choose  Enter go there  Esc close", style: muted)
+
+    if not findings.is_empty() and ui.is_pressed(:enter) {
+      app.go_to_finding(review, chosen)
+      app.dialog = none
+    }
+
+    close_keys(edit app, 'f')
+  })
+}
+
+// The key that opened a dialog closes it too.
+fn close_keys(edit app: App, opener: Char) {
+  if ui.is_pressed(:escape) or ui.is_pressed(:char(opener)) { app.dialog = none }
+  if ui.is_pressed(:char('q')) { ui.quit() }
+}
