@@ -131,6 +131,7 @@ pub fn Line.closest(self, edge: Edge, within: Stretch) -> Approach? {
   claim if result is some(found) { @gives(edge, within, found) }
   claim @stays_above(edge, within, result?.clearance)
 
+  if edge.extent.overlap(within) is none { return none }
   var closest: Approach? = none
   for index in 0..@spans.size {
     invariant if closest is some(found) { @gives(edge, within, found) }

@@ -78,9 +78,10 @@ fn heading(review: Review) {
   ui.label(Kind.all.map(kind => review.count(kind).with_noun(kind.noun, kind.plural)).join(" · "))
 
   tally = review.tally
+  (passing, failing) = (tally.passing.with_commas(), tally.failing.with_commas())
   points = review.profile.survey.size().with_noun("survey point", "survey points")
   ui.label(
-    "{points}: {tally.passing} pass, {tally.failing} too close, {tally.off_line} beyond the stations",
+    "{points}: {passing} pass, {failing} too close, {tally.off_line.with_commas()} beyond the stations",
     style: muted,
   )
 }

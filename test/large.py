@@ -1,0 +1,54 @@
+#!/usr/bin/env python3
+"""Opens a 100 km line with a million ground points in the built program, and finds its one wire."""
+import fcntl, math, os, pty, select, struct, subprocess, termios, time
+
+
+def ground(x):
+    return 3600 + 300 * math.sin(x / 5000)
+
+
+def write(name, header, rows):
+    with open(f"large/{name}.csv", "w") as file:
+        file.write(header + "\n")
+        file.writelines(row + "\n" for row in rows)
+
+
+os.mkdir("large")
+write("ground", "distance_m,elevation_m", (f"{i / 10},{ground(i / 10):.3f}" for i in range(1_000_001)))
+roofs = [f"House {x},{x},{x + 8},{ground(x) + 6:.2f}" for x in range(0, 99_990)]
+roofs.append(f"Lone wire,61234.567,61234.567,{ground(61234.567) + 60:.2f}")
+write("roofs", "name,from_m,to_m,elevation_m", roofs)
+write("pylons", "name,distance_m,rope_elevation_m", (f"P{x},{x},{ground(x) + 45:.2f}" for x in range(0, 100_001, 250)))
+write(
+    "cases",
+    "name,tension_kn,rope_kg_per_m,cabin_kg,spacing_m,drop_m",
+    (f"Load {n},{500 - 20 * n},11,{800 + 100 * n},60,4" for n in range(8)),
+)
+
+terminal, child_end = pty.openpty()
+fcntl.ioctl(terminal, termios.TIOCSWINSZ, struct.pack("HHHH", 50, 200, 0, 0))
+child = subprocess.Popen([os.environ["PROGRAM"], "large"], stdin=child_end, stdout=child_end)
+
+
+def press(keys, *expected):
+    """Types the keys and waits for the texts. Ctrl-L has the whole screen sent again."""
+    start, output = time.monotonic(), b""
+    os.write(terminal, keys.encode() + (b"\x0c" if keys else b""))
+    while not all(text.encode() in output for text in expected):
+        assert select.select([terminal], [], [], 120)[0], f"no {expected} in {output[-2000:]}"
+        output += os.read(terminal, 1 << 16)
+    print(f"{keys!r}: {time.monotonic() - start:.2f} s")
+
+
+try:
+    press("", "1,099,991 pass, 1 too close, 0 beyond", "worst case Load 7", "over Lone wire at 61,234.56 m")
+    press("\x1b[H", "Cursor: 0.00 m to 4.99 m")
+    press("0", "Cursor: 0.00 m to 518.13 m")
+    press("n", "1 of 1:", "over Lone wire")
+    press("\x1b[Hm\x1b[F", "Measuring 100,000.00 m", "1,099,992 survey points")
+    os.write(terminal, b"q")
+    while child.poll() is None and select.select([terminal], [], [], 1)[0]:
+        os.read(terminal, 1 << 16)
+    assert child.wait(60) == 0
+finally:
+    child.kill()
