@@ -23,7 +23,10 @@ spec fn is_hung(span: Span, left: Pylon, right: Pylon, cases: [LoadCase]) -> Boo
     and span.floors.size == cases.size
     and every case in 0..cases.size {
       floor = span.floors[case]
-      floor.start == left.rope and floor.end == right.rope and floor.drop == cases[case].drop
+      floor.start == left.rope
+        and floor.end == right.rope
+        and floor.drop == cases[case].drop
+        and cases[case].sag(left, right) == floor.sag
     }
 }
 
@@ -33,6 +36,7 @@ pub data TooSlack { case: Text, pylon: Text }
 // The pylons have to be in order. The first and the last are the stations.
 pub fn Line.new(take pylons: List<Pylon>, take cases: List<LoadCase>) -> Line {
   require pylons.size >= 2, cases.size >= 1
+  claim if succeeds { result.pylons == old pylons and result.cases == old cases }
 
   var spans = List<Span>()
   for i in 0..pylons.size - 1 {
