@@ -43,6 +43,7 @@ test "zooming keeps the cursor's place" {
 test "unsurveyed ground has no clearance" {
   screen = screen_after(town(), "L")
   expect screen.contains(" UNSURVEYED  The clearance here isn't known.")
+  expect screen.contains("its points are over 25.00 m apart")
   expect not screen.contains("CLEAR")
 }
 

@@ -53,7 +53,11 @@ pub fn verdict_line(profile: Profile, found: Assessment) -> List<Run> {
 }
 
 pub fn place_line(profile: Profile, found: Assessment) -> Text {
-  closest = found.closest else return "Nothing was surveyed here."
+  closest = found.closest else {
+    step = metres(profile.survey.max_gap)
+    return "The survey stops here, or its points are over {step} apart (--max-gap)."
+  }
+
   if found.is_surveyed { return place(profile, closest) }
   "Some ground is unsurveyed. Closest known: {place(profile, closest)}"
 }
