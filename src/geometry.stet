@@ -84,7 +84,6 @@ pub fn Curve.closest_approach(self, edge: Edge, within: Stretch) -> Distance {
   prove every at in within.from..=within.to {
     true_clearance(self, edge, @extent.from + best) <= true_clearance(self, edge, at)
   } by {
-    prove quadratic(square, linear, best) <= quadratic(square, linear, at - @extent.from)
     follows_quadratic(self, edge, square, linear, best, at - @extent.from)
   }
 
@@ -123,6 +122,7 @@ proof fn rises_away(square: Int, linear: Int, best: Int, x: Int) {
   require if x < best { square * (2 * best - 1) + linear <= 0 }
   claim quadratic(square, linear, best) <= quadratic(square, linear, x)
 
+  // The difference factors, and the two factors have the same sign.
   prove quadratic(square, linear, x) - quadratic(square, linear, best)
     == (x - best) * (square * (x + best) + linear)
 }

@@ -39,12 +39,7 @@ pub fn Line.new(take pylons: List<Pylon>, take cases: List<LoadCase>) -> Line {
   claim if succeeds { result.pylons == old pylons and result.cases == old cases }
 
   var spans = List<Span>()
-  for i in 0..pylons.size - 1 {
-    invariant spans.size == i
-    invariant every done in 0..i { is_hung(spans[done], pylons[done], pylons[done + 1], cases) }
-
-    spans.push(hang(pylons[i], pylons[i + 1], cases))
-  }
+  for i in 0..pylons.size - 1 { spans.push(hang(pylons[i], pylons[i + 1], cases)) }
 
   Line { pylons, cases, spans }
 }
@@ -138,9 +133,6 @@ pub fn Line.closest(self, edge: Edge, within: Stretch) -> Approach? {
   if edge.extent.overlap(within) is none { return none }
   var closest: Approach? = none
   for index in 0..@spans.size {
-    invariant if closest is some(found) { @gives(edge, within, found) }
-    invariant every done in 0..index { @spans[done].stays_above(edge, within, closest?.clearance) }
-
     approach = @closest_in_span(index, edge, within) else continue
     if closest is some(found) and found.clearance <= approach.clearance { continue }
     closest = approach

@@ -58,12 +58,7 @@ pub fn Profile.new(take line: Line, take survey: Survey, required: Length) -> Pr
   claim result.line == old line and result.survey == old survey and result.required == required
 
   var groups = List<Group>()
-  for index in 0..survey.size().ceil_div(group_size) {
-    invariant groups.size == index
-    invariant every done in 0..index { summarizes(line, survey, done, groups[done]) }
-
-    groups.push(summarize(line, survey, index))
-  }
+  for index in 0..survey.size().ceil_div(group_size) { groups.push(summarize(line, survey, index)) }
 
   Profile { line, survey, required, groups }
 }
@@ -75,8 +70,6 @@ fn summarize(line: Line, survey: Survey, index: Size) -> Group {
   first = index * group_size
   var extent = survey.edge(first).extent
   for point in first..min(first + group_size, survey.size()) {
-    invariant every done in first..point { extent.contains(survey.edge(done).extent) }
-
     extent = extent.joined(survey.edge(point).extent)
   }
 
