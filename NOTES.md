@@ -17,3 +17,22 @@ The spec doesn't settle these. Each has the answer that the program uses today.
 5. A real cabin never hangs lower than the band, and rounding never adds clearance.
 6. Every pylon where the rope would pull upward, in any case, is flagged, and I can jump to it and to every tight spot.
 7. A row that can't be read stops the program with its file and line. It's never skipped.
+
+## Other rules
+- A span's parabola is the shallowest that no moving cabin dips below. It may overstate the sag by up to half of what one cabin adds.
+- A pylon's load is the least that it gets as the cabins go by. To check a rope with no cabins on it, supply a case whose `cabin_kg` is 0.
+- Numbers are rounded to the nearest thousandth of their unit as they're read. Lengths on the screen are rounded down to a centimetre.
+- Distances have to be within 100 km of zero, and elevations within 9,000 m, so a no-data value of -9999 is refused. A case that sags by more than 100 km is refused too.
+- A roof that's below all of the surveyed ground under it is refused, since its height was probably given in place of its elevation.
+- All four files have to exist, though ground.csv and roofs.csv may have only a header. Pylons and cases need names, and no two cases may share one.
+- Exactly the required clearance is clear. Less than zero is a strike.
+- If cases tie to the millimetre, the first in the file is named.
+- A survey point is a ground row that has an elevation, or a roof. In a column or a measurement, a roof is counted where it starts.
+- In the heading, a ground point is judged where it stands, and a roof by its worst part. So the ground can be tight between two points that pass.
+- Roofs and lone ground points in an unsurveyed stretch are still checked. The stretch's clearance is then given as "at most", and it may be tight, but not clear.
+- Each roof with too little clearance is a tight spot, and so is each unbroken run of such ground.
+- Clearance is checked right up to the stations, so a platform at street level shows as tight. Nothing beyond them is checked or drawn.
+- A measurement takes in whole columns at both ends.
+- Jumps between findings go round from the last to the first. Jumps between pylons stop at the stations.
+- The window has to be at least 40 columns by 18 rows.
+- The exit code is 1 for a file that's refused or no terminal, 2 for a wrong option, and 130 after Ctrl-C.
