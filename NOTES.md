@@ -14,7 +14,7 @@ The spec doesn't settle these. Each has the answer that the program uses today.
 2. No obstacle is missed, however narrow it is and however far I zoom out. It's checked, and it's marked on the screen.
 3. Every survey point is counted exactly once, even at a pylon or on the edge between two screen cells.
 4. A stretch that nobody surveyed is never shown as clear.
-5. A real cabin never hangs lower than the band, and rounding never adds clearance.
+5. A real cabin never hangs lower than the band, and a clearance is never rounded up.
 6. Every pylon where the rope would pull upward, in any case, is flagged, and I can jump to it and to every tight spot.
 7. A row that can't be read stops the program with its file and line. It's never skipped.
 

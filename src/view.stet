@@ -73,7 +73,7 @@ fn heading(review: Review) {
   }
 
   needed = Run { text: " · needs {metres(review.profile.required)}" }
-  ui.styled_text([Run { text: closest, style: Style { bold: true } }, needed], wraps: false)
+  line_with_case([Run { text: closest, style: Style { bold: true } }, needed])
 
   ui.label(Kind.all.map(kind => review.count(kind).with_noun(kind.noun, kind.plural)).join(" · "))
 
@@ -85,6 +85,9 @@ fn heading(review: Review) {
     style: muted,
   )
 }
+
+// A line that names a case may take a second row, so that a narrow window doesn't cut the name off.
+fn line_with_case(runs: [Run]) { ui.column(height: :at_most(2), () => ui.styled_text(runs)) }
 
 fn side_view(review: Review, app: App, width: Width) {
   view = app.viewport(width)
@@ -106,7 +109,7 @@ fn readout(review: Review, app: App, width: Width) {
   selection = app.selection(width)
   found = review.profile.assess(selection)
   points = review.profile.survey.count_in(selection).with_noun("survey point", "survey points")
-  ui.styled_text(wording.verdict_line(review.profile, found), wraps: false)
+  line_with_case(wording.verdict_line(review.profile, found))
   ui.label(wording.place_line(review.profile, found))
   if app.mark is none {
     ui.label("Cursor: {wording.stretch_text(selection)} · {points}", style: muted)

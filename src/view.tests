@@ -186,3 +186,9 @@ test "no design, keys or window size makes it panic" (
     expect review.profile.line.extent().contains(app.selection(max(size.0 - chart.gutter, 1)))
   }
 }
+
+test "the smallest window still names the case" {
+  line = Line(pylons([(0, 50), (200, 50)]), [sagging("Full cabins on a hot afternoon", 10)])
+  screen = screen_after(Profile(line, Survey(plain(0, 200), [], 25_000), 5_000), "", (40, 18))
+  expect screen.count("afternoon") == 2 and screen.contains("? help")
+}
