@@ -66,9 +66,7 @@ fn read_roofs(text: Str, ground: Survey) -> List<Roof> {
     (extent, top) = (Stretch { from, to }, level("elevation_m", row.elevation_m))
 
     // A height above the street, given by mistake, would bury the roof and make it look harmless.
-    if ground.is_surveyed(extent)
-        and ground.ground_levels(extent) is some(below)
-        and top < below.low {
+    if ground.ground_levels(extent) is some(below) and top < below.low {
       problem = "the roof is below the ground, which is at {metres(below.low)}"
       fail BadRow { problem }
     }

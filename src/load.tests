@@ -69,6 +69,19 @@ test "a bad roof is refused" {
   expect refusal(Files { ..good, roofs }) == "roofs.csv: {problem}"
 }
 
+test "a buried roof is refused even if part of it is over unsurveyed ground" {
+  // The survey runs from 0 m to 40 m, with a gap from 20 m to 30 m.
+  (extent, lowest) =
+    each(("30,41", "3,602.12"), ("-1,10", "3,600.00"), ("20,25", "3,601.50"), ("0,40", "3,600.00"))
+  expect refusal(Files { ..good, roofs: "{roofs_header}Tower,{extent},28" })
+    == "roofs.csv: line 2: the roof is below the ground, which is at {lowest} m"
+}
+
+test "a roof is kept if it's level with some ground, or has none under it" {
+  row = each("30,41,3602.123", "21,29,28", "41,50,28")
+  expect refusal(Files { ..good, roofs: "{roofs_header}Tower,{row}" }) == "accepted"
+}
+
 test "there may be no roofs, and one may be cut into the hillside" {
   expect refusal(Files { ..good, roofs: roofs_header }) == "accepted"
   expect refusal(Files { ..good, roofs: "{roofs_header}Shop,0,20,3601" }) == "accepted"
