@@ -32,6 +32,7 @@ The spec doesn't settle these. Each has the answer that the program uses today.
 - Roofs and lone ground points in an unsurveyed stretch are still checked. The stretch's clearance is then given as "at most", and it may be tight, but not clear.
 - Each roof with too little clearance is a tight spot, and so is each unbroken run of such ground.
 - Clearance is checked right up to the stations, so a platform at street level shows as tight. Nothing beyond them is checked or drawn.
+- A pylon with uplift always has ↑ above it in the picture, even if there's no room for its name. The `route` strip has ↑ only where it would otherwise show clear, so that it hides no tight spot or gap.
 - A measurement takes in whole columns at both ends.
 - Jumps between findings go round from the last to the first. Jumps between pylons stop at the stations.
 - The window has to be at least 40 columns by 18 rows.

@@ -2,6 +2,7 @@
 // braille dots, which are two across and four down in each cell.
 import extra/tui { Frame, Style }
 import ./columns { Column, sweep }
+import ./line { Line }
 import ./profile { Profile }
 import ./units { Distance, Levels, Stretch }
 import ./viewport { Viewport }
@@ -57,7 +58,7 @@ pub fn draw(
   columns: [Column],
   cursor: Distance,
 ) {
-  ruler = Ruler.fitting(levels_in_view(profile, view, columns), frame.rows)
+  ruler = Ruler.fitting(levels_in(profile, columns), frame.rows)
   draw_elevations(edit frame, ruler)
   for index, column in columns {
     if index == view.column_of(cursor) {
@@ -74,10 +75,14 @@ pub fn draw(
     draw_band(edit frame, ruler, profile, index, column)
     draw_roof_tops(edit frame, ruler, index, column)
   }
+
+  draw_labels(edit frame, ruler, profile, view, columns)
 }
 
-fn levels_in_view(profile: Profile, view: Viewport, columns: [Column]) -> Levels {
-  swept = sweep(profile, view.extent()) else panic("the view is between the stations")
+// Returns the elevations of all that's drawn in a run of columns.
+fn levels_in(profile: Profile, columns: [Column]) -> Levels {
+  extent = columns[0].cell.joined(columns[columns.size - 1].cell)
+  swept = sweep(profile, extent) else panic("the view is between the stations")
   var levels = swept.floors.joined(swept.rope)
   for column in columns {
     levels = levels.joined(column.ground)
@@ -134,7 +139,6 @@ fn draw_roof_tops(edit frame: Frame, ruler: Ruler, index: Int, column: Column) {
   ruler.put(edit frame, index, ruler.row(top), if is_tall { "┃" } else { "╻" }, style)
 }
 
-// A name goes above the rope, and is left out if it would run into the one before.
 fn draw_pylons(
   edit frame: Frame,
   ruler: Ruler,
@@ -142,24 +146,66 @@ fn draw_pylons(
   view: Viewport,
   columns: [Column],
 ) {
-  var free_from = 0
   for number, pylon in profile.line.pylons {
     index = view.column_of(pylon.at)
     column = columns.get(index) else continue
-    is_lifted = profile.line.is_lifted(number)
-    style = if is_lifted { wording.uplift_style } else { Style {} }
-    top = ruler.row(pylon.rope)
+    style = if profile.line.is_lifted(number) { wording.uplift_style } else { Style {} }
     foot = if column.ground is some(levels) { ruler.row(levels.high) + 1 } else { 0 }
-    for row in foot..=top { ruler.put(edit frame, index, row, "║", style) }
+    for row in foot..=ruler.row(pylon.rope) { ruler.put(edit frame, index, row, "║", style) }
+  }
+}
 
-    label = if is_lifted { "↑{pylon.name}" } else { pylon.name }
-    size = tui.display_width(label)
-    start = max(min(index - size / 2, frame.columns - gutter - size), 0)
-    if start < free_from { continue }
-    below = view.cell(min(start, index)).joined(view.cell(min(start + size, view.columns - 1)))
-    swept = sweep(profile, below) else panic("the view is between the stations")
-    ruler.put(edit frame, start, max(top, ruler.row(swept.rope.high)) + 1, label, style)
-    free_from = start + size + 1
+// Text above a pylon, from the column `start`.
+data Label { start: Int, text: Text, style: Style }
+
+fn Label.end(self) -> Int { @start + tui.display_width(@text) }
+
+// A name is centred, unless it goes with an arrow, which has to be in the pylon's own column. It's
+// none if the name doesn't fit on either side of that.
+fn name_label(name: Str, index: Int, is_lifted: Bool, width: Int) -> Label? {
+  size = tui.display_width(name)
+  if not is_lifted {
+    return Label { start: max(min(index - size / 2, width - size), 0), text: name, style: Style {} }
+  }
+
+  style = wording.uplift_style
+  if index + size < width { return Label { start: index, text: "↑{name}", style } }
+  if size <= index { Label { start: index - size, text: "{name}↑", style } } else { none }
+}
+
+// A name is left out if it would run into the one before, or into another pylon's arrow. An arrow
+// is never left out.
+fn labels(line: Line, view: Viewport, width: Int) -> List<Label> {
+  arrows = line.lifted_pylons().map(number => view.column_of(line.pylons[number].at))
+  var placed = List<Label>(), free_from = 0
+  for number, pylon in line.pylons {
+    index = view.column_of(pylon.at)
+    if not 0 <= index < view.columns { continue }
+    is_lifted = line.is_lifted(number)
+    if name_label(pylon.name, index, is_lifted, width) is some(label)
+        and label.start >= free_from
+        and arrows.count(arrow => label.start - 1 <= arrow <= label.end()) == Int(is_lifted) {
+      free_from = label.end() + 1
+      placed.push(label)
+    } else if is_lifted {
+      placed.push(Label { start: index, text: "↑", style: wording.uplift_style })
+    }
+  }
+
+  placed
+}
+
+// A label goes above all else in its columns, so that neither hides the other.
+fn draw_labels(
+  edit frame: Frame,
+  ruler: Ruler,
+  profile: Profile,
+  view: Viewport,
+  columns: [Column],
+) {
+  for label in labels(profile.line, view, frame.columns - gutter) {
+    below = levels_in(profile, columns[label.start..min(label.end() + 1, columns.size)])
+    ruler.put(edit frame, label.start, ruler.row(below.high) + 1, label.text, label.style)
   }
 }
 

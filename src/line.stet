@@ -163,3 +163,13 @@ pub fn Line.least_load(self, pylon: Size) -> PylonLoad? {
 pub fn Line.is_lifted(self, pylon: Size) -> Bool {
   @least_load(pylon) is some(load) and load.is_uplift()
 }
+
+// Returns the numbers of the pylons with uplift.
+pub fn Line.lifted_pylons(self) -> List<Size> {
+  var lifted = List<Size>()
+  for number in 0..@pylons.size {
+    if @is_lifted(number) { lifted.push(number) }
+  }
+
+  lifted
+}

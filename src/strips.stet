@@ -49,11 +49,8 @@ fn draw_distances(edit frame: Frame, row: Int, view: Viewport) {
 
 // The part that's in view is in reverse video.
 fn draw_overview(edit frame: Frame, row: Int, profile: Profile, view: Viewport, whole: Viewport) {
-  var lifted = Set<Int>()
-  for number, pylon in profile.line.pylons {
-    if profile.line.is_lifted(number) { lifted.add(whole.column_of(pylon.at)) }
-  }
-
+  line = profile.line
+  lifted = Set.of(line.lifted_pylons().map(number => whole.column_of(line.pylons[number].at)))
   for index in 0..whole.columns {
     cell = whole.cell(index)
     verdict = profile.assess(cell).verdict

@@ -113,6 +113,44 @@ test "u goes to a pylon that's pulled upward, and names the case" {
   expect strip(screen, "route").count("↑") == 1
 }
 
+// Returns the columns of the picture that have an arrow.
+fn arrows_in_picture(screen: Str) -> List<Int> {
+  var arrows = List<Int>()
+  for line in screen.lines().filter(line => line.contains("│") or line.contains("┤")) {
+    for index, symbol in line.char_list() {
+      if symbol == '↑' { arrows.push_unique(index - chart.gutter) }
+    }
+  }
+
+  arrows.sorted()
+}
+
+test "a pylon with uplift has its arrow when its name is crowded out, over unsurveyed ground" {
+  var towers = pylons([(0, 3700), (195, 3650), (200, 3640), (400, 3700)])
+  towers[1].name = "Tower four"
+  case = LoadCase {
+    name: "Full",
+    tension_newtons: 400_000,
+    rope_grams_per_metre: 11_000,
+    cabin_grams: 1_600_000,
+    spacing: 60_000,
+    drop: 4_000,
+  }
+
+  screen =
+    screen_after(Profile(Line(towers, [case]), Survey([], [], 25_000), 5_000), "0", (100, 24))
+  expect screen.contains("1 pylon with uplift")
+  expect arrows_in_picture(screen) == [46]
+}
+
+test "a name with no room to the right of its arrow goes to the left" {
+  var towers = pylons([(0, 80), (390, 50), (400, 80)])
+  towers[1].name = "Last tower"
+  line = Line(towers, [sagging("Taut", 1)])
+  screen = screen_after(Profile(line, Survey([], [], 25_000), 5_000), "0", (47, 24))
+  expect screen.contains("Last tower↑") and arrows_in_picture(screen) == [38]
+}
+
 test "g goes to a gap" {
   expect screen_after(town(), "g").contains("1 of 1: 80.00 m unsurveyed, from 250.00 m to 330.00 m")
 }
