@@ -94,3 +94,63 @@ test "the least load is the least that moving cabins give" (
   found = with_cabins(spacing).least_load(pylon(-behind, 0), pylon(0, 0), pylon(ahead, 0))
   expect (found - least).abs() < 0.001
 }
+
+test "a pylon between a short, steep span and a long, gentle one is pressed down" {
+  // The rope arrives at a slope of 3 in 5 and leaves at 5 in 13, and 100 m + 260 m of it is
+  // carried.
+  load = bare.least_load(pylon(0, 0), pylon(80, 60), pylon(320, 160))
+  expect load.round() == 21_538.0 + 17_652.0
+}
+
+// The sides of a right triangle, so that a span's chord is a whole number of metres.
+table Slope  | run: Int | rise: Int | chord: Int {
+  level      | 20       | 0         | 20
+  gentle_up  | 24       | 7         | 25
+  up         | 12       | 5         | 13
+  steep_up   | 3        | 4         | 5
+  down       | 15       | -8        | 17
+  steep_down | 4        | -3        | 5
+}
+
+type Times = Int where 1 <= it <= 24
+type Kilonewtons = Int where 20 <= it <= 2_000
+type Kilograms = Int where 0 <= it <= 5_000
+
+test "on any slopes, the least load is the least that moving cabins give" (
+  slopes: (Slope, Slope),
+  times: (Times, Times),
+  spacing: SpacingMetres,
+  tension: Kilonewtons,
+  rope_kg: Percent,
+  cabin_kg: Kilograms,
+) {
+  before = pylon(-slopes.0.run * times.0, -slopes.0.rise * times.0)
+  after = pylon(slopes.1.run * times.1, slopes.1.rise * times.1)
+  (behind, ahead) = (slopes.0.chord * times.0, slopes.1.chord * times.1)
+
+  // Each span pulls the pylon toward its far end, and hangs half of its own weight on it.
+  var unloaded = F64(rope_kg * (behind + ahead)) * gravity / 2.0
+  for far in [before, after] {
+    unloaded -= F64(tension) * 1000.0 * F64(far.rope).atan2(F64(far.at.abs())).sin()
+  }
+
+  var least = F64.infinity()
+  for shift in 0..spacing {
+    var load = unloaded
+    for cabin in cabin_positions(F64(behind + shift), spacing, F64(behind + ahead)) {
+      share = min(cabin / F64(behind), (F64(behind + ahead) - cabin) / F64(ahead))
+      load += F64(cabin_kg) * gravity * share
+    }
+
+    least = min(least, load)
+  }
+
+  case = LoadCase {
+    ..with_cabins(spacing),
+    tension_newtons: tension * 1000,
+    rope_grams_per_metre: rope_kg * 1000,
+    cabin_grams: cabin_kg * 1000,
+  }
+
+  expect (case.least_load(before, pylon(0, 0), after) - least).abs() < 0.001
+}
