@@ -146,9 +146,24 @@ pub data PylonLoad { newtons: F64, case: Size }
 
 pub fn PylonLoad.is_uplift(self) -> Bool { @newtons < 0.0 }
 
-// It's none at the two stations, which anchor the rope.
+spec fn Line.load_in_case(self, pylon: Int, case: Int) -> F64 {
+  @cases[case].least_load(@pylons[pylon - 1], @pylons[pylon], @pylons[pylon + 1])
+}
+
+// The pylon isn't a station, and some case pulls it upward, however slightly.
+pub spec fn Line.is_pulled_up(self, pylon: Int) -> Bool {
+  0 < pylon < @pylons.size - 1 and any case in 0..@cases.size { @load_in_case(pylon, case) < 0.0 }
+}
+
+// It's none at the two stations, which anchor the rope. A tie goes to the first case.
 pub fn Line.least_load(self, pylon: Size) -> PylonLoad? {
   require pylon < @pylons.size
+  claim (result is none) == (pylon == 0 or pylon == @pylons.size - 1)
+  claim if result is some(load) {
+    load.case < @cases.size
+      and identical(load.newtons, @load_in_case(pylon, load.case))
+      and every case in 0..@cases.size { not (@load_in_case(pylon, case) < load.newtons) }
+  }
 
   if pylon == 0 or pylon == @pylons.size - 1 { return none }
   loads = List.filled_by(@cases.size, case => {
@@ -161,11 +176,19 @@ pub fn Line.least_load(self, pylon: Size) -> PylonLoad? {
 
 // Returns whether the rope would pull upward on this pylon in any case.
 pub fn Line.is_lifted(self, pylon: Size) -> Bool {
+  require pylon < @pylons.size
+  claim result == @is_pulled_up(pylon)
+
   @least_load(pylon) is some(load) and load.is_uplift()
 }
 
 // Returns the numbers of the pylons with uplift.
 pub fn Line.lifted_pylons(self) -> List<Size> {
+  claim every number in result { @is_pulled_up(number) }
+  claim every number in 0..@pylons.size {
+    if @is_pulled_up(number) { result.has(number) }
+  }
+
   var lifted = List<Size>()
   for number in 0..@pylons.size {
     if @is_lifted(number) { lifted.push(number) }

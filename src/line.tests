@@ -30,6 +30,21 @@ test "uplift is found in the one case that has it" {
   expect line.least_load(0) is none and line.least_load(3) is none
 }
 
+test "the slightest pull is uplift, and no load at all isn't" {
+  weightless = LoadCase { ..sagging("weightless", 10), rope_grams_per_metre: 0 }
+  var towers = pylons([(0, 50), (200, 50), (400, 50)])
+  expect Line(towers, [weightless]).lifted_pylons().is_empty()
+  towers[1].rope -= 1
+  expect Line(towers, [weightless]).lifted_pylons() == [1]
+}
+
+test "of cases that tie, the first is named" {
+  cases: List<LoadCase> = [sagging("usual", 5), sagging("slack", 10), sagging("slack again", 10)]
+  line = Line(pylons([(0, 50), (200, 50), (400, 50)]), cases)
+  expect line.closest(Edge.flat(stretch(0, 400), 0), line.extent())?.case == 1
+  expect line.least_load(1)?.case == 0
+}
+
 test "a case with no tension to speak of is refused" {
   limp = LoadCase { ..sagging("limp", 1), tension_newtons: 1 }
   expect Line(pylons([(0, 50), (200, 50)]), [limp]) fails TooSlack { case: "limp", pylon: "P1" }
