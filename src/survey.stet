@@ -29,6 +29,9 @@ pub fn Survey.new(
   claim is_permutation(result.ground, old ground) and is_permutation(result.roofs, old roofs)
   claim result.max_gap == max_gap
 
+  // Ground that's in order stays so, since a wall's top and foot mustn't change places.
+  claim if (old ground).sorted((a, b) => a.at < b.at) { result.ground == old ground }
+
   ground.sort_by(point => point.at)
   roofs.sort_by(roof => roof.extent.from)
   Survey { ground, roofs, max_gap }
@@ -61,8 +64,12 @@ pub fn Survey.edge(self, point: Size) -> Edge {
     next = @ground[point + 1]
     if next.at > @ground[point].at and @covers(Stretch { from: @ground[point].at, to: next.at }) {
       result.extent.to == next.at and result.end == next.level
+    } else {
+      result.extent.to == result.extent.from
     }
   }
+
+  claim if point + 1 == @ground.size { result.extent.to == result.extent.from }
 
   if @roof(point) is some(roof) { return Edge.flat(roof.extent, roof.top) }
   here = @ground[point]
@@ -125,10 +132,44 @@ pub fn Survey.is_surveyed(self, stretch: Stretch) -> Bool {
   true
 }
 
+// The ground is known all the way from `at` to the next millimetre.
+pub spec fn Survey.knows_step(self, at: Int) -> Bool {
+  any i in 1..@ground.size {
+    (left, right) = (@ground[i - 1].at, @ground[i].at)
+    left <= at < right and right - left <= @max_gap and not @ground[i].follows_break
+  }
+}
+
+// The gaps take in every unsurveyed millimetre of `within`, and no others.
+pub spec fn Survey.has_gaps(self, within: Stretch, gaps: [Stretch]) -> Bool {
+  (every gap in gaps {
+    within.contains(gap)
+      and gap.from < gap.to
+      and every at in gap.from..gap.to { not @knows_step(at) }
+  })
+    and every at in within.from..within.to {
+      @knows_step(at) or any gap in gaps { gap.from <= at < gap.to }
+    }
+}
+
 // Returns the unsurveyed parts of `within`, in order. A lone point doesn't divide one.
 pub fn Survey.gaps(self, within: Stretch) -> List<Stretch> {
+  claim @has_gaps(within, result)
+  claim every i in 1..result.size { result[i - 1].to < result[i].from }
+
   var gaps = List<Stretch>(), known_until = within.from
   for point in 0..@ground.size {
+    invariant within.from <= known_until <= within.to
+    invariant known_until == within.from
+      or (point < @ground.size and known_until <= @ground[point].at)
+      or point == @ground.size
+    invariant @has_gaps(Stretch { from: within.from, to: known_until }, gaps)
+    invariant every gap in gaps { gap.to < known_until }
+    invariant every i in 1..gaps.size { gaps[i - 1].to < gaps[i].from }
+    invariant every at in known_until..within.to {
+      if point == @ground.size or at < @ground[point].at { not @knows_step(at) }
+    }
+
     known = @edge(point).extent.overlap(within) else continue
     if known.length() == 0 { continue }
     if known_until < known.from { gaps.push(Stretch { from: known_until, to: known.from }) }
@@ -137,6 +178,32 @@ pub fn Survey.gaps(self, within: Stretch) -> List<Stretch> {
 
   if known_until < within.to { gaps.push(Stretch { from: known_until, to: within.to }) }
   gaps
+}
+
+// The list of gaps and the verdicts agree on what's surveyed.
+pub proof fn steps_make_up_a_stretch(survey: Survey, stretch: Stretch) {
+  require stretch.from < stretch.to
+  claim survey.covers(stretch) == every at in stretch.from..stretch.to { survey.knows_step(at) }
+
+  prove every at in stretch.from..stretch.to {
+    if survey.covers(stretch) { survey.knows_step(at) }
+  } by {
+    spec next = survey.ground.partition_point(point => point.at <= at)
+    prove survey.ground[next - 1].at <= at < survey.ground[next].at
+  }
+
+  if every at in stretch.from..stretch.to { survey.knows_step(at) } {
+    prove survey.knows_step(stretch.from) and survey.knows_step(stretch.to - 1)
+    prove every i in 1..survey.ground.size {
+      (left, right) = (survey.ground[i - 1].at, survey.ground[i].at)
+      if left < right and left < stretch.to and stretch.from < right {
+        right - left <= survey.max_gap and not survey.ground[i].follows_break
+      }
+    } by {
+      spec at = max(survey.ground[i - 1].at, stretch.from)
+      prove if at < stretch.to { survey.knows_step(at) }
+    }
+  }
 }
 
 // Returns how many survey points are in the stretch. A roof is counted where it starts, so that
