@@ -1,7 +1,7 @@
 // The places that a designer has to look at, and an account of every survey point.
 import ./geometry { Edge }
 import ./profile { Profile, Reading }
-import ./units { Distance, Stretch }
+import ./units { Distance, Level, Stretch }
 
 // A tight spot is a roof, or an unbroken run of ground, that has too little clearance.
 pub type Problem = tight(Reading) | uplift(pylon: Size) | gap(Stretch)
@@ -78,26 +78,52 @@ pub data Tally { passing: Int, failing: Int, off_line: Int }
 
 type Outcome = passing | failing | off_line
 
-// A ground point is judged where it stands, and a roof by its worst part.
-fn outcome(profile: Profile, point: Size) -> Outcome {
-  edge = profile.survey.edge(point)
-  is_roof = profile.survey.roof(point) is not none
-  own = if is_roof { edge.extent } else { Stretch.point(edge.extent.from) }
-  approach = profile.line.closest(edge, own) else return :off_line
+// A survey point passes if no case has too little clearance over any part of it.
+spec fn true_outcome(profile: Profile, extent: Stretch, level: Level) -> Outcome {
+  route = profile.line.extent()
+  if extent.to < route.from or route.to < extent.from { return :off_line }
+  is_clear = profile.line.stays_above(Edge.flat(extent, level), extent, profile.required)
+  if is_clear { :passing } else { :failing }
+}
+
+spec fn true_count(profile: Profile, wanted: Outcome) -> Int {
+  profile.survey.ground.count(
+    point => true_outcome(profile, Stretch.point(point.at), point.level) == wanted
+  ) + profile.survey.roofs.count(roof => true_outcome(profile, roof.extent, roof.top) == wanted)
+}
+
+pub spec fn Tally.is_right_for(self, profile: Profile) -> Bool {
+  @passing == true_count(profile, :passing)
+    and @failing == true_count(profile, :failing)
+    and @off_line == true_count(profile, :off_line)
+}
+
+fn outcome(profile: Profile, extent: Stretch, level: Level) -> Outcome {
+  claim result == true_outcome(profile, extent, level)
+
+  approach = profile.line.closest(Edge.flat(extent, level), extent) else return :off_line
   if profile.shortfall(approach.clearance) is none { :passing } else { :failing }
 }
 
+fn Tally.add(edit self, outcome: Outcome) {
+  match outcome {
+    :passing => @passing += 1
+    :failing => @failing += 1
+    :off_line => @off_line += 1
+  }
+}
+
+// A ground point is judged where it stands, and a roof by its worst part.
 pub fn tally(profile: Profile) -> Tally {
   claim result.passing + result.failing + result.off_line == profile.survey.size()
+  claim result.is_right_for(profile)
 
   var counts = Tally { passing: 0, failing: 0, off_line: 0 }
-  for point in 0..profile.survey.size() {
-    match outcome(profile, point) {
-      :passing => counts.passing += 1
-      :failing => counts.failing += 1
-      :off_line => counts.off_line += 1
-    }
+  for point in profile.survey.ground {
+    counts.add(outcome(profile, Stretch.point(point.at), point.level))
   }
+
+  for roof in profile.survey.roofs { counts.add(outcome(profile, roof.extent, roof.top)) }
 
   counts
 }

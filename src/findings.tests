@@ -46,6 +46,16 @@ test "points at a pylon, at a station and beyond it are each counted once" {
   expect tally(two_spans(plain(-20, 410), roofs)) == Tally { passing: 41, failing: 1, off_line: 4 }
 }
 
+test "a roof is counted by its worst part, and a ground point where it stands" {
+  roofs: List<Roof> = [
+    roof("clear where it starts", 10, 110, 33),
+    roof("starts outside", -9, 0, 45),
+  ]
+  expect tally(two_spans([], roofs)) == Tally { passing: 0, failing: 2, off_line: 0 }
+  expect tally(two_spans(ground([(80, 0), (100, 33)]), []))
+    == Tally { passing: 1, failing: 1, off_line: 0 }
+}
+
 type Height = Int where 0 <= it <= 50
 
 test "every tight place is joined to a spot that's at least as bad" (heights: [Height; 21]) {

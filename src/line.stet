@@ -14,6 +14,7 @@ pub type Line {
 }
   claim @pylons.size >= 2 and @cases.size >= 1 and @spans.size == @pylons.size - 1
   claim every i in 0..@spans.size { is_hung(@spans[i], @pylons[i], @pylons[i + 1], @cases) }
+  claim every i in 0..@pylons.size, j in i + 1..@pylons.size { @pylons[i].at < @pylons[j].at }
 
 // The span runs from one pylon to the next, and has a floor for each case.
 spec fn is_hung(span: Span, left: Pylon, right: Pylon, cases: [LoadCase]) -> Bool {
@@ -61,6 +62,16 @@ fn hang(left: Pylon, right: Pylon, cases: [LoadCase]) -> Span {
 // From one station to the other.
 pub fn Line.extent(self) -> Stretch {
   Stretch { from: @pylons[0].at, to: @pylons[@pylons.size - 1].at }
+}
+
+// There's a span over every position between the stations, and over no other.
+pub proof fn spans_cover_the_route(line: Line, at: Int) {
+  claim line.extent().has(at) == any span in line.spans { span.extent.has(at) }
+
+  if line.extent().has(at) {
+    spec index = max(line.pylons.partition_point(pylon => pylon.at < at) - 1, 0)
+    prove line.spans[index].extent.has(at)
+  }
 }
 
 // Where the cabin floors come closest to something, and in which span and case.
@@ -129,13 +140,23 @@ pub spec fn Line.stays_above(self, edge: Edge, within: Stretch, least: Int?) -> 
 pub fn Line.closest(self, edge: Edge, within: Stretch) -> Approach? {
   claim if result is some(found) { @gives(edge, within, found) }
   claim @stays_above(edge, within, result?.clearance)
+  claim (result is not none) == (edge.extent.overlap(within)?.overlap(@extent()) is not none)
 
-  if edge.extent.overlap(within) is none { return none }
+  part = try edge.extent.overlap(within)
   var closest: Approach? = none
   for index in 0..@spans.size {
     approach = @closest_in_span(index, edge, within) else continue
     if closest is some(found) and found.clearance <= approach.clearance { continue }
     closest = approach
+  }
+
+  spec first = max(part.from, @extent().from)
+  proof spans_cover_the_route(self, first)
+  prove every span in @spans {
+    if first <= part.to and span.extent.has(first) { closest is not none }
+  } by {
+    prove span.stays_above(edge, within, closest?.clearance)
+    prove within.has(first) and edge.extent.has(first)
   }
 
   closest
