@@ -1,4 +1,6 @@
 // What each column of the side view holds, before any of it is drawn.
+import ./geometry { true_level }
+import ./line { Span }
 import ./profile { Assessment, Profile }
 import ./units { Levels, Stretch }
 import ./viewport { Viewport }
@@ -39,8 +41,19 @@ pub fn gather(profile: Profile, view: Viewport) -> List<Column> {
 // rope that carries them.
 pub data Sweep { floors: Levels, rope: Levels }
 
+// In the span, no case's floor is outside `levels` anywhere in `within`.
+spec fn takes_in(levels: Levels?, span: Span, within: Stretch) -> Bool {
+  every floor in span.floors, at in within.from..=within.to {
+    if span.extent.has(at) {
+      levels is some(band) and band.low <= true_level(floor, at) <= band.high
+    }
+  }
+}
+
 // It's none beyond the stations.
 pub fn sweep(profile: Profile, within: Stretch) -> Sweep? {
+  claim every span in profile.line.spans { takes_in(result?.floors, span, within) }
+
   var floors: Levels? = none, rope: Levels? = none
   for span in profile.line.spans {
     part = span.extent.overlap(within) else continue

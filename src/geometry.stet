@@ -54,12 +54,30 @@ pub fn Curve.clearance(self, edge: Edge, at: Distance) -> Int {
   Int((curve_level * width - edge_level * span * span).floor_div(span * span * width))
 }
 
+// The curve's elevation is its height above the datum.
+pub spec fn true_level(curve: Curve, at: Int) -> Int {
+  true_clearance(curve, Edge { extent: curve.extent, start: 0, end: 0 }, at)
+}
+
 // Returns the curve's elevation, rounded down.
-pub fn Curve.level(self, at: Distance) -> Int { @clearance(Edge.flat(@extent, 0), at) }
+pub fn Curve.level(self, at: Distance) -> Int {
+  claim result == true_level(self, at)
+
+  @clearance(Edge.flat(@extent, 0), at)
+}
 
 // Returns the lowest and the highest that the curve gets in `within`.
 pub fn Curve.levels(self, within: Stretch) -> Levels {
-  low = @level(@closest_approach(Edge.flat(@extent, 0), within))
+  claim every at in within.from..=within.to { result.low <= true_level(self, at) <= result.high }
+
+  datum = Edge.flat(@extent, 0)
+  prove every at in within.from..=within.to {
+    true_level(self, at) <= max(true_level(self, within.from), true_level(self, within.to))
+  } by {
+    has_no_hump(self, datum, within.from, at, within.to)
+  }
+
+  low = @level(@closest_approach(datum, within))
   Levels { low, high: max(@level(within.from), @level(within.to)) }
 }
 
@@ -125,6 +143,25 @@ proof fn rises_away(square: Int, linear: Int, best: Int, x: Int) {
   // The difference factors, and the two factors have the same sign.
   prove quadratic(square, linear, x) - quadratic(square, linear, best)
     == (x - best) * (square * (x + best) + linear)
+}
+
+// The clearance between two positions is never more than at both of them.
+proof fn has_no_hump(curve: Curve, edge: Edge, left: Int, at: Int, right: Int) {
+  require left <= at <= right
+  claim true_clearance(curve, edge, at)
+    <= max(true_clearance(curve, edge, left), true_clearance(curve, edge, right))
+
+  spec span = curve.extent.to - curve.extent.from
+  spec width = max(edge.extent.to - edge.extent.from, 1)
+  spec square = 4 * curve.sag * width
+  spec linear =
+    ((curve.end - curve.start - 4 * curve.sag) * width - (edge.end - edge.start) * span) * span
+  spec x = at - curve.extent.from
+
+  // The side on which the quadratic rises from `x` has an end that's at least as high.
+  spec end = (if square * 2 * x + linear >= 0 { right } else { left }) - curve.extent.from
+  rises_away(square, linear, x, end)
+  follows_quadratic(curve, edge, square, linear, x, end)
 }
 
 proof fn follows_quadratic(curve: Curve, edge: Edge, square: Int, linear: Int, a: Int, b: Int) {
