@@ -1,0 +1,100 @@
+// The proofs stop before anything is drawn. These tests read the finished screen as a designer
+// would, for any design, window and zoom, and compare it with what the proved functions say.
+import random
+import extra/term_ui as ui
+import ./app { App, Review }
+import ./chart { gutter }
+import ./designs { any_design }
+import ./geometry { Edge }
+import ./profile { Profile }
+import ./units { Stretch }
+import ./view { show }
+import ./viewport { Viewport }
+
+data Screen { profile: Profile, view: Viewport, lines: List<Text> }
+
+fn any_screen(seed: u64) -> Screen {
+  var rng = random.new(seed)
+  review = Review(any_design(edit rng))
+  size = (rng.between(40, 160), rng.between(18, 50))
+  var app = App(review), session = ui.Session.new(size)
+  route = review.profile.line.extent()
+  app.go_to(rng.between(route.from, route.to))
+  zoom = "0" + "+".repeat(rng.below([3, 12][rng.below(2)]))
+  session.send_keys(zoom + ["", "n", "u", "g", "p"][rng.below(5)], uses_alt: false)
+  frame = session.render((edit provider) => with ui.View = edit provider { show(review, edit app) })
+  lines = frame.text().lines().map(line => line.pad_end(size.0))
+  Screen { profile: review.profile, view: app.viewport(size.0 - gutter), lines }
+}
+
+// The picture's rows from the bottom up, without their labels. The lowest starts at `bottom`, and
+// each is `step` tall.
+data Picture { rows: List<List<Char>>, bottom: Int, step: Int }
+
+// The scale is read from the labels, which are at the middles of their rows.
+fn Screen.picture(self) -> Picture {
+  lines = @lines.filter(line => line.char_list()[gutter - 1] is '│' | '┤').reversed()
+  var labels = List<(Int, Int)>()
+  for row, line in lines {
+    (label, some(_)) = line.cut_text("m┤") else continue
+    labels.push((row, (label.trim().to_int() else panic("it's a number")) * 1000))
+  }
+
+  step = (labels[1].1 - labels[0].1) / (labels[1].0 - labels[0].0)
+  bottom = labels[0].1 - labels[0].0 * step - step / 2
+  for (row, level) in labels { expect level == bottom + row * step + step / 2 }
+  Picture { rows: lines.map(line => copy line.char_list()[gutter..]), bottom, step }
+}
+
+// Returns the row of braille dots that has this elevation. There are four in a row of the picture.
+fn Picture.dot_at(self, level: Int) -> Int { ((level - @bottom) * 4).floor_div(@step) }
+
+fn Picture.row_at(self, level: Int) -> Int { @dot_at(level).floor_div(4) }
+
+// Braille numbers its dots 1, 2, 3, 7 down the left side and 4, 5, 6, 8 down the right.
+fn Picture.is_lit(self, column: Int, side: Int, dot: Int) -> Bool {
+  pattern = Int(@rows[dot / 4][column]) - 0x2800
+  number = [[7, 3, 2, 1], [8, 6, 5, 4]][side][dot % 4]
+  0 <= pattern < 256 and pattern / Int(2).pow(number - 1) % 2 == 1
+}
+
+// Returns the elevation of each case's floor at the ends of the stretch, and at places in between.
+fn floors_in(profile: Profile, within: Stretch) -> List<Int> {
+  var levels = List<Int>()
+  for span in profile.line.spans {
+    part = span.extent.overlap(within) else continue
+    for floor in span.floors {
+      for fifth in 0..=5 {
+        levels.push(floor.level(part.from + part.length() * fifth / 5))
+      }
+    }
+  }
+
+  levels
+}
+
+test "the drawn band takes in every case's floor, and goes no lower" (seed: u64) {
+  screen = any_screen(seed)
+  (profile, picture) = (screen.profile, screen.picture())
+  for column in 0..screen.view.columns {
+    cell = screen.view.cell(column)
+    middle = cell.from + cell.length() / 2
+
+    // Only the top of a roof may be drawn over the band.
+    roof_rows = profile.survey.roofs
+      .filter(roof => roof.extent.overlap(cell) is not none)
+      .map(roof => picture.row_at(roof.top))
+    for side, half in [Stretch { ..cell, to: middle }, Stretch { ..cell, from: middle }] {
+      lowest = profile.line.closest(Edge.flat(half, 0), half) else panic("it's under the line")
+      for level in floors_in(profile, half) + [lowest.clearance] {
+        expect picture.is_lit(column, side, picture.dot_at(level))
+          or (roof_rows.has(picture.row_at(level))
+            and "╻┃▁▂▃▄▅▆▇█".char_list().has(picture.rows[picture.row_at(level)][column]))
+      }
+
+      for dot in 0..picture.dot_at(lowest.clearance) {
+        expect not picture.is_lit(column, side, dot)
+      }
+    }
+  }
+}
