@@ -2,6 +2,7 @@
 import ./geometry { true_level }
 import ./line { Span }
 import ./profile { Assessment, Profile }
+import ./survey { Roof }
 import ./units { Levels, Stretch }
 import ./viewport { Viewport }
 
@@ -16,17 +17,76 @@ pub data Column {
   has_narrow_roof: Bool = false,
 }
 
+// The column has a top that's at least as high as the roof, and says so if the roof is narrow.
+spec fn marks(column: Column, roof: Roof, scale: Int) -> Bool {
+  width = roof.extent.to - roof.extent.from
+  top = if 4 * width < scale { column.pole_top } else { column.block_top }
+  top is some(level) and level >= roof.top and (column.has_narrow_roof or width >= scale)
+}
+
+// The column marks each of the roofs that reaches into it at all.
+spec fn marks_all(column: Column, roofs: [Roof], scale: Int) -> Bool {
+  every roof in roofs {
+    if roof.extent.from <= column.cell.to and column.cell.from <= roof.extent.to {
+      marks(column, roof, scale)
+    }
+  }
+}
+
 pub fn gather(profile: Profile, view: Viewport) -> List<Column> {
+  claim result.size == view.columns
+  claim every index, column in result {
+    column.cell == view.cell(index) and column.assessment == profile.assess(view.cell(index))
+  }
+
+  claim every column in result { marks_all(column, profile.survey.roofs, view.scale) }
+
   var columns = List.filled_by(view.columns, index => {
     cell = view.cell(index)
     Column { cell, assessment: profile.assess(cell), ground: profile.survey.ground_levels(cell) }
   })
 
+  spec bare = columns
+  prove every index, column in bare {
+    column.cell == view.cell(index) and column.assessment == profile.assess(view.cell(index))
+  }
+
   in_view = view.extent()
-  for roof in profile.survey.roofs {
+  for number, roof in profile.survey.roofs {
+    invariant columns.size == view.columns
+    invariant every i, column in columns {
+      column.cell == bare[i].cell and column.assessment == bare[i].assessment
+    }
+
+    invariant every column in columns {
+      marks_all(column, profile.survey.roofs[..number], view.scale)
+    }
+
+    prove every i, column in columns {
+      (roof.extent.from <= column.cell.to and column.cell.from <= roof.extent.to)
+        == (roof.extent.overlap(in_view) is some(part)
+          and view.column_of(part.from) <= i <= view.column_of(part.to))
+    } by {
+      viewport.columns_of_a_stretch(view, roof.extent, i)
+    }
+
     part = roof.extent.overlap(in_view) else continue
     width = roof.extent.length()
-    for index in view.column_of(part.from)..=view.column_of(part.to) {
+    first = view.column_of(part.from)
+    for index in first..view.column_of(part.to) + 1 {
+      invariant columns.size == view.columns
+      invariant every i, column in columns {
+        column.cell == bare[i].cell and column.assessment == bare[i].assessment
+      }
+
+      invariant every column in columns {
+        marks_all(column, profile.survey.roofs[..number], view.scale)
+      }
+
+      invariant every i, column in columns {
+        if first <= i < index { marks(column, roof, view.scale) }
+      }
+
       edit column = columns[index]
       if width < view.scale { column.has_narrow_roof = true }
       edit top = if 4 * width < view.scale { column.pole_top } else { column.block_top }

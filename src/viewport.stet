@@ -61,6 +61,14 @@ pub proof fn cells_divide_the_view(view: Viewport, at: Distance, column: Int) {
   claim view.cell(column).has(at) == (column == view.column_of(at))
 }
 
+// A stretch reaches into the columns from that of its first position in view to that of its last.
+pub proof fn columns_of_a_stretch(view: Viewport, stretch: Stretch, column: Int) {
+  require 0 <= column < view.columns
+  claim (stretch.from <= view.cell(column).to and view.cell(column).from <= stretch.to)
+    == (stretch.overlap(view.extent()) is some(part)
+      and view.column_of(part.from) <= column <= view.column_of(part.to))
+}
+
 // Zooming goes through 1, 2 and 5 times the powers of ten, from a centimetre up.
 const round_scales = List.filled_by(24, step => [10, 20, 50][step % 3] * Int(10).pow(step / 3))
 
