@@ -6,12 +6,12 @@ import ./app { App, Review }
 import ./chart { gutter }
 import ./designs { any_design }
 import ./geometry { Edge }
-import ./profile { Profile }
+import ./profile { Profile, Reading, Verdict }
 import ./units { Stretch }
 import ./view { show }
 import ./viewport { Viewport }
 
-data Screen { profile: Profile, view: Viewport, lines: List<Text> }
+data Screen { profile: Profile, view: Viewport, selection: Stretch, lines: List<Text> }
 
 fn any_screen(seed: u64) -> Screen {
   var rng = random.new(seed)
@@ -21,10 +21,17 @@ fn any_screen(seed: u64) -> Screen {
   route = review.profile.line.extent()
   app.go_to(rng.between(route.from, route.to))
   zoom = "0" + "+".repeat(rng.below([3, 12][rng.below(2)]))
-  session.send_keys(zoom + ["", "n", "u", "g", "p"][rng.below(5)], uses_alt: false)
+  moves = ["", "n", "u", "g", "p", "mL", "mn-"][rng.below(7)]
+  session.send_keys(zoom + moves, uses_alt: false)
   frame = session.render((edit provider) => with ui.View = edit provider { show(review, edit app) })
   lines = frame.text().lines().map(line => line.pad_end(size.0))
-  Screen { profile: review.profile, view: app.viewport(size.0 - gutter), lines }
+  width = size.0 - gutter
+  Screen {
+    profile: review.profile,
+    view: app.viewport(width),
+    selection: app.selection(width),
+    lines,
+  }
 }
 
 // The picture's rows from the bottom up, without their labels. The lowest starts at `bottom`, and
@@ -97,4 +104,97 @@ test "the drawn band takes in every case's floor, and goes no lower" (seed: u64)
       }
     }
   }
+}
+
+// Returns the symbols of the strip that has this label, one for each column.
+fn Screen.strip(self, label: Str) -> List<Char> {
+  line = @lines.first_where(line => line.starts_with(label)) else panic("it has no such row")
+  copy line.char_list()[gutter..]
+}
+
+test "each roof is marked in all of its columns, and no other column is" (seed: u64) {
+  screen = any_screen(seed)
+  (picture, marks) = (screen.picture(), screen.strip("roofs"))
+  for column in 0..screen.view.columns {
+    cell = screen.view.cell(column)
+    roofs = screen.profile.survey.roofs.filter(roof => roof.extent.overlap(cell) is not none)
+    has_narrow = roofs.any(roof => roof.extent.length() < screen.view.scale)
+    expect marks[column] == if has_narrow { '▲' } else if roofs.is_empty() { ' ' } else { '▬' }
+
+    // No sky shows through a roof or the ground.
+    tops = roofs.map(roof => roof.top)
+      + [screen.profile.survey.ground_levels(cell)?.high else picture.bottom]
+    for top in tops {
+      for row in 0..picture.row_at(top) {
+        expect picture.rows[row][column] is not ' ' | '┊' | '\u{2571}'
+      }
+    }
+  }
+}
+
+// These are written out as README.md gives them, and not taken from the program.
+table legend(verdict: Verdict) -> (Char, Str) {
+  :clear      => ('─', "CLEAR")
+  :unsurveyed => ('?', "UNSURVEYED")
+  :tight      => ('!', "TIGHT")
+  :strikes    => ('X', "STRIKES")
+}
+
+test "the strips have each column's verdict, and none over a gap is clear" (seed: u64) {
+  screen = any_screen(seed)
+  (profile, route) = (screen.profile, screen.view.route)
+  (checks, overview) = (screen.strip("check"), screen.strip("route"))
+  gaps = profile.survey.gaps(route)
+  for column in 0..screen.view.columns {
+    cell = screen.view.cell(column)
+    expect checks[column] == legend(profile.assess(cell).verdict).0
+    if gaps.any(gap => gap.from < cell.to and cell.from < gap.to) { expect checks[column] != '─' }
+  }
+
+  whole = Viewport.whole(route, overview.size)
+  for column in 0..whole.columns {
+    cell = whole.cell(column)
+    verdict = profile.assess(cell).verdict
+    has_uplift =
+      profile.line.lifted_pylons().any(number => cell.has(profile.line.pylons[number].at))
+    expect overview[column]
+      == if has_uplift and verdict is :clear { '↑' } else { legend(verdict).0 }
+  }
+}
+
+test "a column has an arrow exactly when it has a pylon with uplift" (seed: u64) {
+  screen = any_screen(seed)
+  (line, picture) = (screen.profile.line, screen.picture())
+  for column in 0..screen.view.columns {
+    cell = screen.view.cell(column)
+    expect picture.rows.any(row => row[column] == '↑')
+      == line.lifted_pylons().any(number => cell.has(line.pylons[number].at))
+  }
+}
+
+// Returns the screen's text with single spaces between its words, to undo any wrapping.
+fn Screen.words(self) -> Text { @lines.join(" ").words().list().join(" ") }
+
+fn clearance_text(profile: Profile, reading: Reading) -> Text {
+  centimetres = (F64(reading.approach.clearance) / 10.0).floor()
+  "{(centimetres / 100.0).to_fixed(2)} m, worst case Case {reading.approach.case}"
+}
+
+test "the heading and the readout give the least clearance, rounded down, with its case" (
+  seed: u64,
+) {
+  screen = any_screen(seed)
+  (profile, words) = (screen.profile, screen.words())
+  if profile.closest(screen.view.route) is some(reading) {
+    expect words.starts_with("Closest surveyed: {clearance_text(profile, reading)}")
+  }
+
+  found = profile.assess(screen.selection)
+  expected = match found.closest {
+    some(reading) if found.is_surveyed => clearance_text(profile, reading)
+    some(reading) => "at most {clearance_text(profile, reading)}"
+    none => "The clearance here isn't"
+  }
+
+  expect words.contains(" {legend(found.verdict).1} {expected}")
 }
