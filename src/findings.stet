@@ -1,10 +1,10 @@
 // The places that a designer has to look at, and an account of every survey point.
 import ./geometry { Edge }
-import ./profile { Profile, Reading }
+import ./profile { Profile }
+import ./spots { Spot, tight_spots }
 import ./units { Distance, Level, Stretch }
 
-// A tight spot is a roof, or an unbroken run of ground, that has too little clearance.
-pub type Problem = tight(Reading) | uplift(pylon: Size) | gap(Stretch)
+pub type Problem = tight(Spot) | uplift(pylon: Size) | gap(Stretch)
 
 pub data Finding { at: Distance, problem: Problem }
 
@@ -24,8 +24,10 @@ pub fn Finding.kind(self) -> Kind {
 
 // Returns all of the findings, in order along the route.
 pub fn find_all(profile: Profile) -> List<Finding> {
-  var findings =
-    tight_spots(profile).map(spot => { Finding { at: spot.approach.at, problem: :tight(spot) } })
+  var findings = tight_spots(profile).map(spot => {
+    Finding { at: spot.worst.approach.at, problem: :tight(spot) }
+  })
+
   for index, pylon in profile.line.pylons {
     if profile.line.is_lifted(index) {
       findings.push(Finding { at: pylon.at, problem: :uplift(index) })
@@ -38,38 +40,6 @@ pub fn find_all(profile: Profile) -> List<Finding> {
 
   findings.sort_by(finding => finding.at)
   findings
-}
-
-// Returns the worst reading of each tight spot. An edge is taken a span at a time, since a long one
-// can be tight in two spans and clear at the pylon between them.
-fn tight_spots(profile: Profile) -> List<Reading> {
-  var spots = List<Reading>(), tight_until: Distance? = none
-  for point in 0..profile.survey.size() {
-    edge = profile.survey.edge(point)
-    if profile.survey.roof(point) is not none { tight_until = none }
-    for index, span in profile.line.spans {
-      part = edge.extent.overlap(span.extent) else continue
-      approach = profile.line.closest_in_span(index, edge, part) else panic("they overlap")
-      if profile.shortfall(approach.clearance) is none { continue }
-
-      reading = Reading { approach, point }
-      if tight_until == part.from and is_tight_at(profile, edge, part.from) {
-        edit spot = spots[spots.size - 1]
-        if approach.clearance < spot.approach.clearance { spot = reading }
-      } else {
-        spots.push(reading)
-      }
-
-      tight_until = if is_tight_at(profile, edge, part.to) { part.to } else { none }
-    }
-  }
-
-  spots
-}
-
-fn is_tight_at(profile: Profile, edge: Edge, at: Distance) -> Bool {
-  profile.line.closest(edge, Stretch.point(at)) is some(approach)
-    and profile.shortfall(approach.clearance) is not none
 }
 
 // How many survey points have the required clearance, how many don't, and how many lie beyond the

@@ -41,6 +41,15 @@ test "a long roof is two spots if it's clear at the pylon, and one if it isn't" 
   expect outline(two_spans(plain(0, 400), [roof("a", 0, 400, 45)])) == ["tight 100"]
 }
 
+test "one slope is two spots if different cases are too close to its two ends" {
+  line =
+    Line(pylons([(0, 50), (200, 50)]), [sagging("long hanger", 2, drop: 6), sagging("slack", 10)])
+  survey = Survey(ground([(0, 40), (25, 37), (25, 0)]) + plain(30, 200), [], 25_000)
+  profile = Profile(line, survey, 5_000)
+  expect profile.assess(stretch(13, 14)).verdict is :clear
+  expect outline(profile) == ["tight 0", "tight 25"]
+}
+
 test "points at a pylon, at a station and beyond it are each counted once" {
   roofs: List<Roof> = [roof("under P2", 190, 210, 45), roof("outside", 401, 420, 60)]
   expect tally(two_spans(plain(-20, 410), roofs)) == Tally { passing: 41, failing: 1, off_line: 4 }
@@ -60,7 +69,7 @@ type Height = Int where 0 <= it <= 50
 
 test "every tight place is joined to a spot that's at least as bad" (heights: [Height; 21]) {
   profile = two_spans(ground(List.filled_by(21, i => (i * 20, heights[i]))), [])
-  spots = tight_spots(profile)
+  spots = tight_spots(profile).map(spot => spot.worst)
   for spot in spots { expect spot.approach.clearance < 5_000 }
 
   // Between two clear points of the survey, anything tight needs a spot of its own.

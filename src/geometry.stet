@@ -108,6 +108,41 @@ pub fn Curve.closest_approach(self, edge: Edge, within: Stretch) -> Distance {
   @extent.from + best
 }
 
+// Returns all of `within` where the clearance is less than `limit`, given one such position. The
+// curve has no hump, so that's a single stretch.
+pub fn Curve.closer_than(
+  self,
+  limit: Int,
+  edge: Edge,
+  within: Stretch,
+  inside: Distance,
+) -> Stretch {
+  require within.has(inside)
+
+  Stretch {
+    from: @last_closer_than(limit, edge, inside, within.from),
+    to: @last_closer_than(limit, edge, inside, within.to),
+  }
+}
+
+// Returns how far the clearance stays less than `limit`, going from `start` toward `end`.
+fn Curve.last_closer_than(
+  self,
+  limit: Int,
+  edge: Edge,
+  start: Distance,
+  end: Distance,
+) -> Distance {
+  if @clearance(edge, end) < limit { return end }
+  var close = start, clear = end
+  while (clear - close).abs() > 1 {
+    middle = (close + clear) / 2
+    if @clearance(edge, middle) < limit { close = middle } else { clear = middle }
+  }
+
+  close
+}
+
 spec fn quadratic(square: Int, linear: Int, x: Int) -> Int { square * x * x + linear * x }
 
 // Returns the whole number in `low..=high` at which `square * x² + linear * x` is least.

@@ -78,7 +78,7 @@ pub fn pylon_text(profile: Profile, number: Size) -> Text {
 
 pub fn finding_text(profile: Profile, finding: Finding) -> Text {
   match finding.problem {
-    :tight(reading) => "{clearance(profile, reading)}, over {obstacle(profile, reading)}"
+    :tight(spot) => "{clearance(profile, spot.worst)}, over {obstacle(profile, spot.worst)}"
     :uplift(pylon) => pylon_text(profile, pylon)
     :gap(gap) => "{metres(gap.length())} unsurveyed, from {stretch_text(gap)}"
   }
@@ -86,7 +86,7 @@ pub fn finding_text(profile: Profile, finding: Finding) -> Text {
 
 pub fn finding_style(finding: Finding) -> Style {
   match finding.problem {
-    :tight(reading) => look(if reading.approach.clearance < 0 { :strikes } else { :tight }).style
+    :tight(spot) => look(if spot.worst.approach.clearance < 0 { :strikes } else { :tight }).style
     :uplift(_) => uplift_style
     :gap(_) => look(:unsurveyed).style
   }
