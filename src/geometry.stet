@@ -118,11 +118,27 @@ pub fn Curve.closer_than(
   inside: Distance,
 ) -> Stretch {
   require within.has(inside)
-
-  Stretch {
-    from: @last_closer_than(limit, edge, inside, within.from),
-    to: @last_closer_than(limit, edge, inside, within.to),
+  proved require true_clearance(self, edge, inside) < limit
+  claim within.contains(result) and result.has(inside)
+  claim every at in within.from..=within.to {
+    result.has(at) == (true_clearance(self, edge, at) < limit)
   }
+
+  from = @last_closer_than(limit, edge, inside, within.from)
+  to = @last_closer_than(limit, edge, inside, within.to)
+  prove every at in within.from..=within.to {
+    (from <= at <= to) == (true_clearance(self, edge, at) < limit)
+  } by {
+    if at < from {
+      has_no_hump(self, edge, at, from - 1, inside)
+    } else if at > to {
+      has_no_hump(self, edge, inside, to + 1, at)
+    } else {
+      has_no_hump(self, edge, from, at, to)
+    }
+  }
+
+  Stretch { from, to }
 }
 
 // Returns how far the clearance stays less than `limit`, going from `start` toward `end`.
@@ -133,9 +149,17 @@ fn Curve.last_closer_than(
   start: Distance,
   end: Distance,
 ) -> Distance {
+  proved require true_clearance(self, edge, start) < limit
+  claim min(start, end) <= result <= max(start, end) and true_clearance(self, edge, result) < limit
+  claim if result < end { true_clearance(self, edge, result + 1) >= limit }
+  claim if result > end { true_clearance(self, edge, result - 1) >= limit }
+
   if @clearance(edge, end) < limit { return end }
   var close = start, clear = end
   while (clear - close).abs() > 1 {
+    invariant start <= close < clear <= end or end <= clear < close <= start
+    invariant true_clearance(self, edge, close) < limit <= true_clearance(self, edge, clear)
+
     middle = (close + clear) / 2
     if @clearance(edge, middle) < limit { close = middle } else { clear = middle }
   }
