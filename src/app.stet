@@ -1,13 +1,30 @@
 // Where the user is looking, and what they can do about it. This module draws nothing.
-import ./findings { Finding, Kind, Tally }
-import ./profile { Profile, Reading }
+import ./findings { Finding, Kind, Tally, is_complete }
+import ./profile { Profile, Reading, is_closest }
 import ./units { Distance, Stretch }
 import ./viewport { Scale, Viewport, Width }
 
 // All that's worked out once, when a design is loaded.
-pub data Review { profile: Profile, closest: Reading?, findings: List<Finding>, tally: Tally }
+pub type Review {
+  pub readonly profile: Profile,
+  pub readonly closest: Reading?,
+  pub readonly findings: List<Finding>,
+  pub readonly tally: Tally,
+}
+  claim is_closest(
+    @profile.line,
+    @profile.survey,
+    0,
+    @profile.survey.size(),
+    @profile.line.extent(),
+    @closest,
+  )
+  claim is_complete(@findings, @profile)
+  claim @tally.is_right_for(@profile)
 
 pub fn Review.new(take profile: Profile) -> Review {
+  claim result.profile == old profile
+
   closest = profile.closest(profile.line.extent())
   Review { closest, findings: findings.find_all(profile), tally: findings.tally(profile), profile }
 }

@@ -1,7 +1,7 @@
 // The places that a designer has to look at, and an account of every survey point.
 import ./geometry { Edge }
 import ./profile { Profile }
-import ./spots { Spot, tight_spots }
+import ./spots { Spot, absorbing_loses_nothing, lists_point, tight_spots }
 import ./units { Distance, Level, Stretch }
 
 pub type Problem = tight(Spot) | uplift(pylon: Size) | gap(Stretch)
@@ -22,23 +22,65 @@ pub fn Finding.kind(self) -> Kind {
   }
 }
 
+// The problem is a real one, and the finding is at its place, between the stations.
+spec fn Finding.is_real(self, profile: Profile) -> Bool {
+  profile.line.extent().has(@at) and match @problem {
+    :tight(spot) => spot.is_real(profile) and @at == spot.worst.approach.at
+    :uplift(pylon) => profile.line.is_pulled_up(pylon) and @at == profile.line.pylons[pylon].at
+    :gap(gap) => gap.has(@at)
+  }
+}
+
+spec fn spots_in(findings: [Finding]) -> [Spot] {
+  findings.filter_map(finding => if finding.problem is :tight(spot) { spot } else { none })
+}
+
+spec fn gaps_in(findings: [Finding]) -> [Stretch] {
+  findings.filter_map(finding => if finding.problem is :gap(gap) { gap } else { none })
+}
+
+// The findings are real and in order, and leave out no tight place, uplift or unsurveyed ground.
+pub spec fn is_complete(findings: [Finding], profile: Profile) -> Bool {
+  (every finding in findings { finding.is_real(profile) })
+    and (every i in 0..findings.size, j in i..findings.size { findings[i].at <= findings[j].at })
+    and (every point in 0..profile.survey.size() {
+      lists_point(spots_in(findings), profile, point)
+    })
+    and (every pylon in 0..profile.line.pylons.size {
+      not profile.line.is_pulled_up(pylon)
+        or any finding in findings { finding.problem is :uplift(listed) and listed == pylon }
+    })
+    and profile.survey.has_gaps(profile.line.extent(), gaps_in(findings))
+}
+
 // Returns all of the findings, in order along the route.
 pub fn find_all(profile: Profile) -> List<Finding> {
-  var findings = tight_spots(profile).map(spot => {
-    Finding { at: spot.worst.approach.at, problem: :tight(spot) }
-  })
+  claim is_complete(result, profile)
 
-  for index, pylon in profile.line.pylons {
-    if profile.line.is_lifted(index) {
-      findings.push(Finding { at: pylon.at, problem: :uplift(index) })
-    }
-  }
-
-  for gap in profile.survey.gaps(profile.line.extent()) {
-    findings.push(Finding { at: gap.from + gap.length() / 2, problem: :gap(gap) })
+  line = profile.line
+  (spots, lifted, gaps) =
+    (tight_spots(profile), line.lifted_pylons(), profile.survey.gaps(line.extent()))
+  var findings = spots.map(spot => Finding { at: spot.worst.approach.at, problem: :tight(spot) })
+    + lifted.map(number => Finding { at: line.pylons[number].at, problem: :uplift(number) })
+    + gaps.map(gap => Finding { at: gap.from + gap.length() / 2, problem: :gap(gap) })
+  prove every finding in findings { finding.is_real(profile) }
+  prove every i in 0..spots.size { findings[i].problem == :tight(spots[i]) }
+  prove every i in 0..lifted.size { findings[spots.size + i].problem == :uplift(lifted[i]) }
+  prove every i in 0..gaps.size {
+    findings[spots.size + lifted.size + i].problem == :gap(gaps[i])
   }
 
   findings.sort_by(finding => finding.at)
+
+  prove every spot in spots { spots_in(findings).has(spot) }
+  prove every point in 0..profile.survey.size() {
+    lists_point(spots_in(findings), profile, point)
+  } by {
+    absorbing_loses_nothing(spots_in(findings), spots, profile, point)
+  }
+
+  prove every gap in gaps { gaps_in(findings).has(gap) }
+  prove every gap in gaps_in(findings) { gaps.has(gap) }
   findings
 }
 

@@ -25,7 +25,7 @@ pub type Profile {
 
 // The reading is a real one in `within`, and none of the survey points in `first..end` has less
 // clearance anywhere in there, in any case. It's none only if the line passes over none of them.
-spec fn is_closest(
+pub spec fn is_closest(
   line: Line,
   survey: Survey,
   first: Int,

@@ -49,7 +49,7 @@ pub spec fn lists_point(spots: [Spot], profile: Profile, point: Size) -> Bool {
 }
 
 // Each of the parts is inside a spot on the same obstacle that's at least as bad.
-spec fn absorbs(spots: [Spot], parts: [Spot], survey: Survey) -> Bool {
+pub spec fn absorbs(spots: [Spot], parts: [Spot], survey: Survey) -> Bool {
   every part in parts {
     any spot in spots {
       is_same_obstacle(survey, spot.worst.point, part.worst.point)
@@ -59,7 +59,7 @@ spec fn absorbs(spots: [Spot], parts: [Spot], survey: Survey) -> Bool {
   }
 }
 
-proof fn absorbing_loses_nothing(spots: [Spot], parts: [Spot], profile: Profile, point: Size) {
+pub proof fn absorbing_loses_nothing(spots: [Spot], parts: [Spot], profile: Profile, point: Size) {
   require absorbs(spots, parts, profile.survey), lists_point(parts, profile, point)
   claim lists_point(spots, profile, point)
 }
