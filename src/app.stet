@@ -53,6 +53,8 @@ pub type App {
 
 // It starts where the cabins come closest to something.
 pub fn App.new(review: Review) -> App {
+  claim result.route == review.profile.line.extent()
+
   route = review.profile.line.extent()
   var app = App { route, cursor: route.from }
   app.jump_to_closest(review)
@@ -92,13 +94,57 @@ pub fn App.go_to(edit self, at: Int) {
 }
 
 pub fn App.go_to_finding(edit self, review: Review, index: Size) {
+  require index < review.findings.size
+  claim @is_at_finding(review, index)
+
   @go_to(review.findings[index].at)
   @arrival = :found(index)
+}
+
+spec fn App.is_at_finding(self, review: Review, index: Int) -> Bool {
+  @arrival is some(:found(found))
+    and found == index
+    and index < review.findings.size
+    and (@route != review.profile.line.extent() or @cursor == review.findings[index].at)
+}
+
+// A jump in this direction comes to the finding before it has to go round.
+spec fn App.is_heading_for(self, review: Review, direction: Direction, index: Int) -> Bool {
+  lead = if @arrival is some(:found(here)) {
+    index - here
+  } else {
+    review.findings[index].at - @cursor
+  }
+
+  if direction is :forward { lead > 0 } else { lead < 0 }
+}
+
+// A jump in this direction comes to the finding `a` no later than to `b`.
+spec fn App.meets_first(self, review: Review, direction: Direction, a: Int, b: Int) -> Bool {
+  if @is_heading_for(review, direction, a) != @is_heading_for(review, direction, b) {
+    return @is_heading_for(review, direction, a)
+  }
+
+  if direction is :forward { a <= b } else { a >= b }
 }
 
 // Goes to the next finding of this kind, and round to the first after the last. Findings can share
 // a position, so from one of them it goes by the order of the list.
 pub fn App.jump(edit self, review: Review, kind: Kind, direction: Direction) {
+  require if @arrival is some(:found(index)) { index < review.findings.size }
+  claim @route == old @route
+  claim if @arrival is some(:found(index)) {
+    @is_at_finding(review, index)
+      and review.findings[index].kind() == kind
+      and every other, finding in review.findings {
+        finding.kind() != kind or (old self).meets_first(review, direction, index, other)
+      }
+  } else {
+    @arrival == :none_of(kind)
+      and @cursor == old @cursor
+      and every finding in review.findings { finding.kind() != kind }
+  }
+
   all = review.findings
   (behind, ahead) = if @arrival is some(:found(index)) {
     (index, index + 1)
@@ -109,16 +155,20 @@ pub fn App.jump(edit self, review: Review, kind: Kind, direction: Direction) {
     )
   }
 
-  for step in 0..all.size {
-    next = match direction {
-      :forward => (ahead + step) % all.size
-      :backward => (behind - 1 - step).floor_mod(all.size)
-    }
-
-    if all[next].kind() == kind { return @go_to_finding(review, next) }
+  next = match direction {
+    :forward => next_of_kind(all, kind, ahead) else next_of_kind(all, kind, 0)
+    :backward => previous_of_kind(all, kind, behind) else previous_of_kind(all, kind, all.size)
   }
 
-  @arrival = :none_of(kind)
+  if next is some(index) { @go_to_finding(review, index) } else { @arrival = :none_of(kind) }
+}
+
+fn next_of_kind(all: [Finding], kind: Kind, first: Size) -> Size? {
+  all[first..].find_where(finding => finding.kind() == kind).map(offset => first + offset)
+}
+
+fn previous_of_kind(all: [Finding], kind: Kind, end: Size) -> Size? {
+  all[..end].find_last_where(finding => finding.kind() == kind)
 }
 
 pub fn App.jump_to_pylon(edit self, review: Review, direction: Direction) {

@@ -1,4 +1,6 @@
 // A Session runs the view with no terminal.
+import random
+import ./designs { any_design }
 import ./fixtures { plain, pylons, roof, sagging, two_spans }
 import ./line { Line }
 import ./profile { Profile }
@@ -149,6 +151,30 @@ test "a name with no room to the right of its arrow goes to the left" {
   line = Line(towers, [sagging("Taut", 1)])
   screen = screen_after(Profile(line, Survey([], [], 25_000), 5_000), "0", (47, 24))
   expect screen.contains("Last tower↑") and arrows_in_picture(screen) == [38]
+}
+
+test "n, u and g each visit all of their findings in turn, and the capitals go back" (seed: u64) {
+  var rng = random.new(seed)
+  review = Review(any_design(edit rng))
+  (key, kind) = [("n", Kind.tight), ("u", Kind.uplift), ("g", Kind.gap)][rng.below(3)]
+  expected = review.findings.filter(finding => finding.kind() == kind)
+  is_backward = rng.chance(0.5)
+  var app = App(review), session = ui.Session.new((120, 18)), numbers = List<Int>()
+  for _ in expected {
+    session.send_keys(if is_backward { key.upper_ascii() } else { key }, uses_alt: false)
+    frame =
+      session.render((edit provider) => with ui.View = edit provider { show(review, edit app) })
+    remark = frame.text().lines()[16]
+    number = remark.cut_text(" of {expected.size}: ").0.to_int() else panic("it shows {remark}")
+    expect app.cursor == expected[number - 1].at
+    if numbers.last() is some(previous) {
+      expect (number - previous - if is_backward { -1 } else { 1 }) % expected.size == 0
+    }
+
+    numbers.push(number)
+  }
+
+  expect Set.of(numbers).size == expected.size
 }
 
 test "g goes to a gap" {
