@@ -28,6 +28,14 @@ data CaseRow is csv.Csv {
   drop_m: F64,
 }
 
+pub fn text_of(file: Str, bytes: [u8]) -> Text {
+  bytes.utf8() else {
+    line =
+      bytes.split('\n').list().find_where(row => row.utf8() is none) else panic("one of them isn't")
+    fail BadFile { file, problem: "line {line + 1}: it isn't UTF-8 text" }
+  }
+}
+
 pub fn read_design(files: Files, criteria: Criteria) -> Profile {
   ground = Survey(read_ground(files.ground), [], criteria.max_gap)
   roofs = read_roofs(files.roofs, ground)
@@ -139,7 +147,13 @@ fn each_row<Row: csv.Csv + Owned>(file: Str, text: Str, handle: fn(Row) fails Ba
   }
 
   {
-    while reader.next() { handle(reader.decode<Row>(options)) }
+    while reader.next() {
+      if reader.row.any(cell => holds_a_row(cell, separator, reader.names.size)) {
+        fail BadRow { problem: "a quoted cell has another row inside it" }
+      }
+
+      handle(reader.decode<Row>(options))
+    }
   } catch e {
     problem = match e {
       BadRow(row) => "line {reader.line}: {row.problem}"
@@ -149,6 +163,11 @@ fn each_row<Row: csv.Csv + Owned>(file: Str, text: Str, handle: fn(Row) fails Ba
 
     fail BadFile { file, problem }
   }
+}
+
+// Stray quotes on two lines, such as ditto marks, would make one cell of all that's between them.
+fn holds_a_row(cell: Str, separator: csv.Separator, columns: Int) -> Bool {
+  cell.has('\n') and cell.bytes.count(byte => byte == separator) >= columns - 1
 }
 
 fn distance(column: Str, value: F64) -> Distance {

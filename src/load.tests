@@ -87,6 +87,20 @@ test "there may be no roofs, and one may be cut into the hillside" {
   expect refusal(Files { ..good, roofs: "{roofs_header}Shop,0,20,3601" }) == "accepted"
 }
 
+test "two ditto marks don't quote a row away" {
+  problem = "line 3: a quoted cell has another row inside it"
+  roofs = "{roofs_header}Shop,0,2,3610\n\",3,4,3690\n\",5,6,3610\n"
+  expect refusal(Files { ..good, roofs }) == "roofs.csv: {problem}"
+  ground = "distance_m;elevation_m;note\n0;3600;kerb\n10;3600;\"\n20;3690;\"\n"
+  expect refusal(Files { ..good, ground }) == "ground.csv: {problem}"
+}
+
+test "a quoted cell may have separators, or a second line" {
+  name = each("Shop, bar, inn, and flat", "Shop,\nwith a flat")
+  roofs = "{roofs_header}\"{name}\",0,2,3610\n"
+  expect read_design(Files { ..good, roofs }, criteria).survey.roofs[0].name == name
+}
+
 test "bad pylons are refused" {
   (rows, problem) = each(
     ("A,0,3620", "a line needs two stations"),

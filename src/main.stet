@@ -30,12 +30,14 @@ type Metres = Decimal(3) where 0 <= it <= 100_000
 // How long the program has to finish after a signal such as SIGTERM.
 const time_to_stop = 5s
 
+fn read_file(folder: Path, name: Str) -> Text { load.text_of(name, io.read("{folder}/{name}")) }
+
 fn read_files(folder: Path) -> Files {
   Files {
-    ground: io.read_text("{folder}/ground.csv"),
-    roofs: io.read_text("{folder}/roofs.csv"),
-    pylons: io.read_text("{folder}/pylons.csv"),
-    cases: io.read_text("{folder}/cases.csv"),
+    ground: read_file(folder, "ground.csv"),
+    roofs: read_file(folder, "roofs.csv"),
+    pylons: read_file(folder, "pylons.csv"),
+    cases: read_file(folder, "cases.csv"),
   }
 }
 

@@ -75,3 +75,14 @@ test "a bad row is reported with its file and line" {
   expect main() == 1
   expect Log.lines == ["clearance: ground.csv: line 2: elevation_m must be a number"]
 }
+
+test "a row that isn't UTF-8 is reported with its file and line" {
+  // Spreadsheets on Windows often save an ñ as this one byte.
+  Fs.files["design/roofs.csv"] = concat([
+    "name,from_m,to_m,elevation_m\r\nPeña,1,2,110\r\nSe".bytes,
+    [0xf1],
+    "or,3,4,110\r\n".bytes,
+  ])
+  expect main() == 1
+  expect Log.lines == ["clearance: roofs.csv: line 3: it isn't UTF-8 text"]
+}
