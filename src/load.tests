@@ -1,3 +1,6 @@
+import random
+import ./designs { any_design }
+
 const ground_header = "distance_m,elevation_m\n"
 const roofs_header = "name,from_m,to_m,elevation_m\n"
 const pylons_header = "name,distance_m,rope_elevation_m\n"
@@ -126,4 +129,64 @@ test "bad cases are refused" {
 test "no text makes it panic" (rows: Text) {
   _ = refusal(Files { ..good, ground: "{ground_header}{rows}" })
   _ = refusal(Files { ..good, roofs: rows })
+}
+
+// Returns a row of numbers that are given in thousandths.
+fn cells(numbers: [Int]) -> List<Text> { numbers.map(number => (F64(number) / 1000.0).to_fixed(3)) }
+
+// Returns the rows of ground.csv, roofs.csv, pylons.csv and cases.csv, without their headers.
+fn tables_of(line: Line, survey: Survey) -> List<List<List<Text>>> {
+  var ground = List<List<Text>>()
+  for point in survey.ground {
+    if point.follows_break { ground.push(cells([point.at]) + [""]) }
+    ground.push(cells([point.at, point.level]))
+  }
+
+  [
+    ground,
+    survey.roofs.map(roof => [roof.name] + cells([roof.extent.from, roof.extent.to, roof.top])),
+    line.pylons.map(pylon => [pylon.name] + cells([pylon.at, pylon.rope])),
+    line.cases.map(case => {
+      weights = [case.rope_grams_per_metre, case.cabin_grams]
+      [case.name] + cells([case.tension_newtons] + weights + [case.spacing, case.drop])
+    }),
+  ]
+}
+
+fn files_of(tables: [List<List<Text>>], uses_semicolons: Bool) -> Files {
+  headers = [ground_header, roofs_header, pylons_header, cases_header]
+  texts = List.filled_by(4, file => {
+    text = headers[file] + tables[file].map(row => row.join(",") + "\n").join("")
+    if uses_semicolons { text.replace(",", ";").replace(".", ",") } else { text }
+  })
+
+  Files { ground: texts[0], roofs: texts[1], pylons: texts[2], cases: texts[3] }
+}
+
+// A buried roof would be refused.
+fn without_buried_roofs(survey: Survey) -> Survey {
+  roofs =
+    survey.roofs.filter(roof => roof.top >= (survey.ground_levels(roof.extent)?.low else roof.top))
+  Survey(survey.ground, roofs, survey.max_gap)
+}
+
+test "a design that's written out is read back with every row" (seed: u64, uses_semicolons: Bool) {
+  var rng = random.new(seed)
+  design = any_design(edit rng)
+  survey = without_buried_roofs(design.survey)
+  loaded = read_design(files_of(tables_of(design.line, survey), uses_semicolons), criteria)
+  expect loaded.line == design.line and loaded.survey == survey
+}
+
+test "a bad number anywhere is refused by its file and line" (seed: u64, uses_semicolons: Bool) {
+  var rng = random.new(seed)
+  design = any_design(edit rng)
+  var tables = tables_of(design.line, without_buried_roofs(design.survey))
+  file = rng.below(4)
+  if tables[file].is_empty() { return }
+  row = rng.below(tables[file].size)
+  column = rng.between(if file == 0 { 0 } else { 1 }, tables[file][row].size - 1)
+  tables[file][row][column] = ["12 m", "?", "-", "NaN", "inf", "-1e30", "1,2,3"][rng.below(7)]
+  name = ["ground", "roofs", "pylons", "cases"][file]
+  expect refusal(files_of(tables, uses_semicolons)).starts_with("{name}.csv: line {row + 2}: ")
 }

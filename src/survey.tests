@@ -49,3 +49,25 @@ test "the listed gaps are just what isn't surveyed" (places: List<(Near, Bool)>,
   expect is_listed == not survey.is_surveyed(Stretch.point(probe))
   expect is_listed == (survey.ground_levels(Stretch.point(probe)) is none)
 }
+
+test "the ground's levels in a stretch are the least and most at each millimetre of it" (
+  places: List<(Near, Near, Bool)>,
+  ends: (Near, Near),
+) {
+  points = places
+    .map(((at, level, follows_break)) => GroundPoint { at, level, follows_break })
+    .sorted_by(point => point.at)
+  within = Stretch { from: min(ends.0, ends.1), to: max(ends.0, ends.1) }
+  var levels = points.filter(point => within.has(point.at)).map(point => Int(point.level))
+  for i in 1..points.size {
+    (left, right) = (points[i - 1], points[i])
+    if right.follows_break or right.at - left.at > 15 { continue }
+    for at in max(left.at + 1, within.from)..min(right.at, within.to + 1) {
+      weighted = left.level * (right.at - at) + right.level * (at - left.at)
+      levels.push(weighted.ceil_div(right.at - left.at))
+    }
+  }
+
+  found = Survey(points, [], 15).ground_levels(within)
+  expect found?.low == levels.min() and found?.high == levels.max()
+}
