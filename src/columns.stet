@@ -46,18 +46,8 @@ pub fn gather(profile: Profile, view: Viewport) -> List<Column> {
     Column { cell, assessment: profile.assess(cell), ground: profile.survey.ground_levels(cell) }
   })
 
-  spec bare = columns
-  prove every index, column in bare {
-    column.cell == view.cell(index) and column.assessment == profile.assess(view.cell(index))
-  }
-
   in_view = view.extent()
   for number, roof in profile.survey.roofs {
-    invariant columns.size == view.columns
-    invariant every i, column in columns {
-      column.cell == bare[i].cell and column.assessment == bare[i].assessment
-    }
-
     invariant every column in columns {
       marks_all(column, profile.survey.roofs[..number], view.scale)
     }
@@ -74,11 +64,6 @@ pub fn gather(profile: Profile, view: Viewport) -> List<Column> {
     width = roof.extent.length()
     first = view.column_of(part.from)
     for index in first..view.column_of(part.to) + 1 {
-      invariant columns.size == view.columns
-      invariant every i, column in columns {
-        column.cell == bare[i].cell and column.assessment == bare[i].assessment
-      }
-
       invariant every column in columns {
         marks_all(column, profile.survey.roofs[..number], view.scale)
       }

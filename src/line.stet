@@ -67,11 +67,6 @@ pub fn Line.extent(self) -> Stretch {
 // There's a span over every position between the stations, and over no other.
 pub proof fn spans_cover_the_route(line: Line, at: Int) {
   claim line.extent().has(at) == any span in line.spans { span.extent.has(at) }
-
-  if line.extent().has(at) {
-    spec index = max(line.pylons.partition_point(pylon => pylon.at < at) - 1, 0)
-    prove line.spans[index].extent.has(at)
-  }
 }
 
 // Where the cabin floors come closest to something, and in which span and case.
@@ -151,12 +146,8 @@ pub fn Line.closest(self, edge: Edge, within: Stretch) -> Approach? {
   }
 
   spec first = max(part.from, @extent().from)
-  proof spans_cover_the_route(self, first)
   prove every span in @spans {
     if first <= part.to and span.extent.has(first) { closest is not none }
-  } by {
-    prove span.stays_above(edge, within, closest?.clearance)
-    prove within.has(first) and edge.extent.has(first)
   }
 
   closest

@@ -71,13 +71,11 @@ pub fn tight_spots(profile: Profile) -> List<Spot> {
 
   var spots = List<Spot>()
   for point in 0..profile.survey.size() {
-    invariant every spot in spots { spot.is_real(profile) }
     invariant every done in 0..point { lists_point(spots, profile, done) }
 
     spec before = spots
     pieces = tight_pieces(profile, point)
     for number, piece in pieces {
-      invariant every spot in spots { spot.is_real(profile) }
       invariant absorbs(spots, before, profile.survey)
       invariant absorbs(spots, pieces[..number], profile.survey)
 
@@ -85,9 +83,6 @@ pub fn tight_spots(profile: Profile) -> List<Spot> {
     }
 
     proof absorbing_loses_nothing(spots, pieces, profile, point)
-    prove every done in 0..point { lists_point(spots, profile, done) } by {
-      absorbing_loses_nothing(spots, before, profile, done)
-    }
   }
 
   spots

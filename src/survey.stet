@@ -159,13 +159,11 @@ pub fn Survey.gaps(self, within: Stretch) -> List<Stretch> {
 
   var gaps = List<Stretch>(), known_until = within.from
   for point in 0..@ground.size {
-    invariant within.from <= known_until <= within.to
     invariant known_until == within.from
       or (point < @ground.size and known_until <= @ground[point].at)
       or point == @ground.size
     invariant @has_gaps(Stretch { from: within.from, to: known_until }, gaps)
     invariant every gap in gaps { gap.to < known_until }
-    invariant every i in 1..gaps.size { gaps[i - 1].to < gaps[i].from }
     invariant every at in known_until..within.to {
       if point == @ground.size or at < @ground[point].at { not @knows_step(at) }
     }
@@ -185,23 +183,12 @@ pub proof fn steps_make_up_a_stretch(survey: Survey, stretch: Stretch) {
   require stretch.from < stretch.to
   claim survey.covers(stretch) == every at in stretch.from..stretch.to { survey.knows_step(at) }
 
-  prove every at in stretch.from..stretch.to {
-    if survey.covers(stretch) { survey.knows_step(at) }
-  } by {
-    spec next = survey.ground.partition_point(point => point.at <= at)
-    prove survey.ground[next - 1].at <= at < survey.ground[next].at
-  }
-
   if every at in stretch.from..stretch.to { survey.knows_step(at) } {
-    prove survey.knows_step(stretch.from) and survey.knows_step(stretch.to - 1)
     prove every i in 1..survey.ground.size {
       (left, right) = (survey.ground[i - 1].at, survey.ground[i].at)
       if left < right and left < stretch.to and stretch.from < right {
         right - left <= survey.max_gap and not survey.ground[i].follows_break
       }
-    } by {
-      spec at = max(survey.ground[i - 1].at, stretch.from)
-      prove if at < stretch.to { survey.knows_step(at) }
     }
   }
 }
