@@ -23,7 +23,7 @@ The spec doesn't settle these. Each has the answer that the program uses today.
 - A pylon's load is the least that it gets as the cabins go by. To check a rope with no cabins on it, supply a case whose `cabin_kg` is 0.
 - Numbers are rounded to the nearest thousandth of their unit as they're read. Lengths on the screen are rounded down to a centimetre.
 - Distances have to be within 100 km of zero, and elevations within 9,000 m, so a no-data value of -9999 is refused. A case that sags by more than 100 km is refused too.
-- A roof that's below all of the surveyed ground under it is refused, since its height was probably given in place of its elevation.
+- A roof that's below all of the surveyed ground under it is refused, since its height was probably given in place of its elevation. That holds even if part of it is over unsurveyed ground. One with no surveyed ground under it is kept.
 - All four files have to exist, though ground.csv and roofs.csv may have only a header. Pylons and cases need names, and no two cases may share one.
 - A quoted cell may run over several lines, but is refused if it then has as many separators as a row. Stray quotes, such as ditto marks, would otherwise hide a row.
 - Exactly the required clearance is clear. Less than zero is a strike.
@@ -34,6 +34,7 @@ The spec doesn't settle these. Each has the answer that the program uses today.
 - A tight spot is an unbroken run of ground, or of one roof, that has too little clearance in some case. A jump goes to its worst place.
 - Clearance is checked right up to the stations, so a platform at street level shows as tight. Nothing beyond them is checked or drawn.
 - A pylon with uplift always has ↑ above it in the picture, even if there's no room for its name. The `route` strip has ↑ only where it would otherwise show clear, so that it hides no tight spot or gap.
+- The top of a pole, or of a roof that the cabins strike, is drawn over the band and hides it in that cell.
 - A measurement takes in whole columns at both ends.
 - Jumps between findings go round from the last to the first. Jumps between pylons stop at the stations.
 - The window has to be at least 40 columns by 18 rows.

@@ -35,7 +35,7 @@ Elevation of the cabin floor 3,767.14 m, of what's below it 3,772.63 m
 ? help  q quit  ←→ pan  ↑↓ zoom  n tight  u uplift  g gap  m measure  f list
 ```
 
-Each column stands for a whole stretch, and shows the worst of it. Under the picture, `roofs` has ▲ for a roof that's narrower than a column. `check` has ─ for clear, ! for tight, X where cabins would strike and ? for unsurveyed. `route` has the same for the whole line, with ↑ for uplift.
+Each column stands for a whole stretch, and shows the worst of it. Under the picture, `roofs` has ▲ for a roof that's narrower than a column. `check` has ─ for clear, ! for tight, X where cabins would strike and ? for unsurveyed. `route` has the same for the whole line, with ↑ for uplift in a column that's otherwise clear. In the picture, every pylon with uplift has ↑ above it.
 
 | Keys | |
 |-|-|
@@ -58,14 +58,24 @@ It has four UTF-8 CSV files, each with a header row. Other columns are ignored. 
 | cases.csv | `name`, `tension_kn`, `rope_kg_per_m`, `cabin_kg`, `spacing_m`, `drop_m` | Tension and the spacing of cabins are along the rope. The drop is from the rope to the cabin floor. |
 
 ## What's proved
-These hold at every whole millimetre of the route, given each span's sag in each case.
+These hold at every whole millimetre of the route. They start from the design as it was read, each span's sag in each case, and each case's least load on each pylon. They stop before anything is drawn or put into words.
 - The clearance that's found for a stretch is the least over all of its surveyed ground and every roof, however narrow, in every case. The case and the obstacle that come with it really do give it, rounded down to a millimetre.
 - A stretch is judged clear exactly when all of it is surveyed and that clearance is enough.
-- Each position in view belongs to exactly one column, and a stretch's count of survey points is exact, so no point is counted in two columns or in none. The heading's three counts add up to the number of points.
+- Each position in view belongs to exactly one column, and a stretch's count of survey points is exact, so no point is counted in two columns or in none. Each of the heading's three counts is exact, with a ground point judged where it stands and a roof by its worst part.
+- Each column gets the verdict for its whole stretch. If a roof reaches into it at all, it gets a top that's at least as high, and the mark for a narrow roof if that one is narrower than a column.
+- The band that's worked out for a stretch takes in every case's cabin floor.
+- A pylon is flagged exactly when it isn't a station and some case pulls it upward, however slightly. No case has less load on it than the one that's named.
+- The list of findings has every flagged pylon and no other, and its gaps are exactly the unsurveyed ground between the stations. Every place with too little clearance is inside a listed tight spot on the same roof or on the ground, which is at least as bad. Each spot's clearance is a real one, and too little.
+- A jump puts the cursor on the next finding of its kind, in either direction, and skips none. It says that there are none only if that's so.
 
 ## What's only tested
-- The sags and the loads on pylons, which are compared with a model that places each cabin, and so which pylons have uplift.
-- Reading the files, the list of findings, which of the heading's counts a point goes in, the keys, and all that's drawn or written on the screen.
-- Size: a 100 km line with a million ground points, 400 spans and 8 cases opens in about 3 seconds, and answers a key in about a tenth of one.
+- The sags and the loads on pylons, which are worked out in floating point. They're compared with a model that places each cabin, on level and sloping spans of unequal length.
+- That each unbroken run of too little clearance is one tight spot, and that runs with a clear place between them are two. This is compared with a walk along each millimetre of small designs.
+- Reading the files, and refusing bad rows and buried roofs. Generated designs are written out and read back, both whole and with one number spoiled.
+- The screen. For generated designs, windows and zooms, the drawn band, the marks for roofs and uplift, the verdicts in the strips, and the clearance and case in the heading and the readout are read back, and compared with the proved answers. That includes that the band is drawn no lower than the floors, and that no roof is marked where there isn't one. The keys for findings are tried on such designs too. The other keys and the rest of the wording have examples.
+- Which case is named in a tie.
+- Size: a 100 km line with a million ground points, 400 spans and 8 cases opens in 3 to 5 seconds, and answers a key in under half of one.
+
+The ranges of numbers, the order of the pylons and that the cursor is between the stations are checked at run time, wherever the compiler hasn't proved them.
 
 NOTES.md has the assumptions that a designer should confirm.
