@@ -87,6 +87,20 @@ test "a gap of 2 mm is never drawn as clear" (at: Position, width: ScreenWidth) 
   expect strip(screen, "check").contains("?") and strip(screen, "route").contains("?")
 }
 
+test "a lone ground point at the far station doesn't make its column clear" {
+  screen = screen_after(two_spans(plain(0, 200) + plain(400, 400), []), "\x1b[F")
+  expect strip(screen, "check").ends_with("???")
+  expect screen.contains(" UNSURVEYED  at most 46.00 m")
+}
+
+test "a gap of 1 mm on the edge between two columns isn't clear" {
+  var points = plain(0, 400)
+  points[10].follows_break = true
+  points.push(GroundPoint { at: 99_999, level: 0 })
+  screen = screen_after(two_spans(points, []), "g")
+  expect strip(screen, "check").count("?") == 1 and screen.contains(" UNSURVEYED ")
+}
+
 test "n and N visit every tight spot and go round, even where two share a position" {
   roofs: List<Roof> = [roof("A", 100, 100, 34), roof("B", 100, 100, 33), roof("C", 300, 300, 32)]
   (keys, expected) = each(
