@@ -145,6 +145,11 @@ pub fn Profile.assess(self, within: Stretch) -> Assessment {
     }
   }
 
+  // Nor can a listed gap hide between two stretches that lie side by side, or at the far station.
+  claim if result.is_surveyed {
+    every at in within.from..=within.to { @survey.knows_step(min(at, @line.extent().to - 1)) }
+  }
+
   closest = @closest(within)
   is_surveyed = @survey.is_surveyed(within)
   shortfall = if closest is some(found) { @shortfall(found.approach.clearance) } else { none }
