@@ -31,6 +31,7 @@ The spec doesn't settle these. Each has the answer that the program uses today.
 - A survey point is a ground row that has an elevation, or a roof. In a column or a measurement, a roof is counted where it starts.
 - In the heading, a ground point is judged where it stands, and a roof by its worst part. So the ground can be tight between two points that pass.
 - Roofs and lone ground points in an unsurveyed stretch are still checked. The stretch's clearance is then given as "at most", and it may be tight, but not clear.
+- A column's ground runs right up to the start of the next column, so even a gap of 1 mm is marked in one of them.
 - A tight spot is an unbroken run of ground, or of one roof, that has too little clearance in some case. A jump goes to its worst place.
 - Clearance is checked right up to the stations, so a platform at street level shows as tight. Nothing beyond them is checked or drawn.
 - A pylon with uplift always has ↑ above it in the picture, even if there's no room for its name. The `route` strip has ↑ only where it would otherwise show clear, so that it hides no tight spot or gap.

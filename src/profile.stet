@@ -1,7 +1,7 @@
 // The line over the survey. Every clearance on the screen comes from `Profile.assess` or
 // `Profile.closest`, which take a whole stretch and never sample it.
 import ./line { Approach, Line }
-import ./survey { Survey }
+import ./survey { Survey, steps_make_up_a_stretch }
 import ./units { Length, Stretch }
 
 // A clearance, and the number of the survey point whose edge it's measured from.
@@ -128,14 +128,21 @@ pub fn Profile.shortfall(self, clearance: Int) -> Verdict? {
   if clearance < 0 { :strikes } else if clearance < @required { :tight } else { none }
 }
 
+// Returns the ground that a stretch stands for. Each position stands for the millimetre after it,
+// and the far station for the one before.
+fn Profile.ground_under(self, within: Stretch) -> Stretch {
+  end = @line.extent().to
+  Stretch { from: min(within.from, end - 1), to: min(within.to + 1, end) }
+}
+
 pub fn Profile.assess(self, within: Stretch) -> Assessment {
   require @line.extent().contains(within)
   claim is_closest(@line, @survey, 0, @survey.size(), within, result.closest)
-  claim result.is_surveyed == @survey.covers(within)
+  claim result.is_surveyed == @survey.covers(@ground_under(within))
   claim result.verdict == match result.closest?.approach.clearance {
     some(least) if least < 0 => Verdict.strikes
     some(least) if least < @required => Verdict.tight
-    else => if @survey.covers(within) { Verdict.clear } else { Verdict.unsurveyed }
+    else => if result.is_surveyed { Verdict.clear } else { Verdict.unsurveyed }
   }
 
   // The harm: nothing is called clear where the ground is unknown, or a cabin comes too close.
@@ -151,7 +158,8 @@ pub fn Profile.assess(self, within: Stretch) -> Assessment {
   }
 
   closest = @closest(within)
-  is_surveyed = @survey.is_surveyed(within)
+  is_surveyed = @survey.is_surveyed(@ground_under(within))
+  proof steps_make_up_a_stretch(@survey, @ground_under(within))
   shortfall = if closest is some(found) { @shortfall(found.approach.clearance) } else { none }
   verdict = shortfall else if is_surveyed { Verdict.clear } else { Verdict.unsurveyed }
   Assessment { verdict, closest, is_surveyed }

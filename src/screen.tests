@@ -148,7 +148,7 @@ test "the strips have each column's verdict, and none over a gap is clear" (seed
   for column in 0..screen.view.columns {
     cell = screen.view.cell(column)
     expect checks[column] == legend(profile.assess(cell).verdict).0
-    if gaps.any(gap => gap.from < cell.to and cell.from < gap.to) { expect checks[column] != '─' }
+    if gaps.any(gap => gap.from <= cell.to and cell.from < gap.to) { expect checks[column] != '─' }
   }
 
   whole = Viewport.whole(route, overview.size)
