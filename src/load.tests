@@ -98,6 +98,15 @@ test "two ditto marks don't quote a row away" {
   expect refusal(Files { ..good, ground }) == "ground.csv: {problem}"
 }
 
+test "stray quotes don't hide a row in the header, or a row that's a cell short" {
+  (rest, line) = each(
+    (",\"note\nMast,3,3,3690,pipe 2\"\nShop,0,2,3610,\n", 1),
+    (",note,by\nShop,0,2,3610,new,\"\nMast,3,3,3690,\"\n", 2),
+  )
+  expect refusal(Files { ..good, roofs: "{roofs_header.trim()}{rest}" })
+    == "roofs.csv: line {line}: a quoted cell has another row inside it"
+}
+
 test "a quoted cell may have separators, or a second line" {
   name = each("Shop, bar, inn, and flat", "Shop,\nwith a flat")
   roofs = "{roofs_header}\"{name}\",0,2,3610\n"
