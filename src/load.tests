@@ -199,3 +199,25 @@ test "a bad number anywhere is refused by its file and line" (seed: u64, uses_se
   name = ["ground", "roofs", "pylons", "cases"][file]
   expect refusal(files_of(tables, uses_semicolons)).starts_with("{name}.csv: line {row + 2}: ")
 }
+
+test "wherever stray quotes fall, a file is refused or has a roof for every line" (seed: u64) {
+  var rng = random.new(seed)
+  for _ in 0..50 {
+    count = rng.between(1, 3)
+    var rows: List<List<Text>> = [["name", "from_m", "to_m", "elevation_m", "note", "by"]]
+    for _ in 0..count {
+      rows.push(["Mast"] + cells([3_000, 3_000, 3_690_000]) + List.filled(rng.below(3), "new"))
+    }
+
+    for _ in 0..2 {
+      edit row = rows[rng.below(rows.size)]
+      edit cell = row[rng.below(row.size)]
+      cell = ["\"", "\"{cell}", "{cell}\""][rng.below(3)]
+    }
+
+    text = rows.map(row => row.join(",") + "\n").join("")
+    roofs = if rng.chance(0.5) { text.replace(",", ";").replace(".", ",") } else { text }
+    loaded = read_design(Files { ..good, roofs }, criteria) catch _ { continue }
+    expect loaded.survey.roofs.size == count
+  }
+}
