@@ -25,7 +25,7 @@ The spec doesn't settle these. Each has the answer that the program uses today.
 - Distances have to be within 100 km of zero, and elevations within 9,000 m, so a no-data value of -9999 is refused. A case that sags by more than 100 km is refused too.
 - A roof that's below all of the surveyed ground under it is refused, since its height was probably given in place of its elevation. That holds even if part of it is over unsurveyed ground. One with no surveyed ground under it is kept.
 - All four files have to exist, though ground.csv and roofs.csv may have only a header. Pylons and cases need names, and no two cases may share one.
-- A quoted cell may run over several lines, but is refused if it then has as many separators as a row. Stray quotes, such as ditto marks, would otherwise hide a row.
+- A quoted cell may run over several lines, but is refused if it then has as many separators as a row, or if that puts cells that are numbers on two lines of a row, or on any line of the header. Stray quotes, such as ditto marks, would otherwise hide a row.
 - Exactly the required clearance is clear. Less than zero is a strike.
 - If cases tie to the millimetre, the first in the file is named.
 - A survey point is a ground row that has an elevation, or a roof. In a column or a measurement, a roof is counted where it starts.

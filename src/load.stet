@@ -147,11 +147,9 @@ fn each_row<Row: csv.Csv + Owned>(file: Str, text: Str, handle: fn(Row) fails Ba
   }
 
   {
+    refuse_hidden_row(reader.names, separator, is_header: true)
     while reader.next() {
-      if reader.row.any(cell => holds_a_row(cell, separator, reader.names.size)) {
-        fail BadRow { problem: "a quoted cell has another row inside it" }
-      }
-
+      refuse_hidden_row(reader.row, separator)
       handle(reader.decode<Row>(options))
     }
   } catch e {
@@ -166,9 +164,18 @@ fn each_row<Row: csv.Csv + Owned>(file: Str, text: Str, handle: fn(Row) fails Ba
 }
 
 // Stray quotes on two lines, such as ditto marks, would make one cell of all that's between them.
-fn holds_a_row(cell: Str, separator: csv.Separator, columns: Int) -> Bool {
-  cell.has('\n') and cell.bytes.count(byte => byte == separator) >= columns - 1
+// That shows as a cell with a whole row's separators, or as numbers on one line too many.
+fn refuse_hidden_row(cells: [Text], separator: csv.Separator, is_header: Bool = false) {
+  if not cells.any(cell => cell.has('\n')) { return }
+  has_whole_row = cells.any(cell => cell.has('\n') and cell.split(separator).count() >= cells.size)
+  text = cells.join("{Char(separator)}")
+  lines_with_numbers = text.lines().count(line => line.split(separator).any(is_number))
+  if has_whole_row or lines_with_numbers > (if is_header { 0 } else { 1 }) {
+    fail BadRow { problem: "a quoted cell has another row inside it" }
+  }
 }
+
+fn is_number(cell: Str) -> Bool { cell.trim().replace(",", ".").to_float() is not none }
 
 fn distance(column: Str, value: F64) -> Distance {
   number(column, value, -max_distance, max_distance)

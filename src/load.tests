@@ -113,6 +113,12 @@ test "a quoted cell may have separators, or a second line" {
   expect read_design(Files { ..good, roofs }, criteria).survey.roofs[0].name == name
 }
 
+test "a note and its heading may each have a second line" {
+  header = "name,\"site\nnote\",from_m,to_m,elevation_m,by\n"
+  roofs = "{header}Shop,\"seen on\n3 May\",0,2,3610,\"Ana,\nand crew 2\"\n"
+  expect read_design(Files { ..good, roofs }, criteria).survey.roofs.size == 1
+}
+
 test "bad pylons are refused" {
   (rows, problem) = each(
     ("A,0,3620", "a line needs two stations"),
