@@ -116,6 +116,11 @@ test "n and N visit every tight spot and go round, even where two share a positi
   expect screen_after(two_spans(plain(0, 400), roofs), keys).contains(expected)
 }
 
+test "a jump that finds nothing doesn't make the next one skip a tight spot" {
+  roofs: List<Roof> = [roof("A", 90, 110, 34), roof("B", 95, 105, 33), roof("C", 300, 300, 32)]
+  expect screen_after(two_spans(plain(0, 400), roofs), "\x1b[Hnun").contains("2 of 3")
+}
+
 fn valley() -> Profile {
   line = Line(pylons([(0, 80), (200, 50), (400, 80)]), [sagging("Slack", 10), sagging("Taut", 1)])
   Profile(line, Survey(plain(0, 400), [], 25_000), 5_000)
