@@ -145,6 +145,13 @@ pub fn App.jump(edit self, review: Review, kind: Kind, direction: Direction) {
       and every finding in review.findings { finding.kind() != kind }
   }
 
+  // One that finds nothing doesn't change where the next one goes.
+  claim if @arrival is some(:none_of(_)) {
+    every index in 0..review.findings.size, way: Direction {
+      @is_heading_for(review, way, index) == (old self).is_heading_for(review, way, index)
+    }
+  }
+
   all = review.findings
   (behind, ahead) = if @arrival is some(:found(index)) {
     (index, index + 1)
