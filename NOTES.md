@@ -37,6 +37,6 @@ The spec doesn't settle these. Each has the answer that the program uses today.
 - A pylon with uplift always has ↑ above it in the picture, even if there's no room for its name. The `route` strip has ↑ only where it would otherwise show clear, so that it hides no tight spot or gap.
 - The top of a pole, or of a roof that the cabins strike, is drawn over the band and hides it in that cell.
 - A measurement takes in whole columns at both ends.
-- Jumps between findings go round from the last to the first. Jumps between pylons stop at the stations.
+- Jumps between findings go round from the last to the first. Findings that share a position are visited in turn, but if no such jump put the cursor there, those right under it come last. Jumps between pylons stop at the stations.
 - The window has to be at least 40 columns by 18 rows.
 - The exit code is 1 for a file that's refused or no terminal, 2 for a wrong option, and 130 after Ctrl-C.

@@ -33,20 +33,20 @@ pub fn Review.count(self, kind: Kind) -> Int { @findings.count(finding => findin
 
 pub type Direction = forward | backward
 
-// What the last jump came to: a finding, by its position in the list, or none of that kind.
-pub type Arrival = found(Size) | none_of(Kind)
-
 pub type Dialog = help | findings(selected: Size)
 
 // At this scale a house is a few columns wide, and a span or two fits on the screen.
 const first_scale = 5_000
 
-// A `zoom` of none fits the whole route on the screen, whatever its size.
+// A `zoom` of none fits the whole route on the screen, whatever its size. `arrival` is the finding
+// that the cursor was sent to, by its position in the list. `none_of` is the kind that the last
+// jump looked for in vain.
 pub type App {
   route: Stretch,
   pub readonly cursor: Distance,
   zoom: Scale? = first_scale,
-  pub readonly arrival: Arrival? = none,
+  pub readonly arrival: Size? = none,
+  pub readonly none_of: Kind? = none,
   pub readonly mark: Stretch? = none,
   pub dialog: Dialog? = none,
 } where route.has(cursor)
@@ -91,6 +91,7 @@ pub fn App.selection(self, width: Width) -> Stretch {
 pub fn App.go_to(edit self, at: Int) {
   @cursor = at.clamp(@route.from, @route.to)
   @arrival = none
+  @none_of = none
 }
 
 pub fn App.go_to_finding(edit self, review: Review, index: Size) {
@@ -98,23 +99,19 @@ pub fn App.go_to_finding(edit self, review: Review, index: Size) {
   claim @is_at_finding(review, index)
 
   @go_to(review.findings[index].at)
-  @arrival = :found(index)
+  @arrival = index
 }
 
 spec fn App.is_at_finding(self, review: Review, index: Int) -> Bool {
-  @arrival is some(:found(found))
-    and found == index
+  @arrival == index
+    and @none_of is none
     and index < review.findings.size
     and (@route != review.profile.line.extent() or @cursor == review.findings[index].at)
 }
 
 // A jump in this direction comes to the finding before it has to go round.
 spec fn App.is_heading_for(self, review: Review, direction: Direction, index: Int) -> Bool {
-  lead = if @arrival is some(:found(here)) {
-    index - here
-  } else {
-    review.findings[index].at - @cursor
-  }
+  lead = if @arrival is some(here) { index - here } else { review.findings[index].at - @cursor }
 
   if direction is :forward { lead > 0 } else { lead < 0 }
 }
@@ -131,29 +128,29 @@ spec fn App.meets_first(self, review: Review, direction: Direction, a: Int, b: I
 // Goes to the next finding of this kind, and round to the first after the last. Findings can share
 // a position, so from one of them it goes by the order of the list.
 pub fn App.jump(edit self, review: Review, kind: Kind, direction: Direction) {
-  require if @arrival is some(:found(index)) { index < review.findings.size }
+  require if @arrival is some(index) { index < review.findings.size }
   claim @route == old @route
-  claim if @arrival is some(:found(index)) {
+  claim if @none_of is none and @arrival is some(index) {
     @is_at_finding(review, index)
       and review.findings[index].kind() == kind
       and every other, finding in review.findings {
         finding.kind() != kind or (old self).meets_first(review, direction, index, other)
       }
   } else {
-    @arrival == :none_of(kind)
+    @none_of == kind
       and @cursor == old @cursor
       and every finding in review.findings { finding.kind() != kind }
   }
 
   // One that finds nothing doesn't change where the next one goes.
-  claim if @arrival is some(:none_of(_)) {
+  claim if @none_of is not none {
     every index in 0..review.findings.size, way: Direction {
       @is_heading_for(review, way, index) == (old self).is_heading_for(review, way, index)
     }
   }
 
   all = review.findings
-  (behind, ahead) = if @arrival is some(:found(index)) {
+  (behind, ahead) = if @arrival is some(index) {
     (index, index + 1)
   } else {
     (
@@ -167,7 +164,7 @@ pub fn App.jump(edit self, review: Review, kind: Kind, direction: Direction) {
     :backward => previous_of_kind(all, kind, behind) else previous_of_kind(all, kind, all.size)
   }
 
-  if next is some(index) { @go_to_finding(review, index) } else { @arrival = :none_of(kind) }
+  if next is some(index) { @go_to_finding(review, index) } else { @none_of = kind }
 }
 
 fn next_of_kind(all: [Finding], kind: Kind, first: Size) -> Size? {

@@ -126,28 +126,25 @@ fn readout(review: Review, app: App, width: Width) {
 // a pylon in the selection, or else the two elevations that make up the clearance.
 fn remark(review: Review, app: App, selection: Stretch, found: Assessment) -> Run {
   profile = review.profile
-  match app.arrival {
-    some(:none_of(kind)) => Run { text: "There are no {kind.plural}." }
-    some(:found(index)) => {
-      finding = review.findings[index]
-      kind = finding.kind()
-      number = review.findings[..index].count(earlier => earlier.kind() == kind) + 1
-      text = "{number} of {review.count(kind)}: {wording.finding_text(profile, finding)}"
-      Run { text, style: wording.finding_style(finding) }
-    }
-    none => {
-      pylons = profile.line.pylons
-      nearest = pylons.find_min_by(pylon => {
-        (not selection.has(pylon.at), (pylon.at - app.cursor).abs())
-      }) else panic("a line has pylons")
-
-      if not selection.has(pylons[nearest].at) {
-        text = found.closest.map(reading => wording.elevations(profile, reading)) else ""
-        return Run { text, style: muted }
-      }
-
-      style = if profile.line.is_lifted(nearest) { wording.uplift_style } else { Style {} }
-      Run { text: wording.pylon_text(profile, nearest), style }
-    }
+  if app.none_of is some(kind) { return Run { text: "There are no {kind.plural}." } }
+  if app.arrival is some(index) {
+    finding = review.findings[index]
+    kind = finding.kind()
+    number = review.findings[..index].count(earlier => earlier.kind() == kind) + 1
+    text = "{number} of {review.count(kind)}: {wording.finding_text(profile, finding)}"
+    return Run { text, style: wording.finding_style(finding) }
   }
+
+  pylons = profile.line.pylons
+  nearest = pylons.find_min_by(pylon => {
+    (not selection.has(pylon.at), (pylon.at - app.cursor).abs())
+  }) else panic("a line has pylons")
+
+  if not selection.has(pylons[nearest].at) {
+    text = found.closest.map(reading => wording.elevations(profile, reading)) else ""
+    return Run { text, style: muted }
+  }
+
+  style = if profile.line.is_lifted(nearest) { wording.uplift_style } else { Style {} }
+  Run { text: wording.pylon_text(profile, nearest), style }
 }
