@@ -275,3 +275,15 @@ test "the smallest window still names the case" {
   screen = screen_after(Profile(line, Survey(plain(0, 200), [], 25_000), 5_000), "", (40, 18))
   expect screen.count("afternoon") == 2 and screen.contains("? help")
 }
+
+fn valley_with_case(name: Str) -> Profile {
+  line = Line(pylons([(0, 80), (200, 50), (400, 80)]), [sagging(name, 1)])
+  Profile(line, Survey(plain(0, 400), [], 25_000), 5_000)
+}
+
+const long_name = "Full cabins uphill and empty downhill at the least tension in summer"
+
+test "a case's name isn't cut off in the heading, the verdict or a finding" {
+  (name, size) = each((long_name, (80, 24)), (long_name, (40, 24)), ("Full\nin\nsummer", (80, 24)))
+  expect screen_after(valley_with_case(name), "u", size).count("summer") == 3
+}
