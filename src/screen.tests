@@ -6,7 +6,9 @@ import ./app { App, Review }
 import ./chart { gutter }
 import ./designs { any_design }
 import ./geometry { Edge }
+import ./line { Line }
 import ./profile { Profile, Reading, Verdict }
+import ./rope { LoadCase }
 import ./units { Stretch }
 import ./view { show }
 import ./viewport { Viewport }
@@ -15,7 +17,12 @@ data Screen { profile: Profile, view: Viewport, selection: Stretch, lines: List<
 
 fn any_screen(seed: u64) -> Screen {
   var rng = random.new(seed)
-  review = Review(any_design(edit rng))
+  profile = any_design(edit rng)
+  any_screen_of(profile, edit rng)
+}
+
+fn any_screen_of(profile: Profile, edit rng: random.Rng) -> Screen {
+  review = Review(profile)
   size = (rng.between(40, 160), rng.between(18, 50))
   var app = App(review), session = ui.Session.new(size)
   route = review.profile.line.extent()
@@ -197,4 +204,19 @@ test "the heading and the readout give the least clearance, rounded down, with i
   }
 
   expect words.contains(" {legend(found.verdict).1} {expected}")
+}
+
+test "every clearance and load comes with the whole of its case's name" (seed: u64) {
+  var rng = random.new(seed)
+  design = any_design(edit rng)
+  prefix = "long ".repeat(rng.below(13))
+  cases = design.line.cases.map(case => LoadCase { ..case, name: prefix + case.name })
+  profile = Profile(Line(design.line.pylons, cases), design.survey, design.required)
+  screen = any_screen_of(profile, edit rng)
+  words = screen.words()
+  expect screen.lines.size < 24 or not words.starts_with("The window")
+
+  // The forces count too, since a cut could take all of the words that name their case.
+  named = cases.sum(case => words.count(", worst case {case.name}"))
+  expect named == words.count(" m, w") + words.count(" is pulled ") + words.count(" is pressed ")
 }
