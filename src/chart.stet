@@ -11,6 +11,8 @@ import ./wording { look, muted }
 // The columns to the left of the picture, for its labels.
 pub const gutter = 7
 
+pub const min_rows = 4
+
 const ground_style = Style { color: :numbered(94) }
 pub const roof_style = Style { color: :numbered(174) }
 pub const pole_style = Style { color: :numbered(210), bold: true }
@@ -25,7 +27,7 @@ type Ruler { base: Int, step: Int, rows: Int }
 
 // Returns the finest round step at which all of `levels` fits.
 fn Ruler.fitting(levels: Levels, rows: Int) -> Ruler {
-  require rows >= 4
+  require rows >= min_rows
 
   var power = 100
   loop {

@@ -8,7 +8,7 @@ import ./dialogs
 import ./findings { Kind }
 import ./profile { Assessment }
 import ./strips
-import ./units { Stretch, metres }
+import ./units { metres }
 import ./viewport { Viewport, Width }
 import ./wording { muted }
 
@@ -33,13 +33,33 @@ pub fn show(review: Review, edit app: App) {
     if ui.is_pressed(:char('f')) { app.open_findings(review) }
     if ui.is_pressed(:char('?')) { app.dialog = :help }
 
-    heading(review)
-    side_view(review, app, width)
-    readout(review, app, width)
-    ui.label(hints, style: muted)
+    lay_out(review, app, width, rows)
     dialogs.show(review, edit app)
   })
 }
+
+// A line that names a case takes as many rows as it needs. To make room, the heading's last row
+// gives way, and then the picture.
+fn lay_out(review: Review, app: App, width: Width, rows: Int) {
+  var above = heading(review, width)
+  below = readout(review, app, width) + one_row(hints, muted)
+  shared_rows = rows - strips.rows - below.size
+  if shared_rows - above.size < chart.min_rows { _ = above.pop() }
+  if shared_rows <= above.size {
+    return ui.text("The window is too small for the names of the cases. Press q to quit.")
+  }
+
+  for row in above { ui.styled_text(row, wraps: false) }
+  side_view(review, app, width)
+  for row in below { ui.styled_text(row, wraps: false) }
+}
+
+type Rows = List<List<Run>>
+
+// The window's edge may cut this short.
+fn one_row(text: Str, style: Style = Style {}) -> Rows { [[Run { text, style }]] }
+
+fn wrapped(runs: [Run], width: Width) -> Rows { tui.wrap(runs, chart.gutter + width) }
 
 fn move_keys(edit app: App, width: Width) {
   if ui.is_pressed(:left) or ui.is_pressed(:char('h')) { app.pan(-1, width) }
@@ -65,7 +85,7 @@ fn jump_keys(review: Review, edit app: App) {
   if ui.is_pressed(:char('c')) { app.jump_to_closest(review) }
 }
 
-fn heading(review: Review) {
+fn heading(review: Review, width: Width) -> Rows {
   closest = if review.closest is some(reading) {
     "Closest surveyed: {wording.clearance(review.profile, reading)}"
   } else {
@@ -73,21 +93,18 @@ fn heading(review: Review) {
   }
 
   needed = Run { text: " · needs {metres(review.profile.required)}" }
-  line_with_case([Run { text: closest, style: Style { bold: true } }, needed])
+  counts = Kind.all.map(kind => review.count(kind).with_noun(kind.noun, kind.plural))
+  wrapped([Run { text: closest, style: Style { bold: true } }, needed], width)
+    + one_row(counts.join(" · "))
+    + one_row(tally_text(review), muted)
+}
 
-  ui.label(Kind.all.map(kind => review.count(kind).with_noun(kind.noun, kind.plural)).join(" · "))
-
+fn tally_text(review: Review) -> Text {
   tally = review.tally
   (passing, failing) = (tally.passing.with_commas(), tally.failing.with_commas())
   points = review.profile.survey.size().with_noun("survey point", "survey points")
-  ui.label(
-    "{points}: {passing} pass, {failing} too close, {tally.off_line.with_commas()} beyond the stations",
-    style: muted,
-  )
+  "{points}: {passing} pass, {failing} too close, {tally.off_line.with_commas()} beyond the stations"
 }
-
-// A line that names a case may take a second row, so that a narrow window doesn't cut the name off.
-fn line_with_case(runs: [Run]) { ui.column(height: :at_most(2), () => ui.styled_text(runs)) }
 
 fn side_view(review: Review, app: App, width: Width) {
   view = app.viewport(width)
@@ -96,7 +113,12 @@ fn side_view(review: Review, app: App, width: Width) {
   ui.canvas((edit frame) => {
     columns = gather(profile, view)
     var picture = Frame.new((frame.columns, frame.rows - strips.rows))
-    chart.draw(edit picture, profile, view, columns, app.cursor)
+    if picture.rows < chart.min_rows {
+      picture.put(0, 0, "Enlarge the window to see the picture.", muted)
+    } else {
+      chart.draw(edit picture, profile, view, columns, app.cursor)
+    }
+
     frame.put_frame(0, 0, picture)
 
     var below = Frame.new((frame.columns, strips.rows))
@@ -105,46 +127,47 @@ fn side_view(review: Review, app: App, width: Width) {
   })
 }
 
-fn readout(review: Review, app: App, width: Width) {
+fn readout(review: Review, app: App, width: Width) -> Rows {
   selection = app.selection(width)
   found = review.profile.assess(selection)
   points = review.profile.survey.count_in(selection).with_noun("survey point", "survey points")
-  line_with_case(wording.verdict_line(review.profile, found))
-  ui.label(wording.place_line(review.profile, found))
-  if app.mark is none {
-    ui.label("Cursor: {wording.stretch_text(selection)} · {points}", style: muted)
+  extent = if app.mark is none {
+    one_row("Cursor: {wording.stretch_text(selection)} · {points}", muted)
   } else {
     // Both ends are part of the stretch, so it's a millimetre longer than they're apart.
     length = metres(selection.length() + 1)
-    ui.label("Measuring {length}: {wording.stretch_text(selection)} · {points}")
+    one_row("Measuring {length}: {wording.stretch_text(selection)} · {points}")
   }
 
-  ui.styled_text([remark(review, app, selection, found)], wraps: false)
+  wrapped(wording.verdict_line(review.profile, found), width)
+    + one_row(wording.place_line(review.profile, found))
+    + extent
+    + remark(review, app, width, found)
 }
 
 // Describes the finding that the user jumped to, which may not be the worst in its column, or else
 // a pylon in the selection, or else the two elevations that make up the clearance.
-fn remark(review: Review, app: App, selection: Stretch, found: Assessment) -> Run {
+fn remark(review: Review, app: App, width: Width, found: Assessment) -> Rows {
   profile = review.profile
-  if app.none_of is some(kind) { return Run { text: "There are no {kind.plural}." } }
+  if app.none_of is some(kind) { return one_row("There are no {kind.plural}.") }
   if app.arrival is some(index) {
     finding = review.findings[index]
     kind = finding.kind()
     number = review.findings[..index].count(earlier => earlier.kind() == kind) + 1
     text = "{number} of {review.count(kind)}: {wording.finding_text(profile, finding)}"
-    return Run { text, style: wording.finding_style(finding) }
+    return wrapped([Run { text, style: wording.finding_style(finding) }], width)
   }
 
-  pylons = profile.line.pylons
+  (pylons, selection) = (profile.line.pylons, app.selection(width))
   nearest = pylons.find_min_by(pylon => {
     (not selection.has(pylon.at), (pylon.at - app.cursor).abs())
   }) else panic("a line has pylons")
 
   if not selection.has(pylons[nearest].at) {
     text = found.closest.map(reading => wording.elevations(profile, reading)) else ""
-    return Run { text, style: muted }
+    return one_row(text, muted)
   }
 
   style = if profile.line.is_lifted(nearest) { wording.uplift_style } else { Style {} }
-  Run { text: wording.pylon_text(profile, nearest), style }
+  wrapped([Run { text: wording.pylon_text(profile, nearest), style }], width)
 }

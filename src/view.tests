@@ -287,3 +287,14 @@ test "a case's name isn't cut off in the heading, the verdict or a finding" {
   (name, size) = each((long_name, (80, 24)), (long_name, (40, 24)), ("Full\nin\nsummer", (80, 24)))
   expect screen_after(valley_with_case(name), "u", size).count("summer") == 3
 }
+
+test "a long name takes the room of the tally, and then of the picture" {
+  short = screen_after(valley_with_case("Full and slack"), "u", (40, 18))
+  expect short.count("slack") == 3 and short.contains("↑P2") and not short.contains("41 pass")
+
+  longer = screen_after(valley_with_case("Full cabins on a hot afternoon"), "u", (40, 18))
+  expect longer.count("afternoon") == 3 and longer.contains("Enlarge the window")
+  expect strip(longer, "route").contains("↑")
+
+  expect screen_after(valley_with_case(long_name), "u", (40, 18)).contains("is too small")
+}
