@@ -35,3 +35,15 @@ test "a roof that the cabins strike is drawn over the band" {
   rows = picture(profile, Viewport.whole(stretch(0, 400), 40), 13)
   expect rows.lines().any(line => line.contains("40m┤") and line.contains("⣿▆▆▆⣿"))
 }
+
+// Returns the labels beside the picture, from the bottom up.
+fn axis(ruler: Ruler) -> List<Text> {
+  var frame = Frame.new((gutter, ruler.rows))
+  draw_elevations(edit frame, ruler)
+  frame.text().lines().map(line => "{line.trim()}").reversed()
+}
+
+test "an elevation far below the datum doesn't lose its sign" {
+  expect axis(Ruler { base: -12_000_000, step: 6_000_000, rows: 5 })
+    == ["│", "│", "0m┤", "│", "12000m┤"]
+}
