@@ -47,3 +47,12 @@ test "an elevation far below the datum doesn't lose its sign" {
   expect axis(Ruler { base: -12_000_000, step: 6_000_000, rows: 5 })
     == ["│", "│", "0m┤", "│", "12000m┤"]
 }
+
+type Height = Int where min_rows <= it <= 60
+
+test "any label on the axis is its row's elevation" (ends: (Distance, Distance), rows: Height) {
+  ruler = Ruler.fitting(Levels.between(ends.0, ends.1), rows)
+  for row, label in axis(ruler) {
+    expect label == "│" or label == "{(ruler.base + row * ruler.step) / 1000}m┤"
+  }
+}
