@@ -99,7 +99,8 @@ fn levels_in(profile: Profile, columns: [Column]) -> Levels {
 fn draw_elevations(edit frame: Frame, ruler: Ruler) {
   for row in 0..ruler.rows {
     level = ruler.base + row * ruler.step
-    label = if level / ruler.step % 2 == 0 { "{level / 1000}m┤" } else { "│" }
+    tick = "{level / 1000}m┤"
+    label = if level / ruler.step % 2 == 0 and tick.char_count() <= gutter { tick } else { "│" }
     ruler.put(edit frame, -label.char_count(), row, label, muted)
   }
 }
