@@ -298,3 +298,9 @@ test "a long name takes the room of the tally, and then of the picture" {
 
   expect screen_after(valley_with_case(long_name), "u", (40, 18)).contains("is too small")
 }
+
+fn needing(required: Int) -> Profile { Profile(town().line, town().survey, required) }
+
+test "the required clearance isn't rounded down" {
+  expect screen_after(needing(3_009), "").contains("3.00 m, worst case Full · needs 3.009 m")
+}
