@@ -6,7 +6,7 @@ import ./line { Line }
 import ./profile { Profile }
 import ./rope { LoadCase, Pylon }
 import ./survey { GroundPoint, Roof, Survey }
-import ./units { Stretch }
+import ./units { Length, Stretch }
 
 // Returns the text on the screen after these keys are typed.
 fn screen_after(profile: Profile, keys: Str, size: (Int, Int) = (80, 24)) -> Text {
@@ -303,4 +303,9 @@ fn needing(required: Int) -> Profile { Profile(town().line, town().survey, requi
 
 test "the required clearance isn't rounded down" {
   expect screen_after(needing(3_009), "").contains("3.00 m, worst case Full · needs 3.009 m")
+}
+
+test "the heading gives the required clearance exactly" (required: Length) {
+  shown = screen_after(needing(required), "").cut_text("needs ").1 else panic("it's in the heading")
+  expect shown.cut(' ').0.replace(",", "").to_float() == F64(required) / 1000.0
 }
