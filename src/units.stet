@@ -60,3 +60,12 @@ expect metres(1_234_560) == "1,234.56 m"
 expect metres(4_999) == "4.99 m"
 expect metres(0) == "0.00 m"
 expect metres(-1) == "-0.01 m"
+
+// Writes a length that the user set. It has a third decimal if it needs one.
+pub fn exact_metres(millimetres: Length) -> Text {
+  last_digit = if millimetres % 10 == 0 { "" } else { "{millimetres % 10}" }
+  metres(millimetres).replace(" m", "{last_digit} m")
+}
+
+expect exact_metres(5_000) == "5.00 m"
+expect exact_metres(4_572) == "4.572 m"

@@ -8,7 +8,7 @@ import ./dialogs
 import ./findings { Kind }
 import ./profile { Assessment }
 import ./strips
-import ./units { metres }
+import ./units { exact_metres, metres }
 import ./viewport { Viewport, Width }
 import ./wording { muted }
 
@@ -92,7 +92,7 @@ fn heading(review: Review, width: Width) -> Rows {
     "Nothing under the line was surveyed"
   }
 
-  needed = Run { text: " · needs {metres(review.profile.required)}" }
+  needed = Run { text: " · needs {exact_metres(review.profile.required)}" }
   counts = Kind.all.map(kind => review.count(kind).with_noun(kind.noun, kind.plural))
   wrapped([Run { text: closest, style: Style { bold: true } }, needed], width)
     + one_row(counts.join(" · "))

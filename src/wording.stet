@@ -2,7 +2,7 @@
 import extra/tui { Run, Style }
 import ./findings { Finding }
 import ./profile { Assessment, Profile, Reading, Verdict }
-import ./units { Stretch, metres }
+import ./units { Stretch, exact_metres, metres }
 
 // Each verdict has its own symbol, so that none depends on colour.
 pub data Look { word: Str, symbol: Str, style: Style }
@@ -54,7 +54,7 @@ pub fn verdict_line(profile: Profile, found: Assessment) -> List<Run> {
 
 pub fn place_line(profile: Profile, found: Assessment) -> Text {
   closest = found.closest else {
-    step = metres(profile.survey.max_gap)
+    step = exact_metres(profile.survey.max_gap)
     return "The survey stops here, or its points are over {step} apart (--max-gap)."
   }
 
