@@ -2,6 +2,7 @@
 // would, for any design, window and zoom, and compare it with what the proved functions say.
 import random
 import extra/term_ui as ui
+import extra/tui { Color, Run }
 import ./app { App, Review }
 import ./chart { gutter }
 import ./designs { any_design }
@@ -9,11 +10,17 @@ import ./geometry { Edge }
 import ./line { Line }
 import ./profile { Profile, Reading, Verdict }
 import ./rope { LoadCase }
-import ./units { Stretch }
+import ./units { Stretch, metres }
 import ./view { show }
 import ./viewport { Viewport }
 
-data Screen { profile: Profile, view: Viewport, selection: Stretch, lines: List<Text> }
+data Screen {
+  profile: Profile,
+  view: Viewport,
+  selection: Stretch,
+  lines: List<Text>,
+  runs: List<List<Run>>,
+}
 
 fn any_screen(seed: u64) -> Screen {
   var rng = random.new(seed)
@@ -38,6 +45,7 @@ fn any_screen_of(profile: Profile, edit rng: random.Rng) -> Screen {
     view: app.viewport(width),
     selection: app.selection(width),
     lines,
+    runs: frame.runs(),
   }
 }
 
@@ -169,6 +177,31 @@ test "the strips have each column's verdict, and none over a gap is clear" (seed
   }
 }
 
+table band_colour(verdict: Verdict) -> Color {
+  :clear      => :cyan
+  :unsurveyed => :magenta
+  :tight      => :yellow
+  :strikes    => :red
+}
+
+test "the band has the colour of each column's verdict" (seed: u64) {
+  screen = any_screen(seed)
+  for row in screen.runs {
+    var column = -gutter
+    for run in row {
+      for symbol in run.text.chars {
+        // Dots that are dim are the rope's.
+        if symbol is '⠁'..='⣿' and not run.style.dim {
+          verdict = screen.profile.assess(screen.view.cell(column)).verdict
+          expect run.style.color == band_colour(verdict)
+        }
+
+        column += 1
+      }
+    }
+  }
+}
+
 test "a column has an arrow exactly when it has a pylon with uplift" (seed: u64) {
   screen = any_screen(seed)
   (line, picture) = (screen.profile.line, screen.picture())
@@ -219,4 +252,38 @@ test "every clearance and load comes with the whole of its case's name" (seed: u
   // The forces count too, since a cut could take all of the words that name their case.
   named = cases.sum(case => words.count(", worst case {case.name}"))
   expect named == words.count(" m, w") + words.count(" is pulled ") + words.count(" is pressed ")
+}
+
+test "the readout's place and elevations are those of its clearance" (seed: u64) {
+  screen = any_screen(seed)
+  (line, survey) = (screen.profile.line, screen.profile.survey)
+  reading = screen.profile.closest(screen.selection) else return
+  (at, span) = (reading.approach.at, reading.approach.span)
+  obstacle = survey.roof(reading.point)?.name else "the ground"
+  ends = "{line.pylons[span].name}–{line.pylons[span + 1].name}"
+  here = Stretch.point(at)
+  floor = line.closest(Edge.flat(here, 0), here)?.clearance else panic("it's under the line")
+  top = survey.edge(reading.point).level(at)
+
+  // A narrow window may cut these short.
+  for (start, rest) in [
+    ("over {obstacle} at ", "{metres(at)}, span {ends}"),
+    ("Elevation of the cabin floor ", "{metres(floor)}, of what's below it {metres(top)}"),
+  ] {
+    for row in screen.lines {
+      shown = row.trim_end().cut_text(start).1 else continue
+      expect shown == rest or (shown.strip_suffix("…") is some(part) and rest.starts_with(part))
+    }
+  }
+}
+
+test "a pylon's load comes with the case that presses on it least" (seed: u64) {
+  screen = any_screen(seed)
+  (line, words) = (screen.profile.line, screen.words())
+  for number, pylon in line.pylons {
+    load = line.least_load(number) else continue
+    remark = words.cut_text("{pylon.name} is ").1 else continue
+    expect remark.starts_with("pulled UP") == line.is_lifted(number)
+    expect remark.contains("kN, worst case Case {load.case}")
+  }
 }

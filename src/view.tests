@@ -215,6 +215,15 @@ test "the readout has the two elevations" {
   expect screen_after(town(), "").contains("cabin floor 36.00 m, of what's below it 33.00 m")
 }
 
+test "the elevations and a pylon's load are the worst case's, wherever it is in the file" {
+  var cases: List<LoadCase> = [sagging("Slack", 10), sagging("Taut", 1)]
+  if each(false, true) { cases.reverse() }
+  line = Line(pylons([(0, 50), (200, 50), (400, 80)]), cases)
+  profile = Profile(line, Survey(plain(0, 400), [], 25_000), 5_000)
+  expect screen_after(profile, "").contains("cabin floor 36.00 m")
+  expect screen_after(profile, "u").contains("kN, worst case Taut")
+}
+
 test "m measures the least clearance from the mark to the cursor" {
   screen = screen_after(town(), each("hhmllll", "llmhhhh"))
   expect screen.contains("Measuring 25.00 m: 90.00 m to 114.99 m · 4 survey points")
