@@ -60,19 +60,19 @@ It has four UTF-8 CSV files, each with a header row. Other columns are ignored. 
 ## What's proved
 These hold at every whole millimetre of the route. They start from the design as it was read, each span's sag in each case, and each case's least load on each pylon. They stop before anything is drawn or put into words.
 - The clearance that's found for a stretch is the least over all of its surveyed ground and every roof, however narrow, in every case. The case and the obstacle that come with it really do give it, rounded down to a millimetre.
-- A stretch is judged clear exactly when all of it is surveyed and that clearance is enough.
+- A stretch is judged clear exactly when all of it is surveyed and that clearance is enough. Its ground is taken right up to the next position, so no listed gap can fall between two columns.
 - Each position in view belongs to exactly one column, and a stretch's count of survey points is exact, so no point is counted in two columns or in none. Each of the heading's three counts is exact, with a ground point judged where it stands and a roof by its worst part.
 - Each column gets the verdict for its whole stretch. If a roof reaches into it at all, it gets a top that's at least as high, and the mark for a narrow roof if that one is narrower than a column.
 - The band that's worked out for a stretch takes in every case's cabin floor.
 - A pylon is flagged exactly when it isn't a station and some case pulls it upward, however slightly. No case has less load on it than the one that's named.
 - The list of findings has every flagged pylon and no other, and its gaps are exactly the unsurveyed ground between the stations. Every place with too little clearance is inside a listed tight spot on the same roof or on the ground, which is at least as bad. Each spot's clearance is a real one, and too little.
-- A jump puts the cursor on the next finding of its kind, in either direction, and skips none. It says that there are none only if that's so.
+- A jump puts the cursor on the next finding of its kind, in either direction, and skips none that lies ahead. It says that there are none only if that's so, and that doesn't change where the next jump goes.
 
 ## What's only tested
 - The sags and the loads on pylons, which are worked out in floating point. They're compared with a model that places each cabin, on level and sloping spans of unequal length.
 - That each unbroken run of too little clearance is one tight spot, and that runs with a clear place between them are two. This is compared with a walk along each millimetre of small designs.
-- Reading the files, and refusing bad rows and buried roofs. Generated designs are written out and read back, both whole and with one number spoiled.
-- The screen. For generated designs, windows and zooms, the drawn band, the marks for roofs and uplift, the verdicts in the strips, and the clearance and case in the heading and the readout are read back, and compared with the proved answers. That includes that the band is drawn no lower than the floors, and that no roof is marked where there isn't one. The keys for findings are tried on such designs too. The other keys and the rest of the wording have examples.
+- Reading the files, and refusing bad rows and buried roofs. Generated designs are written out and read back, both whole and with one number spoiled. Lists of roofs are tried with stray quotes anywhere.
+- The screen. For generated designs, windows and zooms, the drawn band and its colour, the marks for roofs and uplift, the verdicts in the strips, the clearance and case in the heading and the readout, and the readout's place, elevations and pylon are read back, and compared with the proved answers. That includes that the band is drawn no lower than the floors, that no roof is marked where there isn't one, and that no case's name is cut short. The keys for findings are tried on such designs too. The other keys and the rest of the wording have examples, and the other colours aren't tested.
 - Which case is named in a tie.
 - Size: a 100 km line with a million ground points, 400 spans and 8 cases opens in 3 to 5 seconds, and answers a key in under half of one.
 
