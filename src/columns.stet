@@ -48,6 +48,7 @@ pub fn gather(profile: Profile, view: Viewport) -> List<Column> {
 
   in_view = view.extent()
   for number, roof in profile.survey.roofs {
+    // A later roof never takes away an earlier one's mark.
     invariant every column in columns {
       marks_all(column, profile.survey.roofs[..number], view.scale)
     }

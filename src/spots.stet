@@ -71,6 +71,7 @@ pub fn tight_spots(profile: Profile) -> List<Spot> {
 
   var spots = List<Spot>()
   for point in 0..profile.survey.size() {
+    // Joining spots never loses an earlier point's tight places.
     invariant every done in 0..point { lists_point(spots, profile, done) }
 
     spec before = spots
