@@ -1,16 +1,9 @@
 # Notes
 
 ## Open questions
-The spec doesn't settle these. Each has the answer that the program uses today.
+The spec doesn't settle this. It has the answer that the program uses today.
 
-- **Which tension does a case give?** The tension along the rope, taken as the same in every span. A real rope is tighter uphill, so supply a case for the slackest end and one for the tightest.
-- **How much clearance is enough?** 5 m over both roofs and ground, unless `--min-clearance` says otherwise. That number comes from no standard.
-- **When is a stretch unsurveyed?** Before the first ground point, after the last, across a row with no elevation, and between points more than 25 m apart (`--max-gap`). Where the ground is surveyed, the list of roofs is taken to be complete.
-- **Is a roof's height measured from the ground?** No. It's an elevation, from the same datum as the ground and the rope.
-- **Should a roof with no surveyed ground under it be refused if it looks buried?** It's kept, since there's nothing to compare it with. Its stretch is never clear, but a height given in place of its elevation goes unnoticed, and the heading counts it as passing. The alternative is to refuse one that's below all of the survey, which would also refuse a real house in an unsurveyed ravine.
-- **How long is a cabin?** It has no length, so its floor is one point below its grip. Over ground that climbs 1 in 2, the front of a 3 m cabin is 0.75 m closer than is shown. Allow for that in `drop_m` or `--min-clearance`. The alternative is a length in cases.csv.
-- **Should uplift always show in the `route` strip?** It gives way to a tight spot or a gap in the same column. The alternative is a strip of its own, which takes a row from the picture.
-- **Does an upward pull count at the two ends?** No. They're stations, which anchor the rope.
+- **At a wall, is a pylon's height taken from the lowest ground, or is it the lowest height?** From the lowest ground, so it's the tallest that the pylon may have to be, and the screen says that it's from the foot of a wall. The alternative is to measure from the top.
 
 ## Rules that must always hold
 1. The clearance I'm shown is the least of all my cases, and the case that's named is the one that gives it.
@@ -20,8 +13,19 @@ The spec doesn't settle these. Each has the answer that the program uses today.
 5. A real cabin never hangs lower than the band, and a clearance is never rounded up.
 6. Every pylon where the rope would pull upward, in any case, is flagged, and I can jump to it and to every tight spot.
 7. A row that can't be read stops the program with its file and line. It's never skipped.
+8. Every clearance, verdict, load, finding and count of a trial is exactly what I'd get by saving it and opening it afresh, whatever steps and undos led there.
+9. The raise that `a` makes works in every case, and no smaller multiple of 0.1 m does.
+10. No file that already exists is ever changed.
 
 ## Other rules
+- A case's tension is along the rope, and is the same in every span.
+- One required clearance serves for both roofs and ground. Its default of 5 m comes from no standard.
+- A stretch is unsurveyed before the first ground point, after the last, across a row with no elevation, and between points more than `--max-gap` apart. Where the ground is surveyed, the list of roofs is taken to be complete.
+- A roof's height is an elevation, from the same datum as the ground and the rope.
+- A roof with no surveyed ground under it is kept, however low it is, and the heading may count it as passing. Its stretch is never clear.
+- A cabin has no length, so its floor is one point below its grip.
+- In the `route` strip, uplift gives way to a tight spot or a gap in the same column.
+- An upward pull doesn't count at the two stations, which anchor the rope.
 - A span's parabola is the shallowest that no moving cabin dips below. It may overstate the sag by up to half of what one cabin adds.
 - A pylon's load is the least that it gets as the cabins go by. To check a rope with no cabins on it, supply a case whose `cabin_kg` is 0.
 - Numbers are rounded to the nearest thousandth of their unit as they're read. Lengths on the screen are rounded down to a centimetre, except for the two that options set.
@@ -43,3 +47,15 @@ The spec doesn't settle these. Each has the answer that the program uses today.
 - Jumps between findings go round from the last to the first. Findings that share a position are visited in turn, but if no such jump put the cursor there, those right under it come last. Jumps between pylons stop at the stations.
 - The window has to be at least 40 columns by 18 rows. A case's name is never cut short. If it needs the room, the heading's count of survey points is left out, and then the picture. If even that isn't enough, the screen says that the window is too small.
 - The exit code is 1 for a file that's refused or no terminal, 2 for a wrong option, and 130 after Ctrl-C.
+
+### Trials
+- The step is kept from one pylon to the next. `s` and `a` do nothing unless a pylon is held, and the help doesn't let go of one.
+- A pylon's two spans run from one neighbour to the other, with both ends. So `a` can't cure a tight spot right at a neighbour, and a gap that only starts there doesn't count.
+- `a` goes by what was surveyed, and never makes a raise that would be refused on opening.
+- Where roofs overlap, a pylon stands on the highest.
+- `z` names the pylon that it puts back, which needn't be the one that's held. It keeps the hold and any measurement, and saving doesn't limit how far back it goes.
+- What a key says stays until the next key.
+- A trial is unsaved unless `w` has written those very pylons in this run. It's still a TRIAL once it's saved, and each `w` writes a new file.
+- A saved file is called `pylons-N.csv`, whichever file was opened. Only the cells whose numbers changed are rewritten, to the millimetre and with no trailing zeros.
+- `--pylons` takes a file's name. A path is a wrong option.
+- The warning from `q` closes the help or the list, and any other key then acts as usual. `q` and `w` work even in a window that's too small.
