@@ -1,7 +1,7 @@
 // The line, with every span hung in every case. This is where the worst case is chosen.
 import ./geometry { Curve, Edge, true_clearance }
 import ./rope { LoadCase, Pylon }
-import ./units { Distance, Stretch }
+import ./units { Distance, Level, Stretch }
 
 // `floors` has the path of the cabin floors in each case, in the order of the line's cases.
 pub data Span { extent: Stretch, floors: List<Curve> }
@@ -57,6 +57,53 @@ fn hang(left: Pylon, right: Pylon, cases: [LoadCase]) -> Span {
   }
 
   Span { extent, floors }
+}
+
+// The pylon with this number is on the line, and isn't a station.
+pub fn Line.can_change(self, number: Int) -> Bool { 0 < number < @pylons.size - 1 }
+
+// Why a pylon can't go somewhere. A design that had it there would be refused on opening.
+pub type Refusal =
+  | onto(neighbour: Text)
+  | past(neighbour: Text)
+  | rope_out_of_range
+  | too_slack(TooSlack)
+
+// Returns the line with one pylon at this distance and rope elevation.
+pub fn Line.with_pylon(self, number: Size, at: Int, level: Int) -> Line {
+  require @can_change(number)
+  claim if succeeds {
+    result.differs_only_at(self, number)
+      and result.pylons[number].at == at
+      and result.pylons[number].rope == level
+  }
+
+  (before, after) = (@pylons[number - 1], @pylons[number + 1])
+  if at < before.at { fail Refusal.past(before.name) }
+  if at == before.at { fail Refusal.onto(before.name) }
+  if at == after.at { fail Refusal.onto(after.name) }
+  if at > after.at { fail Refusal.past(after.name) }
+
+  var pylons = @pylons
+  pylons[number].at = at
+  pylons[number].rope = Level.of(level) else fail Refusal.rope_out_of_range
+  Line(pylons, @cases) catch TooSlack(slack) { fail Refusal.too_slack(slack) }
+}
+
+// The lines are the same, but for where one pylon between the stations holds the rope.
+pub spec fn Line.differs_only_at(self, other: Line, number: Int) -> Bool {
+  0 < number < @pylons.size - 1
+    and @cases == other.cases
+    and @pylons.size == other.pylons.size
+    and @pylons[number].name == other.pylons[number].name
+    and every i in 0..@pylons.size { i == number or @pylons[i] == other.pylons[i] }
+}
+
+// Returns a pylon's two spans, from one neighbour to the other.
+pub fn Line.around(self, number: Size) -> Stretch {
+  require @can_change(number)
+
+  Stretch { from: @pylons[number - 1].at, to: @pylons[number + 1].at }
 }
 
 // From one station to the other.

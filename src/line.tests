@@ -49,3 +49,42 @@ test "a case with no tension to speak of is refused" {
   limp = LoadCase { ..sagging("limp", 1), tension_newtons: 1 }
   expect Line(pylons([(0, 50), (200, 50)]), [limp]) fails TooSlack { case: "limp", pylon: "P1" }
 }
+
+fn three_pylons() -> Line {
+  Line(pylons([(0, 50), (200, 50), (400, 50)]), [sagging("Full", 10)])
+}
+
+test "a changed pylon's spans are hung again" {
+  expect three_pylons().with_pylon(1, 150_000, 60_000)
+    == Line(pylons([(0, 50), (150, 60), (400, 50)]), [sagging("Full", 10)])
+}
+
+test "a pylon can go right up to what would be refused on opening" {
+  (at, level) = (each(1, 399_999), each(-9_000_000, 9_000_000))
+  expect three_pylons().with_pylon(1, at, level).pylons[1] == Pylon { name: "P2", at, rope: level }
+}
+
+test "a pylon can't go onto or past a neighbour, or out of range" {
+  (at, level, refusal) = each(
+    (-1, 0, Refusal.past("P1")),
+    (0, 0, Refusal.onto("P1")),
+    (400_000, 0, Refusal.onto("P3")),
+    (400_001, 0, Refusal.past("P3")),
+    (200_000, 9_000_001, Refusal.rope_out_of_range),
+    (200_000, -9_000_001, Refusal.rope_out_of_range),
+  )
+  _ = three_pylons().with_pylon(1, at, level) catch Refusal(e) {
+    expect e == refusal
+    return
+  }
+
+  panic("it was accepted")
+}
+
+test "a pylon can't go where a span would sag out of range" {
+  line = Line(three_pylons().pylons, [sagging("Limp", 90_000)])
+  expect line.with_pylon(1, 100_000, 50_000) fails :too_slack(TooSlack {
+    case: "Limp",
+    pylon: "P2",
+  })
+}
