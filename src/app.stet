@@ -1,6 +1,7 @@
 // Where the user is looking, and what they can do about it. This module draws nothing.
 import ./findings { Finding, Kind, Tally, is_complete }
 import ./profile { Profile, Reading, is_closest }
+import ./spots { SpotBatches }
 import ./units { Distance, Stretch }
 import ./viewport { Scale, Viewport, Width }
 
@@ -10,6 +11,7 @@ pub type Review {
   pub readonly closest: Reading?,
   pub readonly findings: List<Finding>,
   pub readonly tally: Tally,
+  spots: SpotBatches,
 }
   claim is_closest(
     @profile.line,
@@ -21,12 +23,20 @@ pub type Review {
   )
   claim is_complete(@findings, @profile)
   claim @tally.is_right_for(@profile)
+  claim @spots.is_right_for(@profile)
 
 pub fn Review.new(take profile: Profile) -> Review {
   claim result.profile == old profile
 
   closest = profile.closest(profile.line.extent())
-  Review { closest, findings: findings.find_all(profile), tally: findings.tally(profile), profile }
+  spots = SpotBatches(profile)
+  Review {
+    closest,
+    findings: findings.find_all(profile, spots),
+    tally: findings.tally(profile),
+    spots,
+    profile,
+  }
 }
 
 pub fn Review.count(self, kind: Kind) -> Int { @findings.count(finding => finding.kind() == kind) }

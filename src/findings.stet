@@ -1,7 +1,7 @@
 // The places that a designer has to look at, and an account of every survey point.
 import ./geometry { Edge }
 import ./profile { Profile }
-import ./spots { Spot, absorbing_loses_nothing, lists_point, tight_spots }
+import ./spots { Spot, SpotBatches, absorbing_loses_nothing, lists_point }
 import ./units { Distance, Level, Stretch }
 
 pub type Problem = tight(Spot) | uplift(pylon: Size) | gap(Stretch)
@@ -54,12 +54,13 @@ pub spec fn is_complete(findings: [Finding], profile: Profile) -> Bool {
 }
 
 // Returns all of the findings, in order along the route.
-pub fn find_all(profile: Profile) -> List<Finding> {
+pub fn find_all(profile: Profile, batches: SpotBatches) -> List<Finding> {
+  proved require batches.is_right_for(profile)
   claim is_complete(result, profile)
 
   line = profile.line
   (spots, lifted, gaps) =
-    (tight_spots(profile), line.lifted_pylons(), profile.survey.gaps(line.extent()))
+    (batches.joined(profile), line.lifted_pylons(), profile.survey.gaps(line.extent()))
   var findings = spots.map(spot => Finding { at: spot.worst.approach.at, problem: :tight(spot) })
     + lifted.map(number => Finding { at: line.pylons[number].at, problem: :uplift(number) })
     + gaps.map(gap => Finding { at: gap.from + gap.length() / 2, problem: :gap(gap) })

@@ -4,7 +4,7 @@ import ./survey { Roof, Survey }
 
 // Returns each finding's kind and its distance in metres.
 fn outline(profile: Profile) -> List<Text> {
-  find_all(profile).map(finding => match finding.problem {
+  find_all(profile, SpotBatches(profile)).map(finding => match finding.problem {
     :tight(_) => "tight {finding.at / 1000}"
     :uplift(_) => "uplift {finding.at / 1000}"
     :gap(_) => "gap {finding.at / 1000}"
@@ -69,7 +69,7 @@ type Height = Int where 0 <= it <= 50
 
 test "every tight place is joined to a spot that's at least as bad" (heights: [Height; 21]) {
   profile = two_spans(ground(List.filled_by(21, i => (i * 20, heights[i]))), [])
-  spots = tight_spots(profile).map(spot => spot.worst)
+  spots = SpotBatches(profile).joined(profile).map(spot => spot.worst)
   for spot in spots { expect spot.approach.clearance < 5_000 }
 
   // Between two clear points of the survey, anything tight needs a spot of its own.

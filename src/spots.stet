@@ -64,29 +64,84 @@ pub proof fn absorbing_loses_nothing(spots: [Spot], parts: [Spot], profile: Prof
   claim lists_point(spots, profile, point)
 }
 
+// The spots are real, and leave out no tight place of the survey points in `first..end`.
+pub spec fn lists_points(spots: [Spot], profile: Profile, first: Int, end: Int) -> Bool {
+  (every spot in spots { spot.is_real(profile) }) and every point in 0..profile.survey.size() {
+    if first <= point < end { lists_point(spots, profile, point) }
+  }
+}
+
+const batch_size = 32
+
+// The spots of each batch of survey points, before they're joined across batches. A spot may be as
+// long as the route, so these are what's kept to look at a part of the route again.
+pub type SpotBatches { batches: List<List<Spot>> }
+
+pub spec fn SpotBatches.is_right_for(self, profile: Profile) -> Bool {
+  @batches.size == profile.survey.size().ceil_div(batch_size)
+    and every index in 0..@batches.size { lists_batch(@batches[index], profile, index) }
+}
+
+spec fn lists_batch(spots: [Spot], profile: Profile, index: Int) -> Bool {
+  lists_points(spots, profile, index * batch_size, (index + 1) * batch_size)
+}
+
+pub fn SpotBatches.new(profile: Profile) -> SpotBatches {
+  claim result.is_right_for(profile)
+
+  count = profile.survey.size().ceil_div(batch_size)
+  SpotBatches { batches: List.filled_by(count, index => spots_in_batch(profile, index)) }
+}
+
 // Returns the spots on the ground in order along the route, and then those on each roof.
-pub fn tight_spots(profile: Profile) -> List<Spot> {
-  claim every spot in result { spot.is_real(profile) }
-  claim every point in 0..profile.survey.size() { lists_point(result, profile, point) }
+pub fn SpotBatches.joined(self, profile: Profile) -> List<Spot> {
+  proved require @is_right_for(profile)
+  claim lists_points(result, profile, 0, profile.survey.size())
 
   var spots = List<Spot>()
-  for point in 0..profile.survey.size() {
-    // Joining spots never loses an earlier point's tight places.
-    invariant every done in 0..point { lists_point(spots, profile, done) }
+  for index, batch in @batches {
+    invariant lists_points(spots, profile, 0, index * batch_size)
 
-    spec before = spots
-    pieces = tight_pieces(profile, point)
-    for number, piece in pieces {
-      invariant absorbs(spots, before, profile.survey)
-      invariant absorbs(spots, pieces[..number], profile.survey)
-
-      add(edit spots, piece, profile)
-    }
-
-    proof absorbing_loses_nothing(spots, pieces, profile, point)
+    add_all(edit spots, batch, profile)
   }
 
   spots
+}
+
+fn spots_in_batch(profile: Profile, index: Size) -> List<Spot> {
+  require index * batch_size < profile.survey.size()
+  claim lists_batch(result, profile, index)
+
+  first = index * batch_size
+  var spots = List<Spot>()
+  for point in first..min(first + batch_size, profile.survey.size()) {
+    invariant lists_points(spots, profile, first, point)
+
+    add_all(edit spots, tight_pieces(profile, point), profile)
+  }
+
+  spots
+}
+
+fn add_all(edit spots: List<Spot>, pieces: [Spot], profile: Profile) {
+  proved require every spot in spots { spot.is_real(profile) }
+  proved require every piece in pieces { piece.is_real(profile) }
+  claim every spot in spots { spot.is_real(profile) }
+
+  // Joining spots never loses a point's tight places.
+  claim every point in 0..profile.survey.size() {
+    if lists_point(old spots, profile, point) or lists_point(pieces, profile, point) {
+      lists_point(spots, profile, point)
+    }
+  }
+
+  spec before = spots
+  for number, piece in pieces {
+    invariant absorbs(spots, before, profile.survey)
+    invariant absorbs(spots, pieces[..number], profile.survey)
+
+    add(edit spots, piece, profile)
+  }
 }
 
 // Returns where a survey point's edge is tight in each span and case, in order of where they start.

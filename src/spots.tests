@@ -4,8 +4,10 @@ import ./line { Line }
 import ./rope { LoadCase, Pylon }
 import ./survey { GroundPoint, Roof }
 
+fn tight_spots(profile: Profile) -> List<Spot> { SpotBatches(profile).joined(profile) }
+
 // A line of about 10 cm, so that the model can visit each millimetre.
-fn tiny_design(seed: u64) -> Profile {
+fn tiny_design(seed: u64, point_limit: Int) -> Profile {
   var rng = random.new(seed)
   towers = List.filled_by(3, number => {
     Pylon { name: "P", at: 50 * number + rng.below(20), rope: rng.between(90, 110) }
@@ -18,7 +20,7 @@ fn tiny_design(seed: u64) -> Profile {
     drop: rng.below(30),
   })
 
-  points = List.filled_by(rng.below(16), _ => {
+  points = List.filled_by(rng.below(point_limit), _ => {
     GroundPoint {
       at: rng.below(26) * 5,
       level: rng.between(20, 90),
@@ -60,7 +62,7 @@ fn walk(profile: Profile, first: Size, end: Size) -> List<(Stretch, Int)> {
 }
 
 test "the spots are the runs that a walk along each obstacle finds" (seed: u64) {
-  profile = tiny_design(seed)
+  profile = tiny_design(seed, each(16, 4 * batch_size))
   first_roof = profile.survey.ground.size
   var expected = walk(profile, 0, first_roof)
   for point in first_roof..profile.survey.size() { expected += walk(profile, point, point + 1) }
