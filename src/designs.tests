@@ -41,14 +41,14 @@ fn chord_level(line: Line, at: Int) -> Int {
   floor.start + (floor.end - floor.start) * (inside - span.extent.from) / span.extent.length()
 }
 
-fn any_ground(edit rng: Rng, line: Line) -> List<GroundPoint> {
+fn any_ground(edit rng: Rng, line: Line, longest_step: Int) -> List<GroundPoint> {
   var points = List<GroundPoint>()
   var at = line.extent().from + rng.between(-20_000, 10_000)
   end = line.extent().to + rng.between(-10_000, 20_000)
   while at <= end {
     level = chord_level(line, at) - rng.between(8_000, 50_000)
     points.push(GroundPoint { at, level, follows_break: rng.below(15) == 0 })
-    at += if rng.below(8) == 0 { rng.below(3) } else { rng.below(27_000) }
+    at += if rng.below(8) == 0 { rng.below(3) } else { rng.below(longest_step) }
   }
 
   points
@@ -63,8 +63,9 @@ fn any_roofs(edit rng: Rng, line: Line) -> List<Roof> {
   })
 }
 
-pub fn any_design(edit rng: Rng) -> Profile {
+// Ground points are less than `longest_step` apart.
+pub fn any_design(edit rng: Rng, longest_step: Int = 27_000) -> Profile {
   line = Line(any_pylons(edit rng), any_cases(edit rng))
-  survey = Survey(any_ground(edit rng, line), any_roofs(edit rng, line), 25_000)
+  survey = Survey(any_ground(edit rng, line, longest_step), any_roofs(edit rng, line), 25_000)
   Profile(line, survey, rng.between(0, 8_000))
 }

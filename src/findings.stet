@@ -118,11 +118,11 @@ fn outcome(profile: Profile, extent: Stretch, level: Level) -> Outcome {
   if profile.shortfall(approach.clearance) is none { :passing } else { :failing }
 }
 
-fn Tally.add(edit self, outcome: Outcome) {
+fn Tally.add(edit self, outcome: Outcome, count: Int = 1) {
   match outcome {
-    :passing => @passing += 1
-    :failing => @failing += 1
-    :off_line => @off_line += 1
+    :passing => @passing += count
+    :failing => @failing += count
+    :off_line => @off_line += count
   }
 }
 
@@ -139,4 +139,33 @@ pub fn tally(profile: Profile) -> Tally {
   for roof in profile.survey.roofs { counts.add(outcome(profile, roof.extent, roof.top)) }
 
   counts
+}
+
+// Returns the tally for `after`, given that this one is for `before`. Only the survey points under
+// the changed pylon's spans are judged again.
+pub fn Tally.updated(self, before: Profile, after: Profile, pylon: Size) -> Tally {
+  proved require @is_right_for(before) and after.differs_only_at(before, pylon)
+  claim result.is_right_for(after)
+
+  var counts = self
+  for point in after.survey.ground {
+    counts.recount(before, after, pylon, Stretch.point(point.at), point.level)
+  }
+
+  for roof in after.survey.roofs { counts.recount(before, after, pylon, roof.extent, roof.top) }
+
+  counts
+}
+
+fn Tally.recount(
+  edit self,
+  before: Profile,
+  after: Profile,
+  pylon: Size,
+  extent: Stretch,
+  level: Level,
+) {
+  if extent.overlap(before.line.around(pylon)) is none { return }
+  @add(outcome(before, extent, level), -1)
+  @add(outcome(after, extent, level))
 }

@@ -63,6 +63,27 @@ pub fn Profile.new(take line: Line, take survey: Survey, required: Length) -> Pr
   Profile { line, survey, required, groups }
 }
 
+// Returns the profile under a line that has one pylon changed. Only the groups that reach under
+// that pylon's spans are worked out again.
+pub fn Profile.with_line(self, take line: Line, pylon: Size) -> Profile {
+  proved require line.differs_only_at(@line, pylon)
+  claim result.line == old line and result.survey == @survey and result.required == @required
+
+  changed = @line.around(pylon)
+  groups = List.filled_by(@groups.size, index => {
+    group = @groups[index]
+    if group.extent.overlap(changed) is none { group } else { summarize(line, @survey, index) }
+  })
+
+  Profile { line, survey: @survey, required: @required, groups }
+}
+
+pub spec fn Profile.differs_only_at(self, other: Profile, pylon: Int) -> Bool {
+  @line.differs_only_at(other.line, pylon)
+    and @survey == other.survey
+    and @required == other.required
+}
+
 fn summarize(line: Line, survey: Survey, index: Size) -> Group {
   require index * group_size < survey.size()
   claim summarizes(line, survey, index, result)

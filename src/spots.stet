@@ -93,6 +93,32 @@ pub fn SpotBatches.new(profile: Profile) -> SpotBatches {
   SpotBatches { batches: List.filled_by(count, index => spots_in_batch(profile, index)) }
 }
 
+// Returns the batches for `after`, given that these are for `before`.
+pub fn SpotBatches.updated(self, before: Profile, after: Profile, pylon: Size) -> SpotBatches {
+  proved require @is_right_for(before) and after.differs_only_at(before, pylon)
+  claim result.is_right_for(after)
+
+  changed = before.line.around(pylon)
+  batches = List.filled_by(@batches.size, index => {
+    if batch_reaches(after.survey, index, changed) {
+      spots_in_batch(after, index)
+    } else {
+      @batches[index]
+    }
+  })
+
+  SpotBatches { batches }
+}
+
+fn batch_reaches(survey: Survey, index: Size, stretch: Stretch) -> Bool {
+  first = index * batch_size
+  for point in first..min(first + batch_size, survey.size()) {
+    if survey.edge(point).extent.overlap(stretch) is not none { return true }
+  }
+
+  false
+}
+
 // Returns the spots on the ground in order along the route, and then those on each roof.
 pub fn SpotBatches.joined(self, profile: Profile) -> List<Spot> {
   proved require @is_right_for(profile)
