@@ -1,0 +1,71 @@
+// A design whose pylons are being changed, and the way back to the one that was opened.
+import ./app { Review }
+import ./line { Line }
+import ./rope { Pylon }
+import ./units { Distance, Level }
+
+// Where a pylon was before a change.
+data Place { pylon: Size, at: Distance, rope: Level }
+
+// The reviews are frozen since the whole trial is copied for every key.
+pub type Trial {
+  pub readonly opened: Frozen<Review>,
+  pub readonly review: Frozen<Review>,
+  history: List<Place> = [],
+}
+  claim @review.profile.survey == @opened.profile.survey
+  claim @review.profile.required == @opened.profile.required
+  claim @review.profile.line.cases == @opened.profile.line.cases
+  claim leads_back(@history, @review.profile.line.pylons, @opened.profile.line.pylons)
+
+spec fn put_back(pylons: [Pylon], place: Place) -> [Pylon] {
+  pylon = pylons.get(place.pylon) else return pylons
+  pylons[..place.pylon]
+    + [Pylon { ..pylon, at: place.at, rope: place.rope }]
+    + pylons[place.pylon + 1..]
+}
+
+// Undoing all of the history turns `pylons` into `opened`.
+spec fn leads_back(history: [Place], pylons: [Pylon], opened: [Pylon]) -> Bool {
+  last = history.last() else return pylons == opened
+  leads_back(history[..history.size - 1], put_back(pylons, last), opened)
+}
+
+pub fn Trial.new(take review: Review) -> Trial {
+  opened = Frozen.of(review)
+  Trial { opened, review: opened }
+}
+
+pub fn Trial.line(self) -> read Line { @review.profile.line }
+
+pub fn Trial.is_changed(self) -> Bool { @line().pylons != @opened.profile.line.pylons }
+
+// Moves a pylon along the route and up, by these many millimetres.
+pub fn Trial.move(edit self, number: Size, along: Int, up: Int) {
+  require @line().can_change(number)
+  claim if fails { identical(self, old self) }
+  claim if succeeds {
+    @line().differs_only_at((old self).line(), number)
+      and @line().pylons[number].at == (old self).line().pylons[number].at + along
+      and @line().pylons[number].rope == (old self).line().pylons[number].rope + up
+  }
+
+  pylon = @line().pylons[number]
+  line = @line().with_pylon(number, pylon.at + along, pylon.rope + up)
+  @history.push(Place { pylon: number, at: pylon.at, rope: pylon.rope })
+  @review = Frozen.of(@review.with_line(line, number))
+}
+
+// Takes back the last move. Returns its pylon's number, or none if there's nothing to undo.
+pub fn Trial.undo(edit self) -> Size? {
+  claim if result is none { not @is_changed() }
+
+  place = try @history.last()
+  line = @line().with_pylon(place.pylon, place.at, place.rope) catch _ {
+    panic("the pylon has been there before")
+  }
+
+  _ = @history.pop()
+  @review = Frozen.of(@review.with_line(line, place.pylon))
+  place.pylon
+}
