@@ -108,6 +108,8 @@ pub fn App.toggle_mark(edit self, width: Width) {
   @mark = if @mark is none { @cursor_cell(width) } else { none }
 }
 
+pub fn App.stop_measuring(edit self) { @mark = none }
+
 // Returns the stretch that's being measured: the cursor's column, and all the way to any mark.
 pub fn App.selection(self, width: Width) -> Stretch {
   cell = @cursor_cell(width)
@@ -117,6 +119,11 @@ pub fn App.selection(self, width: Width) -> Stretch {
 // Moves the cursor, which stops at the stations.
 pub fn App.go_to(edit self, at: Int) {
   @cursor = at.clamp(@route.from, @route.to)
+  @forget_jump()
+}
+
+// What a jump found is out of date once the cursor has moved, or the findings have changed.
+pub fn App.forget_jump(edit self) {
   @arrival = none
   @none_of = none
 }

@@ -7,7 +7,8 @@ import screen_io { ScreenIo }
 import system
 import terminal
 import extra/term_ui as ui
-import ./app { App, Review }
+import ./app { Review }
+import ./editor { Editor }
 import ./load { Criteria, Files }
 import ./view
 
@@ -42,12 +43,12 @@ fn read_files(folder: Path) -> Files {
 }
 
 // Takes over the terminal, runs the view until it ends, and then puts the terminal back.
-fn run_on_screen(review: Review) -> ui.Ending {
-  var app = App(review)
+fn run_on_screen(take review: Review) -> ui.Ending {
+  var editor = Editor(review)
   options = ui.Options { uses_mouse: false, uses_alt: false }
   (ending, received) = terminal.full_screen(time_to_stop, screen => with ScreenIo = screen.io() {
-    ui.run(edit app, options, (edit draft, edit provider) => with ui.View = edit provider {
-      view.show(review, edit draft)
+    ui.run(edit editor, options, (edit draft, edit provider) => with ui.View = edit provider {
+      view.show(edit draft)
     })
   })
 

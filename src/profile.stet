@@ -75,7 +75,7 @@ pub fn Profile.with_line(self, take line: Line, pylon: Size) -> Profile {
     if group.extent.overlap(changed) is none { group } else { summarize(line, @survey, index) }
   })
 
-  Profile { line, survey: @survey, required: @required, groups }
+  Profile { line, survey: copy @survey, required: @required, groups }
 }
 
 pub spec fn Profile.differs_only_at(self, other: Profile, pylon: Int) -> Bool {

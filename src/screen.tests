@@ -1,9 +1,7 @@
 // The proofs stop before anything is drawn. These tests read the finished screen as a designer
 // would, for any design, window and zoom, and compare it with what the proved functions say.
 import random
-import extra/term_ui as ui
 import extra/tui { Color, Run }
-import ./app { App, Review }
 import ./chart { gutter }
 import ./designs { any_design }
 import ./geometry { Edge }
@@ -11,7 +9,7 @@ import ./line { Line }
 import ./profile { Profile, Reading, Verdict }
 import ./rope { LoadCase }
 import ./units { Stretch, metres }
-import ./view { show }
+import ./viewer { Viewer }
 import ./viewport { Viewport }
 
 data Screen {
@@ -29,21 +27,19 @@ fn any_screen(seed: u64) -> Screen {
 }
 
 fn any_screen_of(profile: Profile, edit rng: random.Rng) -> Screen {
-  review = Review(profile)
   size = (rng.between(40, 160), rng.between(18, 50))
-  var app = App(review), session = ui.Session.new(size)
-  route = review.profile.line.extent()
-  app.go_to(rng.between(route.from, route.to))
+  var viewer = Viewer(profile, size)
+  route = profile.line.extent()
+  viewer.editor.app.go_to(rng.between(route.from, route.to))
   zoom = "0" + "+".repeat(rng.below([3, 12][rng.below(2)]))
   moves = ["", "n", "u", "g", "p", "mL", "mn-"][rng.below(7)]
-  session.send_keys(zoom + moves, uses_alt: false)
-  frame = session.render((edit provider) => with ui.View = edit provider { show(review, edit app) })
+  frame = viewer.frame_after(zoom + moves)
   lines = frame.text().lines().map(line => line.pad_end(size.0))
   width = size.0 - gutter
   Screen {
-    profile: review.profile,
-    view: app.viewport(width),
-    selection: app.selection(width),
+    profile: viewer.editor.trial.review.profile,
+    view: viewer.editor.app.viewport(width),
+    selection: viewer.editor.app.selection(width),
     lines,
     runs: frame.runs(),
   }

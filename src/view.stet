@@ -5,9 +5,12 @@ import ./app { App, Review }
 import ./chart
 import ./columns { gather }
 import ./dialogs
+import ./editor { Editor }
 import ./findings { Kind }
 import ./profile { Assessment }
 import ./strips
+import ./trial { Trial }
+import ./trial_wording { held_lines, notice_line }
 import ./units { exact_metres, metres }
 import ./viewport { Viewport, Width }
 import ./wording { muted }
@@ -15,43 +18,66 @@ import ./wording { muted }
 const min_columns = 40
 const min_rows = 18
 const hints = "? help  q quit  ←→ pan  ↑↓ zoom  n tight  u uplift  g gap  m measure  f list"
+const held_hints = "? help  Enter let go  ↑↓ rope  ←→ move  s step  z undo"
 
-pub fn show(review: Review, edit app: App) {
+pub fn show(edit editor: Editor) {
+  ui.intercept_keys(_ => {
+    editor.dismiss_notice()
+    false
+  })
+
   if ui.is_pressed(:char('q')) { ui.quit() }
   ui.with_size((columns, rows) => {
     if columns < min_columns or rows < min_rows {
-      return ui.text("The window has to be {min_columns} by {min_rows} or more. Press q to quit.")
+      return too_small(
+        editor,
+        "The window has to be {min_columns} by {min_rows} or more. Press q to quit.",
+      )
     }
 
     width = columns - chart.gutter
-    move_keys(edit app, width)
-    jump_keys(review, edit app)
-    if ui.is_pressed(:char('m')) or (app.mark is not none and ui.is_pressed(:escape)) {
-      app.toggle_mark(width)
-    }
+    if editor.held is none { cursor_keys(edit editor.app, width) } else { held_keys(edit editor) }
+    zoom_keys(edit editor.app, width)
+    leaving_keys(edit editor, width)
+    if ui.is_pressed(:char('e')) { editor.hold() }
+    if ui.is_pressed(:char('z')) { editor.undo() }
+    if ui.is_pressed(:char('?')) { editor.app.dialog = :help }
 
-    if ui.is_pressed(:char('f')) { app.open_findings(review) }
-    if ui.is_pressed(:char('?')) { app.dialog = :help }
-
-    lay_out(review, app, width, rows)
-    dialogs.show(review, edit app)
+    lay_out(editor, width, rows)
+    dialogs.show(editor.trial.review.value, edit editor.app)
   })
 }
 
 // A line that names a case takes as many rows as it needs. To make room, the heading's last row
 // gives way, and then the picture.
-fn lay_out(review: Review, app: App, width: Width, rows: Int) {
-  var above = heading(review, width)
-  below = readout(review, app, width) + one_row(hints, muted)
+fn lay_out(editor: Editor, width: Width, rows: Int) {
+  var above = heading(editor.trial, width)
+  below = if editor.held is some(number) {
+    held_lines(editor, number).flat_map(line => wrapped(line, width))
+      + (notice_rows(editor, width) else [])
+      + one_row(held_hints, muted)
+  } else {
+    readout(editor, width) + one_row(hints, muted)
+  }
+
   shared_rows = rows - strips.rows - below.size
   if shared_rows - above.size < chart.min_rows { _ = above.pop() }
   if shared_rows <= above.size {
-    return ui.text("The window is too small for the names of the cases. Press q to quit.")
+    return too_small(editor, "The window is too small for the names of the cases. Press q to quit.")
   }
 
   for row in above { ui.styled_text(row, wraps: false) }
-  side_view(review, app, width)
+  side_view(editor.trial.review.value, editor.app, width)
   for row in below { ui.styled_text(row, wraps: false) }
+}
+
+// What the last key said goes first, since there may not be room for more.
+fn too_small(editor: Editor, message: Str) {
+  if editor.notice is some(notice) {
+    ui.styled_text(notice_line(editor.trial.review.profile, notice))
+  }
+
+  ui.text(message)
 }
 
 type Rows = List<List<Run>>
@@ -61,31 +87,67 @@ fn one_row(text: Str, style: Style = Style {}) -> Rows { [[Run { text, style }]]
 
 fn wrapped(runs: [Run], width: Width) -> Rows { tui.wrap(runs, chart.gutter + width) }
 
-fn move_keys(edit app: App, width: Width) {
+fn cursor_keys(edit app: App, width: Width) {
   if ui.is_pressed(:left) or ui.is_pressed(:char('h')) { app.pan(-1, width) }
   if ui.is_pressed(:right) or ui.is_pressed(:char('l')) { app.pan(1, width) }
-  if ui.is_pressed(:page_up) or ui.is_pressed(:char('H')) { app.pan(-width / 2, width) }
-  if ui.is_pressed(:page_down) or ui.is_pressed(:char('L')) { app.pan(width / 2, width) }
-  if ui.is_pressed(:home) { app.go_to(Int.min_value()) }
-  if ui.is_pressed(:end) { app.go_to(Int.max_value()) }
-  if ui.is_pressed(:up) or ui.is_pressed(:char('+')) { app.zoom_in(width) }
-  if ui.is_pressed(:down) or ui.is_pressed(:char('-')) { app.zoom_out(width) }
+  if ui.is_pressed(:up) { app.zoom_in(width) }
+  if ui.is_pressed(:down) { app.zoom_out(width) }
+}
+
+fn held_keys(edit editor: Editor) {
+  if ui.is_pressed(:left) or ui.is_pressed(:char('h')) { editor.move(-1, 0) }
+  if ui.is_pressed(:right) or ui.is_pressed(:char('l')) { editor.move(1, 0) }
+  if ui.is_pressed(:up) { editor.move(0, 1) }
+  if ui.is_pressed(:down) { editor.move(0, -1) }
+  if ui.is_pressed(:char('s')) { editor.cycle_step() }
+  if ui.is_pressed(:enter) or ui.is_pressed(:escape) { editor.let_go() }
+}
+
+fn zoom_keys(edit app: App, width: Width) {
+  if ui.is_pressed(:char('+')) { app.zoom_in(width) }
+  if ui.is_pressed(:char('-')) { app.zoom_out(width) }
   if ui.is_pressed(:char('0')) { app.zoom_to_fit() }
 }
 
-fn jump_keys(review: Review, edit app: App) {
-  if ui.is_pressed(:char('n')) { app.jump(review, :tight, :forward) }
-  if ui.is_pressed(:char('N')) { app.jump(review, :tight, :backward) }
-  if ui.is_pressed(:char('u')) { app.jump(review, :uplift, :forward) }
-  if ui.is_pressed(:char('U')) { app.jump(review, :uplift, :backward) }
-  if ui.is_pressed(:char('g')) { app.jump(review, :gap, :forward) }
-  if ui.is_pressed(:char('G')) { app.jump(review, :gap, :backward) }
-  if ui.is_pressed(:char('p')) { app.jump_to_pylon(review, :forward) }
-  if ui.is_pressed(:char('P')) { app.jump_to_pylon(review, :backward) }
-  if ui.is_pressed(:char('c')) { app.jump_to_closest(review) }
+// Returns whether the key is pressed, and if so lets go of any pylon.
+fn leaves(edit editor: Editor, key: tui.Key) -> Bool {
+  if not ui.is_pressed(key) { return false }
+  editor.let_go()
+  true
 }
 
-fn heading(review: Review, width: Width) -> Rows {
+// The keys that page, jump, list or measure.
+fn leaving_keys(edit editor: Editor, width: Width) {
+  if leaves(edit editor, :page_up) or leaves(edit editor, :char('H')) {
+    editor.app.pan(-width / 2, width)
+  }
+
+  if leaves(edit editor, :page_down) or leaves(edit editor, :char('L')) {
+    editor.app.pan(width / 2, width)
+  }
+
+  if leaves(edit editor, :home) { editor.app.go_to(Int.min_value()) }
+  if leaves(edit editor, :end) { editor.app.go_to(Int.max_value()) }
+
+  // This stays frozen, or the whole review would be copied when the editor changes.
+  review = editor.trial.review
+  if leaves(edit editor, :char('n')) { editor.app.jump(review.value, :tight, :forward) }
+  if leaves(edit editor, :char('N')) { editor.app.jump(review.value, :tight, :backward) }
+  if leaves(edit editor, :char('u')) { editor.app.jump(review.value, :uplift, :forward) }
+  if leaves(edit editor, :char('U')) { editor.app.jump(review.value, :uplift, :backward) }
+  if leaves(edit editor, :char('g')) { editor.app.jump(review.value, :gap, :forward) }
+  if leaves(edit editor, :char('G')) { editor.app.jump(review.value, :gap, :backward) }
+  if leaves(edit editor, :char('p')) { editor.app.jump_to_pylon(review.value, :forward) }
+  if leaves(edit editor, :char('P')) { editor.app.jump_to_pylon(review.value, :backward) }
+  if leaves(edit editor, :char('c')) { editor.app.jump_to_closest(review.value) }
+  if leaves(edit editor, :char('f')) { editor.app.open_findings(review.value) }
+  if leaves(edit editor, :char('m')) or (editor.app.mark is not none and ui.is_pressed(:escape)) {
+    editor.app.toggle_mark(width)
+  }
+}
+
+fn heading(trial: Trial, width: Width) -> Rows {
+  review = trial.review.value
   closest = if review.closest is some(reading) {
     "Closest surveyed: {wording.clearance(review.profile, reading)}"
   } else {
@@ -93,10 +155,25 @@ fn heading(review: Review, width: Width) -> Rows {
   }
 
   needed = Run { text: " · needs {exact_metres(review.profile.required)}" }
-  counts = Kind.all.map(kind => review.count(kind).with_noun(kind.noun, kind.plural))
   wrapped([Run { text: closest, style: Style { bold: true } }, needed], width)
-    + one_row(counts.join(" · "))
+    + counts(trial, width)
     + one_row(tally_text(review), muted)
+}
+
+fn counts(trial: Trial, width: Width) -> Rows {
+  now = Kind.all.map(kind => trial.review.value.count(kind).with_noun(kind.noun, kind.plural))
+  if not trial.is_changed() { return one_row(now.join(" · ")) }
+
+  compared = Kind.all.map(
+    kind => now[Int(kind)] + match kind {
+      :tight => " ({trial.opened.value.count(kind).with_commas()} at opening)"
+      :uplift => " ({trial.opened.value.count(kind).with_commas()})"
+      :gap => ""
+    }
+  )
+
+  badge = Run { text: " TRIAL ", style: Style { bold: true, reverse: true } }
+  wrapped([badge, Run { text: " {compared.join(" · ")}" }], width)
 }
 
 fn tally_text(review: Review) -> Text {
@@ -127,7 +204,13 @@ fn side_view(review: Review, app: App, width: Width) {
   })
 }
 
-fn readout(review: Review, app: App, width: Width) -> Rows {
+fn notice_rows(editor: Editor, width: Width) -> Rows? {
+  wrapped(notice_line(editor.trial.review.profile, try editor.notice), width)
+}
+
+fn readout(editor: Editor, width: Width) -> Rows {
+  review = editor.trial.review.value
+  app = editor.app
   selection = app.selection(width)
   found = review.profile.assess(selection)
   points = review.profile.survey.count_in(selection).with_noun("survey point", "survey points")
@@ -142,7 +225,7 @@ fn readout(review: Review, app: App, width: Width) -> Rows {
   wrapped(wording.verdict_line(review.profile, found), width)
     + one_row(wording.place_line(review.profile, found))
     + extent
-    + remark(review, app, width, found)
+    + (notice_rows(editor, width) else remark(review, app, width, found))
 }
 
 // Describes the finding that the user jumped to, which may not be the worst in its column, or else

@@ -7,14 +7,12 @@ import ./profile { Profile }
 import ./rope { LoadCase, Pylon }
 import ./survey { GroundPoint, Roof, Survey }
 import ./units { Length, Stretch }
+import ./viewer { Viewer }
 
 // Returns the text on the screen after these keys are typed.
 fn screen_after(profile: Profile, keys: Str, size: (Int, Int) = (80, 24)) -> Text {
-  review = Review(profile)
-  var app = App(review), session = ui.Session.new(size)
-  session.send_keys(keys, uses_alt: false)
-  frame = session.render((edit provider) => with ui.View = edit provider { show(review, edit app) })
-  frame.text()
+  var viewer = Viewer(profile, size)
+  viewer.frame_after(keys).text()
 }
 
 // A mast that's too tall, a low house, and no survey from 250 m to 330 m.
@@ -178,14 +176,12 @@ test "n, u and g each visit all of their findings in turn, and the capitals go b
   (key, kind) = [("n", Kind.tight), ("u", Kind.uplift), ("g", Kind.gap)][rng.below(3)]
   expected = review.findings.filter(finding => finding.kind() == kind)
   is_backward = rng.chance(0.5)
-  var app = App(review), session = ui.Session.new((120, 18)), numbers = List<Int>()
+  var viewer = Viewer(review.profile, (120, 18)), numbers = List<Int>()
   for _ in expected {
-    session.send_keys(if is_backward { key.upper_ascii() } else { key }, uses_alt: false)
-    frame =
-      session.render((edit provider) => with ui.View = edit provider { show(review, edit app) })
+    frame = viewer.frame_after(if is_backward { key.upper_ascii() } else { key })
     remark = frame.text().lines()[16]
     number = remark.cut_text(" of {expected.size}: ").0.to_int() else panic("it shows {remark}")
-    expect app.cursor == expected[number - 1].at
+    expect viewer.editor.app.cursor == expected[number - 1].at
     if numbers.last() is some(previous) {
       expect (number - previous - if is_backward { -1 } else { 1 }) % expected.size == 0
     }
@@ -270,12 +266,13 @@ test "no design, keys or window size makes it panic" (
   if first.at == second.at { return }
   line = Line([first, second].sorted_by(pylon => pylon.at), [case]) catch _ { return }
   review = Review(Profile(line, Survey(points, roofs, 25_000), 5_000))
-  var app = App(review), session = ui.Session.new(size)
+  var viewer = Viewer(review.profile, size)
   for choice in [0] + choices.first_items(15) {
-    _ = session.render((edit provider) => with ui.View = edit provider { show(review, edit app) })
-    events = session.active_events()
-    session.send_event(events[choice % events.size])
-    expect review.profile.line.extent().contains(app.selection(max(size.0 - chart.gutter, 1)))
+    _ = viewer.frame_after("")
+    events = viewer.session.active_events()
+    viewer.session.send_event(events[choice % events.size])
+    expect review.profile.line.extent()
+      .contains(viewer.editor.app.selection(max(size.0 - chart.gutter, 1)))
   }
 }
 

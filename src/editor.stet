@@ -1,0 +1,70 @@
+// All that keys can change: the trial, the pylon that's held, and where the user is looking. This
+// module draws nothing.
+import ./app { App, Review }
+import ./line { Refusal }
+import ./trial { Trial }
+
+pub table Step | length: Int | label: Str {
+  metre        | 1_000       | "1 m"
+  ten_metres   | 10_000      | "10 m"
+  tenth        | 100         | "0.1 m"
+}
+
+// What the last key has to say.
+pub type Notice = no_pylon | refused(pylon: Size, Refusal) | undone(pylon: Size) | nothing_to_undo
+
+pub type Editor {
+  pub app: App,
+  pub readonly trial: Trial,
+  pub readonly held: Size? = none,
+  pub readonly step: Step = :metre,
+  pub readonly notice: Notice? = none,
+}
+
+pub fn Editor.new(take review: Review) -> Editor {
+  Editor { app: App(review), trial: Trial(review) }
+}
+
+pub fn Editor.dismiss_notice(edit self) { @notice = none }
+
+// Takes hold of the pylon that's nearest the cursor. A tie goes to the first.
+pub fn Editor.hold(edit self) {
+  pylons = @trial.line().pylons
+  nearest = pylons[1..pylons.size - 1].find_min_by(pylon => (pylon.at - @app.cursor).abs()) else {
+    @notice = :no_pylon
+    return
+  }
+
+  @held = 1 + nearest
+  @app.stop_measuring()
+  @follow_held()
+}
+
+pub fn Editor.let_go(edit self) { @held = none }
+
+fn Editor.follow_held(edit self) {
+  if @held is some(number) { @app.go_to(@trial.line().pylons[number].at) }
+}
+
+pub fn Editor.cycle_step(edit self) { @step = Step.all[(Int(@step) + 1) % Step.all.size] }
+
+// Moves the held pylon along the route and up, by these many steps.
+pub fn Editor.move(edit self, along: Int, up: Int) {
+  number = @held else panic("a pylon is held")
+  @trial.move(number, along * @step.length, up * @step.length) catch Refusal(why) {
+    @notice = :refused(number, why)
+  }
+
+  @follow_held()
+}
+
+pub fn Editor.undo(edit self) {
+  number = @trial.undo() else {
+    @notice = :nothing_to_undo
+    return
+  }
+
+  @notice = :undone(number)
+  @app.forget_jump()
+  @follow_held()
+}
