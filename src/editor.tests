@@ -2,12 +2,7 @@ import ./fixtures { plain, pylons, sagging }
 import ./line { Line }
 import ./profile { Profile }
 import ./survey { Survey }
-import ./viewer { Viewer, down, end, hold, home, left, right, sample, up }
-
-fn sample_after(keys: Str) -> Text {
-  var viewer = Viewer(sample())
-  viewer.press(keys)
-}
+import ./viewer { Viewer, down, end, hold, home, left, right, sample, sample_after, up }
 
 fn viewer_of(places: [(Int, Int)]) -> Viewer {
   Viewer(

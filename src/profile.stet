@@ -144,6 +144,14 @@ pub type Verdict = clear | unsurveyed | tight | strikes
 // A stretch can be tight and partly unsurveyed. Then its verdict is `tight`.
 pub data Assessment { verdict: Verdict, closest: Reading?, is_surveyed: Bool }
 
+spec fn Assessment.has_right_verdict(self, required: Int) -> Bool {
+  @verdict == match @closest?.approach.clearance {
+    some(least) if least < 0 => Verdict.strikes
+    some(least) if least < required => Verdict.tight
+    else => if @is_surveyed { Verdict.clear } else { Verdict.unsurveyed }
+  }
+}
+
 // Returns what's wrong with a clearance, or none if it's enough.
 pub fn Profile.shortfall(self, clearance: Int) -> Verdict? {
   if clearance < 0 { :strikes } else if clearance < @required { :tight } else { none }
@@ -160,11 +168,7 @@ pub fn Profile.assess(self, within: Stretch) -> Assessment {
   require @line.extent().contains(within)
   claim is_closest(@line, @survey, 0, @survey.size(), within, result.closest)
   claim result.is_surveyed == @survey.covers(@ground_under(within))
-  claim result.verdict == match result.closest?.approach.clearance {
-    some(least) if least < 0 => Verdict.strikes
-    some(least) if least < @required => Verdict.tight
-    else => if result.is_surveyed { Verdict.clear } else { Verdict.unsurveyed }
-  }
+  claim result.has_right_verdict(@required)
 
   // The harm: nothing is called clear where the ground is unknown, or a cabin comes too close.
   claim if result.verdict is :clear {
@@ -178,9 +182,22 @@ pub fn Profile.assess(self, within: Stretch) -> Assessment {
     every at in within.from..=within.to { @survey.knows_step(min(at, @line.extent().to - 1)) }
   }
 
-  closest = @closest(within)
-  is_surveyed = @survey.is_surveyed(@ground_under(within))
   proof steps_make_up_a_stretch(@survey, @ground_under(within))
+  @judge(@closest(within), @survey.is_surveyed(@ground_under(within)))
+}
+
+// Judges a pylon's two spans. Unlike a column's, their ground stops where they do.
+pub fn Profile.assess_spans(self, pylon: Size) -> Assessment {
+  require @line.can_change(pylon)
+  claim is_closest(@line, @survey, 0, @survey.size(), @line.around(pylon), result.closest)
+  claim result.is_surveyed == @survey.covers(@line.around(pylon))
+  claim result.has_right_verdict(@required)
+
+  spans = @line.around(pylon)
+  @judge(@closest(spans), @survey.is_surveyed(spans))
+}
+
+fn Profile.judge(self, closest: Reading?, is_surveyed: Bool) -> Assessment {
   shortfall = if closest is some(found) { @shortfall(found.approach.clearance) } else { none }
   verdict = shortfall else if is_surveyed { Verdict.clear } else { Verdict.unsurveyed }
   Assessment { verdict, closest, is_surveyed }

@@ -3,18 +3,42 @@ import extra/tui { Run, Style }
 import ./editor { Editor, Notice }
 import ./line { Refusal }
 import ./profile { Profile }
-import ./units { max_level, metres }
+import ./rope { Pylon }
+import ./survey { Survey }
+import ./units { Stretch, max_level, metres }
+import ./wording
 
 pub fn held_lines(editor: Editor, number: Size) -> List<List<Run>> {
-  (pylon, opened) =
-    (editor.trial.line().pylons[number], editor.trial.opened.profile.line.pylons[number])
+  profile = editor.trial.review.profile
+  pylon = profile.line.pylons[number]
+  opened = editor.trial.opened.profile.line.pylons[number]
   (at, rope) = (with_change(pylon.at, opened.at), with_change(pylon.rope, opened.rope))
-  [
-    [
-      Run { text: "Holding {pylon.name}", style: Style { bold: true } },
-      Run { text: " · step {editor.step.label} · at {at} · rope {rope}" },
-    ],
+  title = Run { text: "Holding {pylon.name}", style: Style { bold: true } }
+  var lines: List<List<Run>> = [
+    [title, Run { text: " · step {editor.step.label} · at {at} · rope {rope}" }],
+    [Run { text: height_text(profile.survey, pylon) + roof_text(profile.survey, pylon) }],
+    [Run { text: "Its spans: " }] + wording.verdict_line(profile, profile.assess_spans(number)),
   ]
+
+  for near in number - 1..=number + 1 {
+    if profile.line.can_change(near) { lines.push(wording.pylon_line(profile, near)) }
+  }
+
+  lines
+}
+
+fn height_text(survey: Survey, pylon: Pylon) -> Text {
+  ground = survey.ground_levels(Stretch.point(pylon.at))
+    else return "Its height is unknown, since the ground is unsurveyed"
+
+  wall = if ground.low < ground.high { ", from the foot of a wall" } else { "" }
+  "Its rope is {metres(pylon.rope - ground.low)} above the ground{wall}"
+}
+
+fn roof_text(survey: Survey, pylon: Pylon) -> Text {
+  under = survey.roofs.filter(roof => roof.extent.has(pylon.at))
+  highest = under.max_by(roof => roof.top) else return ""
+  " · it stands on {highest.name}"
 }
 
 fn with_change(now: Int, opened: Int) -> Text {

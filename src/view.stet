@@ -251,6 +251,5 @@ fn remark(review: Review, app: App, width: Width, found: Assessment) -> Rows {
     return one_row(text, muted)
   }
 
-  style = if profile.line.is_lifted(nearest) { wording.uplift_style } else { Style {} }
-  wrapped([Run { text: wording.pylon_text(profile, nearest), style }], width)
+  wrapped(wording.pylon_line(profile, nearest), width)
 }

@@ -43,3 +43,10 @@ pub fn sample_files() -> Files { Files { ground, roofs, pylons, cases } }
 pub fn sample(min_clearance: Int = 5_000) -> Profile {
   load.read_design(sample_files(), Criteria { min_clearance, max_gap: 25_000 })
 }
+
+pub fn words_after(profile: Profile, keys: Str) -> Text {
+  var viewer = Viewer(profile)
+  viewer.press(keys)
+}
+
+pub fn sample_after(keys: Str) -> Text { words_after(sample(), keys) }

@@ -76,6 +76,11 @@ pub fn pylon_text(profile: Profile, number: Size) -> Text {
   "{name} is pressed down by at least {force} kN, worst case {case}"
 }
 
+pub fn pylon_line(profile: Profile, number: Size) -> List<Run> {
+  style = if profile.line.is_lifted(number) { uplift_style } else { Style {} }
+  [Run { text: pylon_text(profile, number), style }]
+}
+
 pub fn finding_text(profile: Profile, finding: Finding) -> Text {
   match finding.problem {
     :tight(spot) => "{clearance(profile, spot.worst)}, over {obstacle(profile, spot.worst)}"
