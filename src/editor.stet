@@ -2,6 +2,7 @@
 // module draws nothing.
 import ./app { App, Review }
 import ./line { Refusal }
+import ./raise { Tenths, least_raise, tenth }
 import ./trial { Trial }
 
 pub table Step | length: Int | label: Str {
@@ -10,8 +11,16 @@ pub table Step | length: Int | label: Str {
   tenth        | 100         | "0.1 m"
 }
 
+// `tenths` is none if no raise will do. `lifted` has the neighbours that it newly pulls upward.
+pub data Raise { pylon: Size, tenths: Tenths?, lifted: List<Size> }
+
 // What the last key has to say.
-pub type Notice = no_pylon | refused(pylon: Size, Refusal) | undone(pylon: Size) | nothing_to_undo
+pub type Notice =
+  | no_pylon
+  | refused(pylon: Size, Refusal)
+  | raise(Raise)
+  | undone(pylon: Size)
+  | nothing_to_undo
 
 pub type Editor {
   pub app: App,
@@ -56,6 +65,23 @@ pub fn Editor.move(edit self, along: Int, up: Int) {
   }
 
   @follow_held()
+}
+
+// Raises the held pylon by the least that cures it.
+pub fn Editor.raise(edit self) {
+  number = @held else panic("a pylon is held")
+  before = @trial.review
+  tenths = least_raise(before.profile, number)
+  if tenths is some(least) and least > 0 {
+    @trial.move(number, 0, least * tenth) catch _ { panic("the raise has been tried") }
+  }
+
+  neighbours: [Size; 2] = [number - 1, number + 1]
+  lifted = neighbours.filter(near => {
+    @trial.line().is_lifted(near) and not before.profile.line.is_lifted(near)
+  })
+
+  @notice = :raise(Raise { pylon: number, tenths, lifted })
 }
 
 pub fn Editor.undo(edit self) {

@@ -1,6 +1,6 @@
 // The words for the pylon that's held, and for what the last key did. Each line is a list of runs.
 import extra/tui { Run, Style }
-import ./editor { Editor, Notice }
+import ./editor { Editor, Notice, Raise }
 import ./line { Refusal }
 import ./profile { Profile }
 import ./rope { Pylon }
@@ -51,11 +51,28 @@ pub fn notice_line(profile: Profile, notice: Notice) -> List<Run> {
   text: Text = match notice {
     :no_pylon => "There's no pylon to hold, since this line has only its two stations."
     :refused(number, why) => "Refused: {refusal_text(pylons[number].name, why)}."
+    :raise(raise) => raise_text(profile, raise)
     :undone(number) => "Undid the last change, to {pylons[number].name}."
     :nothing_to_undo => "There's nothing to undo."
   }
 
   [Run { text, style: Style { color: :cyan, bold: true } }]
+}
+
+fn raise_text(profile: Profile, raise: Raise) -> Text {
+  name = profile.line.pylons[raise.pylon].name
+  var text: Text = match raise.tenths {
+    none => "No raise up to 50 m will do for {name}."
+    some(0) => "No raise is needed for {name}."
+    some(tenths) => "Raised {name} by {tenths / 10}.{tenths % 10} m."
+  }
+
+  for near in raise.lifted { text.add(" Now {wording.pylon_text(profile, near)}.") }
+  if not profile.survey.is_surveyed(profile.line.around(raise.pylon)) {
+    text.add(" Part of its spans is unsurveyed.")
+  }
+
+  text
 }
 
 fn refusal_text(name: Str, why: Refusal) -> Text {

@@ -18,7 +18,7 @@ import ./wording { muted }
 const min_columns = 40
 const min_rows = 18
 const hints = "? help  q quit  ←→ pan  ↑↓ zoom  n tight  u uplift  g gap  m measure  f list"
-const held_hints = "? help  Enter let go  ↑↓ rope  ←→ move  s step  z undo"
+const held_hints = "? help  Enter let go  ↑↓ rope  ←→ move  s step  a raise  z undo"
 
 pub fn show(edit editor: Editor) {
   ui.intercept_keys(_ => {
@@ -100,6 +100,7 @@ fn held_keys(edit editor: Editor) {
   if ui.is_pressed(:up) { editor.move(0, 1) }
   if ui.is_pressed(:down) { editor.move(0, -1) }
   if ui.is_pressed(:char('s')) { editor.cycle_step() }
+  if ui.is_pressed(:char('a')) { editor.raise() }
   if ui.is_pressed(:enter) or ui.is_pressed(:escape) { editor.let_go() }
 }
 

@@ -1,0 +1,63 @@
+// Finds the least raise that cures a pylon.
+import ./line { Line }
+import ./profile { Profile }
+
+// A raise is counted in tenths of a metre, up to 50 m.
+pub const tenth = 100
+const max_tenths = 500
+
+pub type Tenths = Int where 0 <= it <= max_tenths
+
+// On this line, no case pulls the pylon upward or comes too close to anything under its spans.
+spec fn is_cured(line: Line, number: Size, profile: Profile) -> Bool {
+  line.can_change(number)
+    and not line.is_pulled_up(number)
+    and every point in 0..profile.survey.size() {
+      line.stays_above(profile.survey.edge(point), line.around(number), profile.required)
+    }
+}
+
+spec fn is_raised(raised: Line, line: Line, number: Size, tenths: Int) -> Bool {
+  raised.differs_only_at(line, number)
+    and raised.pylons[number].at == line.pylons[number].at
+    and raised.pylons[number].rope == line.pylons[number].rope + 100 * tenths
+}
+
+// It's 0 if no raise is needed, and none if none will do. Each raise is tried in turn, since a
+// higher pylon makes its spans longer and slacker, and so can be worse than a lower one.
+pub fn least_raise(profile: Profile, number: Size) -> Tenths? {
+  require profile.line.can_change(number)
+  claim if result is some(least) {
+    any raised: Line {
+      is_raised(raised, profile.line, number, least) and is_cured(raised, number, profile)
+    }
+  }
+
+  claim every tenths in 0..(result else 501), raised: Line {
+    if is_raised(raised, profile.line, number, tenths) { not is_cured(raised, number, profile) }
+  }
+
+  pylon = profile.line.pylons[number]
+  spans = profile.line.around(number)
+
+  // The survey point that was worst at the last full check. It rules out most raises by itself.
+  var blocker: Size? = none
+  for tenths in 0..max_tenths + 1 {
+    line = profile.line.with_pylon(number, pylon.at, pylon.rope + tenths * tenth) catch _ {
+      continue
+    }
+
+    if line.is_lifted(number) { continue }
+    if blocker is some(point)
+        and line.closest(profile.survey.edge(point), spans) is some(approach)
+        and profile.shortfall(approach.clearance) is not none {
+      continue
+    }
+
+    worst = profile.with_line(line, number).closest(spans) else return tenths
+    if profile.shortfall(worst.approach.clearance) is none { return tenths }
+    blocker = worst.point
+  }
+
+  none
+}
