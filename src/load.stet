@@ -7,7 +7,13 @@ import ./rope { LoadCase, Pylon }
 import ./survey { GroundPoint, Roof, Survey }
 import ./units { Distance, Length, Level, Stretch, max_distance, max_level, metres }
 
-pub data Files { ground: Text, roofs: Text, pylons: Text, cases: Text }
+pub data Files {
+  ground: Text,
+  roofs: Text,
+  pylons: Text,
+  cases: Text,
+  pylons_name: Text = "pylons.csv",
+}
 
 pub data Criteria { min_clearance: Length, max_gap: Length }
 
@@ -39,7 +45,8 @@ pub fn text_of(file: Str, bytes: [u8]) -> Text {
 pub fn read_design(files: Files, criteria: Criteria) -> Profile {
   ground = Survey(read_ground(files.ground), [], criteria.max_gap)
   roofs = read_roofs(files.roofs, ground)
-  line = Line(read_pylons(files.pylons), read_cases(files.cases)) catch TooSlack(slack) {
+  pylons = read_pylons(files.pylons_name, files.pylons)
+  line = Line(pylons, read_cases(files.cases)) catch TooSlack(slack) {
     problem = "in the case {slack.case}, the span after {slack.pylon} sags by more than 100 km"
     fail BadFile { file: "cases.csv", problem }
   }
@@ -85,9 +92,9 @@ fn read_roofs(text: Str, ground: Survey) -> List<Roof> {
   roofs
 }
 
-fn read_pylons(text: Str) -> List<Pylon> {
+fn read_pylons(file: Str, text: Str) -> List<Pylon> {
   var pylons = List<Pylon>()
-  each_row<PylonRow>("pylons.csv", text, row => {
+  each_row<PylonRow>(file, text, row => {
     if row.name.is_empty() { fail BadRow { problem: "the pylon has no name" } }
     at = distance("distance_m", row.distance_m)
     if pylons.last() is some(previous) and at <= previous.at {
@@ -97,9 +104,7 @@ fn read_pylons(text: Str) -> List<Pylon> {
     pylons.push(Pylon { name: row.name, at, rope: level("rope_elevation_m", row.rope_elevation_m) })
   })
 
-  if pylons.size < 2 {
-    fail BadFile { file: "pylons.csv", problem: "a line needs two stations" }
-  }
+  if pylons.size < 2 { fail BadFile { file, problem: "a line needs two stations" } }
 
   pylons
 }

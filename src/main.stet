@@ -17,28 +17,34 @@ import ./view
 data Options {
   folder: cli.File,
   min_clearance: Metres = 5,  // the least clearance that counts as clear
-  max_gap: Metres = 25,       // ground points further apart than this leave a gap in the survey
+  max_gap: Metres = 25,  // ground points further apart than this leave a gap in the survey
+  pylons: FileName = "pylons.csv",  // the file in FOLDER that has the pylons, such as a saved trial
 }
 
 Options is cli.Cli {
   folder as "FOLDER"
   min_clearance as "--min-clearance METRES"
   max_gap as "--max-gap METRES"
+  pylons as "--pylons NAME"
 }
 
 type Metres = Decimal(3) where 0 <= it <= 100_000
+
+type FileName = Text
+  where not it.is_empty() and not it.has('/'), "has to be the name of a file in FOLDER"
 
 // How long the program has to finish after a signal such as SIGTERM.
 const time_to_stop = 5s
 
 fn read_file(folder: Path, name: Str) -> Text { load.text_of(name, io.read("{folder}/{name}")) }
 
-fn read_files(folder: Path) -> Files {
+fn read_files(folder: Path, pylons_name: Str) -> Files {
   Files {
     ground: read_file(folder, "ground.csv"),
     roofs: read_file(folder, "roofs.csv"),
-    pylons: read_file(folder, "pylons.csv"),
+    pylons: read_file(folder, pylons_name),
     cases: read_file(folder, "cases.csv"),
+    pylons_name,
   }
 }
 
@@ -60,7 +66,7 @@ fn run_on_screen(take review: Review) -> ui.Ending {
 fn main() -> u8 {
   options = cli.read<Options>("clearance") catch e { return cli.report(e) }
   criteria = Criteria { min_clearance: options.min_clearance.units, max_gap: options.max_gap.units }
-  profile = load.read_design(read_files(options.folder.path()), criteria) catch e {
+  profile = load.read_design(read_files(options.folder.path(), options.pylons), criteria) catch e {
     return match e {
       io.Error(reason) => io.report(1, "clearance: {reason}")
       load.BadFile(bad) =>

@@ -86,3 +86,28 @@ test "a row that isn't UTF-8 is reported with its file and line" {
   expect main() == 1
   expect Log.lines == ["clearance: roofs.csv: line 3: it isn't UTF-8 text"]
 }
+
+test "--pylons opens another file in place of pylons.csv" {
+  run_as_written()
+  _ = Fs.files.swap_remove("design/pylons.csv")
+  Fs.files["design/high.csv"] = copy "name,distance_m,rope_elevation_m\nA,0,123\nB,40,123\n".bytes
+  Env.arguments = ["design", "--pylons", "high.csv"]
+  Stdin.after(1s, "q")
+  expect main() == 0 and Stdout.out.contains("at most 9.00 m, worst case Full")
+}
+
+test "a fault in the file that --pylons names is reported with that name" {
+  (rows, problem) = each(
+    ("A,0,123\nB,40,high\n", "line 3: rope_elevation_m must be a number"),
+    ("A,0,123\n", "a line needs two stations"),
+  )
+  Fs.files["design/high.csv"] = copy "name,distance_m,rope_elevation_m\n{rows}".bytes
+  Env.arguments = ["design", "--pylons", "high.csv"]
+  expect main() == 1 and Log.lines == ["clearance: high.csv: {problem}"]
+}
+
+test "--pylons has to name a file of the folder" {
+  (name, code) = each(("missing.csv", 1), ("design/pylons.csv", 2), ("../design/pylons.csv", 2))
+  Env.arguments = ["design", "--pylons", name]
+  expect main() == code
+}
