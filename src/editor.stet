@@ -3,6 +3,8 @@
 import ./app { App, Review }
 import ./line { Refusal }
 import ./raise { Tenths, least_raise, tenth }
+import ./rope { Pylon }
+import ./save { NotSaved }
 import ./trial { Trial }
 
 pub table Step | length: Int | label: Str {
@@ -21,6 +23,9 @@ pub type Notice =
   | raise(Raise)
   | undone(pylon: Size)
   | nothing_to_undo
+  | saved(name: Text)
+  | not_saved(NotSaved)
+  | nothing_to_save
 
 pub type Editor {
   pub app: App,
@@ -93,4 +98,19 @@ pub fn Editor.undo(edit self) {
   @notice = :undone(number)
   @app.forget_jump()
   @follow_held()
+}
+
+// `write` returns the name of the file that it wrote.
+pub fn Editor.save(edit self, write: fn([Pylon]) -> Text fails NotSaved) {
+  if not @trial.is_changed() {
+    @notice = :nothing_to_save
+    return
+  }
+
+  name = write(@trial.line().pylons) catch e {
+    @notice = :not_saved(e)
+    return
+  }
+
+  @notice = :saved(name)
 }

@@ -92,7 +92,7 @@ fn read_roofs(text: Str, ground: Survey) -> List<Roof> {
   roofs
 }
 
-fn read_pylons(file: Str, text: Str) -> List<Pylon> {
+pub fn read_pylons(file: Str, text: Str) -> List<Pylon> {
   var pylons = List<Pylon>()
   each_row<PylonRow>(file, text, row => {
     if row.name.is_empty() { fail BadRow { problem: "the pylon has no name" } }
@@ -135,12 +135,13 @@ fn read_cases(text: Str) -> List<LoadCase> {
 }
 
 // Spreadsheets that separate cells by semicolons write a decimal comma, as they do in Bolivia.
+pub fn decimal_mark(separator: csv.Separator) -> csv.DecimalMark {
+  if separator == ';' { :comma } else { :point }
+}
+
 fn each_row<Row: csv.Csv + Owned>(file: Str, text: Str, handle: fn(Row) fails BadRow) {
   separator = csv.guess_separator(text)
-  options = csv.RecordOptions {
-    trim_cells: true,
-    decimal_mark: if separator == ';' { :comma } else { :point },
-  }
+  options = csv.RecordOptions { trim_cells: true, decimal_mark: decimal_mark(separator) }
 
   var reader = csv.named_reader(text, separator) catch e { fail BadFile { file, problem: "{e}" } }
 

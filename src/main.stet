@@ -10,7 +10,12 @@ import extra/term_ui as ui
 import ./app { Review }
 import ./editor { Editor }
 import ./load { Criteria, Files }
+import ./profile { Profile }
+import ./save { PylonFile }
 import ./view
+
+// No file that exists is changed, since `save_new` fails if its name is taken.
+claim never uses files except [io.read, io.save_new]
 
 // Shows where a cable car's cabins come closest to roofs and ground. FOLDER holds ground.csv,
 // roofs.csv, pylons.csv and cases.csv.
@@ -48,13 +53,21 @@ fn read_files(folder: Path, pylons_name: Str) -> Files {
   }
 }
 
+// Of the four files' text, only the pylons' is kept.
+fn open(options: Options) -> (Profile, PylonFile) {
+  folder = options.folder.path()
+  files = read_files(folder, options.pylons)
+  criteria = Criteria { min_clearance: options.min_clearance.units, max_gap: options.max_gap.units }
+  (load.read_design(files, criteria), PylonFile { folder, text: files.pylons })
+}
+
 // Takes over the terminal, runs the view until it ends, and then puts the terminal back.
-fn run_on_screen(take review: Review) -> ui.Ending {
+fn run_on_screen(take review: Review, file: PylonFile) -> ui.Ending {
   var editor = Editor(review)
   options = ui.Options { uses_mouse: false, uses_alt: false }
   (ending, received) = terminal.full_screen(time_to_stop, screen => with ScreenIo = screen.io() {
     ui.run(edit editor, options, (edit draft, edit provider) => with ui.View = edit provider {
-      view.show(edit draft)
+      view.show(edit draft, pylons => file.save(pylons))
     })
   })
 
@@ -63,10 +76,9 @@ fn run_on_screen(take review: Review) -> ui.Ending {
   ending
 }
 
-fn main() -> u8 {
+pub fn main() -> u8 {
   options = cli.read<Options>("clearance") catch e { return cli.report(e) }
-  criteria = Criteria { min_clearance: options.min_clearance.units, max_gap: options.max_gap.units }
-  profile = load.read_design(read_files(options.folder.path(), options.pylons), criteria) catch e {
+  (profile, file) = open(options) catch e {
     return match e {
       io.Error(reason) => io.report(1, "clearance: {reason}")
       load.BadFile(bad) =>
@@ -74,7 +86,7 @@ fn main() -> u8 {
     }
   }
 
-  ending = run_on_screen(Review(profile)) catch e {
+  ending = run_on_screen(Review(profile), file) catch e {
     return io.report(1, "clearance: can't use the terminal: {e}")
   }
 

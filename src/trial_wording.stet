@@ -54,6 +54,9 @@ pub fn notice_line(profile: Profile, notice: Notice) -> List<Run> {
     :raise(raise) => raise_text(profile, raise)
     :undone(number) => "Undid the last change, to {pylons[number].name}."
     :nothing_to_undo => "There's nothing to undo."
+    :saved(name) => "Saved the trial as {name}."
+    :not_saved(failure) => "The trial is kept, but couldn't be saved: {failure.reason}."
+    :nothing_to_save => "There's no trial, so nothing was written."
   }
 
   [Run { text, style: Style { color: :cyan, bold: true } }]

@@ -8,6 +8,8 @@ import ./dialogs
 import ./editor { Editor }
 import ./findings { Kind }
 import ./profile { Assessment }
+import ./rope { Pylon }
+import ./save { NotSaved }
 import ./strips
 import ./trial { Trial }
 import ./trial_wording { held_lines, notice_line }
@@ -18,15 +20,17 @@ import ./wording { muted }
 const min_columns = 40
 const min_rows = 18
 const hints = "? help  q quit  ←→ pan  ↑↓ zoom  n tight  u uplift  g gap  m measure  f list"
-const held_hints = "? help  Enter let go  ↑↓ rope  ←→ move  s step  a raise  z undo"
+const held_hints = "? help  Enter let go  ↑↓ rope  ←→ move  s step  a raise  z undo  w save"
 
-pub fn show(edit editor: Editor) {
+// `write` saves a trial's pylons, and returns the name of the file.
+pub fn show(edit editor: Editor, write: fn([Pylon]) -> Text fails NotSaved) {
   ui.intercept_keys(_ => {
     editor.dismiss_notice()
     false
   })
 
   if ui.is_pressed(:char('q')) { ui.quit() }
+  if ui.is_pressed(:char('w')) { editor.save(write) }
   ui.with_size((columns, rows) => {
     if columns < min_columns or rows < min_rows {
       return too_small(

@@ -1,4 +1,4 @@
-// Runs the view with no terminal, a few keys at a time.
+// Runs the view with no terminal, a few keys at a time. Saving succeeds, and writes nothing.
 import extra/term_ui as ui
 import extra/tui
 import ./app { Review }
@@ -22,7 +22,9 @@ pub fn Viewer.new(profile: Profile, size: (Int, Int) = (80, 24)) -> Viewer {
 
 pub fn Viewer.frame_after(edit self, keys: Str) -> tui.Frame {
   @session.send_keys(keys, uses_alt: false)
-  @session.render((edit provider) => with ui.View = edit provider { view.show(edit @editor) })
+  @session.render((edit provider) => with ui.View = edit provider {
+    view.show(edit @editor, _ => "a file")
+  })
 }
 
 // Returns the screen's text with single spaces between its words, to undo any wrapping.
