@@ -54,7 +54,7 @@ The spec doesn't settle this. It has the answer that the program uses today.
 - `a` goes by what was surveyed, and never makes a raise that would be refused on opening.
 - Where roofs overlap, a pylon stands on the highest.
 - `z` names the pylon that it puts back, which needn't be the one that's held. It keeps the hold and any measurement, and saving doesn't limit how far back it goes.
-- What a key says stays until the next key.
+- What a key says stays until the next key. Ctrl-L keeps it, unless it's the warning from `q`.
 - A trial is unsaved unless `w` has written those very pylons in this run. It's still a TRIAL once it's saved, and each `w` writes a new file.
 - A saved file is called `pylons-N.csv`, whichever file was opened. Only the cells whose numbers changed are rewritten, to the millimetre and with no trailing zeros.
 - `--pylons` takes a file's name. A path is a wrong option.

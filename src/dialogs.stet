@@ -66,5 +66,4 @@ fn findings_dialog(review: Review, edit app: App, selected: Size) {
 // The key that opened a dialog closes it too.
 fn close_keys(edit app: App, opener: Char) {
   if ui.is_pressed(:escape) or ui.is_pressed(:char(opener)) { app.dialog = none }
-  if ui.is_pressed(:char('q')) { ui.quit() }
 }

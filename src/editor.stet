@@ -26,6 +26,7 @@ pub type Notice =
   | saved(name: Text)
   | not_saved(NotSaved)
   | nothing_to_save
+  | unsaved_warning
 
 pub type Editor {
   pub app: App,
@@ -112,5 +113,14 @@ pub fn Editor.save(edit self, write: fn([Pylon]) -> Text fails NotSaved) {
     return
   }
 
+  @trial.mark_saved()
   @notice = :saved(name)
+}
+
+// Returns whether to quit. If that would lose a trial, it warns first.
+pub fn Editor.ask_to_quit(edit self) -> Bool {
+  if not @trial.is_unsaved() or @notice is some(:unsaved_warning) { return true }
+  @notice = :unsaved_warning
+  @app.dialog = none  // It could hide the warning.
+  false
 }

@@ -131,3 +131,41 @@ test "z forgets that a jump found nothing" {
 test "a measurement follows an undo" {
   expect sample_after(hold(2) + up + "mPzx") == sample_after(hold(2) + "mP")
 }
+
+test "q warns of an unsaved trial, even from a dialog, and a second q quits" {
+  var viewer = Viewer(sample())
+  screen = viewer.press(hold(2) + up + each("", "\r", "?", "f") + "q")
+  expect screen.contains("The trial isn't saved.") and not viewer.session.has_quit()
+  _ = viewer.press("q")
+  expect viewer.session.has_quit()
+}
+
+test "any other key withdraws the warning" {
+  var viewer = Viewer(sample())
+  screen = viewer.press(hold(2) + up + "q" + each("x", "+", "\x1b", "\t", "\x0c", "?", up))
+  expect not screen.contains("isn't saved")
+  expect viewer.press("q").contains("isn't saved") and not viewer.session.has_quit()
+}
+
+test "a trial is saved only while its pylons are some that were written" {
+  (keys, quits) = each(
+    ("lw", true),
+    ("lwl", false),
+    ("lwlz", true),
+    ("llwz", false),
+    ("lwlwz", true),
+    ("lwz", true),
+    ("lh", true),
+  )
+  var viewer = Viewer(sample())
+  _ = viewer.press(hold(2) + keys + "q")
+  expect viewer.session.has_quit() == quits
+}
+
+test "the warning shows, and w works, in a window that's too small" {
+  var viewer = Viewer(sample())
+  _ = viewer.press(hold(2) + up)
+  viewer.session.resize(each((30, 6), (40, 18)))
+  expect viewer.press("q").contains("The trial isn't saved.")
+  expect viewer.press("w").contains("Saved the trial")
+}

@@ -35,6 +35,7 @@ test "a trial is saved beside the design, and opened again" with scenarios {
     opened = sample_files().pylons
     first = start_command("sample", has_terminal: true)
     press(first, hold(1) + "a", "Raised P1 by 5.0 m")
+    press(first, "q", "The trial isn't saved")
     press(first, "w", "Saved the trial as pylons-1.csv")
     quit(first)
 
@@ -87,9 +88,20 @@ test "if writing fails, it says why and keeps the trial" with scenarios {
     main_host().edit_disk(disk => { disk.free_bytes = 0 })
     press(process, hold(1) + up + "w", "couldn't be saved: sample/pylons-1.csv: the disk is full")
     expect screen(process).contains("TRIAL") and scenarios.read_file("sample/pylons-1.csv") is none
+    press(process, "q", "The trial isn't saved")
 
     main_host().edit_disk(disk => { disk.free_bytes = 1_000_000 })
     press(process, "w", "Saved the trial as pylons-1.csv")
     quit(process)
+  })
+}
+
+test "Ctrl-C ends an unsaved trial at once" with scenarios {
+  scenarios.run(program.main, autostart: false, () => {
+    copy_sample()
+    process = start_command("sample", has_terminal: true)
+    press(process, hold(1) + up, "TRIAL")
+    process.type_text("\x03")
+    expect process.wait_for_exit(1s) == 130
   })
 }

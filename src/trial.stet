@@ -7,11 +7,13 @@ import ./units { Distance, Level }
 // Where a pylon was before a change.
 data Place { pylon: Size, at: Distance, rope: Level }
 
-// The reviews are frozen since the whole trial is copied for every key.
+// `saved` has the pylons of each file that has been written. The large parts are frozen, since the
+// whole trial is copied for every key.
 pub type Trial {
   pub readonly opened: Frozen<Review>,
   pub readonly review: Frozen<Review>,
   history: List<Place> = [],
+  saved: List<Frozen<List<Pylon>>> = [],
 }
   claim @review.profile.survey == @opened.profile.survey
   claim @review.profile.required == @opened.profile.required
@@ -39,6 +41,12 @@ pub fn Trial.new(take review: Review) -> Trial {
 pub fn Trial.line(self) -> read Line { @review.profile.line }
 
 pub fn Trial.is_changed(self) -> Bool { @line().pylons != @opened.profile.line.pylons }
+
+pub fn Trial.is_unsaved(self) -> Bool {
+  @is_changed() and not @saved.any(pylons => pylons.value == @line().pylons)
+}
+
+pub fn Trial.mark_saved(edit self) { @saved.push(Frozen.of(@line().pylons)) }
 
 // Moves a pylon along the route and up, by these many millimetres.
 pub fn Trial.move(edit self, number: Size, along: Int, up: Int) {

@@ -57,6 +57,7 @@ pub fn notice_line(profile: Profile, notice: Notice) -> List<Run> {
     :saved(name) => "Saved the trial as {name}."
     :not_saved(failure) => "The trial is kept, but couldn't be saved: {failure.reason}."
     :nothing_to_save => "There's no trial, so nothing was written."
+    :unsaved_warning => "The trial isn't saved. Press q again to quit, or w to save it."
   }
 
   [Run { text, style: Style { color: :cyan, bold: true } }]

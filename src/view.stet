@@ -24,12 +24,7 @@ const held_hints = "? help  Enter let go  ↑↓ rope  ←→ move  s step  a ra
 
 // `write` saves a trial's pylons, and returns the name of the file.
 pub fn show(edit editor: Editor, write: fn([Pylon]) -> Text fails NotSaved) {
-  ui.intercept_keys(_ => {
-    editor.dismiss_notice()
-    false
-  })
-
-  if ui.is_pressed(:char('q')) { ui.quit() }
+  ui.intercept_keys(event => intercept(edit editor, event))
   if ui.is_pressed(:char('w')) { editor.save(write) }
   ui.with_size((columns, rows) => {
     if columns < min_columns or rows < min_rows {
@@ -90,6 +85,21 @@ type Rows = List<List<Run>>
 fn one_row(text: Str, style: Style = Style {}) -> Rows { [[Run { text, style }]] }
 
 fn wrapped(runs: [Run], width: Width) -> Rows { tui.wrap(runs, chart.gutter + width) }
+
+// This sees every key first, even in a dialog. It returns whether it took the key.
+fn intercept(edit editor: Editor, event: tui.Event) -> Bool {
+  if event is :key(:char('q'), :plain) {
+    if editor.ask_to_quit() { ui.quit() }
+    return true
+  }
+
+  // Ctrl-L draws the same screen again, but any key at all withdraws the warning.
+  if event is not :key(:char('l'), :ctrl) or editor.notice is some(:unsaved_warning) {
+    editor.dismiss_notice()
+  }
+
+  false
+}
 
 fn cursor_keys(edit app: App, width: Width) {
   if ui.is_pressed(:left) or ui.is_pressed(:char('h')) { app.pan(-1, width) }
