@@ -14,7 +14,13 @@ const help = """
   c            go to the closest place of all
   f            list all of the findings
   m            start or stop measuring from the cursor
-  q            quit
+  e            hold the nearest pylon, until Enter or Esc
+    ↑ ↓  ← →   raise, lower or move it by a step (also h l)
+    s          make the step 1 m, 10 m or 0.1 m
+    a          raise it just clear of tight spots and uplift
+  z            undo the last step or raise
+  w            save the trial as a new pylons-N.csv
+  q            quit (twice for an unsaved trial)
 
   ⣿⣿⣿          the band of cabin floors, in all cases
   ▲  ▬         a roof that's narrower than a column, or wider

@@ -252,6 +252,11 @@ test "? shows the help, and it closes again" {
   expect not screen_after(town(), each("??", "?\x1b")).contains("Keys and symbols")
 }
 
+test "all of the help fits 80 by 24" {
+  expect screen_after(town(), "?")
+    .contains(each("move the cursor", "save the trial", "on this pylon"))
+}
+
 type Side = Int where 1 <= it <= 130
 
 test "no design, keys or window size makes it panic" (
