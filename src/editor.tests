@@ -169,3 +169,9 @@ test "the warning shows, and w works, in a window that's too small" {
   expect viewer.press("q").contains("The trial isn't saved.")
   expect viewer.press("w").contains("Saved the trial")
 }
+
+test "a window that's too small for the held pylon says how to get back" {
+  var viewer = Viewer(sample(), (40, 18))
+  expect viewer.press(hold(2)).contains("Press Esc to let go.")
+  expect viewer.press("\x1b").contains("Cursor: 350.00 m")
+}

@@ -62,6 +62,13 @@ fn lay_out(editor: Editor, width: Width, rows: Int) {
   shared_rows = rows - strips.rows - below.size
   if shared_rows - above.size < chart.min_rows { _ = above.pop() }
   if shared_rows <= above.size {
+    if editor.held is not none {
+      return too_small(
+        editor,
+        "The window is too small to show the held pylon. Press Esc to let go.",
+      )
+    }
+
     return too_small(editor, "The window is too small for the names of the cases. Press q to quit.")
   }
 
