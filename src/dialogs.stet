@@ -1,6 +1,6 @@
 // The list of findings and the help, which open over the side view.
 import extra/term_ui as ui
-import ./app { App, Review }
+import ./editor { Editor }
 import ./units { metres }
 import ./wording { muted }
 
@@ -29,23 +29,24 @@ const help = """
   ↑            the rope would pull upward on this pylon
   """
 
-pub fn show(review: Review, edit app: App) {
-  match app.dialog {
-    some(:help) => help_dialog(edit app)
-    some(:findings(selected)) => findings_dialog(review, edit app, selected)
+pub fn show(edit editor: Editor) {
+  match editor.app.dialog {
+    some(:help) => help_dialog(edit editor)
+    some(:findings(selected)) => findings_dialog(edit editor, selected)
     none => {}
   }
 }
 
-fn help_dialog(edit app: App) {
+fn help_dialog(edit editor: Editor) {
   ui.dialog("help", "Keys and symbols (Esc closes this)", width: :at_most(64), () => {
     ui.text(help)
-    close_keys(edit app, '?')
+    close_keys(edit editor, '?')
   })
 }
 
-fn findings_dialog(review: Review, edit app: App, selected: Size) {
+fn findings_dialog(edit editor: Editor, selected: Size) {
   ui.dialog("findings", "Findings", width: :percent(96), height: :percent(80), () => {
+    review = editor.trial.review
     findings = review.findings
     if findings.is_empty() {
       ui.label("No tight spots, no uplift and no gaps in the survey.")
@@ -57,19 +58,25 @@ fn findings_dialog(review: Review, edit app: App, selected: Size) {
       ui.text(text, style: wording.finding_style(finding))
     })
 
-    app.dialog = :findings(chosen)
+    editor.app.dialog = :findings(chosen)
     ui.label("↑↓ choose  Enter go there  Esc close", style: muted)
 
     if not findings.is_empty() and ui.is_pressed(:enter) {
-      app.go_to_finding(review, chosen)
-      app.dialog = none
+      editor.app.go_to_finding(review.value, chosen)
+      editor.app.dialog = none
     }
 
-    close_keys(edit app, 'f')
+    close_keys(edit editor, 'f')
   })
 }
 
 // The key that opened a dialog closes it too.
-fn close_keys(edit app: App, opener: Char) {
-  if ui.is_pressed(:escape) or ui.is_pressed(:char(opener)) { app.dialog = none }
+fn close_keys(edit editor: Editor, opener: Char) {
+  if ui.is_pressed(:escape) or ui.is_pressed(:char(opener)) { editor.app.dialog = none }
+  quit_key(edit editor)
+}
+
+// A dialog takes all of the keys, so each needs this as well as the view.
+pub fn quit_key(edit editor: Editor) {
+  if ui.is_pressed(:char('q')) and editor.ask_to_quit() { ui.quit() }
 }

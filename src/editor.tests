@@ -175,3 +175,7 @@ test "a window that's too small for the held pylon says how to get back" {
   expect viewer.press(hold(2)).contains("Press Esc to let go.")
   expect viewer.press("\x1b").contains("Cursor: 350.00 m")
 }
+
+test "Ctrl-L keeps what the last key said" {
+  expect sample_after("z\x0c").contains("nothing to undo")
+}

@@ -24,7 +24,8 @@ const held_hints = "? help  Enter let go  ↑↓ rope  ←→ move  s step  a ra
 
 // `write` saves a trial's pylons, and returns the name of the file.
 pub fn show(edit editor: Editor, write: fn([Pylon]) -> Text fails NotSaved) {
-  ui.intercept_keys(event => intercept(edit editor, event))
+  dismiss_notice_at_next_key(edit editor)
+  dialogs.quit_key(edit editor)
   if ui.is_pressed(:char('w')) { editor.save(write) }
   ui.with_size((columns, rows) => {
     if columns < min_columns or rows < min_rows {
@@ -43,7 +44,7 @@ pub fn show(edit editor: Editor, write: fn([Pylon]) -> Text fails NotSaved) {
     if ui.is_pressed(:char('?')) { editor.app.dialog = :help }
 
     lay_out(editor, width, rows)
-    dialogs.show(editor.trial.review.value, edit editor.app)
+    dialogs.show(edit editor)
   })
 }
 
@@ -93,19 +94,20 @@ fn one_row(text: Str, style: Style = Style {}) -> Rows { [[Run { text, style }]]
 
 fn wrapped(runs: [Run], width: Width) -> Rows { tui.wrap(runs, chart.gutter + width) }
 
-// This sees every key first, even in a dialog. It returns whether it took the key.
-fn intercept(edit editor: Editor, event: tui.Event) -> Bool {
-  if event is :key(:char('q'), :plain) {
-    if editor.ask_to_quit() { ui.quit() }
-    return true
-  }
+// Intercepting a key costs another pass of the view, so it's only done while there's a notice.
+fn dismiss_notice_at_next_key(edit editor: Editor) {
+  if editor.notice is none { return }
+  ui.intercept_keys(event => {
+    // The warning has to be there for a second q. Any other notice is drawn again by Ctrl-L.
+    stays = if editor.notice is some(:unsaved_warning) {
+      event is :key(:char('q'), :plain)
+    } else {
+      event is :key(:char('l'), :ctrl)
+    }
 
-  // Ctrl-L draws the same screen again, but any key at all withdraws the warning.
-  if event is not :key(:char('l'), :ctrl) or editor.notice is some(:unsaved_warning) {
-    editor.dismiss_notice()
-  }
-
-  false
+    if not stays { editor.dismiss_notice() }
+    false
+  })
 }
 
 fn cursor_keys(edit app: App, width: Width) {
