@@ -1,6 +1,7 @@
 #!/usr/bin/env python3
-"""Opens a 100 km line with a million ground points in the built program, and finds its one wire."""
-import fcntl, math, os, pty, select, struct, subprocess, termios, time
+"""Opens a 100 km line with a million ground points in the built program, finds its one wire,
+and raises a pylon to clear it."""
+import contextlib, fcntl, math, os, pty, select, struct, subprocess, termios, time
 
 
 def ground(x):
@@ -27,7 +28,6 @@ write(
 
 terminal, child_end = pty.openpty()
 fcntl.ioctl(terminal, termios.TIOCSWINSZ, struct.pack("HHHH", 50, 200, 0, 0))
-child = subprocess.Popen([os.environ["PROGRAM"], "large"], stdin=child_end, stdout=child_end)
 
 
 def press(keys, *expected):
@@ -40,15 +40,36 @@ def press(keys, *expected):
     print(f"{keys!r}: {time.monotonic() - start:.2f} s")
 
 
-try:
+@contextlib.contextmanager
+def running(*options):
+    child = subprocess.Popen([os.environ["PROGRAM"], "large", *options], stdin=child_end, stdout=child_end)
+    try:
+        yield
+        os.write(terminal, b"q")
+        while child.poll() is None and select.select([terminal], [], [], 1)[0]:
+            os.read(terminal, 1 << 16)
+        assert child.wait(60) == 0
+    finally:
+        child.kill()
+
+
+with running():
     press("", "1,099,991 pass, 1 too close, 0 beyond", "worst case Load 7", "over Lone wire at 61,234.56 m")
     press("\x1b[H", "Cursor: 0.00 m to 4.99 m")
     press("0", "Cursor: 0.00 m to 518.13 m")
     press("n", "1 of 1:", "over Lone wire")
     press("\x1b[Hm\x1b[F", "Measuring 100,000.00 m", "1,099,992 survey points")
-    os.write(terminal, b"q")
-    while child.poll() is None and select.select([terminal], [], [], 1)[0]:
-        os.read(terminal, 1 << 16)
-    assert child.wait(60) == 0
-finally:
-    child.kill()
+    press("ce", "Holding P61250")
+    press("\x1b[A", "(+1.00 m)", "TRIAL")
+    press("h", "61,249.00 m (-1.00 m)")
+    press("z", "61,250.00 m (+0.00 m)")
+    press("a", "Raised P61250", "0 tight spots (1 at opening)", "1,099,992 pass, 0 too close")
+    press("w", "pylons-1.csv")
+
+# Here all of the ground is one tight spot, and each roof is another.
+with running("--pylons", "pylons-1.csv", "--min-clearance", "100"):
+    press("", "99,992 tight spots", "0 pass, 1,099,992 too close")
+    press("e", "Holding P61250")
+    press("l", "61,251.00 m (+1.00 m)", "99,992 tight spots (99,992 at opening)")
+    press("a", "No raise up to 50 m will do")
+    press("z", "61,250.00 m (+0.00 m)")
