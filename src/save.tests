@@ -4,6 +4,7 @@ import sim
 import system { FakeDisk }
 import tasks
 import ./designs { any_design }
+import ./viewer { Viewer, any_trial_keys, home, sample, sample_files }
 
 const plain = "name,distance_m,rope_elevation_m\nA,-5,10\nB,20.0004,12.50\nC,2000,10\n"
 
@@ -37,6 +38,26 @@ test "any pylons can be written, with any separator" (seed: u64) {
   for number, pylon in pylons { text.add("{pylon.name},{number},0\n") }
   opened = text.replace(",", [",", ";", "\t", "|"][rng.below(4)])
   expect load.read_pylons("", with_pylons(opened, pylons)) == pylons
+}
+
+test "after any keys, the trial is what its saved file opens as" (seed: u64) {
+  var rng = random.new(seed), viewer = Viewer(sample())
+  _ = viewer.press(any_trial_keys(edit rng))
+  trial = viewer.editor.trial
+  files = load.Files {
+    ..sample_files(),
+    pylons: with_pylons(sample_files().pylons, trial.line().pylons),
+  }
+
+  var afresh =
+    Viewer(load.read_design(files, load.Criteria { min_clearance: 5_000, max_gap: 25_000 }))
+  expect trial.review.value == afresh.editor.trial.review.value
+
+  // Only the row that says TRIAL may differ.
+  keys = home + ["n", "N", "u", "c", "f", "pmpp"][rng.below(6)]
+  (shown, expected) = (viewer.frame_after(keys).text(), afresh.frame_after(keys).text())
+  expect shown.lines()[0] == expected.lines()[0] and shown.lines()[2..] == expected.lines()[2..]
+  for count in expected.lines()[1].split_text(" · ") { expect shown.lines()[1].contains(count) }
 }
 
 fn disk_with_design() -> FakeDisk {

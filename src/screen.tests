@@ -9,7 +9,7 @@ import ./line { Line }
 import ./profile { Profile, Reading, Verdict }
 import ./rope { LoadCase }
 import ./units { Stretch, metres }
-import ./viewer { Viewer }
+import ./viewer { Viewer, any_trial_keys }
 import ./viewport { Viewport }
 
 data Screen {
@@ -281,5 +281,31 @@ test "a pylon's load comes with the case that presses on it least" (seed: u64) {
     remark = words.cut_text("{pylon.name} is ").1 else continue
     expect remark.starts_with("pulled UP") == line.is_lifted(number)
     expect remark.contains("kN, worst case Case {load.case}")
+  }
+}
+
+test "a held pylon's spans and loads are the trial's, each with its case" (seed: u64) {
+  var rng = random.new(seed)
+  design = any_design(edit rng)
+  var viewer = Viewer(design, (rng.between(40, 100), 36))
+  words = viewer.press(any_trial_keys(edit rng))
+  number = viewer.editor.held else return
+  line = Line(viewer.editor.trial.line().pylons, design.line.cases)
+  profile = Profile(line, design.survey, design.required)
+  expect viewer.editor.app.cursor == line.pylons[number].at
+
+  found = profile.assess_spans(number)
+  limit = if found.is_surveyed { "" } else { "at most " }
+  expected = found.closest.map(reading => limit + clearance_text(profile, reading))
+    else "The clearance here isn't"
+  expect words.contains("Its spans: {legend(found.verdict).1} {expected}")
+
+  for near in number - 1..=number + 1 {
+    load = line.least_load(near) else continue
+    force = ((load.newtons / 100.0).floor() / 10.0).abs().to_fixed(1)
+    way = if line.is_lifted(near) { "pulled UP by" } else { "pressed down by at least" }
+    expect words.contains(
+      "{line.pylons[near].name} is {way} {force} kN, worst case Case {load.case}"
+    )
   }
 }

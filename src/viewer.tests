@@ -1,4 +1,5 @@
 // Runs the view with no terminal, a few keys at a time. Saving succeeds, and writes nothing.
+import random
 import extra/term_ui as ui
 import extra/tui
 import ./app { Review }
@@ -52,3 +53,26 @@ pub fn words_after(profile: Profile, keys: Str) -> Text {
 }
 
 pub fn sample_after(keys: Str) -> Text { words_after(sample(), keys) }
+
+// Returns keys that hold, step, raise and undo, with jumps and measurements between them.
+pub fn any_trial_keys(edit rng: random.Rng) -> Text {
+  keys: [Str; 16] = [
+    up,
+    up,
+    down,
+    down,
+    left,
+    left,
+    right,
+    right,
+    "s",
+    "a",
+    "z",
+    "pe",
+    "Pe",
+    "ne",
+    "uze",
+    "mze",
+  ]
+  "e" + List.filled_by(rng.below(12), _ => keys[rng.below(keys.size)]).join("")
+}
