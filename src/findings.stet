@@ -1,7 +1,9 @@
 // The places that a designer has to look at, and an account of every survey point.
 import ./geometry { Edge }
+import ./line { change_is_local, far_edge_is_unaffected }
 import ./profile { Profile }
 import ./spots { Spot, SpotBatches, absorbing_loses_nothing, lists_point }
+import ./survey { GroundPoint, Roof }
 import ./units { Distance, Level, Stretch }
 
 pub type Problem = tight(Spot) | uplift(pylon: Size) | gap(Stretch)
@@ -99,10 +101,17 @@ spec fn true_outcome(profile: Profile, extent: Stretch, level: Level) -> Outcome
   if is_clear { :passing } else { :failing }
 }
 
+spec fn ground_count(profile: Profile, points: [GroundPoint], wanted: Outcome) -> Int {
+  points.count(point => true_outcome(profile, Stretch.point(point.at), point.level) == wanted)
+}
+
+spec fn roof_count(profile: Profile, roofs: [Roof], wanted: Outcome) -> Int {
+  roofs.count(roof => true_outcome(profile, roof.extent, roof.top) == wanted)
+}
+
 spec fn true_count(profile: Profile, wanted: Outcome) -> Int {
-  profile.survey.ground.count(
-    point => true_outcome(profile, Stretch.point(point.at), point.level) == wanted
-  ) + profile.survey.roofs.count(roof => true_outcome(profile, roof.extent, roof.top) == wanted)
+  ground_count(profile, profile.survey.ground, wanted)
+    + roof_count(profile, profile.survey.roofs, wanted)
 }
 
 pub spec fn Tally.is_right_for(self, profile: Profile) -> Bool {
@@ -148,13 +157,36 @@ pub fn Tally.updated(self, before: Profile, after: Profile, pylon: Size) -> Tall
   claim result.is_right_for(after)
 
   var counts = self
-  for point in after.survey.ground {
+  for index, point in before.survey.ground {
+    invariant every wanted: Outcome {
+      counts.of(wanted) - @of(wanted)
+        == ground_count(after, before.survey.ground[..index], wanted)
+          - ground_count(before, before.survey.ground[..index], wanted)
+    }
+
     counts.recount(before, after, pylon, Stretch.point(point.at), point.level)
   }
 
-  for roof in after.survey.roofs { counts.recount(before, after, pylon, roof.extent, roof.top) }
+  spec with_ground = counts
+  for index, roof in before.survey.roofs {
+    invariant every wanted: Outcome {
+      counts.of(wanted) - with_ground.of(wanted)
+        == roof_count(after, before.survey.roofs[..index], wanted)
+          - roof_count(before, before.survey.roofs[..index], wanted)
+    }
+
+    counts.recount(before, after, pylon, roof.extent, roof.top)
+  }
 
   counts
+}
+
+spec fn Tally.of(self, outcome: Outcome) -> Int {
+  match outcome {
+    :passing => @passing
+    :failing => @failing
+    :off_line => @off_line
+  }
 }
 
 fn Tally.recount(
@@ -165,7 +197,26 @@ fn Tally.recount(
   extent: Stretch,
   level: Level,
 ) {
-  if extent.overlap(before.line.around(pylon)) is none { return }
+  proved require after.differs_only_at(before, pylon)
+  claim every wanted: Outcome {
+    @of(wanted) - (old self).of(wanted)
+      == Int(true_outcome(after, extent, level) == wanted)
+        - Int(true_outcome(before, extent, level) == wanted)
+  }
+
+  if extent.overlap(before.line.around(pylon)) is none {
+    proof change_is_local(before.line, after.line, pylon)
+    proof far_edge_is_unaffected(
+      before.line,
+      after.line,
+      pylon,
+      Edge.flat(extent, level),
+      extent,
+      before.required,
+    )
+    return
+  }
+
   @add(outcome(before, extent, level), -1)
   @add(outcome(after, extent, level))
 }

@@ -1,6 +1,6 @@
 import ./fixtures { ground, plain, pylons, roof, sagging, stretch, two_spans }
 import ./line { Line }
-import ./survey { Roof, Survey }
+import ./survey { Survey }
 
 // Returns each finding's kind and its distance in metres.
 fn outline(profile: Profile) -> List<Text> {

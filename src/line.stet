@@ -106,6 +106,32 @@ pub fn Line.around(self, number: Size) -> Stretch {
   Stretch { from: @pylons[number - 1].at, to: @pylons[number + 1].at }
 }
 
+// A change to a pylon leaves each span as it was, unless that lies between its neighbours.
+pub proof fn change_is_local(before: Line, after: Line, pylon: Size) {
+  require after.differs_only_at(before, pylon)
+  claim after.spans.size == before.spans.size and after.extent() == before.extent()
+  claim every i in 0..before.spans.size {
+    after.spans[i] == before.spans[i]
+      or (before.around(pylon).contains(before.spans[i].extent)
+        and before.around(pylon).contains(after.spans[i].extent))
+  }
+}
+
+// So it makes no difference to an edge that doesn't reach in there.
+pub proof fn far_edge_is_unaffected(
+  before: Line,
+  after: Line,
+  pylon: Size,
+  edge: Edge,
+  within: Stretch,
+  least: Int?,
+) {
+  require after.differs_only_at(before, pylon), edge.extent.overlap(before.around(pylon)) is none
+  claim after.stays_above(edge, within, least) == before.stays_above(edge, within, least)
+
+  change_is_local(before, after, pylon)
+}
+
 // From one station to the other.
 pub fn Line.extent(self) -> Stretch {
   Stretch { from: @pylons[0].at, to: @pylons[@pylons.size - 1].at }

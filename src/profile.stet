@@ -1,6 +1,6 @@
 // The line over the survey. Every clearance on the screen comes from `Profile.assess` or
 // `Profile.closest`, which take a whole stretch and never sample it.
-import ./line { Approach, Line }
+import ./line { Approach, Line, change_is_local }
 import ./survey { Survey, steps_make_up_a_stretch }
 import ./units { Length, Stretch }
 
@@ -70,12 +70,32 @@ pub fn Profile.with_line(self, take line: Line, pylon: Size) -> Profile {
   claim result.line == old line and result.survey == @survey and result.required == @required
 
   changed = @line.around(pylon)
-  groups = List.filled_by(@groups.size, index => {
-    group = @groups[index]
-    if group.extent.overlap(changed) is none { group } else { summarize(line, @survey, index) }
-  })
+  var groups = List<Group>()
+  for index, group in @groups {
+    if group.extent.overlap(changed) is none {
+      proof far_group_is_unaffected(@line, line, pylon, @survey, index, group)
+      groups.push(group)
+    } else {
+      groups.push(summarize(line, @survey, index))
+    }
+  }
 
   Profile { line, survey: copy @survey, required: @required, groups }
+}
+
+proof fn far_group_is_unaffected(
+  before: Line,
+  after: Line,
+  pylon: Size,
+  survey: Survey,
+  index: Size,
+  group: Group,
+) {
+  require after.differs_only_at(before, pylon), group.extent.overlap(before.around(pylon)) is none
+  require summarizes(before, survey, index, group)
+  claim summarizes(after, survey, index, group)
+
+  change_is_local(before, after, pylon)
 }
 
 pub spec fn Profile.differs_only_at(self, other: Profile, pylon: Int) -> Bool {

@@ -1,6 +1,6 @@
 // Finds the tight spots: the unbroken runs of ground, or of one roof, with too little clearance.
 import ./geometry { Curve, Edge, true_clearance }
-import ./line { Approach }
+import ./line { Approach, change_is_local }
 import ./profile { Profile, Reading }
 import ./survey { Survey }
 import ./units { Stretch }
@@ -83,7 +83,13 @@ pub spec fn SpotBatches.is_right_for(self, profile: Profile) -> Bool {
 }
 
 spec fn lists_batch(spots: [Spot], profile: Profile, index: Int) -> Bool {
-  lists_points(spots, profile, index * batch_size, (index + 1) * batch_size)
+  (first, end) = (index * batch_size, (index + 1) * batch_size)
+  lists_points(spots, profile, first, end) and are_over(spots, first, end)
+}
+
+// Each spot is at its worst over one of the survey points in `first..end`.
+spec fn are_over(spots: [Spot], first: Int, end: Int) -> Bool {
+  every spot in spots { first <= spot.worst.point < end }
 }
 
 pub fn SpotBatches.new(profile: Profile) -> SpotBatches {
@@ -99,18 +105,45 @@ pub fn SpotBatches.updated(self, before: Profile, after: Profile, pylon: Size) -
   claim result.is_right_for(after)
 
   changed = before.line.around(pylon)
-  batches = List.filled_by(@batches.size, index => {
+  var batches = List<List<Spot>>()
+  for index, batch in @batches {
     if batch_reaches(after.survey, index, changed) {
-      spots_in_batch(after, index)
+      batches.push(spots_in_batch(after, index))
     } else {
-      @batches[index]
+      proof far_batch_is_unaffected(before, after, pylon, index, batch)
+      batches.push(batch)
     }
-  })
+  }
 
   SpotBatches { batches }
 }
 
+proof fn far_batch_is_unaffected(
+  before: Profile,
+  after: Profile,
+  pylon: Size,
+  index: Size,
+  spots: [Spot],
+) {
+  require after.differs_only_at(before, pylon),
+    batch_avoids(before.survey, index, before.line.around(pylon))
+  require lists_batch(spots, before, index)
+  claim lists_batch(spots, after, index)
+
+  change_is_local(before.line, after.line, pylon)
+}
+
+spec fn batch_avoids(survey: Survey, index: Int, stretch: Stretch) -> Bool {
+  every point in 0..survey.size() {
+    if index * batch_size <= point < (index + 1) * batch_size {
+      survey.edge(point).extent.overlap(stretch) is none
+    }
+  }
+}
+
 fn batch_reaches(survey: Survey, index: Size, stretch: Stretch) -> Bool {
+  claim result or batch_avoids(survey, index, stretch)
+
   first = index * batch_size
   for point in first..min(first + batch_size, survey.size()) {
     if survey.edge(point).extent.overlap(stretch) is not none { return true }
@@ -141,7 +174,7 @@ fn spots_in_batch(profile: Profile, index: Size) -> List<Spot> {
   first = index * batch_size
   var spots = List<Spot>()
   for point in first..min(first + batch_size, profile.survey.size()) {
-    invariant lists_points(spots, profile, first, point)
+    invariant lists_points(spots, profile, first, point) and are_over(spots, first, point)
 
     add_all(edit spots, tight_pieces(profile, point), profile)
   }
@@ -153,6 +186,11 @@ fn add_all(edit spots: List<Spot>, pieces: [Spot], profile: Profile) {
   proved require every spot in spots { spot.is_real(profile) }
   proved require every piece in pieces { piece.is_real(profile) }
   claim every spot in spots { spot.is_real(profile) }
+  claim every first: Int, end: Int {
+    if are_over(old spots, first, end) and are_over(pieces, first, end) {
+      are_over(spots, first, end)
+    }
+  }
 
   // Joining spots never loses a point's tight places.
   claim every point in 0..profile.survey.size() {
@@ -175,7 +213,7 @@ fn add_all(edit spots: List<Spot>, pieces: [Spot], profile: Profile) {
 fn tight_pieces(profile: Profile, point: Size) -> List<Spot> {
   require point < profile.survey.size()
   claim every piece in result { piece.is_real(profile) }
-  claim lists_point(result, profile, point)
+  claim lists_point(result, profile, point) and are_over(result, point, point + 1)
 
   edge = profile.survey.edge(point)
   var pieces = List<Spot>()
@@ -215,6 +253,11 @@ fn add(edit spots: List<Spot>, piece: Spot, profile: Profile) {
   proved require piece.is_real(profile) and every spot in spots { spot.is_real(profile) }
   claim every spot in spots { spot.is_real(profile) }
   claim absorbs(spots, old spots, profile.survey) and absorbs(spots, [piece], profile.survey)
+  claim every first: Int, end: Int {
+    if are_over(old spots, first, end) and first <= piece.worst.point < end {
+      are_over(spots, first, end)
+    }
+  }
 
   if edit spots.last() is some(last) and last.touches(piece, profile.survey) {
     last = Spot { extent: last.extent.joined(piece.extent), worst: worse(last.worst, piece.worst) }
