@@ -2,7 +2,7 @@
 // module draws nothing.
 import ./app { App, Review }
 import ./line { Refusal }
-import ./raise { Tenths, least_raise, tenth }
+import ./raise { Tenths }
 import ./rope { Pylon }
 import ./save { NotSaved }
 import ./trial { Trial }
@@ -44,6 +44,18 @@ pub fn Editor.dismiss_notice(edit self) { @notice = none }
 
 // Takes hold of the pylon that's nearest the cursor. A tie goes to the first.
 pub fn Editor.hold(edit self) {
+  spec line = (old @trial).line()
+  claim line.pylons.size == 2
+    or (@held is some(number)
+      and line.can_change(number)
+      and every other in 1..line.pylons.size - 1 {
+        (mine, theirs) = (
+          (line.pylons[number].at - old @app.cursor).abs(),
+          (line.pylons[other].at - old @app.cursor).abs(),
+        )
+        mine < theirs or (mine == theirs and number <= other)
+      })
+
   pylons = @trial.line().pylons
   nearest = pylons[1..pylons.size - 1].find_min_by(pylon => (pylon.at - @app.cursor).abs()) else {
     @notice = :no_pylon
@@ -77,11 +89,7 @@ pub fn Editor.move(edit self, along: Int, up: Int) {
 pub fn Editor.raise(edit self) {
   number = @held else panic("a pylon is held")
   before = @trial.review
-  tenths = least_raise(before.profile, number)
-  if tenths is some(least) and least > 0 {
-    @trial.move(number, 0, least * tenth) catch _ { panic("the raise has been tried") }
-  }
-
+  tenths = @trial.raise(number)
   neighbours: [Size; 2] = [number - 1, number + 1]
   lifted = neighbours.filter(near => {
     @trial.line().is_lifted(near) and not before.profile.line.is_lifted(near)

@@ -38,6 +38,12 @@ pub data TooSlack { case: Text, pylon: Text }
 pub fn Line.new(take pylons: List<Pylon>, take cases: List<LoadCase>) -> Line {
   require pylons.size >= 2, cases.size >= 1
   claim if succeeds { result.pylons == old pylons and result.cases == old cases }
+  claim if fails {
+    any i in 0..(old pylons).size - 1, case in old cases {
+      (left, right) = ((old pylons)[i], (old pylons)[i + 1])
+      left.at < right.at and case.sag(left, right) is none
+    }
+  }
 
   var spans = List<Span>()
   for i in 0..pylons.size - 1 { spans.push(hang(pylons[i], pylons[i + 1], cases)) }
@@ -48,6 +54,9 @@ pub fn Line.new(take pylons: List<Pylon>, take cases: List<LoadCase>) -> Line {
 fn hang(left: Pylon, right: Pylon, cases: [LoadCase]) -> Span {
   require left.at < right.at
   claim if succeeds { is_hung(result, left, right, cases) }
+  claim if fails {
+    any case in cases { case.sag(left, right) is none }
+  }
 
   extent = Stretch { from: left.at, to: right.at }
   var floors = List<Curve>()
@@ -72,10 +81,9 @@ pub type Refusal =
 // Returns the line with one pylon at this distance and rope elevation.
 pub fn Line.with_pylon(self, number: Size, at: Int, level: Int) -> Line {
   require @can_change(number)
-  claim if succeeds {
-    result.differs_only_at(self, number)
-      and result.pylons[number].at == at
-      and result.pylons[number].rope == level
+  claim if succeeds { result.is_change_of(self, number, at, level) }
+  claim if fails {
+    every line: Line { not line.is_change_of(self, number, at, level) }
   }
 
   (before, after) = (@pylons[number - 1], @pylons[number + 1])
@@ -97,6 +105,16 @@ pub spec fn Line.differs_only_at(self, other: Line, number: Int) -> Bool {
     and @pylons.size == other.pylons.size
     and @pylons[number].name == other.pylons[number].name
     and every i in 0..@pylons.size { i == number or @pylons[i] == other.pylons[i] }
+}
+
+pub spec fn Line.is_change_of(self, other: Line, number: Int, at: Int, level: Int) -> Bool {
+  @differs_only_at(other, number) and @pylons[number].at == at and @pylons[number].rope == level
+}
+
+// There's only one way to hang the same pylons in the same cases.
+pub proof fn pylons_decide_the_line(a: Line, b: Line) {
+  require a.pylons == b.pylons, a.cases == b.cases
+  claim a == b
 }
 
 // Returns a pylon's two spans, from one neighbour to the other.

@@ -1,5 +1,5 @@
 // Finds the least raise that cures a pylon.
-import ./line { Line }
+import ./line { Line, pylons_decide_the_line }
 import ./profile { Profile }
 
 // A raise is counted in tenths of a metre, up to 50 m.
@@ -9,7 +9,7 @@ const max_tenths = 500
 pub type Tenths = Int where 0 <= it <= max_tenths
 
 // On this line, no case pulls the pylon upward or comes too close to anything under its spans.
-spec fn is_cured(line: Line, number: Size, profile: Profile) -> Bool {
+pub spec fn is_cured(line: Line, number: Size, profile: Profile) -> Bool {
   line.can_change(number)
     and not line.is_pulled_up(number)
     and every point in 0..profile.survey.size() {
@@ -17,25 +17,40 @@ spec fn is_cured(line: Line, number: Size, profile: Profile) -> Bool {
     }
 }
 
-spec fn is_raised(raised: Line, line: Line, number: Size, tenths: Int) -> Bool {
-  raised.differs_only_at(line, number)
-    and raised.pylons[number].at == line.pylons[number].at
-    and raised.pylons[number].rope == line.pylons[number].rope + 100 * tenths
+pub spec fn is_raised(raised: Line, line: Line, number: Size, tenths: Int) -> Bool {
+  number < line.pylons.size
+    and raised.is_change_of(
+      line,
+      number,
+      line.pylons[number].at,
+      line.pylons[number].rope + 100 * tenths,
+    )
+}
+
+// This raise leaves a tight spot or uplift, or gives no line that could be opened.
+pub spec fn falls_short(profile: Profile, number: Size, tenths: Int) -> Bool {
+  every raised: Line {
+    if is_raised(raised, profile.line, number, tenths) { not is_cured(raised, number, profile) }
+  }
+}
+
+pub proof fn one_line_decides(line: Line, profile: Profile, number: Size, tenths: Int) {
+  require is_raised(line, profile.line, number, tenths)
+  claim falls_short(profile, number, tenths) == not is_cured(line, number, profile)
+
+  prove every raised: Line {
+    if is_raised(raised, profile.line, number, tenths) { raised == line }
+  } by {
+    pylons_decide_the_line(raised, line)
+  }
 }
 
 // It's 0 if no raise is needed, and none if none will do. Each raise is tried in turn, since a
 // higher pylon makes its spans longer and slacker, and so can be worse than a lower one.
 pub fn least_raise(profile: Profile, number: Size) -> Tenths? {
   require profile.line.can_change(number)
-  claim if result is some(least) {
-    any raised: Line {
-      is_raised(raised, profile.line, number, least) and is_cured(raised, number, profile)
-    }
-  }
-
-  claim every tenths in 0..(result else 501), raised: Line {
-    if is_raised(raised, profile.line, number, tenths) { not is_cured(raised, number, profile) }
-  }
+  claim if result is some(least) { not falls_short(profile, number, least) }
+  claim every tenths in 0..(result else 501) { falls_short(profile, number, tenths) }
 
   pylon = profile.line.pylons[number]
   spans = profile.line.around(number)
@@ -43,10 +58,13 @@ pub fn least_raise(profile: Profile, number: Size) -> Tenths? {
   // The survey point that was worst at the last full check. It rules out most raises by itself.
   var blocker: Size? = none
   for tenths in 0..max_tenths + 1 {
+    invariant every smaller in 0..tenths { falls_short(profile, number, smaller) }
+
     line = profile.line.with_pylon(number, pylon.at, pylon.rope + tenths * tenth) catch _ {
       continue
     }
 
+    proof one_line_decides(line, profile, number, tenths)
     if line.is_lifted(number) { continue }
     if blocker is some(point)
         and line.closest(profile.survey.edge(point), spans) is some(approach)

@@ -1,6 +1,7 @@
 // A design whose pylons are being changed, and the way back to the one that was opened.
 import ./app { Review }
 import ./line { Line }
+import ./raise { Tenths, falls_short, is_cured, is_raised, least_raise, one_line_decides, tenth }
 import ./rope { Pylon }
 import ./units { Distance, Level }
 
@@ -62,6 +63,30 @@ pub fn Trial.move(edit self, number: Size, along: Int, up: Int) {
   line = @line().with_pylon(number, pylon.at + along, pylon.rope + up)
   @history.push(Place { pylon: number, at: pylon.at, rope: pylon.rope })
   @review = Frozen.of(@review.with_line(line, number))
+}
+
+// Raises a pylon by the least that cures it, and returns that. It's none if no raise will do.
+pub fn Trial.raise(edit self, number: Size) -> Tenths? {
+  require @line().can_change(number)
+  claim if result is some(tenths) {
+    is_raised(@line(), (old self).line(), number, tenths)
+      and is_cured(@line(), number, @review.profile)
+  }
+
+  claim every smaller in 0..(result else 501) {
+    falls_short((old self).review.profile, number, smaller)
+  }
+
+  claim if (result else 0) == 0 { identical(self, old self) }
+
+  spec before = @review.profile
+  tenths = try least_raise(@review.profile, number)
+  if tenths > 0 {
+    @move(number, 0, tenths * tenth) catch _ { panic("the raise has been tried") }
+  }
+
+  proof one_line_decides(@line(), before, number, tenths)
+  tenths
 }
 
 // Takes back the last move. Returns its pylon's number, or none if there's nothing to undo.
