@@ -7,7 +7,7 @@ import ./profile { Profile }
 import ./rope { LoadCase, Pylon }
 import ./survey { GroundPoint, Roof, Survey }
 import ./units { Length, Stretch }
-import ./viewer { Viewer }
+import ./viewer { Viewer, any_trial_keys }
 
 // Returns the text on the screen after these keys are typed.
 fn screen_after(profile: Profile, keys: Str, size: (Int, Int) = (80, 24)) -> Text {
@@ -279,6 +279,23 @@ test "no design, keys or window size makes it panic" (
     expect review.profile.line.extent()
       .contains(viewer.editor.app.selection(max(size.0 - chart.gutter, 1)))
   }
+}
+
+test "no trial of any design makes it panic" (
+  towers: [Pylon; 3],
+  case: LoadCase,
+  points: List<GroundPoint>,
+  roofs: List<Roof>,
+  seed: u64,
+) {
+  in_order = towers.sorted_by(pylon => pylon.at)
+  if not in_order[0].at < in_order[1].at < in_order[2].at { return }
+  line = Line(in_order, [case]) catch _ { return }
+  profile = Profile(line, Survey(points, roofs, 25_000), 5_000)
+  var rng = random.new(seed), viewer = Viewer(profile, (rng.between(40, 100), rng.between(18, 30)))
+  _ = viewer.press(any_trial_keys(edit rng))
+  trial = viewer.editor.trial
+  expect trial.review.value == Review(Profile(trial.line(), profile.survey, 5_000))
 }
 
 test "the smallest window still names the case" {
