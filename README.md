@@ -45,7 +45,41 @@ Each column stands for a whole stretch, and shows the worst of it. Under the pic
 | c | Go to the closest place of all. |
 | m | Start or stop measuring the least clearance from here to the cursor. |
 | f | List all of the findings. |
-| ? q | Help, and quit. |
+| e | Take hold of the nearest pylon that isn't a station. |
+| z | Undo the last step or raise, back as far as the design that was opened. |
+| w | Save the trial as a new file. |
+| ? q | Help, and quit. If a trial isn't saved, q warns, and a second q quits. |
+
+## Trying a pylon higher or elsewhere
+While a pylon is held, the screen has its place and height, the clearance under its two spans, and the loads on it and its neighbours. All the rest follows each change, and the heading says TRIAL, with the counts at opening beside the new ones.
+
+```text
+Holding P2 · step 1 m · at 350.00 m (+0.00 m) · rope 3,697.00 m (+4.80 m)
+Its rope is 36.78 m above the ground
+Its spans:  CLEAR  5.04 m, worst case Full and slack
+P1 is pulled UP by 4.8 kN, worst case Bare and taut
+P2 is pressed down by at least 56.5 kN, worst case Bare and taut
+P3 is pressed down by at least 127.9 kN, worst case Bare and taut
+Raised P2 by 4.8 m. Now P1 is pulled UP by 4.8 kN, worst case Bare and taut.
+```
+
+| While it's held | |
+|-|-|
+| ↑ ↓ | Raise or lower its rope by a step. |
+| ← → or h l | Move it by a step, keeping its rope's elevation. |
+| s | Make the step 1 m, 10 m or 0.1 m. |
+| a | Raise it by the least multiple of 0.1 m, up to 50 m, that leaves its spans without a tight spot and it without uplift. That may pull a neighbour upward, and it says so. |
+| + - 0 | Zoom. |
+| Enter or Esc | Let go, keeping the changes. So does any key that jumps, pages, lists or measures. |
+
+`w` writes pylons-1.csv in the design's folder, or the lowest number that's free. That's the pylon file as it was opened, with the changed numbers put in. To open it in place of pylons.csv:
+
+    tmp/main sample --pylons pylons-1.csv
+
+## Limits
+- One tension serves every span. A real rope is tighter uphill, so supply a case for the slackest end and one for the tightest.
+- Cabins have no length. Over ground that climbs 1 in 2, the front of a 3 m cabin is 0.75 m closer than is shown. Allow for that in `drop_m` or `--min-clearance`.
+- A mistyped roof in a survey gap goes unnoticed, since there's no ground to compare it with. If its height is given in place of its elevation, it's counted as passing, though its stretch is never clear.
 
 ## The design's folder
 It has four UTF-8 CSV files, each with a header row. Other columns are ignored. A file that's separated by semicolons uses a decimal comma. Distances are horizontal, and all elevations share one datum.
@@ -67,6 +101,11 @@ These hold at every whole millimetre of the route. They start from the design as
 - A pylon is flagged exactly when it isn't a station and some case pulls it upward, however slightly. No case has less load on it than the one that's named.
 - The list of findings has every flagged pylon and no other, and its gaps are exactly the unsurveyed ground between the stations. Every place with too little clearance is inside a listed tight spot on the same roof or on the ground, which is at least as bad. Each spot's clearance is a real one, and too little.
 - A jump puts the cursor on the next finding of its kind, in either direction, and skips none that lies ahead. It says that there are none only if that's so, and that doesn't change where the next jump goes.
+- All of that holds for a trial too, after any steps, raises and undos. A move changes one pylon by just the amount asked, and one that's refused changes nothing. When there's nothing left to undo, the pylons are those that were opened.
+- `e` holds the nearest pylon that isn't a station, and the earlier in a tie. The clearance and verdict of its spans are those of all that's between its neighbours.
+- After the raise that `a` makes, no case pulls the pylon upward or comes too close to anything surveyed under its spans, and no smaller multiple of 0.1 m would do that. It finds none only if no raise up to 50 m gives such a design that could be opened.
+
+It's also proved that the program touches files only by reading them, and by the library's call that saves under a name that's free. On a disk that has neither hard links nor a rename that refuses to replace, such as some shared folders, that call could replace a file that another program creates at the same instant.
 
 ## What's only tested
 - The sags and the loads on pylons, which are worked out in floating point. They're compared with a model that places each cabin, on level and sloping spans of unequal length.
@@ -74,8 +113,11 @@ These hold at every whole millimetre of the route. They start from the design as
 - Reading the files, and refusing bad rows and buried roofs. Generated designs are written out and read back, both whole and with one number spoiled. Lists of roofs are tried with stray quotes anywhere.
 - The screen. For generated designs, windows and zooms, the drawn band and its colour, the marks for roofs and uplift, the verdicts in the strips, the clearance and case in the heading and the readout, and the readout's place, elevations and pylon are read back, and compared with the proved answers. That includes that the band is drawn no lower than the floors, that no roof is marked where there isn't one, and that no case's name is cut short. The keys for findings are tried on such designs too. The other keys and the rest of the wording have examples, and the other colours aren't tested.
 - Which case is named in a tie.
-- Size: a 100 km line with a million ground points, 400 spans and 8 cases opens in 3 to 5 seconds, and answers a key in under half of one.
+- That a trial is the same as its saved file opened afresh, down to ties and the number of tight spots. Generated keys are tried on the sample, which is then saved and compared, screen and all. Generated designs are compared without a file. That the file will be read back as the trial's pylons is also checked on every save.
+- That a saved file keeps all but the changed numbers, and takes the lowest free name. Saving is tried with crashes, a full or failing disk, and several savers at once.
+- The keys for trials, the warning from `q`, a held pylon's height and roof, and which neighbours `a` names.
+- Size: a 100 km line with a million ground points, 400 spans and 8 cases opens in 3 to 5 seconds, and answers a key in under half of one. A step or `a` takes under a second on it, even if all of it is tight, since only what's under the pylon's two spans is judged again.
 
 The ranges of numbers, the order of the pylons and that the cursor is between the stations are checked at run time, wherever the compiler hasn't proved them.
 
-NOTES.md has the assumptions that a designer should confirm.
+NOTES.md has the other rules and assumptions.
