@@ -1,6 +1,6 @@
 // The places that a designer has to look at, and an account of every survey point.
 import ./geometry { Edge }
-import ./line { change_is_local, far_edge_is_unaffected }
+import ./line { change_is_local }
 import ./profile { Profile }
 import ./spots { Spot, SpotBatches, absorbing_loses_nothing, lists_point }
 import ./survey { GroundPoint, Roof }
@@ -206,14 +206,6 @@ fn Tally.recount(
 
   if extent.overlap(before.line.around(pylon)) is none {
     proof change_is_local(before.line, after.line, pylon)
-    proof far_edge_is_unaffected(
-      before.line,
-      after.line,
-      pylon,
-      Edge.flat(extent, level),
-      extent,
-      before.required,
-    )
     return
   }
 

@@ -111,12 +111,6 @@ pub spec fn Line.is_change_of(self, other: Line, number: Int, at: Int, level: In
   @differs_only_at(other, number) and @pylons[number].at == at and @pylons[number].rope == level
 }
 
-// There's only one way to hang the same pylons in the same cases.
-pub proof fn pylons_decide_the_line(a: Line, b: Line) {
-  require a.pylons == b.pylons, a.cases == b.cases
-  claim a == b
-}
-
 // Returns a pylon's two spans, from one neighbour to the other.
 pub fn Line.around(self, number: Size) -> Stretch {
   require @can_change(number)
@@ -133,21 +127,6 @@ pub proof fn change_is_local(before: Line, after: Line, pylon: Size) {
       or (before.around(pylon).contains(before.spans[i].extent)
         and before.around(pylon).contains(after.spans[i].extent))
   }
-}
-
-// So it makes no difference to an edge that doesn't reach in there.
-pub proof fn far_edge_is_unaffected(
-  before: Line,
-  after: Line,
-  pylon: Size,
-  edge: Edge,
-  within: Stretch,
-  least: Int?,
-) {
-  require after.differs_only_at(before, pylon), edge.extent.overlap(before.around(pylon)) is none
-  claim after.stays_above(edge, within, least) == before.stays_above(edge, within, least)
-
-  change_is_local(before, after, pylon)
 }
 
 // From one station to the other.

@@ -1,5 +1,5 @@
 // Finds the least raise that cures a pylon.
-import ./line { Line, pylons_decide_the_line }
+import ./line { Line }
 import ./profile { Profile }
 
 // A raise is counted in tenths of a metre, up to 50 m.
@@ -38,10 +38,9 @@ pub proof fn one_line_decides(line: Line, profile: Profile, number: Size, tenths
   require is_raised(line, profile.line, number, tenths)
   claim falls_short(profile, number, tenths) == not is_cured(line, number, profile)
 
+  // There's only one way to hang the same pylons in the same cases.
   prove every raised: Line {
     if is_raised(raised, profile.line, number, tenths) { raised == line }
-  } by {
-    pylons_decide_the_line(raised, line)
   }
 }
 
