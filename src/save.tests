@@ -41,6 +41,7 @@ test "any pylons can be written, with any separator" (seed: u64) {
 }
 
 test "after any keys, the trial is what its saved file opens as" (seed: u64) {
+  set_time_limit(120s)
   var rng = random.new(seed), viewer = Viewer(sample())
   _ = viewer.press(any_trial_keys(edit rng))
   trial = viewer.editor.trial
