@@ -3,7 +3,7 @@
 ## Open questions
 The spec doesn't settle this. It has the answer that the program uses today.
 
-- **At a wall, is a pylon's height taken from the lowest ground, or is it the lowest height?** From the lowest ground, so it's the tallest that the pylon may have to be, and the screen says that it's from the foot of a wall. The alternative is to measure from the top.
+- **If the closest thing in a stretch has what it needs, and something further from the cabins doesn't, which should the readout give?** Both. It gives the least clearance as ever, and adds a line for the closest thing that's too close. The alternative is to give only the second, which saves a row but is no longer the least.
 
 ## Rules that must always hold
 1. The clearance I'm shown is the least of all my cases, and the case that's named is the one that gives it.
@@ -16,10 +16,14 @@ The spec doesn't settle this. It has the answer that the program uses today.
 8. Every clearance, verdict, load, finding and count of a trial is exactly what I'd get by saving it and opening it afresh, whatever steps and undos led there.
 9. The raise that `a` makes works in every case, and no smaller multiple of 0.1 m does.
 10. No file that already exists is ever changed.
+11. A roof that has its own figure passes or fails by that figure alone, whatever `--min-clearance` is.
+12. A design that gives no such figure gets every answer as it did before roofs could have one.
 
 ## Other rules
 - A case's tension is along the rope, and is the same in every span.
-- One required clearance serves for both roofs and ground. Its default of 5 m comes from no standard.
+- A roof needs its own figure, from `min_clearance_m`, if it has one. Any other roof needs `--min-clearance`, and so does all of the ground, even under a roof that needs less. The default of 5 m comes from no standard.
+- A stretch is tight if anything in it has less than it needs, even if that isn't the closest thing. The heading and `c` still go by the least clearance.
+- The heading's "needs" is the figure for whatever gives its clearance, or `--min-clearance` if nothing was surveyed. The readout, a held pylon's spans and a finding give a figure only if it's a roof's own.
 - A stretch is unsurveyed before the first ground point, after the last, across a row with no elevation, and between points more than `--max-gap` apart. Where the ground is surveyed, the list of roofs is taken to be complete.
 - A roof's height is an elevation, from the same datum as the ground and the rope.
 - A roof with no surveyed ground under it is kept, however low it is, and the heading may count it as passing. Its stretch is never clear.
@@ -28,12 +32,12 @@ The spec doesn't settle this. It has the answer that the program uses today.
 - An upward pull doesn't count at the two stations, which anchor the rope.
 - A span's parabola is the shallowest that no moving cabin dips below. It may overstate the sag by up to half of what one cabin adds.
 - A pylon's load is the least that it gets as the cabins go by. To check a rope with no cabins on it, supply a case whose `cabin_kg` is 0.
-- Numbers are rounded to the nearest thousandth of their unit as they're read. Lengths on the screen are rounded down to a centimetre, except for the two that options set.
+- Numbers are rounded to the nearest thousandth of their unit as they're read. Lengths on the screen are rounded down to a centimetre, except for the two that options set and a roof's own figure. So a roof with exactly the 2.598 m that it needs is clear, though it's shown as having 2.59 m.
 - Distances have to be within 100 km of zero, and elevations within 9,000 m, so a no-data value of -9999 is refused. A case that sags by more than 100 km is refused too.
 - A roof that's below all of the surveyed ground under it is refused, since its height was probably given in place of its elevation. That holds even if part of it is over unsurveyed ground.
 - All four files have to exist, though ground.csv and roofs.csv may have only a header. Pylons and cases need names, and no two cases may share one.
 - A quoted cell may run over several lines, but is refused if it then has as many separators as a row, or if that puts cells that are numbers on two lines of a row, or on any line of that file's header. Stray quotes, such as ditto marks, would otherwise hide a row.
-- Exactly the required clearance is clear. Less than zero is a strike.
+- Exactly the clearance that's needed is clear. Less than zero is a strike, even over a roof that needs 0.
 - If clearances tie to the millimetre, the first ground point or else the first roof along the route is shown, in its first span. If cases tie there, the first in the file is named.
 - A survey point is a ground row that has an elevation, or a roof. In a column or a measurement, a roof is counted where it starts.
 - In the heading, a ground point is judged where it stands, and a roof by its worst part. So the ground can be tight between two points that pass.
@@ -53,6 +57,7 @@ The spec doesn't settle this. It has the answer that the program uses today.
 - A pylon's two spans run from one neighbour to the other, with both ends. So `a` can't cure a tight spot right at a neighbour, and a gap that only starts there doesn't count.
 - `a` goes by what was surveyed, and never makes a raise that would be refused on opening.
 - Where roofs overlap, a pylon stands on the highest.
+- At a wall, a pylon's height is taken from the lowest ground, and the screen says that it's from the foot of a wall.
 - `z` names the pylon that it puts back, which needn't be the one that's held. It keeps the hold and any measurement, and saving doesn't limit how far back it goes.
 - What a key says stays until the next key. Ctrl-L keeps it, unless it's the warning from `q`.
 - A trial is unsaved unless `w` has written those very pylons in this run. It's still a TRIAL once it's saved, and each `w` writes a new file.
