@@ -4,7 +4,7 @@ import ./line { change_is_local }
 import ./profile { Profile }
 import ./spots { Spot, SpotBatches, absorbing_loses_nothing, lists_point }
 import ./survey { GroundPoint, Roof }
-import ./units { Distance, Level, Stretch }
+import ./units { Distance, Length, Level, Stretch }
 
 pub type Problem = tight(Spot) | uplift(pylon: Size) | gap(Stretch)
 
@@ -87,26 +87,30 @@ pub fn find_all(profile: Profile, batches: SpotBatches) -> List<Finding> {
   findings
 }
 
-// How many survey points have the required clearance, how many don't, and how many lie beyond the
-// stations.
+// How many survey points have the clearance that they need, how many don't, and how many lie beyond
+// the stations.
 pub data Tally { passing: Int, failing: Int, off_line: Int }
 
 type Outcome = passing | failing | off_line
 
-// A survey point passes if no case has too little clearance over any part of it.
-spec fn true_outcome(profile: Profile, extent: Stretch, level: Level) -> Outcome {
+// A survey point passes if no case has less than it needs over any part of it.
+spec fn true_outcome(profile: Profile, extent: Stretch, level: Level, needed: Length) -> Outcome {
   route = profile.line.extent()
   if extent.to < route.from or route.to < extent.from { return :off_line }
-  is_clear = profile.line.stays_above(Edge.flat(extent, level), extent, profile.required)
+  is_clear = profile.line.stays_above(Edge.flat(extent, level), extent, needed)
   if is_clear { :passing } else { :failing }
 }
 
 spec fn ground_count(profile: Profile, points: [GroundPoint], wanted: Outcome) -> Int {
-  points.count(point => true_outcome(profile, Stretch.point(point.at), point.level) == wanted)
+  points.count(point => {
+    true_outcome(profile, Stretch.point(point.at), point.level, profile.required) == wanted
+  })
 }
 
 spec fn roof_count(profile: Profile, roofs: [Roof], wanted: Outcome) -> Int {
-  roofs.count(roof => true_outcome(profile, roof.extent, roof.top) == wanted)
+  roofs.count(roof => {
+    true_outcome(profile, roof.extent, roof.top, roof.min_clearance else profile.required) == wanted
+  })
 }
 
 spec fn true_count(profile: Profile, wanted: Outcome) -> Int {
@@ -120,11 +124,11 @@ pub spec fn Tally.is_right_for(self, profile: Profile) -> Bool {
     and @off_line == true_count(profile, :off_line)
 }
 
-fn outcome(profile: Profile, extent: Stretch, level: Level) -> Outcome {
-  claim result == true_outcome(profile, extent, level)
+fn outcome(profile: Profile, extent: Stretch, level: Level, needed: Length) -> Outcome {
+  claim result == true_outcome(profile, extent, level, needed)
 
   approach = profile.line.closest(Edge.flat(extent, level), extent) else return :off_line
-  if profile.shortfall(approach.clearance) is none { :passing } else { :failing }
+  if approach.clearance >= needed { :passing } else { :failing }
 }
 
 fn Tally.add(edit self, outcome: Outcome, count: Int = 1) {
@@ -142,10 +146,12 @@ pub fn tally(profile: Profile) -> Tally {
 
   var counts = Tally { passing: 0, failing: 0, off_line: 0 }
   for point in profile.survey.ground {
-    counts.add(outcome(profile, Stretch.point(point.at), point.level))
+    counts.add(outcome(profile, Stretch.point(point.at), point.level, profile.required))
   }
 
-  for roof in profile.survey.roofs { counts.add(outcome(profile, roof.extent, roof.top)) }
+  for roof in profile.survey.roofs {
+    counts.add(outcome(profile, roof.extent, roof.top, roof.needs(profile.required)))
+  }
 
   counts
 }
@@ -164,7 +170,7 @@ pub fn Tally.updated(self, before: Profile, after: Profile, pylon: Size) -> Tall
           - ground_count(before, before.survey.ground[..index], wanted)
     }
 
-    counts.recount(before, after, pylon, Stretch.point(point.at), point.level)
+    counts.recount(before, after, pylon, Stretch.point(point.at), point.level, before.required)
   }
 
   spec with_ground = counts
@@ -175,7 +181,7 @@ pub fn Tally.updated(self, before: Profile, after: Profile, pylon: Size) -> Tall
           - roof_count(before, before.survey.roofs[..index], wanted)
     }
 
-    counts.recount(before, after, pylon, roof.extent, roof.top)
+    counts.recount(before, after, pylon, roof.extent, roof.top, roof.needs(before.required))
   }
 
   counts
@@ -196,12 +202,13 @@ fn Tally.recount(
   pylon: Size,
   extent: Stretch,
   level: Level,
+  needed: Length,
 ) {
   proved require after.differs_only_at(before, pylon)
   claim every wanted: Outcome {
     @of(wanted) - (old self).of(wanted)
-      == Int(true_outcome(after, extent, level) == wanted)
-        - Int(true_outcome(before, extent, level) == wanted)
+      == Int(true_outcome(after, extent, level, needed) == wanted)
+        - Int(true_outcome(before, extent, level, needed) == wanted)
   }
 
   if extent.overlap(before.line.around(pylon)) is none {
@@ -209,6 +216,6 @@ fn Tally.recount(
     return
   }
 
-  @add(outcome(before, extent, level), -1)
-  @add(outcome(after, extent, level))
+  @add(outcome(before, extent, level, needed), -1)
+  @add(outcome(after, extent, level, needed))
 }

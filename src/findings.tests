@@ -1,4 +1,4 @@
-import ./fixtures { ground, plain, pylons, roof, sagging, stretch, two_spans }
+import ./fixtures { ground, needing, plain, pylons, roof, sagging, stretch, two_spans }
 import ./line { Line }
 import ./survey { Survey }
 
@@ -63,6 +63,24 @@ test "a roof is counted by its worst part, and a ground point where it stands" {
   expect tally(two_spans([], roofs)) == Tally { passing: 0, failing: 2, off_line: 0 }
   expect tally(two_spans(ground([(80, 0), (100, 33)]), []))
     == Tally { passing: 1, failing: 1, off_line: 0 }
+}
+
+test "a roof with its own figure passes or fails by that alone" (required: Length) {
+  // The cabin floors dip to 36 m over it.
+  (top, figure, failing) =
+    each((33, 3, 0), (33, 4, 1), (28, 8, 0), (28, 9, 1), (36, 0, 0), (37, 0, 1))
+  design = two_spans([], [needing(figure, roof("a", 90, 110, top))])
+  profile = Profile(design.line, design.survey, required)
+  expect tally(profile) == Tally { passing: 1 - failing, failing, off_line: 0 }
+  expect outline(profile).count(finding => finding == "tight 100") == failing
+}
+
+test "a roof's figure isn't that of the ground under it, or of another roof" {
+  roofs: List<Roof> = [needing(1, roof("canopy", 90, 110, 34)), roof("kiosk", 95, 105, 33)]
+  profile = two_spans(ground([(90, 32), (110, 32)]), roofs)
+  expect tally(profile) == Tally { passing: 1, failing: 3, off_line: 0 }
+  expect SpotBatches(profile).joined(profile).map(spot => spot.worst.approach.clearance)
+    == [4_000, 3_000]
 }
 
 type Height = Int where 0 <= it <= 50

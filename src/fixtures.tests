@@ -35,6 +35,11 @@ pub fn roof(name: Str, from: Int, to: Int, top: Int) -> Roof {
   Roof { name, extent: stretch(from, to), top: top * 1000 }
 }
 
+// Gives a roof its own figure for the clearance that it needs.
+pub fn needing(figure: Int, plain_roof: Roof) -> Roof {
+  Roof { ..plain_roof, min_clearance: figure * 1000 }
+}
+
 // Level ground at elevation 0, with a point every 10 m.
 pub fn plain(from: Int, to: Int) -> List<GroundPoint> {
   ground(List.filled_by((to - from) / 10 + 1, i => (from + i * 10, 0)))

@@ -13,7 +13,7 @@ const group_size = 32
 
 data Group { extent: Stretch, closest: Reading? }
 
-// `required` is the least clearance that counts as clear.
+// `required` is the least clearance that counts as clear, except over a roof with its own figure.
 pub type Profile {
   pub readonly line: Line,
   pub readonly survey: Survey,
@@ -62,6 +62,8 @@ pub fn Profile.new(take line: Line, take survey: Survey, required: Length) -> Pr
 
   Profile { line, survey, required, groups }
 }
+
+pub fn Profile.needs(self, point: Size) -> Length { @survey.needs(point, @required) }
 
 // Returns the profile under a line that has one pylon changed. Only the groups that reach under
 // that pylon's spans are worked out again.

@@ -16,7 +16,7 @@ spec fn is_same_obstacle(survey: Survey, a: Int, b: Int) -> Bool {
 pub spec fn Spot.is_real(self, profile: Profile) -> Bool {
   @worst.point < profile.survey.size()
     and profile.line.gives(profile.survey.edge(@worst.point), @extent, @worst.approach)
-    and @worst.approach.clearance < profile.required
+    and @worst.approach.clearance < profile.needs(@worst.point)
 }
 
 // The spot takes in this place on this survey point's obstacle, and is at least as bad.
@@ -36,7 +36,7 @@ spec fn lists_floor(
 ) -> Bool {
   every at in max(edge.extent.from, floor.extent.from)..=min(edge.extent.to, floor.extent.to) {
     clearance = true_clearance(floor, edge, at)
-    clearance >= profile.required
+    clearance >= profile.needs(point)
       or any spot in spots { spot.stands_for(profile.survey, point, at, clearance) }
   }
 }
@@ -215,7 +215,7 @@ fn tight_pieces(profile: Profile, point: Size) -> List<Spot> {
   claim every piece in result { piece.is_real(profile) }
   claim lists_point(result, profile, point) and are_over(result, point, point + 1)
 
-  edge = profile.survey.edge(point)
+  (edge, needed) = (profile.survey.edge(point), profile.needs(point))
   var pieces = List<Spot>()
   for index, span in profile.line.spans {
     invariant every piece in pieces { piece.is_real(profile) }
@@ -236,9 +236,9 @@ fn tight_pieces(profile: Profile, point: Size) -> List<Spot> {
 
       at = floor.closest_approach(edge, under)
       clearance = floor.clearance(edge, at)
-      if profile.shortfall(clearance) is none { continue }
+      if clearance >= needed { continue }
       worst = Reading { approach: Approach { at, clearance, span: index, case }, point }
-      pieces.push(Spot { extent: floor.closer_than(profile.required, edge, under, at), worst })
+      pieces.push(Spot { extent: floor.closer_than(needed, edge, under, at), worst })
     }
   }
 

@@ -34,15 +34,16 @@ fn tiny_design(seed: u64, point_limit: Int) -> Profile {
       name: "roof",
       extent: Stretch { from, to: from + rng.below(90) },
       top: rng.between(40, 90),
+      min_clearance: if rng.chance(0.5) { rng.below(40) } else { none },
     }
   })
 
   Profile(Line(towers, cases), Survey(points, roofs, 40), rng.below(20))
 }
 
-// Returns each run of millimetres where the survey points in `first..end` are tight, and its least
-// clearance.
-fn walk(profile: Profile, first: Size, end: Size) -> List<(Stretch, Int)> {
+// Returns each run of millimetres where the survey points in `first..end` have less than `needed`,
+// and its least clearance.
+fn walk(profile: Profile, first: Size, end: Size, needed: Int) -> List<(Stretch, Int)> {
   var runs = List<(Stretch, Int)>()
   for at in 0..130 {
     here = Stretch.point(at)
@@ -50,7 +51,7 @@ fn walk(profile: Profile, first: Size, end: Size) -> List<(Stretch, Int)> {
       .filled_by(end - first, i => profile.line.closest(profile.survey.edge(first + i), here))
       .filter_map(approach => approach?.clearance)
     least = clearances.min() else continue
-    if least >= profile.required { continue }
+    if least >= needed { continue }
     if edit runs.last() is some(run) and run.0.to == at - 1 {
       run = (run.0.joined(here), min(run.1, least))
     } else {
@@ -64,8 +65,12 @@ fn walk(profile: Profile, first: Size, end: Size) -> List<(Stretch, Int)> {
 test "the spots are the runs that a walk along each obstacle finds" (seed: u64) {
   profile = tiny_design(seed, each(16, 4 * batch_size))
   first_roof = profile.survey.ground.size
-  var expected = walk(profile, 0, first_roof)
-  for point in first_roof..profile.survey.size() { expected += walk(profile, point, point + 1) }
+  var expected = walk(profile, 0, first_roof, profile.required)
+  for number, roof in profile.survey.roofs {
+    point = first_roof + number
+    expected += walk(profile, point, point + 1, roof.min_clearance else profile.required)
+  }
+
   expect tight_spots(profile).map(spot => (spot.extent, spot.worst.approach.clearance)) == expected
 }
 

@@ -6,7 +6,11 @@ import ./units { Distance, Length, Level, Levels, Stretch }
 pub data GroundPoint { at: Distance, level: Level, follows_break: Bool = false }
 
 // A roof, or anything else that stands on the ground. A mast or a wire may have no width.
-pub data Roof { name: Text, extent: Stretch, top: Level }
+// `min_clearance` is its own figure for the clearance that it needs, if it has one.
+pub data Roof { name: Text, extent: Stretch, top: Level, min_clearance: Length? = none }
+
+// A roof's own figure takes the place of the usual one, whether it's more or less.
+pub fn Roof.needs(self, usual: Length) -> Length { @min_clearance else usual }
 
 // A *survey point* is a ground point or a roof. They're numbered together, with the ground first.
 // Two ground points at one distance are the top and the foot of a wall.
@@ -41,6 +45,18 @@ pub fn Survey.size(self) -> Size { @ground.size + @roofs.size }
 
 // Returns the roof that has this number, or none if it's a ground point's.
 pub fn Survey.roof(self, point: Size) -> read Roof? { @roofs.get(point - @ground.size) }
+
+// Returns the least clearance that counts as clear over a survey point's edge.
+pub fn Survey.needs(self, point: Size, usual: Length) -> Length {
+  claim if @ground.size <= point < @size()
+      and @roofs[point - @ground.size].min_clearance is some(own) {
+    result == own
+  } else {
+    result == usual
+  }
+
+  if @roof(point) is some(roof) { roof.needs(usual) } else { usual }
+}
 
 // Returns whether the ground is unknown between this ground point and the next.
 fn Survey.has_gap_after(self, point: Size) -> Bool {
