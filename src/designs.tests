@@ -1,5 +1,5 @@
 // Makes a whole design from a seed: a sloping line with uneven spans, over rough ground with walls
-// and gaps, and roofs of every width. Lengths here are in millimetres.
+// and gaps, and roofs of every width, some with their own figures. Lengths here are in millimetres.
 import random { Rng }
 import ./line { Line }
 import ./profile { Profile }
@@ -59,7 +59,13 @@ fn any_roofs(edit rng: Rng, line: Line) -> List<Roof> {
     from = rng.between(line.extent().from - 10_000, line.extent().to + 10_000)
     extent = Stretch { from, to: from + rng.below([1, 1_000, 10_000, 60_000][rng.below(4)]) }
     top = chord_level(line, from) - rng.between(-3_000, 35_000)
-    Roof { name: "Roof {number}", extent, top }
+    figure = rng.below([1, 5_000, 30_000][rng.below(3)])
+    Roof {
+      name: "Roof {number}",
+      extent,
+      top,
+      min_clearance: if rng.chance(0.5) { figure } else { none },
+    }
   })
 }
 

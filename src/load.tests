@@ -178,11 +178,11 @@ fn files_of(tables: [List<List<Text>>], uses_semicolons: Bool) -> Files {
   Files { ground: texts[0], roofs: texts[1], pylons: texts[2], cases: texts[3] }
 }
 
-// A buried roof would be refused.
+// A buried roof would be refused, and the file has no column yet for a roof's own figure.
 fn without_buried_roofs(survey: Survey) -> Survey {
   roofs =
     survey.roofs.filter(roof => roof.top >= (survey.ground_levels(roof.extent)?.low else roof.top))
-  Survey(survey.ground, roofs, survey.max_gap)
+  Survey(survey.ground, roofs.map(roof => Roof { ..roof, min_clearance: none }), survey.max_gap)
 }
 
 test "a design that's written out is read back with every row" (seed: u64, uses_semicolons: Bool) {

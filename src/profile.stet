@@ -1,5 +1,5 @@
 // The line over the survey. Every clearance on the screen comes from `Profile.assess` or
-// `Profile.closest`, which take a whole stretch and never sample it.
+// `Profile.readings`, which take a whole stretch and never sample it.
 import ./line { Approach, Line, change_is_local }
 import ./survey { Survey, steps_make_up_a_stretch }
 import ./units { Length, Stretch }
@@ -7,11 +7,15 @@ import ./units { Length, Stretch }
 // A clearance, and the number of the survey point whose edge it's measured from.
 pub data Reading { approach: Approach, point: Size }
 
-// Each run of this many survey points keeps its least clearance, so that a screen cell that takes
-// in the whole run doesn't have to work it out again.
+// The least clearance over some survey points, and the least over those of them that have less than
+// they need. Since roofs may need different figures, the closest may pass while another fails.
+pub data Readings { closest: Reading? = none, too_close: Reading? = none }
+
+// Each run of this many survey points keeps its readings, so that a screen cell that takes in the
+// whole run doesn't have to work them out again.
 const group_size = 32
 
-data Group { extent: Stretch, closest: Reading? }
+data Group { extent: Stretch, readings: Readings }
 
 // `required` is the least clearance that counts as clear, except over a roof with its own figure.
 pub type Profile {
@@ -21,7 +25,9 @@ pub type Profile {
   groups: List<Group>,
 }
   claim @groups.size == @survey.size().ceil_div(group_size)
-  claim every index in 0..@groups.size { summarizes(@line, @survey, index, @groups[index]) }
+  claim every index in 0..@groups.size {
+    summarizes(@line, @survey, @required, index, @groups[index])
+  }
 
 // The reading is a real one in `within`, and none of the survey points in `first..end` has less
 // clearance anywhere in there, in any case. It's none only if the line passes over none of them.
@@ -46,9 +52,54 @@ pub spec fn is_closest(
   }
 }
 
-spec fn summarizes(line: Line, survey: Survey, index: Int, group: Group) -> Bool {
+// The reading is a real one in `within`, and is less than its survey point needs. Wherever one of
+// the points in `first..end` has less than it needs in there, it has no less than the reading. So
+// it's none only if they all have enough.
+pub spec fn is_worst_shortfall(
+  line: Line,
+  survey: Survey,
+  required: Length,
+  first: Int,
+  end: Int,
+  within: Stretch,
+  reading: Reading?,
+) -> Bool {
+  is_real = if reading is some(found) {
+    found.point < survey.size()
+      and line.gives(survey.edge(found.point), within, found.approach)
+      and found.approach.clearance < survey.needs(found.point, required)
+  } else {
+    true
+  }
+
+  is_real and every point in 0..survey.size() {
+    if first <= point < end {
+      needed = survey.needs(point, required)
+      line.stays_above(
+        survey.edge(point),
+        within,
+        min(reading?.approach.clearance else needed, needed),
+      )
+    }
+  }
+}
+
+spec fn Readings.are_right(
+  self,
+  line: Line,
+  survey: Survey,
+  required: Length,
+  first: Int,
+  end: Int,
+  within: Stretch,
+) -> Bool {
+  is_closest(line, survey, first, end, within, @closest)
+    and is_worst_shortfall(line, survey, required, first, end, within, @too_close)
+}
+
+spec fn summarizes(line: Line, survey: Survey, required: Length, index: Int, group: Group) -> Bool {
   (first, end) = (index * group_size, (index + 1) * group_size)
-  is_closest(line, survey, first, end, group.extent, group.closest)
+  group.readings.are_right(line, survey, required, first, end, group.extent)
     and every point in 0..survey.size() {
       if first <= point < end { group.extent.contains(survey.edge(point).extent) }
     }
@@ -58,7 +109,9 @@ pub fn Profile.new(take line: Line, take survey: Survey, required: Length) -> Pr
   claim result.line == old line and result.survey == old survey and result.required == required
 
   var groups = List<Group>()
-  for index in 0..survey.size().ceil_div(group_size) { groups.push(summarize(line, survey, index)) }
+  for index in 0..survey.size().ceil_div(group_size) {
+    groups.push(summarize(line, survey, required, index))
+  }
 
   Profile { line, survey, required, groups }
 }
@@ -75,10 +128,10 @@ pub fn Profile.with_line(self, take line: Line, pylon: Size) -> Profile {
   var groups = List<Group>()
   for index, group in @groups {
     if group.extent.overlap(changed) is none {
-      proof far_group_is_unaffected(@line, line, pylon, @survey, index, group)
+      proof far_group_is_unaffected(@line, line, pylon, @survey, @required, index, group)
       groups.push(group)
     } else {
-      groups.push(summarize(line, @survey, index))
+      groups.push(summarize(line, @survey, @required, index))
     }
   }
 
@@ -90,12 +143,13 @@ proof fn far_group_is_unaffected(
   after: Line,
   pylon: Size,
   survey: Survey,
+  required: Length,
   index: Size,
   group: Group,
 ) {
   require after.differs_only_at(before, pylon), group.extent.overlap(before.around(pylon)) is none
-  require summarizes(before, survey, index, group)
-  claim summarizes(after, survey, index, group)
+  require summarizes(before, survey, required, index, group)
+  claim summarizes(after, survey, required, index, group)
 
   change_is_local(before, after, pylon)
 }
@@ -106,9 +160,9 @@ pub spec fn Profile.differs_only_at(self, other: Profile, pylon: Int) -> Bool {
     and @required == other.required
 }
 
-fn summarize(line: Line, survey: Survey, index: Size) -> Group {
+fn summarize(line: Line, survey: Survey, required: Length, index: Size) -> Group {
   require index * group_size < survey.size()
-  claim summarizes(line, survey, index, result)
+  claim summarizes(line, survey, required, index, result)
 
   first = index * group_size
   var extent = survey.edge(first).extent
@@ -116,23 +170,40 @@ fn summarize(line: Line, survey: Survey, index: Size) -> Group {
     extent = extent.joined(survey.edge(point).extent)
   }
 
-  Group { extent, closest: closest_in_group(line, survey, index, extent) }
+  Group { extent, readings: read_group(line, survey, required, index, extent) }
 }
 
-fn closest_in_group(line: Line, survey: Survey, index: Size, within: Stretch) -> Reading? {
+fn read_group(
+  line: Line,
+  survey: Survey,
+  required: Length,
+  index: Size,
+  within: Stretch,
+) -> Readings {
   require index * group_size < survey.size()
-  claim is_closest(line, survey, index * group_size, (index + 1) * group_size, within, result)
+  claim result.are_right(
+    line,
+    survey,
+    required,
+    index * group_size,
+    (index + 1) * group_size,
+    within,
+  )
 
   first = index * group_size
-  var closest: Reading? = none
+  var found = Readings {}
   for point in first..min(first + group_size, survey.size()) {
-    invariant is_closest(line, survey, first, point, within, closest)
+    invariant found.are_right(line, survey, required, first, point, within)
 
     approach = line.closest(survey.edge(point), within) else continue
-    closest = closer(closest, Reading { approach, point })
+    reading = Reading { approach, point }
+    found.closest = closer(found.closest, reading)
+    if approach.clearance < survey.needs(point, required) {
+      found.too_close = closer(found.too_close, reading)
+    }
   }
 
-  closest
+  found
 }
 
 // A tie goes to the first.
@@ -142,41 +213,50 @@ fn closer(first: Reading?, second: Reading?) -> Reading? {
   if b.approach.clearance < a.approach.clearance { second } else { first }
 }
 
-// Returns the least clearance in the stretch, over all of the ground and every roof, in any case.
+// Returns the readings in the stretch, over all of the ground and every roof, in any case.
+pub fn Profile.readings(self, within: Stretch) -> Readings {
+  claim result.are_right(@line, @survey, @required, 0, @survey.size(), within)
+
+  var found = Readings {}
+  for index, group in @groups {
+    invariant found.are_right(@line, @survey, @required, 0, index * group_size, within)
+
+    if group.extent.overlap(within) is none { continue }
+    next = if within.contains(group.extent) {
+      group.readings
+    } else {
+      read_group(@line, @survey, @required, index, within)
+    }
+
+    found.closest = closer(found.closest, next.closest)
+    found.too_close = closer(found.too_close, next.too_close)
+  }
+
+  found
+}
+
+// Returns the least clearance in the stretch, whether or not it's enough.
 pub fn Profile.closest(self, within: Stretch) -> Reading? {
   claim is_closest(@line, @survey, 0, @survey.size(), within, result)
 
-  var closest: Reading? = none
-  for index, group in @groups {
-    invariant is_closest(@line, @survey, 0, index * group_size, within, closest)
-
-    if group.extent.overlap(within) is none { continue }
-    if within.contains(group.extent) {
-      closest = closer(closest, group.closest)
-    } else {
-      closest = closer(closest, closest_in_group(@line, @survey, index, within))
-    }
-  }
-
-  closest
+  @readings(within).closest
 }
 
 pub type Verdict = clear | unsurveyed | tight | strikes
 
 // A stretch can be tight and partly unsurveyed. Then its verdict is `tight`.
-pub data Assessment { verdict: Verdict, closest: Reading?, is_surveyed: Bool }
+pub data Assessment { verdict: Verdict, closest: Reading?, too_close: Reading?, is_surveyed: Bool }
 
-spec fn Assessment.has_right_verdict(self, required: Int) -> Bool {
-  @verdict == match @closest?.approach.clearance {
-    some(least) if least < 0 => Verdict.strikes
-    some(least) if least < required => Verdict.tight
-    else => if @is_surveyed { Verdict.clear } else { Verdict.unsurveyed }
-  }
-}
-
-// Returns what's wrong with a clearance, or none if it's enough.
-pub fn Profile.shortfall(self, clearance: Int) -> Verdict? {
-  if clearance < 0 { :strikes } else if clearance < @required { :tight } else { none }
+// The readings are those of the stretch, and the verdict follows from them.
+spec fn Assessment.is_right_for(self, profile: Profile, within: Stretch) -> Bool {
+  (line, survey) = (profile.line, profile.survey)
+  is_closest(line, survey, 0, survey.size(), within, @closest)
+    and is_worst_shortfall(line, survey, profile.required, 0, survey.size(), within, @too_close)
+    and @verdict == match @closest?.approach.clearance {
+      some(least) if least < 0 => Verdict.strikes
+      some(_) if @too_close is not none => Verdict.tight
+      else => if @is_surveyed { Verdict.clear } else { Verdict.unsurveyed }
+    }
 }
 
 // Returns the ground that a stretch stands for. Each position stands for the millimetre after it,
@@ -188,14 +268,13 @@ fn Profile.ground_under(self, within: Stretch) -> Stretch {
 
 pub fn Profile.assess(self, within: Stretch) -> Assessment {
   require @line.extent().contains(within)
-  claim is_closest(@line, @survey, 0, @survey.size(), within, result.closest)
   claim result.is_surveyed == @survey.covers(@ground_under(within))
-  claim result.has_right_verdict(@required)
+  claim result.is_right_for(self, within)
 
   // The harm: nothing is called clear where the ground is unknown, or a cabin comes too close.
   claim if result.verdict is :clear {
     @survey.covers(within) and every point in 0..@survey.size() {
-      @line.stays_above(@survey.edge(point), within, @required)
+      @line.stays_above(@survey.edge(point), within, @needs(point))
     }
   }
 
@@ -205,22 +284,24 @@ pub fn Profile.assess(self, within: Stretch) -> Assessment {
   }
 
   proof steps_make_up_a_stretch(@survey, @ground_under(within))
-  @judge(@closest(within), @survey.is_surveyed(@ground_under(within)))
+  judge(@readings(within), @survey.is_surveyed(@ground_under(within)))
 }
 
 // Judges a pylon's two spans. Unlike a column's, their ground stops where they do.
 pub fn Profile.assess_spans(self, pylon: Size) -> Assessment {
   require @line.can_change(pylon)
-  claim is_closest(@line, @survey, 0, @survey.size(), @line.around(pylon), result.closest)
   claim result.is_surveyed == @survey.covers(@line.around(pylon))
-  claim result.has_right_verdict(@required)
+  claim result.is_right_for(self, @line.around(pylon))
 
   spans = @line.around(pylon)
-  @judge(@closest(spans), @survey.is_surveyed(spans))
+  judge(@readings(spans), @survey.is_surveyed(spans))
 }
 
-fn Profile.judge(self, closest: Reading?, is_surveyed: Bool) -> Assessment {
-  shortfall = if closest is some(found) { @shortfall(found.approach.clearance) } else { none }
-  verdict = shortfall else if is_surveyed { Verdict.clear } else { Verdict.unsurveyed }
-  Assessment { verdict, closest, is_surveyed }
+fn judge(found: Readings, is_surveyed: Bool) -> Assessment {
+  verdict: Verdict = match found.too_close {
+    some(worst) => if worst.approach.clearance < 0 { :strikes } else { :tight }
+    none => if is_surveyed { :clear } else { :unsurveyed }
+  }
+
+  Assessment { verdict, closest: found.closest, too_close: found.too_close, is_surveyed }
 }

@@ -13,7 +13,7 @@ pub spec fn is_cured(line: Line, number: Size, profile: Profile) -> Bool {
   line.can_change(number)
     and not line.is_pulled_up(number)
     and every point in 0..profile.survey.size() {
-      line.stays_above(profile.survey.edge(point), line.around(number), profile.required)
+      line.stays_above(profile.survey.edge(point), line.around(number), profile.needs(point))
     }
 }
 
@@ -67,12 +67,11 @@ pub fn least_raise(profile: Profile, number: Size) -> Tenths? {
     if line.is_lifted(number) { continue }
     if blocker is some(point)
         and line.closest(profile.survey.edge(point), spans) is some(approach)
-        and profile.shortfall(approach.clearance) is not none {
+        and approach.clearance < profile.needs(point) {
       continue
     }
 
-    worst = profile.with_line(line, number).closest(spans) else return tenths
-    if profile.shortfall(worst.approach.clearance) is none { return tenths }
+    worst = profile.with_line(line, number).readings(spans).too_close else return tenths
     blocker = worst.point
   }
 

@@ -1,7 +1,7 @@
 import random
 import ./app { Review }
 import ./designs { any_design }
-import ./fixtures { plain, pylons, roof, sagging, two_spans }
+import ./fixtures { needing, plain, pylons, roof, sagging, two_spans }
 import ./survey { Roof, Survey }
 import ./units { Stretch }
 import ./viewer { Viewer, hold, sample, sample_after, words_after }
@@ -45,6 +45,16 @@ test "a raise may be 50 m, and no more" {
   (top, least) = each((91_000, Tenths.of(500)), (91_001, none))
   mast = Roof { name: "Mast", extent: Stretch.point(200_000), top }
   expect least_raise(two_spans(plain(0, 400), [mast]), 1) == least
+}
+
+test "a raise gives each roof what it needs, whichever is closest" {
+  // At the pylon, the cabin floors are at 46 m.
+  (figure, least) = each((8, 0), (9, 10), (12, 40))
+  roofs: List<Roof> = [
+    needing(1, roof("Canopy", 200, 200, 45)),
+    needing(figure, roof("Wire", 200, 200, 38)),
+  ]
+  expect least_raise(two_spans(plain(0, 400), roofs), 1) == least
 }
 
 test "no raise takes the rope out of range" {
