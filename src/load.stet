@@ -22,8 +22,15 @@ pub data BadFile { file: Text, problem: Text }
 type BadRow { problem: Text }
 
 data GroundRow is csv.Csv { distance_m: F64, elevation_m: F64? }
-data RoofRow is csv.Csv { name: Text, from_m: F64, to_m: F64, elevation_m: F64 }
 data PylonRow is csv.Csv { name: Text, distance_m: F64, rope_elevation_m: F64 }
+
+data RoofRow is csv.Csv {
+  name: Text,
+  from_m: F64,
+  to_m: F64,
+  elevation_m: F64,
+  min_clearance_m: F64?,
+}
 
 data CaseRow is csv.Csv {
   name: Text,
@@ -75,7 +82,7 @@ fn read_ground(text: Str) -> List<GroundPoint> {
 
 fn read_roofs(text: Str, ground: Survey) -> List<Roof> {
   var roofs = List<Roof>()
-  each_row<RoofRow>("roofs.csv", text, row => {
+  each_row<RoofRow>("roofs.csv", text, may_lack: ["min_clearance_m"], row => {
     (from, to) = (distance("from_m", row.from_m), distance("to_m", row.to_m))
     if to < from { fail BadRow { problem: "to_m is less than from_m" } }
     (extent, top) = (Stretch { from, to }, level("elevation_m", row.elevation_m))
@@ -86,7 +93,9 @@ fn read_roofs(text: Str, ground: Survey) -> List<Roof> {
       fail BadRow { problem }
     }
 
-    roofs.push(Roof { name: if row.name.is_empty() { "a roof" } else { row.name }, extent, top })
+    name: Text = if row.name.is_empty() { "a roof" } else { row.name }
+    min_clearance = row.min_clearance_m.map(figure => length("min_clearance_m", figure))
+    roofs.push(Roof { name, extent, top, min_clearance })
   })
 
   roofs
@@ -139,15 +148,25 @@ pub fn decimal_mark(separator: csv.Separator) -> csv.DecimalMark {
   if separator == ';' { :comma } else { :point }
 }
 
-fn each_row<Row: csv.Csv + Owned>(file: Str, text: Str, handle: fn(Row) fails BadRow) {
+// The file has to have all of the row's columns, except those in `may_lack`.
+fn each_row<Row: csv.Csv + Owned>(
+  file: Str,
+  text: Str,
+  may_lack: [Str] = [],
+  handle: fn(Row) fails BadRow,
+) {
   separator = csv.guess_separator(text)
-  options = csv.RecordOptions { trim_cells: true, decimal_mark: decimal_mark(separator) }
+  options = csv.RecordOptions {
+    allow_missing: may_lack,
+    trim_cells: true,
+    decimal_mark: decimal_mark(separator),
+  }
 
   var reader = csv.named_reader(text, separator) catch e { fail BadFile { file, problem: "{e}" } }
 
   // Without this, a file that has lost its header could pass for one with no rows.
   for column in csv.column_names<Row>() {
-    if not reader.names.any(name => name.trim() == column) {
+    if not may_lack.has(column) and not reader.names.any(name => name.trim() == column) {
       fail BadFile { file, problem: "the first row has to name the column {column}" }
     }
   }
@@ -186,6 +205,8 @@ fn is_number(cell: Str) -> Bool { cell.trim().replace(",", ".").to_float() is no
 fn distance(column: Str, value: F64) -> Distance {
   number(column, value, -max_distance, max_distance)
 }
+
+fn length(column: Str, value: F64) -> Length { number(column, value, 0, max_distance) }
 
 fn level(column: Str, value: F64) -> Level { number(column, value, -max_level, max_level) }
 

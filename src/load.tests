@@ -3,6 +3,7 @@ import ./designs { any_design }
 
 const ground_header = "distance_m,elevation_m\n"
 const roofs_header = "name,from_m,to_m,elevation_m\n"
+const figures_header = "name,from_m,to_m,elevation_m,min_clearance_m\n"
 const pylons_header = "name,distance_m,rope_elevation_m\n"
 const cases_header = "name,tension_kn,rope_kg_per_m,cabin_kg,spacing_m,drop_m\n"
 
@@ -70,6 +71,38 @@ test "a bad roof is refused" {
     ("", "the first row has to name the column name"),
   )
   expect refusal(Files { ..good, roofs }) == "roofs.csv: {problem}"
+}
+
+test "a roof's own figure is read like the other numbers" {
+  (cell, figure) = each(
+    ("", none),
+    ("  ", none),
+    ("0", Length.of(0)),
+    (" 7 ", Length.of(7_000)),
+    ("2.5986", Length.of(2_599)),
+    ("100000", Length.of(100_000_000)),
+  )
+  roofs = each(
+    "{figures_header}Shop,0,8,3610,{cell}\n",
+    "name, min_clearance_m ,from_m,to_m,elevation_m\nShop,{cell},0,8,3610\n",
+  )
+  expect read_design(Files { ..good, roofs }, criteria).survey.roofs[0].min_clearance == figure
+}
+
+test "a bad figure is refused" {
+  (cell, problem) = each(
+    ("-0.001", "has to be at least 0"),
+    ("100000.001", "has to be at most 100000"),
+    ("8 m", "must be a number"),
+    ("NaN", "must be a number"),
+  )
+  expect refusal(Files { ..good, roofs: "{figures_header}Shop,0,8,3610,{cell}" })
+    == "roofs.csv: line 2: min_clearance_m {problem}"
+}
+
+test "a misspelt header for the figures is ignored like any other column" {
+  roofs = "{roofs_header.trim()},{each("min_clearance", "Min_clearance_m")}\nShop,0,8,3610,7\n"
+  expect read_design(Files { ..good, roofs }, criteria).survey.roofs[0].min_clearance is none
 }
 
 test "a buried roof is refused even if part of it is over unsurveyed ground" {
@@ -159,7 +192,10 @@ fn tables_of(line: Line, survey: Survey) -> List<List<List<Text>>> {
 
   [
     ground,
-    survey.roofs.map(roof => [roof.name] + cells([roof.extent.from, roof.extent.to, roof.top])),
+    survey.roofs.map(roof => {
+      figure: List<Text> = if roof.min_clearance is some(own) { cells([own]) } else { [""] }
+      [roof.name] + cells([roof.extent.from, roof.extent.to, roof.top]) + figure
+    }),
     line.pylons.map(pylon => [pylon.name] + cells([pylon.at, pylon.rope])),
     line.cases.map(case => {
       weights = [case.rope_grams_per_metre, case.cabin_grams]
@@ -169,7 +205,7 @@ fn tables_of(line: Line, survey: Survey) -> List<List<List<Text>>> {
 }
 
 fn files_of(tables: [List<List<Text>>], uses_semicolons: Bool) -> Files {
-  headers = [ground_header, roofs_header, pylons_header, cases_header]
+  headers = [ground_header, figures_header, pylons_header, cases_header]
   texts = List.filled_by(4, file => {
     text = headers[file] + tables[file].map(row => row.join(",") + "\n").join("")
     if uses_semicolons { text.replace(",", ";").replace(".", ",") } else { text }
@@ -178,11 +214,11 @@ fn files_of(tables: [List<List<Text>>], uses_semicolons: Bool) -> Files {
   Files { ground: texts[0], roofs: texts[1], pylons: texts[2], cases: texts[3] }
 }
 
-// A buried roof would be refused, and the file has no column yet for a roof's own figure.
+// A buried roof would be refused.
 fn without_buried_roofs(survey: Survey) -> Survey {
   roofs =
     survey.roofs.filter(roof => roof.top >= (survey.ground_levels(roof.extent)?.low else roof.top))
-  Survey(survey.ground, roofs.map(roof => Roof { ..roof, min_clearance: none }), survey.max_gap)
+  Survey(survey.ground, roofs, survey.max_gap)
 }
 
 test "a design that's written out is read back with every row" (seed: u64, uses_semicolons: Bool) {

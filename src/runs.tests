@@ -1,8 +1,8 @@
 // These tests run the real main on a simulated machine, with a copy of the sample.
 import extra/tui
-import server/scenarios { HostProcess, becomes_true, main_host, start_command }
+import server/scenarios { HostProcess, becomes_true, main_host, run_command, start_command }
 import ./main as program
-import ./viewer { hold, right, sample_files, up }
+import ./viewer { hold, right, roofs_with_figure, sample_files, up }
 
 fn copy_sample() {
   files = sample_files()
@@ -103,5 +103,15 @@ test "Ctrl-C ends an unsaved trial at once" with scenarios {
     press(process, hold(1) + up, "TRIAL")
     process.type_text("\x03")
     expect process.wait_for_exit(1s) == 130
+  })
+}
+
+test "a bad figure stops the program, with its file and line" with scenarios {
+  cell = each("-1", "8 m", "100001")
+  scenarios.run(program.main, autostart: false, () => {
+    copy_sample()
+    scenarios.write_file("sample/roofs.csv", roofs_with_figure("Power line", cell))
+    ended = run_command("sample")
+    expect ended.exit_code == 1 and ended.stderr.contains("roofs.csv: line 28: min_clearance_m")
   })
 }

@@ -47,6 +47,16 @@ pub fn sample(min_clearance: Int = 5_000) -> Profile {
   load.read_design(sample_files(), Criteria { min_clearance, max_gap: 25_000 })
 }
 
+// Returns the sample's roofs.csv with a column of figures, which is empty except for this roof.
+pub fn roofs_with_figure(name: Str, cell: Str) -> Text {
+  var text = "{roofs.lines()[0]},min_clearance_m\n"
+  for row in roofs.lines()[1..] {
+    text.add("{row},{if row.starts_with("{name},") { cell } else { "" }}\n")
+  }
+
+  text
+}
+
 pub fn words_after(profile: Profile, keys: Str) -> Text {
   var viewer = Viewer(profile)
   viewer.press(keys)

@@ -1,0 +1,65 @@
+// Roofs with their own figures for clearance, from roofs.csv to the screen.
+import ./load { Criteria, Files }
+import ./profile { Profile }
+import ./viewer { Viewer, down, end, hold, roofs_with_figure, sample, sample_files, words_after }
+
+fn with_roofs(roofs: Str, min_clearance: Int = 5_000) -> Profile {
+  load.read_design(Files { ..sample_files(), roofs }, Criteria { min_clearance, max_gap: 25_000 })
+}
+
+fn sample_with(name: Str, cell: Str) -> Profile { with_roofs(roofs_with_figure(name, cell)) }
+
+test "with every cell empty, the screen is the sample's" {
+  keys = each("", "0", "f", "{end}N", "{hold(3)}a")
+  var with_column = Viewer(sample_with("Power line", "")), without = Viewer(sample())
+  expect with_column.frame_after(keys).runs() == without.frame_after(keys).runs()
+
+  screen = words_after(sample_with("Power line", ""), "")
+  expect screen.contains("6 tight spots")
+  expect screen.contains("238 pass, 6 too close, 4 beyond the stations")
+}
+
+test "a roof that needs more than usual is a tight spot" {
+  var viewer = Viewer(sample_with("Panorámica 154", "7"))
+  screen = viewer.press("{end}N")
+  expect screen.contains("-5.49 m, worst case Full and slack · needs 5.00 m 7 tight spots")
+  expect screen.contains("237 pass, 7 too close")
+  expect screen.contains("TIGHT 6.44 m, worst case Full and slack")
+  expect screen.contains("over Panorámica 154")
+}
+
+test "exactly a roof's figure is enough, with either separator" {
+  (cell, spots, counts) = each(
+    ("2.598", "5 tight spots", "239 pass, 5 too close"),
+    ("2.599", "6 tight spots", "238 pass, 6 too close"),
+  )
+  commas = roofs_with_figure("Colegio Ayacucho", cell)
+  var viewer = Viewer(with_roofs(each(commas, commas.replace(",", ";").replace(".", ","))))
+  screen = viewer.press("")
+  expect screen.contains(spots) and screen.contains(counts)
+}
+
+test "a roof keeps its figure when --min-clearance is less" {
+  var viewer = Viewer(with_roofs(roofs_with_figure("Colegio Ayacucho", "6"), min_clearance: 2_000))
+  screen = viewer.press("")
+  expect screen.contains("3 tight spots") and screen.contains("241 pass, 3 too close")
+  list = viewer.press("f")
+  for name in ["Colegio Ayacucho", "Power line", "Radio mast"] {
+    expect list.contains("over {name}")
+  }
+}
+
+test "a roof that needs nothing is still struck" {
+  screen = words_after(sample_with("Radio mast", "0"), "")
+  expect screen.contains("STRIKES -5.49 m") and screen.contains("6 tight spots")
+}
+
+test "a raises a pylon until a roof has its own figure" {
+  var viewer = Viewer(sample_with("Power line", "8"))
+  screen = viewer.press("{hold(3)}a")
+  expect screen.contains("Raised P3 by 16.2 m. Now P2 is pulled UP by 10.8 kN")
+  expect screen.contains("Its spans: UNSURVEYED at most 8.05 m, worst case Full and slack")
+  expect screen.contains("TRIAL 2 tight spots")
+  expect viewer.press("ss{down}")
+    .contains("Its spans: TIGHT at most 7.98 m, worst case Full and slack")
+}
