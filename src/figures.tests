@@ -24,8 +24,15 @@ test "a roof that needs more than usual is a tight spot" {
   screen = viewer.press("{end}N")
   expect screen.contains("-5.49 m, worst case Full and slack · needs 5.00 m 7 tight spots")
   expect screen.contains("237 pass, 7 too close")
-  expect screen.contains("TIGHT 6.44 m, worst case Full and slack")
-  expect screen.contains("over Panorámica 154")
+  expect screen.contains(
+    "TIGHT 6.44 m, worst case Full and slack, needs 7.00 m over Panorámica 154"
+  )
+  expect screen.contains(
+    "7 of 7: 6.44 m, worst case Full and slack, needs 7.00 m, over Panorámica 154"
+  )
+  list = viewer.press("f")
+  expect list.contains("m 6.44 m, worst case Full and slack, needs 7.00 m, over")
+  expect list.contains("m -5.49 m, worst case Full and slack, over Radio mast")
 }
 
 test "exactly a roof's figure is enough, with either separator" {
@@ -37,28 +44,34 @@ test "exactly a roof's figure is enough, with either separator" {
   var viewer = Viewer(with_roofs(each(commas, commas.replace(",", ";").replace(".", ","))))
   screen = viewer.press("")
   expect screen.contains(spots) and screen.contains(counts)
+  expect viewer.press("f").contains("2.59 m, worst case Full and slack, needs 2.599 m")
+    == (cell == "2.599")
 }
 
 test "a roof keeps its figure when --min-clearance is less" {
-  var viewer = Viewer(with_roofs(roofs_with_figure("Colegio Ayacucho", "6"), min_clearance: 2_000))
+  design = with_roofs(roofs_with_figure("Colegio Ayacucho", "6"), min_clearance: 2_000)
+  var viewer = Viewer(design, (100, 24))  // At this width, no line of the list wraps.
   screen = viewer.press("")
   expect screen.contains("3 tight spots") and screen.contains("241 pass, 3 too close")
   list = viewer.press("f")
-  for name in ["Colegio Ayacucho", "Power line", "Radio mast"] {
-    expect list.contains("over {name}")
+  for ending in ["needs 6.00 m, over Colegio", "slack, over Power line", "slack, over Radio mast"] {
+    expect list.contains(ending)
   }
 }
 
 test "a roof that needs nothing is still struck" {
   screen = words_after(sample_with("Radio mast", "0"), "")
   expect screen.contains("STRIKES -5.49 m") and screen.contains("6 tight spots")
+  expect screen.starts_with("Closest surveyed: -5.49 m, worst case Full and slack · needs 0.00 m")
 }
 
 test "a raises a pylon until a roof has its own figure" {
   var viewer = Viewer(sample_with("Power line", "8"))
   screen = viewer.press("{hold(3)}a")
   expect screen.contains("Raised P3 by 16.2 m. Now P2 is pulled UP by 10.8 kN")
-  expect screen.contains("Its spans: UNSURVEYED at most 8.05 m, worst case Full and slack")
+  expect screen.contains(
+    "Its spans: UNSURVEYED at most 8.05 m, worst case Full and slack, needs 8.00 m"
+  )
   expect screen.contains("TRIAL 2 tight spots")
   expect viewer.press("ss{down}")
     .contains("Its spans: TIGHT at most 7.98 m, worst case Full and slack")

@@ -8,7 +8,7 @@ import ./geometry { Edge }
 import ./line { Line }
 import ./profile { Profile, Reading, Verdict }
 import ./rope { LoadCase }
-import ./units { Stretch, metres }
+import ./units { Stretch, exact_metres, metres }
 import ./viewer { Viewer, any_trial_keys }
 import ./viewport { Viewport }
 
@@ -216,19 +216,32 @@ fn clearance_text(profile: Profile, reading: Reading) -> Text {
   "{(centimetres / 100.0).to_fixed(2)} m, worst case Case {reading.approach.case}"
 }
 
-test "the heading and the readout give the least clearance, rounded down, with its case" (
+fn own_figure(profile: Profile, reading: Reading) -> Int? {
+  profile.survey.roof(reading.point)?.min_clearance
+}
+
+// This ends in a space, so that it can't match a text that goes on to give a figure.
+fn clearance_and_figure(profile: Profile, reading: Reading) -> Text {
+  needs = own_figure(profile, reading).map(own => ", needs {exact_metres(own)}") else ""
+  "{clearance_text(profile, reading)}{needs} "
+}
+
+test "the heading and the readout give the least clearance, rounded down, with case and figure" (
   seed: u64,
 ) {
   screen = any_screen(seed)
   (profile, words) = (screen.profile, screen.words())
   if profile.closest(screen.view.route) is some(reading) {
-    expect words.starts_with("Closest surveyed: {clearance_text(profile, reading)}")
+    figure = exact_metres(own_figure(profile, reading) else profile.required)
+    expect words.starts_with(
+      "Closest surveyed: {clearance_text(profile, reading)} · needs {figure}"
+    )
   }
 
   found = profile.assess(screen.selection)
   expected = match found.closest {
-    some(reading) if found.is_surveyed => clearance_text(profile, reading)
-    some(reading) => "at most {clearance_text(profile, reading)}"
+    some(reading) if found.is_surveyed => clearance_and_figure(profile, reading)
+    some(reading) => "at most {clearance_and_figure(profile, reading)}"
     none => "The clearance here isn't"
   }
 
@@ -296,7 +309,7 @@ test "a held pylon's spans and loads are the trial's, each with its case" (seed:
 
   found = profile.assess_spans(number)
   limit = if found.is_surveyed { "" } else { "at most " }
-  expected = found.closest.map(reading => limit + clearance_text(profile, reading))
+  expected = found.closest.map(reading => limit + clearance_and_figure(profile, reading))
     else "The clearance here isn't"
   expect words.contains("Its spans: {legend(found.verdict).1} {expected}")
 

@@ -178,7 +178,9 @@ fn heading(trial: Trial, width: Width) -> Rows {
     "Nothing under the line was surveyed"
   }
 
-  needed = Run { text: " · needs {exact_metres(review.profile.required)}" }
+  figure =
+    review.closest.map(reading => review.profile.needs(reading.point)) else review.profile.required
+  needed = Run { text: " · needs {exact_metres(figure)}" }
   wrapped([Run { text: closest, style: Style { bold: true } }, needed], width)
     + counts(trial, width)
     + one_row(tally_text(review), muted)

@@ -23,6 +23,12 @@ pub fn clearance(profile: Profile, reading: Reading) -> Text {
   "{metres(reading.approach.clearance)}, worst case {case.name}"
 }
 
+// Writes a clearance, and what's needed there if it's over a roof that has its own figure.
+fn clearance_and_figure(profile: Profile, reading: Reading) -> Text {
+  own = profile.survey.roof(reading.point)?.min_clearance else return clearance(profile, reading)
+  "{clearance(profile, reading)}, needs {exact_metres(own)}"
+}
+
 fn obstacle(profile: Profile, reading: Reading) -> Text {
   profile.survey.roof(reading.point)?.name else "the ground"
 }
@@ -49,7 +55,10 @@ pub fn verdict_line(profile: Profile, found: Assessment) -> List<Run> {
 
   // With ground missing, what was surveyed can only put an upper limit on the clearance.
   limit = if found.is_surveyed { "" } else { "at most " }
-  [badge, Run { text: " {limit}{clearance(profile, closest)}", style: Style { bold: true } }]
+  [
+    badge,
+    Run { text: " {limit}{clearance_and_figure(profile, closest)}", style: Style { bold: true } },
+  ]
 }
 
 pub fn place_line(profile: Profile, found: Assessment) -> Text {
@@ -83,7 +92,8 @@ pub fn pylon_line(profile: Profile, number: Size) -> List<Run> {
 
 pub fn finding_text(profile: Profile, finding: Finding) -> Text {
   match finding.problem {
-    :tight(spot) => "{clearance(profile, spot.worst)}, over {obstacle(profile, spot.worst)}"
+    :tight(spot) =>
+      "{clearance_and_figure(profile, spot.worst)}, over {obstacle(profile, spot.worst)}"
     :uplift(pylon) => pylon_text(profile, pylon)
     :gap(gap) => "{metres(gap.length())} unsurveyed, from {stretch_text(gap)}"
   }
