@@ -49,6 +49,7 @@ The spec doesn't settle this. It has the answer that the program uses today.
 - The top of a pole, or of a roof that the cabins strike, is drawn over the band and hides it in that cell.
 - A measurement takes in whole columns at both ends.
 - Jumps between findings go round from the last to the first. Findings that share a position are visited in turn, but if no such jump put the cursor there, those right under it come last. Jumps between pylons stop at the stations.
+- The readout's "Too close" line is left out if it would leave no room for the picture. The verdict is still TIGHT.
 - The window has to be at least 40 columns by 18 rows. A case's name is never cut short. If it needs the room, the heading's count of survey points is left out, and then the picture. If even that isn't enough, the screen says that the window is too small.
 - The exit code is 1 for a file that's refused or no terminal, 2 for a wrong option, and 130 after Ctrl-C.
 

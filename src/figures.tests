@@ -1,7 +1,9 @@
 // Roofs with their own figures for clearance, from roofs.csv to the screen.
 import ./load { Criteria, Files }
 import ./profile { Profile }
-import ./viewer { Viewer, down, end, hold, roofs_with_figure, sample, sample_files, words_after }
+import ./viewer {
+  Viewer, down, end, hold, home, roofs_with_figure, sample, sample_files, words_after,
+}
 
 fn with_roofs(roofs: Str, min_clearance: Int = 5_000) -> Profile {
   load.read_design(Files { ..sample_files(), roofs }, Criteria { min_clearance, max_gap: 25_000 })
@@ -75,4 +77,25 @@ test "a raises a pylon until a roof has its own figure" {
   expect screen.contains("TRIAL 2 tight spots")
   expect viewer.press("ss{down}")
     .contains("Its spans: TIGHT at most 7.98 m, worst case Full and slack")
+}
+
+// The school is closer to the cabins than its neighbour is, but only the neighbour has too little.
+fn hidden_fault() -> Profile {
+  with_roofs(roofs_with_figure("Tumusla 105", "30"), min_clearance: 2_000)
+}
+
+test "if the closest thing passes and another doesn't, both are given" {
+  screen = words_after(hidden_fault(), each("{home}mpp", hold(2)))
+  expect screen.contains("TIGHT 2.59 m, worst case Full and slack")
+  expect screen.contains(
+    "Too close: 19.23 m, worst case Full and slack, needs 30.00 m, over Tumusla 105"
+  )
+}
+
+test "the line on what's too close gives way to the picture" {
+  (rows, is_shown) = each((19, false), (20, true))
+  var viewer = Viewer(hidden_fault(), (40, rows))
+  screen = viewer.press("{home}mpp")
+  expect screen.contains("TIGHT 2.59 m") and screen.contains("m┤")
+  expect screen.contains("Too close:") == is_shown
 }

@@ -6,10 +6,10 @@ import ./chart { gutter }
 import ./designs { any_design }
 import ./geometry { Edge }
 import ./line { Line }
-import ./profile { Profile, Reading, Verdict }
+import ./profile { Assessment, Profile, Reading, Verdict }
 import ./rope { LoadCase }
 import ./units { Stretch, exact_metres, metres }
-import ./viewer { Viewer, any_trial_keys }
+import ./viewer { Viewer, any_trial_keys, end, home }
 import ./viewport { Viewport }
 
 data Screen {
@@ -246,6 +246,36 @@ test "the heading and the readout give the least clearance, rounded down, with c
   }
 
   expect words.contains(" {legend(found.verdict).1} {expected}")
+}
+
+// Returns what has to follow "Too close: ", or none if there should be no such line.
+fn too_close_text(profile: Profile, found: Assessment) -> Text? {
+  closest = try found.closest
+  if closest.approach.clearance < (own_figure(profile, closest) else profile.required) {
+    return none
+  }
+
+  worst = try found.too_close
+  obstacle = profile.survey.roof(worst.point)?.name else "the ground"
+  "{clearance_and_figure(profile, worst).trim()}, over {obstacle} "
+}
+
+test "what's too close is named exactly when the closest thing has enough" (seed: u64) {
+  var rng = random.new(seed)
+  profile = any_design(edit rng)
+  columns = rng.between(40, 100)
+  var viewer = Viewer(profile, (columns, 36))
+  keys = ["{home}m{end}", "0n", "mn", "e"][rng.below(4)]
+  words = viewer.press(keys)
+  found = match viewer.editor.held {
+    some(number) => profile.assess_spans(number)
+    none => profile.assess(viewer.editor.app.selection(columns - gutter))
+  }
+
+  match too_close_text(profile, found) {
+    some(text) => expect words.contains("Too close: {text}")
+    none => expect not words.contains("Too close")
+  }
 }
 
 test "every clearance and load comes with the whole of its case's name" (seed: u64) {

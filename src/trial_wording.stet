@@ -14,12 +14,14 @@ pub fn held_lines(editor: Editor, number: Size) -> List<List<Run>> {
   opened = editor.trial.opened.profile.line.pylons[number]
   (at, rope) = (with_change(pylon.at, opened.at), with_change(pylon.rope, opened.rope))
   title = Run { text: "Holding {pylon.name}", style: Style { bold: true } }
+  spans = profile.assess_spans(number)
   var lines: List<List<Run>> = [
     [title, Run { text: " · step {editor.step.label} · at {at} · rope {rope}" }],
     [Run { text: height_text(profile.survey, pylon) + roof_text(profile.survey, pylon) }],
-    [Run { text: "Its spans: " }] + wording.verdict_line(profile, profile.assess_spans(number)),
+    [Run { text: "Its spans: " }] + wording.verdict_line(profile, spans),
   ]
 
+  if wording.too_close_line(profile, spans) is some(line) { lines.push(line) }
   for near in number - 1..=number + 1 {
     if profile.line.can_change(near) { lines.push(wording.pylon_line(profile, near)) }
   }

@@ -57,7 +57,9 @@ fn lay_out(editor: Editor, width: Width, rows: Int) {
       + (notice_rows(editor, width) else [])
       + one_row(held_hints, muted)
   } else {
-    readout(editor, width) + one_row(hints, muted)
+    // The hints take a row, and the heading can give one up.
+    room = rows - above.size - chart.min_rows - strips.rows
+    readout(editor, width, room) + one_row(hints, muted)
   }
 
   shared_rows = rows - strips.rows - below.size
@@ -234,7 +236,8 @@ fn notice_rows(editor: Editor, width: Width) -> Rows? {
   wrapped(notice_line(editor.trial.review.profile, try editor.notice), width)
 }
 
-fn readout(editor: Editor, width: Width) -> Rows {
+// The line on what's too close is left out if the readout would then have more than `room` rows.
+fn readout(editor: Editor, width: Width, room: Int) -> Rows {
   review = editor.trial.review.value
   app = editor.app
   selection = app.selection(width)
@@ -248,10 +251,12 @@ fn readout(editor: Editor, width: Width) -> Rows {
     one_row("Measuring {length}: {wording.stretch_text(selection)} · {points}")
   }
 
-  wrapped(wording.verdict_line(review.profile, found), width)
+  verdict = wrapped(wording.verdict_line(review.profile, found), width)
     + one_row(wording.place_line(review.profile, found))
-    + extent
-    + (notice_rows(editor, width) else remark(review, app, width, found))
+  rest = extent + (notice_rows(editor, width) else remark(review, app, width, found))
+  reason = wording.too_close_line(review.profile, found) else return verdict + rest
+  in_full = verdict + wrapped(reason, width) + rest
+  if in_full.size <= room { in_full } else { verdict + rest }
 }
 
 // Describes the finding that the user jumped to, which may not be the worst in its column, or else

@@ -71,6 +71,17 @@ pub fn place_line(profile: Profile, found: Assessment) -> Text {
   "Some ground is unsurveyed. Closest known: {place(profile, closest)}"
 }
 
+// Says what makes a stretch tight, if its closest thing has all that it needs.
+pub fn too_close_line(profile: Profile, found: Assessment) -> List<Run>? {
+  worst = try found.too_close
+  if found.closest == worst { return none }
+  [Run { text: "Too close: {spot_text(profile, worst)}", style: look(:tight).style }]
+}
+
+fn spot_text(profile: Profile, reading: Reading) -> Text {
+  "{clearance_and_figure(profile, reading)}, over {obstacle(profile, reading)}"
+}
+
 pub fn pylon_text(profile: Profile, number: Size) -> Text {
   name = profile.line.pylons[number].name
   load = profile.line.least_load(number) else return "{name} is a station, which anchors the rope"
@@ -92,8 +103,7 @@ pub fn pylon_line(profile: Profile, number: Size) -> List<Run> {
 
 pub fn finding_text(profile: Profile, finding: Finding) -> Text {
   match finding.problem {
-    :tight(spot) =>
-      "{clearance_and_figure(profile, spot.worst)}, over {obstacle(profile, spot.worst)}"
+    :tight(spot) => spot_text(profile, spot.worst)
     :uplift(pylon) => pylon_text(profile, pylon)
     :gap(gap) => "{metres(gap.length())} unsurveyed, from {stretch_text(gap)}"
   }
