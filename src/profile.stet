@@ -15,7 +15,8 @@ pub data Readings { closest: Reading? = none, too_close: Reading? = none }
 // whole run doesn't have to work them out again.
 const group_size = 32
 
-data Group { extent: Stretch, readings: Readings }
+// Every column looks through all of the extents, which is quicker with the readings kept elsewhere.
+data Group { extent: Stretch, readings: Frozen<Readings> }
 
 // `required` is the least clearance that counts as clear, except over a roof with its own figure.
 pub type Profile {
@@ -99,7 +100,7 @@ spec fn Readings.are_right(
 
 spec fn summarizes(line: Line, survey: Survey, required: Length, index: Int, group: Group) -> Bool {
   (first, end) = (index * group_size, (index + 1) * group_size)
-  group.readings.are_right(line, survey, required, first, end, group.extent)
+  group.readings.value.are_right(line, survey, required, first, end, group.extent)
     and every point in 0..survey.size() {
       if first <= point < end { group.extent.contains(survey.edge(point).extent) }
     }
@@ -170,7 +171,7 @@ fn summarize(line: Line, survey: Survey, required: Length, index: Size) -> Group
     extent = extent.joined(survey.edge(point).extent)
   }
 
-  Group { extent, readings: read_group(line, survey, required, index, extent) }
+  Group { extent, readings: Frozen.of(read_group(line, survey, required, index, extent)) }
 }
 
 fn read_group(
@@ -223,7 +224,7 @@ pub fn Profile.readings(self, within: Stretch) -> Readings {
 
     if group.extent.overlap(within) is none { continue }
     next = if within.contains(group.extent) {
-      group.readings
+      group.readings.value
     } else {
       read_group(@line, @survey, @required, index, within)
     }
