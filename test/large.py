@@ -1,6 +1,6 @@
 #!/usr/bin/env python3
 """Opens a 100 km line with a million ground points in the built program, finds its one wire,
-and raises a pylon to clear it."""
+and raises a pylon to clear it. Then it gives each roof a figure of its own."""
 import contextlib, fcntl, math, os, pty, select, struct, subprocess, termios, time
 
 
@@ -73,3 +73,13 @@ with running("--pylons", "pylons-1.csv", "--min-clearance", "100"):
     press("l", "61,251.00 m (+1.00 m)", "99,992 tight spots (99,992 at opening)")
     press("a", "No raise up to 50 m will do")
     press("z", "61,250.00 m (+0.00 m)")
+
+# Here one house needs more than it has, though the wire is closer.
+figures = (roof + (",40" if roof.startswith("House 30010,") else ",1") for roof in roofs)
+write("roofs", "name,from_m,to_m,elevation_m,min_clearance_m", figures)
+with running("--pylons", "pylons-1.csv"):
+    press("", "needs 1.00 m", "1 tight spot", "1,099,991 pass, 1 too close")
+    press("0\x1b[Hm\x1b[F", "Too close:", "needs 40.00 m, over House 30010")
+    press("ne", "Holding P30000")
+    press("a", "Raised P30000", "0 tight spots (1 at opening)", "1,099,992 pass, 0 too close")
+    press("z", "1,099,991 pass, 1 too close")
