@@ -2,7 +2,7 @@
 import ./geometry { Edge }
 import ./line { change_is_local }
 import ./profile { Profile }
-import ./spots { Spot, SpotBatches, absorbing_loses_nothing, lists_point }
+import ./spots { Spot, SpotBatches, absorbing_loses_nothing, lists_point, spot_means_too_close }
 import ./survey { GroundPoint, Roof }
 import ./units { Distance, Length, Level, Stretch }
 
@@ -53,6 +53,20 @@ pub spec fn is_complete(findings: [Finding], profile: Profile) -> Bool {
         or any finding in findings { finding.problem is :uplift(listed) and listed == pylon }
     })
     and profile.survey.has_gaps(profile.line.extent(), gaps_in(findings))
+}
+
+// A roof with its own figure has a tight spot exactly when a cabin comes closer than that, whatever
+// the rest of the route needs.
+pub proof fn own_figure_decides(findings: [Finding], profile: Profile, number: Size, own: Length) {
+  require is_complete(findings, profile), number < profile.survey.roofs.size
+  require profile.survey.roofs[number].min_clearance == own
+
+  spec roof = profile.survey.roofs[number]
+  spec point = profile.survey.ground.size + number
+  claim profile.line.stays_above(Edge.flat(roof.extent, roof.top), roof.extent, own)
+    == every spot in spots_in(findings) { spot.worst.point != point }
+
+  spot_means_too_close(spots_in(findings), profile, point)
 }
 
 // Returns all of the findings, in order along the route.

@@ -260,6 +260,17 @@ spec fn Assessment.is_right_for(self, profile: Profile, within: Stretch) -> Bool
     }
 }
 
+// If no roof has its own figure, the least clearance alone decides the verdict.
+pub proof fn one_figure_serves_all(found: Assessment, profile: Profile, within: Stretch) {
+  require found.is_right_for(profile, within)
+  require every roof in profile.survey.roofs { roof.min_clearance is none }
+  claim found.verdict == match found.closest?.approach.clearance {
+    some(least) if least < 0 => Verdict.strikes
+    some(least) if least < profile.required => Verdict.tight
+    else => if found.is_surveyed { Verdict.clear } else { Verdict.unsurveyed }
+  }
+}
+
 // Returns the ground that a stretch stands for. Each position stands for the millimetre after it,
 // and the far station for the one before.
 fn Profile.ground_under(self, within: Stretch) -> Stretch {

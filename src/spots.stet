@@ -64,6 +64,28 @@ pub proof fn absorbing_loses_nothing(spots: [Spot], parts: [Spot], profile: Prof
   claim lists_point(spots, profile, point)
 }
 
+// A roof has a spot exactly when some case gives it less than it needs.
+pub proof fn spot_means_too_close(spots: [Spot], profile: Profile, point: Size) {
+  require point >= profile.survey.ground.size and lists_point(spots, profile, point)
+  require every spot in spots { spot.is_real(profile) }
+
+  spec edge = profile.survey.edge(point)
+  spec needed = profile.needs(point)
+  claim profile.line.stays_above(edge, edge.extent, needed)
+    == every spot in spots { spot.worst.point != point }
+
+  if spots.first_where(spot => spot.worst.point == point) is some(spot) {
+    prove spot.is_real(profile)
+    prove not profile.line.spans[spot.worst.approach.span].stays_above(edge, edge.extent, needed)
+  } else {
+    prove every span in profile.line.spans, floor in span.floors {
+      floor.extent == span.extent and lists_floor(spots, profile, point, edge, floor)
+    }
+
+    prove every span in profile.line.spans { span.stays_above(edge, edge.extent, needed) }
+  }
+}
+
 // The spots are real, and leave out no tight place of the survey points in `first..end`.
 pub spec fn lists_points(spots: [Spot], profile: Profile, first: Int, end: Int) -> Bool {
   (every spot in spots { spot.is_real(profile) }) and every point in 0..profile.survey.size() {
