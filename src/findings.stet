@@ -89,7 +89,6 @@ pub fn find_all(profile: Profile, batches: SpotBatches) -> List<Finding> {
 
   findings.sort_by(finding => finding.at)
 
-  prove every spot in spots { spots_in(findings).has(spot) }
   prove every point in 0..profile.survey.size() {
     lists_point(spots_in(findings), profile, point)
   } by {

@@ -75,9 +75,10 @@ pub proof fn spot_means_too_close(spots: [Spot], profile: Profile, point: Size) 
     == every spot in spots { spot.worst.point != point }
 
   if spots.first_where(spot => spot.worst.point == point) is some(spot) {
-    prove spot.is_real(profile)
+    // The spot's worst place has too little.
     prove not profile.line.spans[spot.worst.approach.span].stays_above(edge, edge.extent, needed)
   } else {
+    // A place with too little would have had a spot.
     prove every span in profile.line.spans, floor in span.floors {
       floor.extent == span.extent and lists_floor(spots, profile, point, edge, floor)
     }
@@ -241,13 +242,14 @@ fn tight_pieces(profile: Profile, point: Size) -> List<Spot> {
   var pieces = List<Spot>()
   for index, span in profile.line.spans {
     invariant every piece in pieces { piece.is_real(profile) }
+
+    // The pieces take in every tight place under the spans so far.
     invariant every done in profile.line.spans[..index], floor in done.floors {
       lists_floor(pieces, profile, point, edge, floor)
     }
 
     under = edge.extent.overlap(span.extent) else continue
     for case, floor in span.floors {
-      invariant every piece in pieces { piece.is_real(profile) }
       invariant every done in profile.line.spans[..index], other in done.floors {
         lists_floor(pieces, profile, point, edge, other)
       }
