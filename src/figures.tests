@@ -1,6 +1,8 @@
 // Roofs with their own figures for clearance, from roofs.csv to the screen.
+import ./fixtures { needing, plain, roof, two_spans }
 import ./load { Criteria, Files }
 import ./profile { Profile }
+import ./survey { Roof }
 import ./viewer {
   Viewer, down, end, hold, home, roofs_with_figure, sample, sample_files, words_after,
 }
@@ -98,4 +100,15 @@ test "the line on what's too close gives way to the picture" {
   screen = viewer.press("{home}mpp")
   expect screen.contains("TIGHT 2.59 m") and screen.contains("m┤")
   expect screen.contains("Too close:") == is_shown
+}
+
+test "of two roofs that are equally close, the first is shown, and doesn't hide the other's fault" {
+  roofs: List<Roof> = [
+    needing(2, roof("Canopy", 100, 100, 33)),
+    needing(4, roof("Wire", 100, 100, 33)),
+  ]
+  screen = words_after(two_spans(plain(0, 400), roofs), "")
+  expect screen.starts_with("Closest surveyed: 3.00 m, worst case Full · needs 2.00 m 1 tight spot")
+  expect screen.contains("TIGHT 3.00 m, worst case Full, needs 2.00 m over Canopy")
+  expect screen.contains("Too close: 3.00 m, worst case Full, needs 4.00 m, over Wire")
 }
