@@ -6,7 +6,7 @@ A side view of a cable car line, in the terminal. It hangs each span as a parabo
     tmp/main sample
     tmp/main sample --min-clearance 3 --max-gap 60
 
-`sample` is an invented line with some faults to find. Clearance has to be 5 m unless you set `--min-clearance`, and ground points more than 25 m apart leave a gap in the survey unless you set `--max-gap`.
+`sample` is an invented line with some faults to find. Clearance has to be 5 m unless you set `--min-clearance` or give a roof its own figure, and ground points more than 25 m apart leave a gap in the survey unless you set `--max-gap`.
 
 ```text
 Closest surveyed: -5.49 m, worst case Full and slack · needs 5.00 m
@@ -50,6 +50,16 @@ Each column stands for a whole stretch, and shows the worst of it. Under the pic
 | w | Save the trial as a new file. |
 | ? q | Help, and quit. If a trial isn't saved, q warns, and a second q quits. |
 
+## A roof with a clearance of its own
+A power line needs more room than a house, and a station's canopy needs less. Put a number in the roof's `min_clearance_m` cell in roofs.csv, and it needs that in place of `--min-clearance`, whether it's more or less. The ground needs `--min-clearance`, as does a roof whose cell is empty. Less than zero is always a strike.
+
+The verdicts, the tight spots, the counts and `a` all go by what each thing needs. The readout and the findings give a roof's own figure beside its clearance, and the heading gives the figure for whatever is closest. If the closest thing in a stretch has enough and another doesn't, you get both:
+
+```text
+Its spans:  TIGHT  2.59 m, worst case Full and slack
+Too close: 19.23 m, worst case Full and slack, needs 30.00 m, over Tumusla 105
+```
+
 ## Trying a pylon higher or elsewhere
 While a pylon is held, the screen has its place and height, the clearance under its two spans, and the loads on it and its neighbours. All the rest follows each change, and the heading says TRIAL, with the counts at opening beside the new ones.
 
@@ -80,6 +90,7 @@ Raised P2 by 4.8 m. Now P1 is pulled UP by 4.8 kN, worst case Bare and taut.
 - One tension serves every span. A real rope is tighter uphill, so supply a case for the slackest end and one for the tightest.
 - Cabins have no length. Over ground that climbs 1 in 2, the front of a 3 m cabin is 0.75 m closer than is shown. Allow for that in `drop_m` or `--min-clearance`.
 - A mistyped roof in a survey gap goes unnoticed, since there's no ground to compare it with. If its height is given in place of its elevation, it's counted as passing, though its stretch is never clear.
+- A misspelt `min_clearance_m` header is ignored like any other column, so every roof then needs `--min-clearance`, with no warning.
 
 ## The design's folder
 It has four UTF-8 CSV files, each with a header row. Other columns are ignored. A file that's separated by semicolons uses a decimal comma. Distances are horizontal, and all elevations share one datum.
@@ -87,14 +98,15 @@ It has four UTF-8 CSV files, each with a header row. Other columns are ignored. 
 | File | Columns | |
 |-|-|-|
 | ground.csv | `distance_m`, `elevation_m` | In order of distance. Two rows at one distance are a wall. A row with no elevation marks a gap between its neighbours. |
-| roofs.csv | `name`, `from_m`, `to_m`, `elevation_m` | In any order, and they may overlap. A mast or a wire may have no width. |
+| roofs.csv | `name`, `from_m`, `to_m`, `elevation_m`, and optionally `min_clearance_m` | In any order, and they may overlap. A mast or a wire may have no width. `min_clearance_m` is the clearance that this roof needs, from 0 to 100,000, or is empty. |
 | pylons.csv | `name`, `distance_m`, `rope_elevation_m` | In order of distance. The first and last are the stations. |
 | cases.csv | `name`, `tension_kn`, `rope_kg_per_m`, `cabin_kg`, `spacing_m`, `drop_m` | Tension and the spacing of cabins are along the rope. The drop is from the rope to the cabin floor. |
 
 ## What's proved
 These hold at every whole millimetre of the route. They start from the design as it was read, each span's sag in each case, and each case's least load on each pylon. They stop before anything is drawn or put into words.
 - The clearance that's found for a stretch is the least over all of its surveyed ground and every roof, however narrow, in every case. The case and the obstacle that come with it really do give it, rounded down to a millimetre.
-- A stretch is judged clear exactly when all of it is surveyed and that clearance is enough. Its ground is taken right up to the next position, so no listed gap can fall between two columns.
+- A stretch is judged clear exactly when all of it is surveyed and everything in it has the clearance that it needs. Otherwise, if something has too little, the closest such thing is found. Its ground is taken right up to the next position, so no listed gap can fall between two columns.
+- A roof with its own figure is a tight spot, and is counted as too close, exactly when some case gives it less than that figure, whatever `--min-clearance` is. The ground and the other roofs go by `--min-clearance`. If no roof has a figure, a stretch's least clearance alone decides whether it's tight.
 - Each position in view belongs to exactly one column, and a stretch's count of survey points is exact, so no point is counted in two columns or in none. Each of the heading's three counts is exact, with a ground point judged where it stands and a roof by its worst part.
 - Each column gets the verdict for its whole stretch. If a roof reaches into it at all, it gets a top that's at least as high, and the mark for a narrow roof if that one is narrower than a column.
 - The band that's worked out for a stretch takes in every case's cabin floor.
@@ -110,9 +122,9 @@ It's also proved that the program touches files only by reading them, and by the
 ## What's only tested
 - The sags and the loads on pylons, which are worked out in floating point. They're compared with a model that places each cabin, on level and sloping spans of unequal length.
 - That each unbroken run of too little clearance is one tight spot, and that runs with a clear place between them are two. This is compared with a walk along each millimetre of small designs.
-- Reading the files, and refusing bad rows and buried roofs. Generated designs are written out and read back, both whole and with one number spoiled. Lists of roofs are tried with stray quotes anywhere.
-- The screen. For generated designs, windows and zooms, the drawn band and its colour, the marks for roofs and uplift, the verdicts in the strips, the clearance and case in the heading and the readout, and the readout's place, elevations and pylon are read back, and compared with the proved answers. That includes that the band is drawn no lower than the floors, that no roof is marked where there isn't one, and that no case's name is cut short. The keys for findings are tried on such designs too. The other keys and the rest of the wording have examples, and the other colours aren't tested.
-- Which case is named in a tie.
+- Reading the files, and refusing bad rows and buried roofs. Generated designs, some of whose roofs have their own figures, are written out and read back, both whole and with one number spoiled. Lists of roofs are tried with stray quotes anywhere.
+- The screen. For generated designs, windows and zooms, the drawn band and its colour, the marks for roofs and uplift, the verdicts in the strips, the clearance, case and figure in the heading and the readout, the line on what's too close, and the readout's place, elevations and pylon are read back, and compared with the proved answers. That includes that the band is drawn no lower than the floors, that no roof is marked where there isn't one, and that no case's name is cut short. The keys for findings are tried on such designs too. The other keys and the rest of the wording have examples, and the other colours aren't tested.
+- Which case is named in a tie, and which of two things that are equally close.
 - That a trial is the same as its saved file opened afresh, down to ties and the number of tight spots. Generated keys are tried on the sample, which is then saved and compared, screen and all. Generated designs are compared without a file. That the file will be read back as the trial's pylons is also checked on every save.
 - That a saved file keeps all but the changed numbers, and takes the lowest free name. Saving is tried with crashes, a full or failing disk, and several savers at once.
 - The keys for trials, the warning from `q`, a held pylon's height and roof, and which neighbours `a` names.
