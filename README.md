@@ -103,21 +103,23 @@ It has four UTF-8 CSV files, each with a header row. Other columns are ignored. 
 | cases.csv | `name`, `tension_kn`, `rope_kg_per_m`, `cabin_kg`, `spacing_m`, `drop_m` | Tension and the spacing of cabins are along the rope. The drop is from the rope to the cabin floor. |
 
 ## What's proved
-These hold at every whole millimetre of the route. They start from the design as it was read, each span's sag in each case, and each case's least load on each pylon. They stop before anything is drawn or put into words.
+These hold at every whole millimetre of the route, with the surveyed ground taken as straight from one point to the next. They take as given the numbers that were read from the files, and the sags and the loads on pylons that were worked out from those. They stop before anything is drawn or put into words. Those steps are only tested.
 - The clearance that's found for a stretch is the least over all of its surveyed ground and every roof, however narrow, in every case. The case and the obstacle that come with it really do give it, rounded down to a millimetre.
-- A stretch is judged clear exactly when all of it is surveyed and everything in it has the clearance that it needs. Otherwise, if something has too little, the closest such thing is found. Its ground is taken right up to the next position, so no listed gap can fall between two columns.
+- A stretch is judged clear exactly when all of it is surveyed and everything in it has the clearance that it needs. If some things have too little, the closest of them is found.
 - A roof with its own figure is a tight spot, and is counted as too close, exactly when some case gives it less than that figure, whatever `--min-clearance` is. The ground and the other roofs go by `--min-clearance`. If no roof has a figure, a stretch's least clearance alone decides whether it's tight.
-- Each position in view belongs to exactly one column, and a stretch's count of survey points is exact, so no point is counted in two columns or in none. Each of the heading's three counts is exact, with a ground point judged where it stands and a roof by its worst part.
-- Each column gets the verdict for its whole stretch. If a roof reaches into it at all, it gets a top that's at least as high, and the mark for a narrow roof if that one is narrower than a column.
+- The heading counts every survey point exactly once, and rightly, as passing, too close or beyond the stations. A ground point is judged where it stands, and a roof by its worst part.
+- Each position in view belongs to exactly one column, and each column gets the verdict for its whole stretch. No survey gap can fall between two columns.
+- A column or a measurement counts exactly the ground points in it and the roofs that start in it, so no point is counted in two columns. A roof that starts before the first station is counted only in the heading, though its part under the line is checked.
+- If a roof reaches into a column at all, the column gets a top that's at least as high. If that roof is narrower than a column, it also gets the mark for a narrow roof.
 - The band that's worked out for a stretch takes in every case's cabin floor.
-- A pylon is flagged exactly when it isn't a station and some case pulls it upward, however slightly. No case has less load on it than the one that's named.
-- The list of findings has every flagged pylon and no other, and its gaps are exactly the unsurveyed ground between the stations. Every place with too little clearance is inside a listed tight spot on the same roof or on the ground, which is at least as bad. Each spot's clearance is a real one, and too little.
-- A jump puts the cursor on the next finding of its kind, in either direction, and skips none that lies ahead. It says that there are none only if that's so, and that doesn't change where the next jump goes.
+- A pylon is flagged exactly when it isn't a station and some case pulls it upward, however slightly. The case that's named is one that presses on it least.
+- The list of findings has every flagged pylon and no other, and its gaps are exactly the unsurveyed ground between the stations. Every place with too little clearance is inside a listed tight spot, on the same roof or on the ground, that's at least as bad. Each spot's clearance is a real one, and too little. How many tight spots, pylons with uplift and gaps the heading gives is only tested.
+- A jump puts the cursor on the next finding of its kind, in either direction, and skips none that lies ahead. It says that there are none only if that's so, and then the next jump goes where it would have gone.
 - All of that holds for a trial too, after any steps, raises and undos. A move changes one pylon by just the amount asked, and one that's refused changes nothing. When there's nothing left to undo, the pylons are those that were opened.
-- `e` holds the nearest pylon that isn't a station, and the earlier in a tie. The clearance and verdict of its spans are those of all that's between its neighbours.
-- After the raise that `a` makes, no case pulls the pylon upward or comes too close to anything surveyed under its spans, and no smaller multiple of 0.1 m would do that. It finds none only if no raise up to 50 m gives such a design that could be opened.
+- `e` holds the nearest pylon that isn't a station, and the earlier in a tie. The clearance and verdict of its spans cover everything from one neighbour to the other.
+- After the raise that `a` makes, no case pulls that pylon upward or comes too close to anything surveyed under its spans, and no smaller multiple of 0.1 m would do that. `a` gives up only if every raise up to 50 m either falls short or makes a design that couldn't be opened.
 
-It's also proved that the program touches files only by reading them, and by the library's call that saves under a name that's free. On a disk that has neither hard links nor a rename that refuses to replace, such as some shared folders, that call could replace a file that another program creates at the same instant.
+It's also proved that the program only reads files, or saves one by a library call that refuses a name that's taken. On a disk that has neither hard links nor a rename that refuses to replace, such as some shared folders, that call could replace a file that another program creates at the same instant.
 
 ## What's only tested
 - The sags and the loads on pylons, which are worked out in floating point. They're compared with a model that places each cabin, on level and sloping spans of unequal length.
