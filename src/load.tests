@@ -1,5 +1,6 @@
 import random
 import ./designs { any_design }
+import ./viewer { sample_files, words_after }
 
 const ground_header = "distance_m,elevation_m\n"
 const roofs_header = "name,from_m,to_m,elevation_m\n"
@@ -172,6 +173,25 @@ test "bad cases are refused" {
     ("A,0.001,10,1650,60,4", "in the case A, the span after Bottom sags by more than 100 km"),
   )
   expect refusal(Files { ..good, cases: "{cases_header}{rows}" }) == "cases.csv: {problem}"
+}
+
+// Returns the sample, with this cell for the weight of its full cabins, which is on line 3.
+fn sample_with_cabin(cell: Str, uses_semicolons: Bool = false) -> Files {
+  text = sample_files().cases.replace("Full cabins,400,11,1600,", "Full cabins,400,11,CELL,")
+  cases = if uses_semicolons { text.replace(",", ";").replace(".", ",") } else { text }
+  Files { ..sample_files(), cases: cases.replace("CELL", cell) }
+}
+
+test "a cabin that's too light to be in kilograms is refused" {
+  (cell, uses_semicolons) =
+    each(("1.600", false), ("49.999", false), ("0.001", false), ("1,600", true))
+  expect refusal(sample_with_cabin(cell, uses_semicolons))
+    == "cases.csv: line 3: cabin_kg is in kilograms, and has to be at least 50, or 0 for a bare rope"
+}
+
+test "a cabin of 50 kg and a bare rope are kept" {
+  profile = read_design(sample_with_cabin(each("50", "0")), criteria)
+  expect words_after(profile, "").contains("6 tight spots")
 }
 
 test "no text makes it panic" (rows: Text) {
