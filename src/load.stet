@@ -50,6 +50,11 @@ pub fn text_of(file: Str, bytes: [u8]) -> Text {
 }
 
 pub fn read_design(files: Files, criteria: Criteria) -> Profile {
+  // A case has a bare rope, or cabins of 50 kg or more.
+  claim if succeeds {
+    every case in result.line.cases { case.cabin_grams == 0 or case.cabin_grams >= 50_000 }
+  }
+
   ground = Survey(read_ground(files.ground), [], criteria.max_gap)
   roofs = read_roofs(files.roofs, ground)
   pylons = read_pylons(files.pylons_name, files.pylons)
