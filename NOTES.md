@@ -18,6 +18,7 @@ The spec doesn't settle this. It has the answer that the program uses today.
 10. No file that already exists is ever changed.
 11. A roof that has its own figure passes or fails by that figure alone, whatever `--min-clearance` is.
 12. A design that gives no such figure gets every answer as it did before roofs could have one.
+13. No design opens with a cabin of more than 0 and less than 50 kg.
 
 ## Other rules
 - A case's tension is along the rope, and is the same in every span.
@@ -32,7 +33,7 @@ The spec doesn't settle this. It has the answer that the program uses today.
 - An upward pull doesn't count at the two stations, which anchor the rope.
 - A span's parabola is the shallowest that no moving cabin dips below. It may overstate the sag by up to half of what one cabin adds.
 - A pylon's load is the least that it gets as the cabins go by. To check a rope with no cabins on it, supply a case whose `cabin_kg` is 0.
-- Numbers are rounded to the nearest thousandth of their unit as they're read. Lengths on the screen are rounded down to a centimetre, except for the two that options set and a roof's own figure. So a roof with exactly the 2.598 m that it needs is clear, though it's shown as having 2.59 m.
+- Numbers are rounded to the nearest thousandth of their unit as they're read, before any limit is applied. Lengths on the screen are rounded down to a centimetre, except for the two that options set and a roof's own figure. So a roof with exactly the 2.598 m that it needs is clear, though it's shown as having 2.59 m.
 - Distances have to be within 100 km of zero, and elevations within 9,000 m, so a no-data value of -9999 is refused. A case that sags by more than 100 km is refused too.
 - A roof that's below all of the surveyed ground under it is refused, since its height was probably given in place of its elevation. That holds even if part of it is over unsurveyed ground.
 - All four files have to exist, though ground.csv and roofs.csv may have only a header. Pylons and cases need names, and no two cases may share one.

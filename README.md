@@ -100,7 +100,7 @@ It has four UTF-8 CSV files, each with a header row. Other columns are ignored. 
 | ground.csv | `distance_m`, `elevation_m` | In order of distance. Two rows at one distance are a wall. A row with no elevation marks a gap between its neighbours. |
 | roofs.csv | `name`, `from_m`, `to_m`, `elevation_m`, and optionally `min_clearance_m` | In any order, and they may overlap. A mast or a wire may have no width. `min_clearance_m` is the clearance that this roof needs, from 0 to 100,000, or is empty. |
 | pylons.csv | `name`, `distance_m`, `rope_elevation_m` | In order of distance. The first and last are the stations. |
-| cases.csv | `name`, `tension_kn`, `rope_kg_per_m`, `cabin_kg`, `spacing_m`, `drop_m` | Tension and the spacing of cabins are along the rope. The drop is from the rope to the cabin floor. |
+| cases.csv | `name`, `tension_kn`, `rope_kg_per_m`, `cabin_kg`, `spacing_m`, `drop_m` | Tension and the spacing of cabins are along the rope. The drop is from the rope to the cabin floor. A cabin has to weigh at least 50 kg, or 0 for a bare rope. |
 
 ## What's proved
 These hold at every whole millimetre of the route, with the surveyed ground taken as straight from one point to the next. They take as given the numbers that were read from the files, and the sags and the loads on pylons that were worked out from those. They stop before anything is drawn or put into words. Those steps are only tested.

@@ -27,7 +27,7 @@ fn any_cases(edit rng: Rng) -> List<LoadCase> {
     name: "Case {number}",
     tension_newtons: rng.between(100_000, 600_000),
     rope_grams_per_metre: rng.between(5_000, 15_000),
-    cabin_grams: rng.between(0, 2_000_000),
+    cabin_grams: if rng.chance(0.1) { 0 } else { rng.between(50_000, 2_000_000) },
     spacing: rng.between(40_000, 120_000),
     drop: rng.between(0, 8_000),
   })

@@ -7,6 +7,8 @@ import ./rope { LoadCase, Pylon }
 import ./survey { GroundPoint, Roof, Survey }
 import ./units { Distance, Length, Level, Stretch, max_distance, max_level, metres }
 
+const min_cabin_kg = 50
+
 pub data Files {
   ground: Text,
   roofs: Text,
@@ -49,11 +51,13 @@ pub fn text_of(file: Str, bytes: [u8]) -> Text {
   }
 }
 
+// Each case has a bare rope, or cabins of 50 kg or more.
+spec fn has_believable_cabins(cases: [LoadCase]) -> Bool {
+  every case in cases { case.cabin_grams == 0 or case.cabin_grams >= 50_000 }
+}
+
 pub fn read_design(files: Files, criteria: Criteria) -> Profile {
-  // A case has a bare rope, or cabins of 50 kg or more.
-  claim if succeeds {
-    every case in result.line.cases { case.cabin_grams == 0 or case.cabin_grams >= 50_000 }
-  }
+  claim if succeeds { has_believable_cabins(result.line.cases) }
 
   ground = Survey(read_ground(files.ground), [], criteria.max_gap)
   roofs = read_roofs(files.roofs, ground)
@@ -124,6 +128,8 @@ pub fn read_pylons(file: Str, text: Str) -> List<Pylon> {
 }
 
 fn read_cases(text: Str) -> List<LoadCase> {
+  claim if succeeds { has_believable_cabins(result) }
+
   var cases = List<LoadCase>()
   each_row<CaseRow>("cases.csv", text, row => {
     if row.name.is_empty() { fail BadRow { problem: "the case has no name" } }
@@ -135,7 +141,7 @@ fn read_cases(text: Str) -> List<LoadCase> {
       name: row.name,
       tension_newtons: number("tension_kn", row.tension_kn, 1, Int.max_value()),
       rope_grams_per_metre: number("rope_kg_per_m", row.rope_kg_per_m, 0, Int.max_value()),
-      cabin_grams: number("cabin_kg", row.cabin_kg, 0, Int.max_value()),
+      cabin_grams: cabin_grams(row.cabin_kg),
       spacing: number("spacing_m", row.spacing_m, 1, max_distance),
       drop: number("drop_m", row.drop_m, 0, max_distance),
     })
@@ -146,6 +152,18 @@ fn read_cases(text: Str) -> List<LoadCase> {
   }
 
   cases
+}
+
+// A weight in tonnes, or with a thousands point, would hardly sag the rope.
+fn cabin_grams(kilograms: F64) -> Int {
+  grams = number("cabin_kg", kilograms, 0, Int.max_value())
+  if 0 < grams < min_cabin_kg * 1000 {
+    problem =
+      "cabin_kg is in kilograms, and has to be at least {min_cabin_kg}, or 0 for a bare rope"
+    fail BadRow { problem }
+  }
+
+  grams
 }
 
 // Spreadsheets that separate cells by semicolons write a decimal comma, as they do in Bolivia.
