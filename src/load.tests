@@ -17,8 +17,8 @@ const good = Files {
 
 const criteria = Criteria { min_clearance: 5_000, max_gap: 25_000 }
 
-fn refusal(files: Files) -> Text {
-  _ = read_design(files, criteria) catch e { return "{e.file}: {e.problem}" }
+fn refusal(files: Files, options: Criteria = criteria) -> Text {
+  _ = read_design(files, options) catch e { return "{e.file}: {e.problem}" }
   "accepted"
 }
 
@@ -61,6 +61,45 @@ test "a bad ground row is refused by its line" {
   )
   expect refusal(Files { ..good, ground: "{ground_header}0,3600\n{row}\n" })
     == "ground.csv: {problem}"
+}
+
+// Returns a level span of 60 m, whose ground is at 3,600 m up to 40 m and goes on with these rows.
+fn with_last_ground(rows: Str) -> Files {
+  Files {
+    ground: "{ground_header}0,3600\n20,3600\n40,3600\n{rows}\n",
+    roofs: roofs_header,
+    pylons: "{pylons_header}A,0,3620\nB,60,3620\n",
+    cases: "{cases_header}Full,400,11,1600,60,4\n",
+  }
+}
+
+fn leap_refusal(line: Int, before: Str, after: Str) -> Text {
+  "ground.csv: line {line}: elevation_m goes from {before} to {after}, which is more than 500 m "
+    + "plus the distance between the two points. An empty cell marks missing data"
+}
+
+test "ground that leaps from the point before it is refused" {
+  elevation = each("0", "36", "3079.999", "4120.001")
+  expect refusal(with_last_ground("60,{elevation}")) == leap_refusal(5, "3600", elevation)
+}
+
+test "a leap is refused across a gap, whatever --max-gap is" {
+  files = with_last_ground("50,\n60,0")
+  expect refusal(files, Criteria { ..criteria, max_gap: each(25_000, 5_000) })
+    == leap_refusal(6, "3600", "0")
+}
+
+test "a leap is refused beyond the stations" {
+  expect refusal(with_last_ground("60,3600\n70,0")) == leap_refusal(6, "3600", "0")
+  expect refusal(Files { ..good, ground: "{ground_header}-20,0\n-10,3600\n" })
+    == leap_refusal(3, "0", "3600")
+}
+
+test "a cliff of 500 m plus the distance is kept" {
+  (rows, closest) =
+    each(("60,3614.5", "1.50 m"), ("60,3080", "15.29 m"), ("50,\n60,3080", "15.29 m"))
+  profile = read_design(with_last_ground(rows), criteria)
+  expect words_after(profile, "").starts_with("Closest surveyed: {closest}")
 }
 
 test "a bad roof is refused" {
