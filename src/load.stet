@@ -56,8 +56,17 @@ spec fn has_believable_cabins(cases: [LoadCase]) -> Bool {
   every case in cases { case.cabin_grams == 0 or case.cabin_grams >= 50_000 }
 }
 
+// No point is further above or below the one before it than 500 m plus the distance between them.
+spec fn is_believable_ground(points: [GroundPoint]) -> Bool {
+  every i in 1..points.size {
+    (before, after) = (points[i - 1], points[i])
+    (after.level - before.level).abs() <= 500_000 + (after.at - before.at)
+  }
+}
+
 pub fn read_design(files: Files, criteria: Criteria) -> Profile {
   claim if succeeds { has_believable_cabins(result.line.cases) }
+  claim if succeeds { is_believable_ground(result.survey.ground) }
 
   ground = Survey(read_ground(files.ground), [], criteria.max_gap)
   roofs = read_roofs(files.roofs, ground)

@@ -301,6 +301,36 @@ test "a bad number anywhere is refused by its file and line" (seed: u64, uses_se
   expect refusal(files_of(tables, uses_semicolons)).starts_with("{name}.csv: line {row + 2}: ")
 }
 
+test "ground opens unless it leaps, and then the first leap is named" (
+  seed: u64,
+  uses_semicolons: Bool,
+) {
+  var rng = random.new(seed)
+  var rows = List<List<Text>>(), first_leap: Int? = none
+  var at = rng.between(-90_000, 90_000), level = rng.between(-4_000_000, 4_000_000)
+  rows.push(cells([at, level]))
+  for _ in 0..rng.between(1, 6) {
+    // A step of 0 is a wall.
+    step = rng.below([1, 25_000, 200_000][rng.below(3)])
+    if rng.chance(0.3) { rows.push(cells([at + rng.between(0, step)]) + [""]) }
+    excess = [0, 0, -1, -rng.below(500_000), 1, rng.below(100_000) + 1][rng.below(6)]
+    at += step
+    level += [1, -1][rng.below(2)] * (500_000 + step + excess)
+    rows.push(cells([at, level]))
+    if excess > 0 and first_leap is none { first_leap = rows.size + 1 }
+  }
+
+  ground = files_of([rows, [], [], []], uses_semicolons).ground
+  answer = refusal(
+    Files { ..with_last_ground(""), ground },
+    Criteria { ..criteria, max_gap: rng.below(99_000) },
+  )
+  match first_leap {
+    some(line) => expect answer.starts_with("ground.csv: line {line}: elevation_m goes from ")
+    none => expect answer == "accepted"
+  }
+}
+
 test "wherever stray quotes fall, a file is refused or has a roof for every line" (seed: u64) {
   var rng = random.new(seed)
   for _ in 0..50 {
