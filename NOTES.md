@@ -18,7 +18,7 @@ The spec doesn't settle this. It has the answer that the program uses today.
 10. No file that already exists is ever changed.
 11. A roof that has its own figure passes or fails by that figure alone, whatever `--min-clearance` is.
 12. A design that gives no such figure gets every answer as it did before roofs could have one.
-13. No design opens with a cabin of more than 0 and less than 50 kg.
+13. No design opens with a cabin of more than 0 and less than 50 kg, or with a ground point whose elevation differs from that of the point before it by more than 500 m plus the distance between them.
 
 ## Other rules
 - A case's tension is along the rope, and is the same in every span.

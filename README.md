@@ -89,6 +89,7 @@ Raised P2 by 4.8 m. Now P1 is pulled UP by 4.8 kN, worst case Bare and taut.
 ## Limits
 - One tension serves every span. A real rope is tighter uphill, so supply a case for the slackest end and one for the tightest.
 - Cabins have no length. Over ground that climbs 1 in 2, the front of a 3 m cabin is 0.75 m closer than is shown. Allow for that in `drop_m` or `--min-clearance`.
+- A cabin of more than 0 and less than 50 kg is refused, as is ground that rises or falls from one point to the next by more than 500 m plus the distance between them. Smaller slips go unnoticed, and so do slips in a case's other numbers.
 - A mistyped roof in a survey gap goes unnoticed, since there's no ground to compare it with. If its height is given in place of its elevation, it's counted as passing, though its stretch is never clear.
 - A misspelt `min_clearance_m` header is ignored like any other column, so every roof then needs `--min-clearance`, with no warning.
 
@@ -97,7 +98,7 @@ It has four UTF-8 CSV files, each with a header row. Other columns are ignored. 
 
 | File | Columns | |
 |-|-|-|
-| ground.csv | `distance_m`, `elevation_m` | In order of distance. Two rows at one distance are a wall. A row with no elevation marks a gap between its neighbours. |
+| ground.csv | `distance_m`, `elevation_m` | In order of distance. Two rows at one distance are a wall. A row with no elevation marks a gap between its neighbours. A point may be at most 500 m, plus the distance between them, above or below the point before it, even across a gap or beyond the stations. |
 | roofs.csv | `name`, `from_m`, `to_m`, `elevation_m`, and optionally `min_clearance_m` | In any order, and they may overlap. A mast or a wire may have no width. `min_clearance_m` is the clearance that this roof needs, from 0 to 100,000, or is empty. |
 | pylons.csv | `name`, `distance_m`, `rope_elevation_m` | In order of distance. The first and last are the stations. |
 | cases.csv | `name`, `tension_kn`, `rope_kg_per_m`, `cabin_kg`, `spacing_m`, `drop_m` | Tension and the spacing of cabins are along the rope. The drop is from the rope to the cabin floor. A cabin has to weigh at least 50 kg, or 0 for a bare rope. |

@@ -8,6 +8,7 @@ import ./survey { GroundPoint, Roof, Survey }
 import ./units { Distance, Length, Level, Stretch, max_distance, max_level, metres }
 
 const min_cabin_kg = 50
+const max_cliff_m = 500
 
 pub data Files {
   ground: Text,
@@ -80,8 +81,15 @@ pub fn read_design(files: Files, criteria: Criteria) -> Profile {
 }
 
 fn read_ground(text: Str) -> List<GroundPoint> {
+  claim if succeeds {
+    is_believable_ground(result) and result.sorted((a, b) => a.at < b.at)
+  }
+
   var points = List<GroundPoint>(), previous = -max_distance, follows_break = false
   each_row<GroundRow>("ground.csv", text, row => {
+    invariant is_believable_ground(points) and points.sorted((a, b) => a.at < b.at)
+    invariant every point in points { point.at <= previous }
+
     at = distance("distance_m", row.distance_m)
     if at < previous {
       fail BadRow { problem: "distance_m is less than in the row before" }
@@ -89,13 +97,24 @@ fn read_ground(text: Str) -> List<GroundPoint> {
 
     previous = at
     if row.elevation_m is some(elevation) {
-      points.push(GroundPoint { at, level: level("elevation_m", elevation), follows_break })
+      point = GroundPoint { at, level: level("elevation_m", elevation), follows_break }
+      if points.last() is some(before) { refuse_leap(before, point) }
+      points.push(point)
     }
 
     follows_break = row.elevation_m is none
   })
 
   points
+}
+
+// A 0 for "no data", or a row that's cut short, would put the ground far below the cabins.
+fn refuse_leap(before: GroundPoint, after: GroundPoint) {
+  if (after.level - before.level).abs() <= max_cliff_m * 1000 + (after.at - before.at) { return }
+  problem = "elevation_m goes from {F64(before.level) / 1000.0} to {F64(after.level) / 1000.0}, "
+    + "which is more than {max_cliff_m} m plus the distance between the two points. "
+    + "An empty cell marks missing data"
+  fail BadRow { problem }
 }
 
 fn read_roofs(text: Str, ground: Survey) -> List<Roof> {
