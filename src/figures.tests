@@ -39,6 +39,14 @@ test "a roof that needs more than usual is a tight spot" {
   expect list.contains("m -5.49 m, worst case Full and slack, over Radio mast")
 }
 
+test "a space that can't be seen in the header doesn't lose the figures" {
+  space = each("\u{a0}", "\u{202f}", "\u{200b}")
+  heading = each("min_clearance_m{space}", "{space}min_clearance_m")
+  roofs = roofs_with_figure("Panorámica 154", "7").replace("min_clearance_m", heading)
+  screen = words_after(with_roofs(roofs), "")
+  expect screen.contains("7 tight spots") and screen.contains("237 pass")
+}
+
 test "exactly a roof's figure is enough, with either separator" {
   (cell, spots, counts) = each(
     ("2.598", "5 tight spots", "239 pass, 5 too close"),

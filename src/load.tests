@@ -145,6 +145,18 @@ test "a misspelt header for the figures is ignored like any other column" {
   expect read_design(Files { ..good, roofs }, criteria).survey.roofs[0].min_clearance is none
 }
 
+test "a column that's there twice is refused, whatever space one of them has" {
+  space = each(" ", "\u{a0}", "\u{202f}", "\u{200b}")
+  roofs = "{figures_header.trim()},min_clearance_m{space}\nShop,0,8,3610,,7\n"
+  expect refusal(Files { ..good, roofs }) == "roofs.csv: line 2: min_clearance_m  appears twice"
+}
+
+test "columns that aren't used may differ only in their spaces" {
+  names = each("note,note ", "note,note\u{a0}", "note ,note\u{a0}", ",\u{200b}")
+  roofs = "{roofs_header.trim()},{names}\nShop,0,8,3610,new,tall\n"
+  expect refusal(Files { ..good, roofs }) == "accepted"
+}
+
 test "a buried roof is refused even if part of it is over unsurveyed ground" {
   // The survey runs from 0 m to 40 m, with a gap from 20 m to 30 m.
   (extent, lowest) =

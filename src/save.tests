@@ -4,7 +4,7 @@ import sim
 import system { FakeDisk }
 import tasks
 import ./designs { any_design }
-import ./viewer { Viewer, any_trial_keys, home, sample, sample_files }
+import ./viewer { Viewer, any_trial_keys, home, sample, sample_files, up }
 
 const plain = "name,distance_m,rope_elevation_m\nA,-5,10\nB,20.0004,12.50\nC,2000,10\n"
 
@@ -29,6 +29,17 @@ test "a spreadsheet's mark, line ends, blank lines, quotes and other columns are
     + "10;0;\"two\nlines\";A\r\n\r\n12,5;\"20\";=Peña;B\r\n10;40;;C"
   expect with_pylons(text, moved(text, 20_100, 12_600))
     == text.replace("12,5", "12,6").replace("\"20\"", "\"20,1\"")
+}
+
+test "a header with a no-break space opens, and is saved as it was" {
+  text = sample_files().pylons.replace("rope_elevation_m", "rope_elevation_m\u{a0}")
+  files = load.Files { ..sample_files(), pylons: text }
+  var viewer =
+    Viewer(load.read_design(files, load.Criteria { min_clearance: 5_000, max_gap: 25_000 }))
+  expect viewer.press("").contains("6 tight spots")
+  _ = viewer.press("e{up}")
+  expect with_pylons(text, viewer.editor.trial.line().pylons)
+    == text.replace("P5,1010,3751.7", "P5,1010,3752.7")
 }
 
 test "any pylons can be written, with any separator" (seed: u64) {
