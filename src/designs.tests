@@ -75,3 +75,21 @@ pub fn any_design(edit rng: Rng, longest_step: Int = 27_000) -> Profile {
   survey = Survey(any_ground(edit rng, line, longest_step), any_roofs(edit rng, line), 25_000)
   Profile(line, survey, rng.between(0, 8_000))
 }
+
+// The spaces of Unicode's category Zs, and then those that have no width.
+const spaces = (
+  " \u{a0}\u{1680}\u{2000}\u{2001}\u{2002}\u{2003}\u{2004}\u{2005}\u{2006}\u{2007}\u{2008}"
+    + "\u{2009}\u{200a}\u{202f}\u{205f}\u{3000}\u{180e}\u{200b}\u{200c}\u{200d}\u{2060}\u{feff}"
+).char_list()
+
+fn any_spaces(edit rng: Rng) -> Text {
+  List.filled_by(rng.below(3), _ => "{spaces[rng.below(spaces.size)]}").join("")
+}
+
+// Returns a file's text with spaces of any kind around the names in its header.
+pub fn with_spaced_header(edit rng: Rng, text: Str, separator: Ascii) -> Text {
+  (header, some(rows)) = text.cut('\n') else panic("it has a header")
+  names =
+    header.split(separator).list().map(name => any_spaces(edit rng) + name + any_spaces(edit rng))
+  "{names.join("{Char(separator)}")}\n{rows}"
+}

@@ -1,5 +1,5 @@
 import random
-import ./designs { any_design }
+import ./designs { any_design, with_spaced_header }
 import ./viewer { sample_files, words_after }
 
 const ground_header = "distance_m,elevation_m\n"
@@ -297,6 +297,23 @@ test "a design that's written out is read back with every row" (seed: u64, uses_
   design = any_design(edit rng)
   survey = without_buried_roofs(design.survey)
   loaded = read_design(files_of(tables_of(design.line, survey), uses_semicolons), criteria)
+  expect loaded.line == design.line and loaded.survey == survey
+}
+
+test "no kind of space around a column's name changes a design" (seed: u64, uses_semicolons: Bool) {
+  var rng = random.new(seed)
+  design = any_design(edit rng)
+  survey = without_buried_roofs(design.survey)
+  plain = files_of(tables_of(design.line, survey), uses_semicolons)
+  separator: Ascii = if uses_semicolons { ';' } else { ',' }
+  files = Files {
+    ground: with_spaced_header(edit rng, plain.ground, separator),
+    roofs: with_spaced_header(edit rng, plain.roofs, separator),
+    pylons: with_spaced_header(edit rng, plain.pylons, separator),
+    cases: with_spaced_header(edit rng, plain.cases, separator),
+  }
+
+  loaded = read_design(files, criteria)
   expect loaded.line == design.line and loaded.survey == survey
 }
 

@@ -3,7 +3,7 @@ import random
 import sim
 import system { FakeDisk }
 import tasks
-import ./designs { any_design }
+import ./designs { any_design, with_spaced_header }
 import ./viewer { Viewer, any_trial_keys, home, sample, sample_files, up }
 
 const plain = "name,distance_m,rope_elevation_m\nA,-5,10\nB,20.0004,12.50\nC,2000,10\n"
@@ -40,6 +40,12 @@ test "a header with a no-break space opens, and is saved as it was" {
   _ = viewer.press("e{up}")
   expect with_pylons(text, viewer.editor.trial.line().pylons)
     == text.replace("P5,1010,3751.7", "P5,1010,3752.7")
+}
+
+test "any spaces around the columns' names are kept" (seed: u64) {
+  var rng = random.new(seed)
+  text = with_spaced_header(edit rng, plain, ',')
+  expect with_pylons(text, moved(text, 21_000, 13_500)) == text.replace("20.0004,12.50", "21,13.5")
 }
 
 test "any pylons can be written, with any separator" (seed: u64) {
