@@ -37,6 +37,7 @@ The spec doesn't settle this. It has the answer that the program uses today.
 - Distances have to be within 100 km of zero, and elevations within 9,000 m, so a no-data value of -9999 is refused. A case that sags by more than 100 km is refused too.
 - A roof that's below all of the surveyed ground under it is refused, since its height was probably given in place of its elevation. That holds even if part of it is over unsurveyed ground.
 - All four files have to exist, though ground.csv and roofs.csv may have only a header. Pylons and cases need names, and no two cases may share one.
+- Around a column's name, a line break or any other invisible character counts as a space. Inside the name, it's a misspelling.
 - A quoted cell may run over several lines, but is refused if it then has as many separators as a row, or if that puts cells that are numbers on two lines of a row, or on any line of that file's header. Stray quotes, such as ditto marks, would otherwise hide a row.
 - Exactly the clearance that's needed is clear. Less than zero is a strike, even over a roof that needs 0.
 - If clearances tie to the millimetre, the first ground point or else the first roof along the route is shown, in its first span. If cases tie there, the first in the file is named.

@@ -94,7 +94,7 @@ Raised P2 by 4.8 m. Now P1 is pulled UP by 4.8 kN, worst case Bare and taut.
 - A misspelt `min_clearance_m` header is ignored like any other column, so every roof then needs `--min-clearance`, with no warning.
 
 ## The design's folder
-It has four UTF-8 CSV files, each with a header row. Other columns are ignored. A file that's separated by semicolons uses a decimal comma. Distances are horizontal, and all elevations share one datum.
+It has four UTF-8 CSV files, each with a header row. Other columns are ignored, and so is any kind of space around a column's name, even a no-break or zero-width one. A file that's separated by semicolons uses a decimal comma. Distances are horizontal, and all elevations share one datum.
 
 | File | Columns | |
 |-|-|-|

@@ -1,6 +1,7 @@
 // Reads a design from the text of its four CSV files. Any row that makes no sense is a failure,
 // since a skipped one could be the obstacle that matters.
 import csv
+import unicode
 import ./line { Line, TooSlack }
 import ./profile { Profile }
 import ./rope { LoadCase, Pylon }
@@ -199,6 +200,21 @@ pub fn decimal_mark(separator: csv.Separator) -> csv.DecimalMark {
   if separator == ';' { :comma } else { :point }
 }
 
+// No-break and zero-width spaces count too, since a spreadsheet doesn't show them.
+fn is_blank(symbol: Char) -> Bool { symbol.is_space() or unicode.is_default_ignorable(symbol) }
+
+// Returns the name that a cell of the header gives its column.
+pub fn column_name(cell: Str) -> Str { unicode.trim_where(cell, symbol => is_blank(symbol)) }
+
+fn with_ordinary_spaces(cell: Str) -> Text {
+  var text = ""
+  for symbol in cell.chars {
+    text.push_char(if is_blank(symbol) { ' ' } else { symbol })
+  }
+
+  text
+}
+
 // The file has to have all of the row's columns, except those in `may_lack`.
 fn each_row<Row: csv.Csv + Owned>(
   file: Str,
@@ -216,14 +232,21 @@ fn each_row<Row: csv.Csv + Owned>(
   var reader = csv.named_reader(text, separator) catch e { fail BadFile { file, problem: "{e}" } }
 
   // Without this, a file that has lost its header could pass for one with no rows.
-  for column in csv.column_names<Row>() {
-    if not may_lack.has(column) and not reader.names.any(name => name.trim() == column) {
+  columns = csv.column_names<Row>()
+  for column in columns {
+    if not may_lack.has(column) and not reader.names.any(cell => column_name(cell) == column) {
       fail BadFile { file, problem: "the first row has to name the column {column}" }
     }
   }
 
   {
     refuse_hidden_row(reader.names, separator, is_header: true)
+
+    // `decode` only looks past spaces and tabs. Other columns are left alone, so that none clash.
+    reader.rename_columns(cell => {
+      if columns.has(column_name(cell)) { with_ordinary_spaces(cell) } else { cell }
+    })
+
     while reader.next() {
       refuse_hidden_row(reader.row, separator)
       handle(reader.decode<Row>(options))

@@ -125,6 +125,7 @@ test "a roof's own figure is read like the other numbers" {
   roofs = each(
     "{figures_header}Shop,0,8,3610,{cell}\n",
     "name, min_clearance_m ,from_m,to_m,elevation_m\nShop,{cell},0,8,3610\n",
+    "name,\"min_clearance_m\n\",from_m,to_m,elevation_m\nShop,{cell},0,8,3610\n",
   )
   expect read_design(Files { ..good, roofs }, criteria).survey.roofs[0].min_clearance == figure
 }
@@ -141,7 +142,8 @@ test "a bad figure is refused" {
 }
 
 test "a misspelt header for the figures is ignored like any other column" {
-  roofs = "{roofs_header.trim()},{each("min_clearance", "Min_clearance_m")}\nShop,0,8,3610,7\n"
+  name = each("min_clearance", "Min_clearance_m", "min_\u{200b}clearance_m")
+  roofs = "{roofs_header.trim()},{name}\nShop,0,8,3610,7\n"
   expect read_design(Files { ..good, roofs }, criteria).survey.roofs[0].min_clearance is none
 }
 
@@ -149,6 +151,11 @@ test "a column that's there twice is refused, whatever space one of them has" {
   space = each(" ", "\u{a0}", "\u{202f}", "\u{200b}")
   roofs = "{figures_header.trim()},min_clearance_m{space}\nShop,0,8,3610,,7\n"
   expect refusal(Files { ..good, roofs }) == "roofs.csv: line 2: min_clearance_m  appears twice"
+}
+
+test "a column that's there twice is refused if both have a space" {
+  roofs = "{figures_header.trim()} ,min_clearance_m\u{a0}\nShop,0,8,3610,,7\n"
+  expect refusal(Files { ..good, roofs }) == "roofs.csv: line 1: two columns have the same name"
 }
 
 test "columns that aren't used may differ only in their spaces" {

@@ -58,7 +58,7 @@ fn with_pylons(text: Str, pylons: [Pylon]) -> Text {
 }
 
 fn column(names: [Text], wanted: Str) -> Size {
-  names.find_where(name => name.trim() == wanted) else panic("the file has been opened")
+  names.find_where(name => load.column_name(name) == wanted) else panic("the file has been opened")
 }
 
 type Metres = Decimal(3)
