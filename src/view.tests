@@ -7,7 +7,7 @@ import ./profile { Profile }
 import ./rope { LoadCase, Pylon }
 import ./survey { GroundPoint, Roof, Survey }
 import ./units { Length, Stretch }
-import ./viewer { Viewer, any_trial_keys }
+import ./viewer { Viewer, any_trial_keys, sample }
 
 // Returns the text on the screen after these keys are typed.
 fn screen_after(profile: Profile, keys: Str, size: (Int, Int) = (80, 24)) -> Text {
@@ -225,6 +225,32 @@ test "m measures the least clearance from the mark to the cursor" {
   expect screen.contains("Measuring 25.00 m: 90.00 m to 114.99 m · 4 survey points")
   expect screen.contains(" TIGHT  3.00 m, worst case Full") and screen.contains("over Mast")
   expect screen_after(town(), "ml" + each("m", "\x1b")).contains("Cursor: 105.00 m")
+}
+
+test "a measurement takes in whole columns after a zoom, and zooming back restores it" {
+  var viewer = Viewer(sample())
+  before = viewer.press("hmhhhhhhhh")
+  expect before.contains("CLEAR 12.60 m")
+  expect before.contains("1,050.00 m to 1,094.99 m · 6 survey points")
+
+  whole = viewer.press("0")
+  expect whole.contains("STRIKES -5.49 m, worst case Full and slack over Radio mast")
+  expect whole.contains("1,041.12 m to 1,119.20 m · 10 survey points")
+
+  closer = viewer.press("+")
+  expect closer.contains("STRIKES")
+    and closer.contains("1,040.00 m to 1,099.99 m · 9 survey points")
+  expect viewer.press("++") == before
+}
+
+test "a measurement takes in whole columns after a resize" {
+  var viewer = Viewer(sample())
+  before = viewer.press("0mh")
+  expect before.contains("1,067.14 m to 1,119.20 m")
+  viewer.session.resize((57, 24))
+  expect viewer.press("").contains("1,064.02 m to 1,140.02 m")
+  viewer.session.resize((80, 24))
+  expect viewer.press("") == before
 }
 
 test "a measurement across a gap isn't clear" {
