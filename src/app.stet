@@ -76,7 +76,7 @@ pub type App {
   pub readonly none_of: Kind? = none,
   pub readonly mark: Stretch? = none,
   pub dialog: Dialog? = none,
-} where route.has(cursor)
+} where route.has(cursor) and (if mark is some(marked) { route.contains(marked) })
 
 // It starts where the cabins come closest to something.
 pub fn App.new(review: Review) -> App {
@@ -112,6 +112,13 @@ pub fn App.stop_measuring(edit self) { @mark = none }
 
 // Returns the stretch that's being measured: the cursor's column, and all the way to any mark.
 pub fn App.selection(self, width: Width) -> Stretch {
+  // It's made of whole columns, in view or not: those of the cursor and the mark, and all between.
+  spec view = @viewport(width)
+  spec first = view.column_of(min(@cursor, @mark?.from else @cursor))
+  spec last = view.column_of(max(@cursor, @mark?.to else @cursor))
+  claim @route.contains(result)
+  claim every at in @route.from..=@route.to { result.has(at) == (first <= view.column_of(at) <= last) }
+
   cell = @cursor_cell(width)
   cell.joined(@mark else cell)
 }

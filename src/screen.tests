@@ -26,16 +26,22 @@ fn any_screen(seed: u64) -> Screen {
   any_screen_of(profile, edit rng)
 }
 
+fn any_size(edit rng: random.Rng) -> (Int, Int) { (rng.between(40, 160), rng.between(18, 50)) }
+
 fn any_screen_of(profile: Profile, edit rng: random.Rng) -> Screen {
-  size = (rng.between(40, 160), rng.between(18, 50))
+  size = any_size(edit rng)
   var viewer = Viewer(profile, size)
   route = profile.line.extent()
   viewer.editor.app.go_to(rng.between(route.from, route.to))
   zoom = "0" + "+".repeat(rng.below([3, 12][rng.below(2)]))
   moves = ["", "n", "u", "g", "p", "mL", "mn-"][rng.below(7)]
-  frame = viewer.frame_after(zoom + moves)
-  lines = frame.text().lines().map(line => line.pad_end(size.0))
-  width = size.0 - gutter
+  screen_after(edit viewer, zoom + moves)
+}
+
+fn screen_after(edit viewer: Viewer, keys: Str) -> Screen {
+  frame = viewer.frame_after(keys)
+  lines = frame.text().lines().map(line => line.pad_end(frame.columns))
+  width = frame.columns - gutter
   Screen {
     profile: viewer.editor.trial.review.profile,
     view: viewer.editor.app.viewport(width),
@@ -246,6 +252,46 @@ test "the heading and the readout give the least clearance, rounded down, with c
   }
 
   expect words.contains(" {legend(found.verdict).1} {expected}")
+}
+
+// Returns the columns that are in reverse video in the `check` strip.
+fn Screen.highlighted(self) -> List<Int> {
+  row = @lines.find_where(line => line.starts_with("check")) else panic("it has no such row")
+  is_reversed = @runs[row].flat_map(run => List.filled(run.text.char_count(), run.style.reverse))
+  List.filled_by(@view.columns, column => column).filter(column => is_reversed[gutter + column])
+}
+
+test "after any zoom or resize, a measurement is that of the highlighted columns" (seed: u64) {
+  var rng = random.new(seed)
+  profile = any_design(edit rng)
+  route = profile.line.extent()
+  var viewer = Viewer(profile, any_size(edit rng))
+  viewer.editor.app.go_to(rng.between(route.from, route.to))
+  moves = ["h", "l"][rng.below(2)].repeat(rng.below(9))
+  _ = viewer.press("0{"+".repeat(rng.below(4))}m{moves}")
+  if rng.chance(0.5) { viewer.session.resize((rng.between(90, 160), 24)) }
+  screen = screen_after(edit viewer, ["", "0", "-", "--", "+"][rng.below(5)])
+  (words, columns) = (screen.words(), screen.highlighted())
+  cells = columns.map(column => screen.view.cell(column))
+
+  // The columns that are out of view can't be read.
+  if not screen.view.extent().contains(screen.selection) { return }
+  (from, to) = (cells[0].from, cells[cells.size - 1].to)
+  points = cells.sum(cell => profile.survey.count_in(cell))
+  extent =
+    "Measuring {metres(to + 1 - from)}: {metres(from)} to {metres(to)} · {points} survey point"
+  shown = screen.lines.first_where(line => line.starts_with("Measuring")) else panic("it's on")
+  expect extent.starts_with(shown.trim_end().trim_suffix("…").trim_suffix("s"))
+
+  symbols = columns.map(column => screen.strip("check")[column])
+  worst = Verdict.all.last_where(verdict => symbols.has(legend(verdict).0)) else panic("it has one")
+  least = cells.filter_map(cell => profile.closest(cell)?.approach.clearance).min() else {
+    expect words.contains(" UNSURVEYED The clearance here isn't")
+    return
+  }
+
+  limit = if cells.all(cell => profile.assess(cell).is_surveyed) { "" } else { "at most " }
+  expect words.contains(" {legend(worst).1} {limit}{metres(least)}, worst case")
 }
 
 // Returns what has to follow "Too close: ", or none if there should be no such line.
