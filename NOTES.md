@@ -19,6 +19,7 @@ The spec doesn't settle this. It has the answer that the program uses today.
 11. A roof that has its own figure passes or fails by that figure alone, whatever `--min-clearance` is.
 12. A design that gives no such figure gets every answer as it did before roofs could have one.
 13. No design opens with a cabin of more than 0 and less than 50 kg, or with a ground point whose elevation differs from that of the point before it by more than 500 m plus the distance between them.
+14. A measurement's stretch, verdict, clearance and count are those of exactly the columns that it runs over, at every zoom.
 
 ## Other rules
 - A case's tension is along the rope, and is the same in every span.
@@ -49,7 +50,7 @@ The spec doesn't settle this. It has the answer that the program uses today.
 - Clearance is checked right up to the stations, so a platform at street level shows as tight. Nothing beyond them is checked or drawn.
 - A pylon with uplift always has ↑ above it in the picture, even if there's no room for its name.
 - The top of a pole, or of a roof that the cabins strike, is drawn over the band and hides it in that cell.
-- A measurement takes in whole columns at both ends.
+- `m` marks the stretch that the cursor's column has at the time. At any zoom or window size, a measurement runs over every column, whole, from the cursor's to the furthest that this stretch touches. The mark itself never changes, so zooming back gives the same measurement.
 - Jumps between findings go round from the last to the first. Findings that share a position are visited in turn, but if no such jump put the cursor there, those right under it come last. Jumps between pylons stop at the stations.
 - The readout's "Too close" line is left out if it would leave no room for the picture. The verdict is still TIGHT.
 - The window has to be at least 40 columns by 18 rows. A case's name is never cut short. If it needs the room, the heading's count of survey points is left out, and then the picture. If even that isn't enough, the screen says that the window is too small.

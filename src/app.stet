@@ -67,7 +67,7 @@ const first_scale = 5_000
 
 // A `zoom` of none fits the whole route on the screen, whatever its size. `arrival` is the finding
 // that the cursor was sent to, by its position in the list. `none_of` is the kind that the last
-// jump looked for in vain.
+// jump looked for in vain. `mark` is the column where a measurement began, as it was at that zoom.
 pub type App {
   route: Stretch,
   pub readonly cursor: Distance,
@@ -97,15 +97,9 @@ pub fn App.viewport(self, width: Width) -> Viewport {
   Viewport(@route, @scale(width), width, @cursor)
 }
 
-// Returns the stretch that the cursor's column takes in.
-fn App.cursor_cell(self, width: Width) -> Stretch {
-  view = @viewport(width)
-  view.cell(view.column_of(@cursor))
-}
-
 // Starts measuring from the cursor's column, or stops.
 pub fn App.toggle_mark(edit self, width: Width) {
-  @mark = if @mark is none { @cursor_cell(width) } else { none }
+  @mark = if @mark is none { @selection(width) } else { none }
 }
 
 pub fn App.stop_measuring(edit self) { @mark = none }
@@ -117,10 +111,12 @@ pub fn App.selection(self, width: Width) -> Stretch {
   spec first = view.column_of(min(@cursor, @mark?.from else @cursor))
   spec last = view.column_of(max(@cursor, @mark?.to else @cursor))
   claim @route.contains(result)
-  claim every at in @route.from..=@route.to { result.has(at) == (first <= view.column_of(at) <= last) }
+  claim every at in @route.from..=@route.to {
+    result.has(at) == (first <= view.column_of(at) <= last)
+  }
 
-  cell = @cursor_cell(width)
-  cell.joined(@mark else cell)
+  here = Stretch.point(@cursor)
+  @viewport(width).whole_cells(here.joined(@mark else here))
 }
 
 // Moves the cursor, which stops at the stations.

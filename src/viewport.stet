@@ -54,6 +54,18 @@ pub fn Viewport.column_of(self, at: Distance) -> Int {
   (at - @route.from).floor_div(@scale) - @first
 }
 
+// Returns all of the cells that the stretch touches, whether or not they're in view.
+pub fn Viewport.whole_cells(self, stretch: Stretch) -> Stretch {
+  require @route.contains(stretch)
+
+  first = (stretch.from - @route.from) / @scale
+  last = (stretch.to - @route.from) / @scale
+  Stretch {
+    from: @route.from + first * @scale,
+    to: min(@route.from + (last + 1) * @scale - 1, @route.to),
+  }
+}
+
 // Each position in view is in one column's cell, and in no other's.
 pub proof fn cells_divide_the_view(view: Viewport, at: Distance, column: Int) {
   require view.extent().has(at), 0 <= column < view.columns
