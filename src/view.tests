@@ -3,11 +3,12 @@ import random
 import ./designs { any_design }
 import ./fixtures { plain, pylons, roof, sagging, two_spans }
 import ./line { Line }
+import ./load
 import ./profile { Profile }
 import ./rope { LoadCase, Pylon }
 import ./survey { GroundPoint, Roof, Survey }
 import ./units { Length, Stretch }
-import ./viewer { Viewer, any_trial_keys, sample }
+import ./viewer { Viewer, any_trial_keys, end, home, sample, sample_files }
 
 // Returns the text on the screen after these keys are typed.
 fn screen_after(profile: Profile, keys: Str, size: (Int, Int) = (80, 24)) -> Text {
@@ -262,6 +263,21 @@ test "a measurement across a gap isn't clear" {
 test "measuring the whole route counts each point once, at any zoom" (zooms: Zooms) {
   screen = screen_after(town(), "0" + "+".repeat(zooms) + "\x1b[Hm\x1b[F")
   expect screen.contains("Measuring 400.00 m: 0.00 m to 400.00 m · 36 survey points")
+}
+
+test "a roof that starts before the first station is counted there, if it reaches it" {
+  (to, heading, column, measured) = each(
+    ("8", "238 pass, 7 too close, 4 beyond", "2 survey points", "245 survey points"),
+    ("0", "238 pass, 7 too close, 4 beyond", "2 survey points", "245 survey points"),
+    ("-0.001", "238 pass, 6 too close, 5 beyond", "1 survey point ", "244 survey points"),
+  )
+  files = load.Files { ..sample_files(), roofs: "{sample_files().roofs}Canopy,-6,{to},3622\n" }
+  var viewer =
+    Viewer(load.read_design(files, load.Criteria { min_clearance: 5_000, max_gap: 25_000 }))
+  expect viewer.press("").contains(heading)
+  expect viewer.press(home).contains("Cursor: 0.00 m to 4.99 m · {column}")
+  expect viewer.press("l").contains("Cursor: 5.00 m to 9.99 m · 0 survey points")
+  expect viewer.press("{home}m{end}").contains("0.00 m to 1,900.00 m · {measured}")
 }
 
 test "f lists the findings, and Enter goes to one" {
