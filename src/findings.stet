@@ -137,6 +137,20 @@ pub spec fn Tally.is_right_for(self, profile: Profile) -> Bool {
     and @off_line == true_count(profile, :off_line)
 }
 
+// Measuring from station to station counts the points that the heading has under the line, and so
+// do two stretches that share the route between them.
+pub proof fn route_counts_the_tally(tally: Tally, profile: Profile, cut: Distance) {
+  require tally.is_right_for(profile)
+
+  spec route = profile.line.extent()
+  claim profile.survey.count_in(route) == tally.passing + tally.failing
+  claim if route.from <= cut < route.to {
+    profile.survey.count_in(Stretch { ..route, to: cut })
+      + profile.survey.count_in(Stretch { ..route, from: cut + 1 })
+      == tally.passing + tally.failing
+  }
+}
+
 fn outcome(profile: Profile, extent: Stretch, level: Level, needed: Length) -> Outcome {
   claim result == true_outcome(profile, extent, level, needed)
 

@@ -8,6 +8,7 @@ import ./geometry { Edge }
 import ./line { Line }
 import ./profile { Assessment, Profile, Reading, Verdict }
 import ./rope { LoadCase }
+import ./survey { Roof, Survey }
 import ./units { Stretch, exact_metres, metres }
 import ./viewer { Viewer, any_trial_keys, end, home }
 import ./viewport { Viewport }
@@ -292,6 +293,31 @@ test "after any zoom or resize, a measurement is that of the highlighted columns
 
   limit = if cells.all(cell => profile.assess(cell).is_surveyed) { "" } else { "at most " }
   expect words.contains(" {legend(worst).1} {limit}{metres(least)}, worst case")
+}
+
+test "measuring from station to station counts what the heading has under the line" (seed: u64) {
+  var rng = random.new(seed)
+  design = any_design(edit rng)
+  route = design.line.extent()
+
+  // These start or end at a station, a millimetre from one, or further off.
+  canopies = List.filled_by(6, number => {
+    station = [route.from, route.to][number % 2]
+    (a, b) = ([-6_000, -1, 0, 1][rng.below(4)], [-1, 0, 1, 8_000][rng.below(4)])
+    Roof {
+      name: "Canopy",
+      extent: Stretch { from: station + min(a, b), to: station + max(a, b) },
+      top: 0,
+    }
+  })
+
+  survey = Survey(design.survey.ground, design.survey.roofs + canopies, design.survey.max_gap)
+  var viewer = Viewer(Profile(design.line, survey, design.required), (rng.between(90, 160), 24))
+  keys = ["{home}m{end}", "{end}m{home}"][rng.below(2)]
+  words = viewer.press("0{"+".repeat(rng.below(8))}{keys}{["", "-", "0", "+"][rng.below(4)]}")
+  tally = viewer.editor.trial.review.tally
+  expect words.contains(": {tally.passing} pass, {tally.failing} too close")
+  expect words.contains(" m · {tally.passing + tally.failing} survey point")
 }
 
 // Returns what has to follow "Too close: ", or none if there should be no such line.
