@@ -20,6 +20,7 @@ The spec doesn't settle this. It has the answer that the program uses today.
 12. A design that gives no such figure gets every answer as it did before roofs could have one.
 13. No design opens with a cabin of more than 0 and less than 50 kg, or with a ground point whose elevation differs from that of the point before it by more than 500 m plus the distance between them.
 14. A measurement's stretch, verdict, clearance and count are those of exactly the columns that it runs over, at every zoom.
+15. Measuring from station to station counts exactly the points that the heading gives as passing or too close.
 
 ## Other rules
 - A case's tension is along the rope, and is the same in every span.
@@ -42,7 +43,7 @@ The spec doesn't settle this. It has the answer that the program uses today.
 - A quoted cell may run over several lines, but is refused if it then has as many separators as a row, or if that puts cells that are numbers on two lines of a row, or on any line of that file's header. Stray quotes, such as ditto marks, would otherwise hide a row.
 - Exactly the clearance that's needed is clear. Less than zero is a strike, even over a roof that needs 0.
 - If clearances tie to the millimetre, the first ground point or else the first roof along the route is shown, in its first span. If cases tie there, the first in the file is named.
-- A survey point is a ground row that has an elevation, or a roof. In a column or a measurement, a roof is counted where it starts.
+- A survey point is a ground row that has an elevation, or a roof. In a column or a measurement, a roof is counted where it starts, or at the first station if it starts before that and reaches it.
 - In the heading, a ground point is judged where it stands, and a roof by its worst part. So the ground can be tight between two points that pass.
 - Roofs and lone ground points in an unsurveyed stretch are still checked. The stretch's clearance is then given as "at most", and it may be tight, but not clear.
 - A column's ground runs right up to the start of the next column, so even a gap of 1 mm is marked in one of them.

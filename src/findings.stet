@@ -3,7 +3,7 @@ import ./geometry { Edge }
 import ./line { change_is_local }
 import ./profile { Profile }
 import ./spots { Spot, SpotBatches, absorbing_loses_nothing, lists_point, spot_means_too_close }
-import ./survey { GroundPoint, Roof }
+import ./survey { GroundPoint, Roof, ground_in, roofs_in }
 import ./units { Distance, Length, Level, Stretch }
 
 pub type Problem = tight(Spot) | uplift(pylon: Size) | gap(Stretch)
@@ -143,12 +143,43 @@ pub proof fn route_counts_the_tally(tally: Tally, profile: Profile, cut: Distanc
   require tally.is_right_for(profile)
 
   spec route = profile.line.extent()
-  claim profile.survey.count_in(route) == tally.passing + tally.failing
+  claim profile.survey.count_in(route, route) == tally.passing + tally.failing
   claim if route.from <= cut < route.to {
-    profile.survey.count_in(Stretch { ..route, to: cut })
-      + profile.survey.count_in(Stretch { ..route, from: cut + 1 })
+    profile.survey.count_in(Stretch { ..route, to: cut }, route)
+        + profile.survey.count_in(Stretch { ..route, from: cut + 1 }, route)
       == tally.passing + tally.failing
   }
+
+  ground_under_the_line(profile, profile.survey.ground, cut)
+  roofs_under_the_line(profile, profile.survey.roofs, cut)
+}
+
+proof fn ground_under_the_line(profile: Profile, points: [GroundPoint], cut: Distance) {
+  spec route = profile.line.extent()
+  claim ground_in(points, route)
+    == ground_count(profile, points, :passing) + ground_count(profile, points, :failing)
+  claim if route.from <= cut < route.to {
+    ground_in(points, route)
+      == ground_in(points, Stretch { ..route, to: cut })
+        + ground_in(points, Stretch { ..route, from: cut + 1 })
+  }
+
+  if points.size > 0 {
+    ground_under_the_line(profile, points[..points.size - 1], cut)
+  }
+}
+
+proof fn roofs_under_the_line(profile: Profile, roofs: [Roof], cut: Distance) {
+  spec route = profile.line.extent()
+  claim roofs_in(roofs, route, route)
+    == roof_count(profile, roofs, :passing) + roof_count(profile, roofs, :failing)
+  claim if route.from <= cut < route.to {
+    roofs_in(roofs, route, route)
+      == roofs_in(roofs, Stretch { ..route, to: cut }, route)
+        + roofs_in(roofs, Stretch { ..route, from: cut + 1 }, route)
+  }
+
+  if roofs.size > 0 { roofs_under_the_line(profile, roofs[..roofs.size - 1], cut) }
 }
 
 fn outcome(profile: Profile, extent: Stretch, level: Level, needed: Length) -> Outcome {

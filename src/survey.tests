@@ -34,8 +34,8 @@ test "a wall keeps its top and its foot" {
 
 test "a point on the border between two stretches is counted in one" {
   survey = Survey(ground([(0, 0), (10, 0), (10, 5), (20, 0)]), [roof("hall", 5, 15, 9)], 25_000)
-  expect survey.count_in(Stretch { from: 0, to: 9_999 }) == 2
-  expect survey.count_in(stretch(10, 20)) == 3
+  expect survey.count_in(Stretch { from: 0, to: 9_999 }, stretch(0, 20)) == 2
+  expect survey.count_in(stretch(10, 20), stretch(0, 20)) == 3
 }
 
 type Near = Int where 0 <= it <= 40

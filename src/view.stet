@@ -242,7 +242,8 @@ fn readout(editor: Editor, width: Width, room: Int) -> Rows {
   app = editor.app
   selection = app.selection(width)
   found = review.profile.assess(selection)
-  points = review.profile.survey.count_in(selection).with_noun("survey point", "survey points")
+  count = review.profile.survey.count_in(selection, review.profile.line.extent())
+  points = count.with_noun("survey point", "survey points")
   extent = if app.mark is none {
     one_row("Cursor: {wording.stretch_text(selection)} · {points}", muted)
   } else {
