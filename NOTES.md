@@ -3,21 +3,21 @@
 ## Open questions
 The spec doesn't settle this. It has the answer that the program uses today.
 
-- **If the closest thing in a stretch has what it needs, and something further from the cabins doesn't, which should the readout give?** Both. It gives the least clearance as ever, and adds a line for the closest thing that's too close. The alternative is to give only the second, which saves a row but is no longer the least.
+- **After a zoom in, the marked stretch may lie on both sides of the cursor. Should the measurement run to just its further end?** No, it takes in all of the marked stretch, so that zooming never drops something that was being measured.
 
 ## Rules that must always hold
 1. The clearance I'm shown is the least of all my cases, and the case that's named is the one that gives it.
 2. No obstacle is missed, however narrow it is and however far I zoom out. It's checked, and it's marked on the screen.
 3. Every survey point is counted exactly once, even at a pylon or on the edge between two screen cells.
 4. A stretch that nobody surveyed is never shown as clear.
-5. A real cabin never hangs lower than the band, and a clearance is never rounded up.
+5. On a span that hangs as a parabola, no cabin hangs lower than the band, and a clearance is never rounded up.
 6. Every pylon where the rope would pull upward, in any case, is flagged, and I can jump to it and to every tight spot.
 7. A row that can't be read stops the program with its file and line. It's never skipped.
 8. Every clearance, verdict, load, finding and count of a trial is exactly what I'd get by saving it and opening it afresh, whatever steps and undos led there.
 9. The raise that `a` makes works in every case, and no smaller multiple of 0.1 m does.
 10. No file that already exists is ever changed.
 11. A roof that has its own figure passes or fails by that figure alone, whatever `--min-clearance` is.
-12. A design that gives no such figure gets every answer as it did before roofs could have one.
+12. A design that gives no such figure gets every answer as it would if roofs couldn't have one.
 13. No design opens with a cabin of more than 0 and less than 50 kg, or with a ground point whose elevation differs from that of the point before it by more than 500 m plus the distance between them.
 14. A measurement's stretch, verdict, clearance and count are those of exactly the columns that it runs over, at every zoom.
 15. Measuring from station to station counts exactly the points that the heading gives as passing or too close.

@@ -88,6 +88,7 @@ Raised P2 by 4.8 m. Now P1 is pulled UP by 4.8 kN, worst case Bare and taut.
 
 ## Limits
 - One tension serves every span. A real rope is tighter uphill, so supply a case for the slackest end and one for the tightest.
+- Spans are parabolas, and a real rope hangs lower on a long, slack span: by 0.7 m where a level 1,000 m span sags 79 m, or by 5.3 m if its tension was given at the pylons.
 - Cabins have no length. Over ground that climbs 1 in 2, the front of a 3 m cabin is 0.75 m closer than is shown. Allow for that in `drop_m` or `--min-clearance`.
 - A cabin of more than 0 and less than 50 kg is refused, as is ground that rises or falls from one point to the next by more than 500 m plus the distance between them. Smaller slips go unnoticed, and so do slips in a case's other numbers.
 - A mistyped roof in a survey gap goes unnoticed, since there's no ground to compare it with. If its height is given in place of its elevation, it's counted as passing, though its stretch is never clear.
