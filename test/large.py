@@ -1,6 +1,7 @@
 #!/usr/bin/env python3
 """Opens a 100 km line with a million ground points in the built program, finds its one wire,
-and raises a pylon to clear it. Then it gives each roof a figure of its own."""
+and raises a pylon to clear it. Then it gives each roof a figure of its own, and last starts them all
+before the first station."""
 import contextlib, fcntl, math, os, pty, select, struct, subprocess, termios, time
 
 
@@ -83,3 +84,11 @@ with running("--pylons", "pylons-1.csv"):
     press("ne", "Holding P30000")
     press("a", "Raised P30000", "0 tight spots (1 at opening)", "1,099,992 pass, 0 too close")
     press("z", "1,099,991 pass, 1 too close")
+
+# Here all of the roofs start before the first station, and half of them reach it.
+write("roofs", "name,from_m,to_m,elevation_m", (f"Canopy {n},-6,{n % 2 - 1},3606" for n in range(100_000)))
+with running():
+    press("", "1,050,001 pass, 0 too close, 50,000 beyond")
+    press("\x1b[H", "Cursor: 0.00 m to 4.99 m · 50,050 survey points")
+    press("m0", "Measuring 518.13 m", "55,182 survey points")
+    press("\x1b[F", "Measuring 100,000.00 m", "1,050,001 survey points")
