@@ -111,7 +111,8 @@ These hold at every whole millimetre of the route, with the surveyed ground take
 - A roof with its own figure is a tight spot, and is counted as too close, exactly when some case gives it less than that figure, whatever `--min-clearance` is. The ground and the other roofs go by `--min-clearance`. If no roof has a figure, a stretch's least clearance alone decides whether it's tight.
 - The heading counts every survey point exactly once, and rightly, as passing, too close or beyond the stations. A ground point is judged where it stands, and a roof by its worst part.
 - Each position in view belongs to exactly one column, and each column gets the verdict for its whole stretch. No survey gap can fall between two columns.
-- A column or a measurement counts exactly the ground points in it and the roofs that start in it, so no point is counted in two columns. A roof that starts before the first station is counted only in the heading, though its part under the line is checked.
+- At any zoom and width, a measurement is made of whole columns: the cursor's, those that the marked stretch touches, and all between.
+- A column or a measurement counts exactly the ground points in it and the roofs that first come under the line in it, so no point is counted in two columns. The count from station to station is that of the points that the heading gives as passing or too close.
 - If a roof reaches into a column at all, the column gets a top that's at least as high. If that roof is narrower than a column, it also gets the mark for a narrow roof.
 - The band that's worked out for a stretch takes in every case's cabin floor.
 - A pylon is flagged exactly when it isn't a station and some case pulls it upward, however slightly. The case that's named is one that presses on it least.
@@ -121,13 +122,15 @@ These hold at every whole millimetre of the route, with the surveyed ground take
 - `e` holds the nearest pylon that isn't a station, and the earlier in a tie. The clearance and verdict of its spans cover everything from one neighbour to the other.
 - After the raise that `a` makes, no case pulls that pylon upward or comes too close to anything surveyed under its spans, and no smaller multiple of 0.1 m would do that. `a` gives up only if every raise up to 50 m either falls short or makes a design that couldn't be opened.
 
+No design opens with a cabin of more than 0 and less than 50 kg, or with a ground point that's further above or below the one before it than 500 m plus the distance between them. That's proved of the numbers as they were read. That designs within those limits do open is only tested.
+
 It's also proved that the program only reads files, or saves one by a library call that refuses a name that's taken. On a disk that has neither hard links nor a rename that refuses to replace, such as some shared folders, that call could replace a file that another program creates at the same instant.
 
 ## What's only tested
 - The sags and the loads on pylons, which are worked out in floating point. They're compared with a model that places each cabin, on level and sloping spans of unequal length.
 - That each unbroken run of too little clearance is one tight spot, and that runs with a clear place between them are two. This is compared with a walk along each millimetre of small designs.
-- Reading the files, and refusing bad rows and buried roofs. Generated designs, some of whose roofs have their own figures, are written out and read back, both whole and with one number spoiled. Lists of roofs are tried with stray quotes anywhere.
-- The screen. For generated designs, windows and zooms, the drawn band and its colour, the marks for roofs and uplift, the verdicts in the strips, the clearance, case and figure in the heading and the readout, the line on what's too close, and the readout's place, elevations and pylon are read back, and compared with the proved answers. That includes that the band is drawn no lower than the floors, that no roof is marked where there isn't one, and that no case's name is cut short. The keys for findings are tried on such designs too. The other keys and the rest of the wording have examples, and the other colours aren't tested.
+- Reading the files, and refusing bad rows and buried roofs. Generated designs, some of whose roofs have their own figures, are written out and read back, whole, with one number spoiled, and with any kind of space around the columns' names. Ground is tried at and around the limit on its rise and fall. Lists of roofs are tried with stray quotes anywhere.
+- The screen. For generated designs, windows and zooms, the drawn band and its colour, the marks for roofs and uplift, the verdicts in the strips, the clearance, case and figure in the heading and the readout, the line on what's too close, and the readout's place, elevations and pylon are read back, and compared with the proved answers. That includes that the band is drawn no lower than the floors, that no roof is marked where there isn't one, and that no case's name is cut short. So is a measurement after a zoom or a resize, against the columns that are highlighted, and one from station to station, against the heading. The keys for findings are tried on such designs too. The other keys and the rest of the wording have examples, and the other colours aren't tested.
 - Which case is named in a tie, and which of two things that are equally close.
 - That a trial is the same as its saved file opened afresh, down to ties and the number of tight spots. Generated keys are tried on the sample, which is then saved and compared, screen and all. Generated designs are compared without a file. That the file will be read back as the trial's pylons is also checked on every save.
 - That a saved file keeps all but the changed numbers, and takes the lowest free name. Saving is tried with crashes, a full or failing disk, and several savers at once.
