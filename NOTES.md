@@ -1,14 +1,9 @@
 # Notes
 
-## Open questions
-The spec doesn't settle this. It has the answer that the program uses today.
-
-- **After a zoom in, the marked stretch may lie on both sides of the cursor. Should the measurement run to just its further end?** No, it takes in all of the marked stretch, so that zooming never drops something that was being measured.
-
 ## Rules that must always hold
 1. The clearance I'm shown is the least of all my cases, and the case that's named is the one that gives it.
 2. No obstacle is missed, however narrow it is and however far I zoom out. It's checked, and it's marked on the screen.
-3. Every survey point is counted exactly once, even at a pylon or on the edge between two screen cells.
+3. Every survey point is counted exactly once, even at a pylon or on the edge between two screen cells. So measuring from station to station counts exactly the points that the heading gives as passing or too close.
 4. A stretch that nobody surveyed is never shown as clear.
 5. On a span that hangs as a parabola, no cabin hangs lower than the band, and a clearance is never rounded up.
 6. Every pylon where the rope would pull upward, in any case, is flagged, and I can jump to it and to every tight spot.
@@ -16,17 +11,14 @@ The spec doesn't settle this. It has the answer that the program uses today.
 8. Every clearance, verdict, load, finding and count of a trial is exactly what I'd get by saving it and opening it afresh, whatever steps and undos led there.
 9. The raise that `a` makes works in every case, and no smaller multiple of 0.1 m does.
 10. No file that already exists is ever changed.
-11. A roof that has its own figure passes or fails by that figure alone, whatever `--min-clearance` is.
-12. A design that gives no such figure gets every answer as it would if roofs couldn't have one.
-13. No design opens with a cabin of more than 0 and less than 50 kg, or with a ground point whose elevation differs from that of the point before it by more than 500 m plus the distance between them.
-14. A measurement's stretch, verdict, clearance and count are those of exactly the columns that it runs over, at every zoom.
-15. Measuring from station to station counts exactly the points that the heading gives as passing or too close.
+11. A roof that has its own figure passes or fails by that figure alone, whatever `--min-clearance` is. Any other roof needs `--min-clearance`, and so does all of the ground, even under a roof that needs less. A stretch is tight if anything in it has less than it needs, even if that isn't the closest thing.
+12. No design opens with a cabin of more than 0 and less than 50 kg, or with a ground point whose elevation differs from that of the point before it by more than 500 m plus the distance between them.
+13. A measurement's stretch, verdict, clearance and count are those of exactly the columns that it runs over, at every zoom.
 
 ## Other rules
 - A case's tension is along the rope, and is the same in every span.
-- A roof needs its own figure, from `min_clearance_m`, if it has one. Any other roof needs `--min-clearance`, and so does all of the ground, even under a roof that needs less. The default of 5 m comes from no standard.
-- A stretch is tight if anything in it has less than it needs, even if that isn't the closest thing. The heading and `c` still go by the least clearance.
-- The heading's "needs" is the figure for whatever gives its clearance, or `--min-clearance` if nothing was surveyed. The readout, a held pylon's spans and a finding give a figure only if it's a roof's own.
+- The default `--min-clearance` of 5 m comes from no standard.
+- The heading and `c` go by the least clearance, even if it's enough and another isn't. The heading's "needs" is the figure for whatever gives that clearance, or `--min-clearance` if nothing was surveyed. The readout, a held pylon's spans and a finding give a figure only if it's a roof's own.
 - A stretch is unsurveyed before the first ground point, after the last, across a row with no elevation, and between points more than `--max-gap` apart. Where the ground is surveyed, the list of roofs is taken to be complete.
 - A roof's height is an elevation, from the same datum as the ground and the rope.
 - A roof with no surveyed ground under it is kept, however low it is, and the heading may count it as passing. Its stretch is never clear.
@@ -51,7 +43,7 @@ The spec doesn't settle this. It has the answer that the program uses today.
 - Clearance is checked right up to the stations, so a platform at street level shows as tight. Nothing beyond them is checked or drawn.
 - A pylon with uplift always has ↑ above it in the picture, even if there's no room for its name.
 - The top of a pole, or of a roof that the cabins strike, is drawn over the band and hides it in that cell.
-- `m` marks the stretch that the cursor's column has at the time. At any zoom or window size, a measurement runs over every column, whole, from the cursor's to the furthest that this stretch touches. The mark itself never changes, so zooming back gives the same measurement.
+- `m` marks the stretch that the cursor's column has at the time. At any zoom or window size, a measurement takes in the cursor's column, every column that the marked stretch touches, and all between, each of them whole. So after a zoom in, it keeps all of the marked stretch, even on both sides of the cursor. The mark itself never changes, so zooming back gives the same measurement.
 - Jumps between findings go round from the last to the first. Findings that share a position are visited in turn, but if no such jump put the cursor there, those right under it come last. Jumps between pylons stop at the stations.
 - The readout's "Too close" line is left out if it would leave no room for the picture. The verdict is still TIGHT.
 - The window has to be at least 40 columns by 18 rows. A case's name is never cut short. If it needs the room, the heading's count of survey points is left out, and then the picture. If even that isn't enough, the screen says that the window is too small.
