@@ -1,5 +1,6 @@
 import ./fixtures { plain, pylons, sagging }
 import ./line { Line }
+import ./load
 import ./profile { Profile }
 import ./survey { Survey }
 import ./viewer { Viewer, down, end, hold, home, left, right, sample, sample_after, up }
@@ -25,6 +26,14 @@ test "e says so if there are only stations" {
 }
 
 test "e ends a measurement" { expect not sample_after("mlle\r").contains("Measuring") }
+
+test "s and a do nothing unless a pylon is held" {
+  var viewer = Viewer(sample())
+  opening = viewer.frame_after("").runs()
+  expect viewer.frame_after("s").runs() == opening and viewer.frame_after("a").runs() == opening
+  screen = viewer.press("e")
+  expect screen.contains("Holding P5 · step 1 m") and not screen.contains("TRIAL")
+}
 
 test "the arrows move the held pylon by the step, and the cursor follows" {
   (keys, expected) = each(
@@ -107,6 +116,28 @@ test "a step onto a neighbour or out of range says why" {
   var viewer = viewer_of([(0, 9_000), (1, 9_000), (400, 9_000)])
   screen = viewer.press("e" + key)
   expect screen.contains(why) and not screen.contains("TRIAL")
+}
+
+test "a step that would sag a span out of range is refused, and leaves nothing to undo" {
+  files = load.Files {
+    ground: "distance_m,elevation_m\n",
+    roofs: "name,from_m,to_m,elevation_m\n",
+    pylons: "name,distance_m,rope_elevation_m\nA,0,3620\nB,200,3620\nC,400,3620\n",
+    cases: "name,tension_kn,rope_kg_per_m,cabin_kg,spacing_m,drop_m\nLimp,0.005,10,0,60,4\n",
+  }
+
+  var viewer = Viewer(
+    load.read_design(files, load.Criteria { min_clearance: 5_000, max_gap: 25_000 }),
+    (100, 30),
+  )
+  expect viewer.press("el").contains("Holding B · step 1 m · at 201.00 m")
+  screen = viewer.press("l")
+  expect screen.contains("Holding B · step 1 m · at 201.00 m")
+  expect screen.contains(
+    "Refused: in the case Limp, the span after A would sag by more than 100 km."
+  )
+  expect viewer.press("z").contains("Holding B · step 1 m · at 200.00 m")
+  expect viewer.press("z").contains("There's nothing to undo.")
 }
 
 test "z undoes another pylon's change, and keeps the hold" {

@@ -252,6 +252,12 @@ test "a cabin of 50 kg and a bare rope are kept" {
   expect words_after(profile, "").contains("6 tight spots")
 }
 
+test "a cabin's weight is rounded to a gram before its limit is applied" {
+  profile = read_design(sample_with_cabin(each("49.9996", "0.0004")), criteria)
+  expect words_after(profile, "").contains("6 tight spots")
+  expect refusal(sample_with_cabin(each("49.9994", "0.0006"))).starts_with("cases.csv: line 3: ")
+}
+
 test "no text makes it panic" (rows: Text) {
   _ = refusal(Files { ..good, ground: "{ground_header}{rows}" })
   _ = refusal(Files { ..good, roofs: rows })

@@ -81,6 +81,22 @@ test "with no trial, w writes nothing" with scenarios {
   })
 }
 
+test "each w writes a new file, until the trial is undone" with scenarios {
+  scenarios.run(program.main, autostart: false, () => {
+    copy_sample()
+    process = start_command("sample", has_terminal: true)
+    press(process, "e{up}w", "Saved the trial as pylons-1.csv")
+    press(process, "w", "Saved the trial as pylons-2.csv")
+    press(process, "zw", "There's no trial, so nothing was written.")
+    quit(process)
+
+    raised = sample_files().pylons.replace("P5,1010,3751.7", "P5,1010,3752.7")
+    expect scenarios.read_file("sample/pylons-1.csv") == raised
+    expect scenarios.read_file("sample/pylons-2.csv") == raised
+    expect scenarios.read_file("sample/pylons-3.csv") is none
+  })
+}
+
 test "if writing fails, it says why and keeps the trial" with scenarios {
   scenarios.run(program.main, autostart: false, () => {
     copy_sample()

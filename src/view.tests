@@ -8,7 +8,7 @@ import ./profile { Profile }
 import ./rope { LoadCase, Pylon }
 import ./survey { GroundPoint, Roof, Survey }
 import ./units { Length, Stretch }
-import ./viewer { Viewer, any_trial_keys, end, home, sample, sample_files }
+import ./viewer { Viewer, any_trial_keys, end, home, page_down, page_up, sample, sample_files }
 
 // Returns the text on the screen after these keys are typed.
 fn screen_after(profile: Profile, keys: Str, size: (Int, Int) = (80, 24)) -> Text {
@@ -36,6 +36,14 @@ test "the cursor pans a column at a time, and stops at the stations" {
   expect screen_after(town(), "\x1b[Fl").contains("Cursor: 400.00 m to 400.00 m")
 }
 
+test "PgUp and PgDn move half a screen" {
+  var viewer = Viewer(sample())
+  expect viewer.press(home + page_down).contains("Cursor: 180.00 m to 184.99 m")
+  expect viewer.press(page_down).contains("Cursor: 360.00 m to 364.99 m")
+  expect viewer.press(page_up).contains("Cursor: 180.00 m to 184.99 m")
+  expect viewer.press(end + page_up).contains("Cursor: 1,720.00 m to 1,724.99 m")
+}
+
 test "zooming keeps the cursor's place" {
   expect screen_after(town(), "++").contains("Cursor: 100.00 m to 100.99 m · 2 survey points")
   expect screen_after(town(), each("0", "-----", "+++++++++++++", "0+")).contains("over Mast")
@@ -46,6 +54,22 @@ test "unsurveyed ground has no clearance" {
   expect screen.contains(" UNSURVEYED  The clearance here isn't known.")
   expect screen.contains("its points are over 25.00 m apart")
   expect not screen.contains("CLEAR")
+}
+
+test "with no survey at all, the whole route is one gap" {
+  files = load.Files {
+    ..sample_files(),
+    ground: "distance_m,elevation_m\n",
+    roofs: "name,from_m,to_m,elevation_m\n",
+  }
+
+  var viewer =
+    Viewer(load.read_design(files, load.Criteria { min_clearance: 3_000, max_gap: 25_000 }))
+  opening = viewer.press("")
+  expect opening.contains("Nothing under the line was surveyed · needs 3.00 m")
+  expect opening.contains("0 tight spots · 3 pylons with uplift · 1 survey gap")
+  expect opening.contains("Cursor: 0.00 m") and viewer.press("c") == opening
+  expect viewer.press("g").contains("1 of 1: 1,900.00 m unsurveyed, from 0.00 m to 1,900.00 m")
 }
 
 test "a window that's too small says so" {
@@ -113,6 +137,15 @@ test "n and N visit every tight spot and go round, even where two share a positi
     ("nc", "over A at 100.00 m"),
   )
   expect screen_after(two_spans(plain(0, 400), roofs), keys).contains(expected)
+}
+
+test "a jump from the closest place passes over the tight spot that's there" {
+  var viewer = Viewer(sample())
+  expect viewer.press("").contains("over Radio mast")
+  expect viewer.press("n")
+    .contains("1 of 6: 2.59 m, worst case Full and slack, over Colegio Ayacucho")
+  previous = viewer.press("cN")
+  expect previous.contains("5 of 6: ") and previous.contains("slack, over Los Andes 254")
 }
 
 test "a jump that finds nothing doesn't make the next one skip a tight spot" {
@@ -242,6 +275,13 @@ test "a measurement takes in whole columns after a zoom, and zooming back restor
   expect closer.contains("STRIKES")
     and closer.contains("1,040.00 m to 1,099.99 m · 9 survey points")
   expect viewer.press("++") == before
+}
+
+test "after a zoom in, a measurement keeps the marked stretch on both sides of the cursor" {
+  var viewer = Viewer(sample())
+  expect viewer.press("0m").contains("1,093.17 m to 1,119.20 m · 3 survey points")
+  expect viewer.press("+++").contains("1,090.00 m to 1,119.99 m · 4 survey points")
+  expect viewer.press("l").contains("1,090.00 m to 1,119.99 m · 4 survey points")
 }
 
 test "a measurement takes in whole columns after a resize" {
