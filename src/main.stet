@@ -12,6 +12,7 @@ import ./editor { Editor }
 import ./load { Criteria, Files }
 import ./profile { Profile }
 import ./save { PylonFile }
+import ./sheet
 import ./view
 
 // No file that exists is changed, since `save_new` fails if its name is taken.
@@ -41,7 +42,10 @@ type FileName = Text
 // How long the program has to finish after a signal such as SIGTERM.
 const time_to_stop = 5s
 
-fn read_file(folder: Path, name: Str) -> Text { load.text_of(name, io.read("{folder}/{name}")) }
+fn read_file(folder: Path, name: Str) -> Text {
+  bytes = io.read("{folder}/{name}")
+  load.in_file(name, () => sheet.text_of(bytes))
+}
 
 fn read_files(folder: Path, pylons_name: Str) -> Files {
   Files {

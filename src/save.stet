@@ -1,8 +1,8 @@
 // Writes a trial's pylons beside the file that was opened.
-import csv
 import io
-import ./load { BadFile }
+import ./load { read_pylons }
 import ./rope { Pylon }
+import ./sheet { Change }
 
 // The pylon file as it was when it was opened, whatever has happened to it since.
 pub data PylonFile { folder: Path, text: Text }
@@ -32,38 +32,23 @@ type Misread {}
 
 // Returns the text with the numbers that differ put in, and all else as it was.
 fn with_pylons(text: Str, pylons: [Pylon]) -> Text {
-  claim if succeeds { load.read_pylons("", result) == pylons }
+  claim if succeeds { read_pylons(result) == pylons }
 
-  separator = csv.guess_separator(text)
-  var reader = csv.named_reader(text, separator), changes = List<csv.Change>()
-  (at_column, rope_column) =
-    (column(reader.names, "distance_m"), column(reader.names, "rope_elevation_m"))
-  for number, opened in load.read_pylons("", text) {
-    if not reader.next() { panic("each pylon has a row") }
-    (row, pylon) = (reader.row_number, pylons[number])
+  var changes = List<Change>()
+  for row, opened in read_pylons(text) {
+    pylon = pylons[row]
     if pylon.at != opened.at {
-      changes.push(:set(row, at_column, cell(pylon.at, separator)))
+      changes.push(Change { row, column: "distance_m", thousandths: pylon.at })
     }
 
     if pylon.rope != opened.rope {
-      changes.push(:set(row, rope_column, cell(pylon.rope, separator)))
+      changes.push(Change { row, column: "rope_elevation_m", thousandths: pylon.rope })
     }
   }
 
-  changed = csv.with_changes(text, csv.Writer.for_programs(separator), changes)
+  changed = sheet.with_changes(text, changes)
 
   // The separator is guessed, so a new decimal comma could change how the whole file is read.
-  if load.read_pylons("", changed) != pylons { fail Misread {} }
+  if read_pylons(changed) != pylons { fail Misread {} }
   changed
-}
-
-fn column(names: [Text], wanted: Str) -> Size {
-  names.find_where(name => load.column_name(name) == wanted) else panic("the file has been opened")
-}
-
-type Metres = Decimal(3)
-
-fn cell(millimetres: Int, separator: csv.Separator) -> Text {
-  number = Metres.units(millimetres).text().without_trailing_zeros()
-  if load.decimal_mark(separator) is :comma { number.replace(".", ",") } else { number }
 }

@@ -9,7 +9,7 @@ import ./viewer { Viewer, any_trial_keys, home, sample, sample_files, up }
 const plain = "name,distance_m,rope_elevation_m\nA,-5,10\nB,20.0004,12.50\nC,2000,10\n"
 
 fn moved(text: Str, at: Int, rope: Int) -> List<Pylon> {
-  var pylons = load.read_pylons("", text)
+  var pylons = read_pylons(text)
   pylons[1].at = at
   pylons[1].rope = rope
   pylons
@@ -54,7 +54,7 @@ test "any pylons can be written, with any separator" (seed: u64) {
   var text = "name,distance_m,rope_elevation_m\n"
   for number, pylon in pylons { text.add("{pylon.name},{number},0\n") }
   opened = text.replace(",", [",", ";", "\t", "|"][rng.below(4)])
-  expect load.read_pylons("", with_pylons(opened, pylons)) == pylons
+  expect read_pylons(with_pylons(opened, pylons)) == pylons
 }
 
 test "after any keys, the trial is what its saved file opens as" (seed: u64) {
@@ -114,7 +114,7 @@ test "designers who save at the same time each get a file of their own" {
   places = [1, 2, 3]
   names = tasks.map(places, at => save_at(at))
   for index, name in names {
-    expect load.read_pylons(name, io.read_text("design/{name}"))[1].at == places[index]
+    expect read_pylons(io.read_text("design/{name}"))[1].at == places[index]
   }
 }
 
