@@ -2,8 +2,9 @@ import ./fixtures { plain, pylons, sagging }
 import ./line { Line }
 import ./load
 import ./profile { Profile }
+import ./samples { open, sample }
 import ./survey { Survey }
-import ./viewer { Viewer, down, end, hold, home, left, right, sample, sample_after, up }
+import ./viewer { Viewer, down, end, hold, home, left, right, sample_after, up }
 
 fn viewer_of(places: [(Int, Int)]) -> Viewer {
   Viewer(
@@ -126,10 +127,7 @@ test "a step that would sag a span out of range is refused, and leaves nothing t
     cases: "name,tension_kn,rope_kg_per_m,cabin_kg,spacing_m,drop_m\nLimp,0.005,10,0,60,4\n",
   }
 
-  var viewer = Viewer(
-    load.read_design(files, load.Criteria { min_clearance: 5_000, max_gap: 25_000 }),
-    (100, 30),
-  )
+  var viewer = Viewer(open(files), (100, 30))
   expect viewer.press("el").contains("Holding B · step 1 m · at 201.00 m")
   screen = viewer.press("l")
   expect screen.contains("Holding B · step 1 m · at 201.00 m")

@@ -1,17 +1,14 @@
 // Roofs with their own figures for clearance, from roofs.csv to the screen.
 import ./fixtures { needing, plain, roof, two_spans }
-import ./load { Criteria, Files }
+import ./load { Files }
 import ./profile { Profile }
+import ./samples { open, roofs_with_figure, sample, sample_files }
 import ./survey { Roof }
-import ./viewer {
-  Viewer, down, end, hold, home, roofs_with_figure, sample, sample_files, words_after,
-}
+import ./viewer { Viewer, down, end, hold, home, words_after }
 
-fn with_roofs(roofs: Str, min_clearance: Int = 5_000) -> Profile {
-  load.read_design(Files { ..sample_files(), roofs }, Criteria { min_clearance, max_gap: 25_000 })
+fn sample_with(name: Str, cell: Str, min_clearance: Int = 5_000) -> Profile {
+  open(Files { ..sample_files(), roofs: roofs_with_figure(name, cell) }, min_clearance)
 }
-
-fn sample_with(name: Str, cell: Str) -> Profile { with_roofs(roofs_with_figure(name, cell)) }
 
 test "with every cell empty, the screen is the sample's" {
   keys = each("", "0", "f", "{end}N", "{hold(3)}a")
@@ -43,7 +40,7 @@ test "a space that can't be seen in the header doesn't lose the figures" {
   space = each("\u{a0}", "\u{202f}", "\u{200b}")
   heading = each("min_clearance_m{space}", "{space}min_clearance_m")
   roofs = roofs_with_figure("Panorámica 154", "7").replace("min_clearance_m", heading)
-  screen = words_after(with_roofs(roofs), "")
+  screen = words_after(open(Files { ..sample_files(), roofs }), "")
   expect screen.contains("7 tight spots") and screen.contains("237 pass")
 }
 
@@ -53,7 +50,8 @@ test "exactly a roof's figure is enough, with either separator" {
     ("2.599", "6 tight spots", "238 pass, 6 too close"),
   )
   commas = roofs_with_figure("Colegio Ayacucho", cell)
-  var viewer = Viewer(with_roofs(each(commas, commas.replace(",", ";").replace(".", ","))))
+  roofs = each(commas, commas.replace(",", ";").replace(".", ","))
+  var viewer = Viewer(open(Files { ..sample_files(), roofs }))
   screen = viewer.press("")
   expect screen.contains(spots) and screen.contains(counts)
   expect viewer.press("f").contains("2.59 m, worst case Full and slack, needs 2.599 m")
@@ -61,7 +59,7 @@ test "exactly a roof's figure is enough, with either separator" {
 }
 
 test "a roof keeps its figure when --min-clearance is less" {
-  design = with_roofs(roofs_with_figure("Colegio Ayacucho", "6"), min_clearance: 2_000)
+  design = sample_with("Colegio Ayacucho", "6", min_clearance: 2_000)
   var viewer = Viewer(design, (100, 24))  // At this width, no line of the list wraps.
   screen = viewer.press("")
   expect screen.contains("3 tight spots") and screen.contains("241 pass, 3 too close")
@@ -90,9 +88,7 @@ test "a raises a pylon until a roof has its own figure" {
 }
 
 // The school is closer to the cabins than its neighbour is, but only the neighbour has too little.
-fn hidden_fault() -> Profile {
-  with_roofs(roofs_with_figure("Tumusla 105", "30"), min_clearance: 2_000)
-}
+fn hidden_fault() -> Profile { sample_with("Tumusla 105", "30", min_clearance: 2_000) }
 
 test "if the closest thing passes and another doesn't, both are given" {
   screen = words_after(hidden_fault(), each("{home}mpp", hold(2)))

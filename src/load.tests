@@ -1,6 +1,7 @@
 import random
 import ./designs { any_design, with_spaced_header }
-import ./viewer { sample_files, words_after }
+import ./samples { sample_files }
+import ./viewer { words_after }
 
 const ground_header = "distance_m,elevation_m\n"
 const roofs_header = "name,from_m,to_m,elevation_m\n"

@@ -2,9 +2,10 @@ import random
 import ./app { Review }
 import ./designs { any_design }
 import ./fixtures { needing, plain, pylons, roof, sagging, two_spans }
+import ./samples { sample }
 import ./survey { Roof, Survey }
 import ./units { Stretch }
-import ./viewer { Viewer, hold, sample, sample_after, words_after }
+import ./viewer { Viewer, hold, sample_after, words_after }
 
 // Opens the design afresh with the pylon raised, and looks through its findings.
 fn works(design: Profile, number: Size, tenths: Int) -> Bool {

@@ -2,7 +2,8 @@
 import extra/tui
 import server/scenarios { HostProcess, becomes_true, main_host, run_command, start_command }
 import ./main as program
-import ./viewer { hold, right, roofs_with_figure, sample_files, up }
+import ./samples { roofs_with_figure, sample_files }
+import ./viewer { hold, right, unwrapped, up }
 
 fn copy_sample() {
   files = sample_files()
@@ -15,7 +16,7 @@ fn copy_sample() {
 fn screen(process: HostProcess) -> Text {
   var pane = tui.Pane.new(80, 24, 0)
   _ = pane.push(process.terminal_output().bytes)
-  pane.frame(0).text().words().list().join(" ")
+  unwrapped(pane.frame(0).text())
 }
 
 fn press(process: HostProcess, keys: Str, expected: Str) {

@@ -4,7 +4,8 @@ import sim
 import system { FakeDisk }
 import tasks
 import ./designs { any_design, with_spaced_header }
-import ./viewer { Viewer, any_trial_keys, home, sample, sample_files, up }
+import ./samples { open, sample, sample_files }
+import ./viewer { Viewer, any_trial_keys, home, up }
 
 const plain = "name,distance_m,rope_elevation_m\nA,-5,10\nB,20.0004,12.50\nC,2000,10\n"
 
@@ -34,8 +35,7 @@ test "a spreadsheet's mark, line ends, blank lines, quotes and other columns are
 test "a header with a no-break space opens, and is saved as it was" {
   text = sample_files().pylons.replace("rope_elevation_m", "rope_elevation_m\u{a0}")
   files = load.Files { ..sample_files(), pylons: text }
-  var viewer =
-    Viewer(load.read_design(files, load.Criteria { min_clearance: 5_000, max_gap: 25_000 }))
+  var viewer = Viewer(open(files))
   expect viewer.press("").contains("6 tight spots")
   _ = viewer.press("e{up}")
   expect with_pylons(text, viewer.editor.trial.line().pylons)
@@ -67,8 +67,7 @@ test "after any keys, the trial is what its saved file opens as" (seed: u64) {
     pylons: with_pylons(sample_files().pylons, trial.line().pylons),
   }
 
-  var afresh =
-    Viewer(load.read_design(files, load.Criteria { min_clearance: 5_000, max_gap: 25_000 }))
+  var afresh = Viewer(open(files))
   expect trial.review.value == afresh.editor.trial.review.value
 
   // Only the row that says TRIAL may differ.

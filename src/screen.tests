@@ -10,13 +10,14 @@ import ./profile { Assessment, Profile, Reading, Verdict }
 import ./rope { LoadCase }
 import ./survey { Roof, Survey }
 import ./units { Stretch, exact_metres, metres }
-import ./viewer { Viewer, any_trial_keys, end, home }
+import ./viewer { Viewer, any_trial_keys, end, home, strip, strip_row, unwrapped }
 import ./viewport { Viewport }
 
 data Screen {
   profile: Profile,
   view: Viewport,
   selection: Stretch,
+  text: Text,
   lines: List<Text>,
   runs: List<List<Run>>,
 }
@@ -47,6 +48,7 @@ fn screen_after(edit viewer: Viewer, keys: Str) -> Screen {
     profile: viewer.editor.trial.review.profile,
     view: viewer.editor.app.viewport(width),
     selection: viewer.editor.app.selection(width),
+    text: lines.join("\n"),
     lines,
     runs: frame.runs(),
   }
@@ -124,15 +126,9 @@ test "the drawn band takes in every case's floor, and goes no lower" (seed: u64)
   }
 }
 
-// Returns the symbols of the strip that has this label, one for each column.
-fn Screen.strip(self, label: Str) -> List<Char> {
-  line = @lines.first_where(line => line.starts_with(label)) else panic("it has no such row")
-  copy line.char_list()[gutter..]
-}
-
 test "each roof is marked in all of its columns, and no other column is" (seed: u64) {
   screen = any_screen(seed)
-  (picture, marks) = (screen.picture(), screen.strip("roofs"))
+  (picture, marks) = (screen.picture(), strip(screen.text, "roofs").char_list())
   for column in 0..screen.view.columns {
     cell = screen.view.cell(column)
     roofs = screen.profile.survey.roofs.filter(roof => roof.extent.overlap(cell) is not none)
@@ -161,7 +157,8 @@ table legend(verdict: Verdict) -> (Char, Str) {
 test "the strips have each column's verdict, and none over a gap is clear" (seed: u64) {
   screen = any_screen(seed)
   (profile, route) = (screen.profile, screen.view.route)
-  (checks, overview) = (screen.strip("check"), screen.strip("route"))
+  (checks, overview) =
+    (strip(screen.text, "check").char_list(), strip(screen.text, "route").char_list())
   gaps = profile.survey.gaps(route)
   for column in 0..screen.view.columns {
     cell = screen.view.cell(column)
@@ -215,9 +212,6 @@ test "a column has an arrow exactly when it has a pylon with uplift" (seed: u64)
   }
 }
 
-// Returns the screen's text with single spaces between its words, to undo any wrapping.
-fn Screen.words(self) -> Text { @lines.join(" ").words().list().join(" ") }
-
 fn clearance_text(profile: Profile, reading: Reading) -> Text {
   centimetres = (F64(reading.approach.clearance) / 10.0).floor()
   "{(centimetres / 100.0).to_fixed(2)} m, worst case Case {reading.approach.case}"
@@ -237,7 +231,7 @@ test "the heading and the readout give the least clearance, rounded down, with c
   seed: u64,
 ) {
   screen = any_screen(seed)
-  (profile, words) = (screen.profile, screen.words())
+  (profile, words) = (screen.profile, unwrapped(screen.text))
   if profile.closest(screen.view.route) is some(reading) {
     figure = exact_metres(own_figure(profile, reading) else profile.required)
     expect words.starts_with(
@@ -257,7 +251,7 @@ test "the heading and the readout give the least clearance, rounded down, with c
 
 // Returns the columns that are in reverse video in the `check` strip.
 fn Screen.highlighted(self) -> List<Int> {
-  row = @lines.find_where(line => line.starts_with("check")) else panic("it has no such row")
+  row = strip_row(@text, "check")
   is_reversed = @runs[row].flat_map(run => List.filled(run.text.char_count(), run.style.reverse))
   List.filled_by(@view.columns, column => column).filter(column => is_reversed[gutter + column])
 }
@@ -272,7 +266,7 @@ test "after any zoom or resize, a measurement is that of the highlighted columns
   _ = viewer.press("0{"+".repeat(rng.below(4))}m{moves}")
   if rng.chance(0.5) { viewer.session.resize((rng.between(90, 160), 24)) }
   screen = screen_after(edit viewer, ["", "0", "-", "--", "+"][rng.below(5)])
-  (words, columns) = (screen.words(), screen.highlighted())
+  (words, columns) = (unwrapped(screen.text), screen.highlighted())
   cells = columns.map(column => screen.view.cell(column))
 
   // The columns that are out of view can't be read.
@@ -284,7 +278,7 @@ test "after any zoom or resize, a measurement is that of the highlighted columns
   shown = screen.lines.first_where(line => line.starts_with("Measuring")) else panic("it's on")
   expect extent.starts_with(shown.trim_end().trim_suffix("…").trim_suffix("s"))
 
-  symbols = columns.map(column => screen.strip("check")[column])
+  symbols = columns.map(column => strip(screen.text, "check").char_list()[column])
   worst = Verdict.all.last_where(verdict => symbols.has(legend(verdict).0)) else panic("it has one")
   least = cells.filter_map(cell => profile.closest(cell)?.approach.clearance).min() else {
     expect words.contains(" UNSURVEYED The clearance here isn't")
@@ -357,7 +351,7 @@ test "every clearance and load comes with the whole of its case's name" (seed: u
   cases = design.line.cases.map(case => LoadCase { ..case, name: prefix + case.name })
   profile = Profile(Line(design.line.pylons, cases), design.survey, design.required)
   screen = any_screen_of(profile, edit rng)
-  words = screen.words()
+  words = unwrapped(screen.text)
   expect screen.lines.size < 24 or not words.starts_with("The window")
 
   // The forces count too, since a cut could take all of the words that name their case.
@@ -390,7 +384,7 @@ test "the readout's place and elevations are those of its clearance" (seed: u64)
 
 test "a pylon's load comes with the case that presses on it least" (seed: u64) {
   screen = any_screen(seed)
-  (line, words) = (screen.profile.line, screen.words())
+  (line, words) = (screen.profile.line, unwrapped(screen.text))
   for number, pylon in line.pylons {
     load = line.least_load(number) else continue
     remark = words.cut_text("{pylon.name} is ").1 else continue

@@ -1,5 +1,6 @@
 import ./fixtures { ground, plain, roof, two_spans }
-import ./viewer { Viewer, hold, left, sample, sample_after, up, words_after }
+import ./samples { sample }
+import ./viewer { Viewer, hold, left, sample_after, up, words_after }
 
 test "a held pylon has its height, its spans and three loads, which follow each step" {
   var viewer = Viewer(sample())

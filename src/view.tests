@@ -6,9 +6,10 @@ import ./line { Line }
 import ./load
 import ./profile { Profile }
 import ./rope { LoadCase, Pylon }
+import ./samples { open, sample, sample_files }
 import ./survey { GroundPoint, Roof, Survey }
 import ./units { Length, Stretch }
-import ./viewer { Viewer, any_trial_keys, end, home, page_down, page_up, sample, sample_files }
+import ./viewer { Viewer, any_trial_keys, end, home, page_down, page_up, strip }
 
 // Returns the text on the screen after these keys are typed.
 fn screen_after(profile: Profile, keys: Str, size: (Int, Int) = (80, 24)) -> Text {
@@ -63,8 +64,7 @@ test "with no survey at all, the whole route is one gap" {
     roofs: "name,from_m,to_m,elevation_m\n",
   }
 
-  var viewer =
-    Viewer(load.read_design(files, load.Criteria { min_clearance: 3_000, max_gap: 25_000 }))
+  var viewer = Viewer(open(files, min_clearance: 3_000))
   opening = viewer.press("")
   expect opening.contains("Nothing under the line was surveyed · needs 3.00 m")
   expect opening.contains("0 tight spots · 3 pylons with uplift · 1 survey gap")
@@ -74,12 +74,6 @@ test "with no survey at all, the whole route is one gap" {
 
 test "a window that's too small says so" {
   expect screen_after(town(), "l", (39, 24)).contains("The window has to be")
-}
-
-// Returns the symbols of the strip that has this label.
-fn strip(screen: Str, label: Str) -> Text {
-  row = screen.lines().first_where(line => line.starts_with(label)) else panic("it has no such row")
-  row[label.size..].trim()
 }
 
 test "the strips mark roofs, tight spots and gaps" {
@@ -97,7 +91,7 @@ type Zooms = Int where 0 <= it <= 10
 test "a wire with no width is marked at any zoom" (at: Position, width: ScreenWidth, zooms: Zooms) {
   wire = Roof { name: "Wire", extent: Stretch.point(at), top: 47_000 }
   screen = screen_after(two_spans(plain(0, 400), [wire]), "0" + "+".repeat(zooms), (width, 20))
-  expect strip(screen, "roofs") == "▲"
+  expect strip(screen, "roofs").trim() == "▲"
   expect strip(screen, "check").count("X") == 1 and strip(screen, "route").count("X") == 1
 }
 
@@ -312,8 +306,7 @@ test "a roof that starts before the first station is counted there, if it reache
     ("-0.001", "238 pass, 6 too close, 5 beyond", "1 survey point ", "244 survey points"),
   )
   files = load.Files { ..sample_files(), roofs: "{sample_files().roofs}Canopy,-6,{to},3622\n" }
-  var viewer =
-    Viewer(load.read_design(files, load.Criteria { min_clearance: 5_000, max_gap: 25_000 }))
+  var viewer = Viewer(open(files))
   expect viewer.press("").contains(heading)
   expect viewer.press(home).contains("Cursor: 0.00 m to 4.99 m · {column}")
   expect viewer.press("l").contains("Cursor: 5.00 m to 9.99 m · 0 survey points")

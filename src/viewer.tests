@@ -3,9 +3,10 @@ import random
 import extra/term_ui as ui
 import extra/tui
 import ./app { Review }
+import ./chart { gutter }
 import ./editor { Editor }
-import ./load { Criteria, Files }
 import ./profile { Profile }
+import ./samples { sample }
 import ./view
 
 pub const up = "\x1b[A"
@@ -30,34 +31,24 @@ pub fn Viewer.frame_after(edit self, keys: Str) -> tui.Frame {
   })
 }
 
-// Returns the screen's text with single spaces between its words, to undo any wrapping.
-pub fn Viewer.press(edit self, keys: Str) -> Text {
-  @frame_after(keys).text().words().list().join(" ")
+pub fn Viewer.press(edit self, keys: Str) -> Text { unwrapped(@frame_after(keys).text()) }
+
+// Returns a screen's text with single spaces between its words, to undo any wrapping.
+pub fn unwrapped(screen: Str) -> Text { screen.words().list().join(" ") }
+
+// Returns the number of the screen's row that has the strip with this label.
+pub fn strip_row(screen: Str, label: Str) -> Size {
+  screen.lines().find_where(row => row.pad_end(gutter).starts_with(label.pad_end(gutter)))
+    else panic("it has no such row")
+}
+
+// Returns a strip's symbols, one for each column, as far as the screen's text goes.
+pub fn strip(screen: Str, label: Str) -> Text {
+  screen.lines()[strip_row(screen, label)].pad_end(gutter)[gutter..]
 }
 
 // Returns the keys that take hold of the pylon with this number.
 pub fn hold(number: Size) -> Text { "{home}{"p".repeat(number)}e" }
-
-const ground: Str = embed "../sample/ground.csv"
-const roofs: Str = embed "../sample/roofs.csv"
-const pylons: Str = embed "../sample/pylons.csv"
-const cases: Str = embed "../sample/cases.csv"
-
-pub fn sample_files() -> Files { Files { ground, roofs, pylons, cases } }
-
-pub fn sample(min_clearance: Int = 5_000) -> Profile {
-  load.read_design(sample_files(), Criteria { min_clearance, max_gap: 25_000 })
-}
-
-// Returns the sample's roofs.csv with a column of figures, which is empty except for this roof.
-pub fn roofs_with_figure(name: Str, cell: Str) -> Text {
-  var text = "{roofs.lines()[0]},min_clearance_m\n"
-  for row in roofs.lines()[1..] {
-    text.add("{row},{if row.starts_with("{name},") { cell } else { "" }}\n")
-  }
-
-  text
-}
 
 pub fn words_after(profile: Profile, keys: Str) -> Text {
   var viewer = Viewer(profile)
