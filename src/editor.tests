@@ -4,7 +4,10 @@ import ./load
 import ./profile { Profile }
 import ./samples { open, sample }
 import ./survey { Survey }
-import ./viewer { Viewer, down, end, hold, home, left, right, sample_after, up }
+import ./viewer {
+  Viewer, ctrl_l, down, end, enter, escape, hold, home, left, page_down, page_up, right,
+  sample_after, tab, up,
+}
 
 fn viewer_of(places: [(Int, Int)]) -> Viewer {
   Viewer(
@@ -26,7 +29,7 @@ test "e says so if there are only stations" {
   expect not viewer.press("x").contains("There's no pylon to hold")
 }
 
-test "e ends a measurement" { expect not sample_after("mlle\r").contains("Measuring") }
+test "e ends a measurement" { expect not sample_after("mlle{enter}").contains("Measuring") }
 
 test "s and a do nothing unless a pylon is held" {
   var viewer = Viewer(sample())
@@ -57,7 +60,7 @@ test "while a pylon is held, + - and 0 zoom, and the arrows don't" {
 }
 
 test "Enter and Esc let go, and keep the changes" {
-  screen = sample_after(hold(2) + up + each("\r", "\x1b"))
+  screen = sample_after(hold(2) + up + each(enter, escape))
   expect screen.contains("TRIAL") and not screen.contains("Holding")
 }
 
@@ -78,14 +81,14 @@ test "keys that jump, page, list or measure let go, and then act as usual" {
     "m",
     home,
     end,
-    "\x1b[5~",
-    "\x1b[6~",
+    page_up,
+    page_down,
   )
-  expect sample_after(hold(2) + up + key) == sample_after(hold(2) + up + "\r" + key)
+  expect sample_after(hold(2) + up + key) == sample_after(hold(2) + up + enter + key)
 }
 
 test "the help doesn't let go, and no key changes the pylon behind it" {
-  screen = sample_after(hold(2) + "?{up}l\x1b")
+  screen = sample_after(hold(2) + "?{up}l{escape}")
   expect screen.contains("Holding P2") and not screen.contains("TRIAL")
 }
 
@@ -163,7 +166,7 @@ test "a measurement follows an undo" {
 
 test "q warns of an unsaved trial, even from a dialog, and a second q quits" {
   var viewer = Viewer(sample())
-  screen = viewer.press(hold(2) + up + each("", "\r", "?", "f") + "q")
+  screen = viewer.press(hold(2) + up + each("", enter, "?", "f") + "q")
   expect screen.contains("The trial isn't saved.") and not viewer.session.has_quit()
   _ = viewer.press("q")
   expect viewer.session.has_quit()
@@ -171,7 +174,7 @@ test "q warns of an unsaved trial, even from a dialog, and a second q quits" {
 
 test "any other key withdraws the warning" {
   var viewer = Viewer(sample())
-  screen = viewer.press(hold(2) + up + "q" + each("x", "+", "\x1b", "\t", "\x0c", "?", up))
+  screen = viewer.press(hold(2) + up + "q" + each("x", "+", escape, tab, ctrl_l, "?", up))
   expect not screen.contains("isn't saved")
   expect viewer.press("q").contains("isn't saved") and not viewer.session.has_quit()
 }
@@ -202,9 +205,9 @@ test "the warning shows, and w works, in a window that's too small" {
 test "a window that's too small for the held pylon says how to get back" {
   var viewer = Viewer(sample(), (40, 18))
   expect viewer.press(hold(2)).contains("Press Esc to let go.")
-  expect viewer.press("\x1b").contains("Cursor: 350.00 m")
+  expect viewer.press(escape).contains("Cursor: 350.00 m")
 }
 
 test "Ctrl-L keeps what the last key said" {
-  expect sample_after("z\x0c").contains("nothing to undo")
+  expect sample_after("z{ctrl_l}").contains("nothing to undo")
 }

@@ -36,8 +36,8 @@ pub fn roof(name: Str, from: Int, to: Int, top: Int) -> Roof {
 }
 
 // Gives a roof its own figure for the clearance that it needs.
-pub fn needing(figure: Int, plain_roof: Roof) -> Roof {
-  Roof { ..plain_roof, min_clearance: figure * 1000 }
+pub fn needing(figure: Int, original: Roof) -> Roof {
+  Roof { ..original, min_clearance: figure * 1000 }
 }
 
 // Level ground at elevation 0, with a point every 10 m.

@@ -318,13 +318,13 @@ test "no kind of space around a column's name changes a design" (seed: u64, uses
   var rng = random.new(seed)
   design = any_design(edit rng)
   survey = without_buried_roofs(design.survey)
-  plain = files_of(tables_of(design.line, survey), uses_semicolons)
+  unspaced = files_of(tables_of(design.line, survey), uses_semicolons)
   separator: Ascii = if uses_semicolons { ';' } else { ',' }
   files = Files {
-    ground: with_spaced_header(edit rng, plain.ground, separator),
-    roofs: with_spaced_header(edit rng, plain.roofs, separator),
-    pylons: with_spaced_header(edit rng, plain.pylons, separator),
-    cases: with_spaced_header(edit rng, plain.cases, separator),
+    ground: with_spaced_header(edit rng, unspaced.ground, separator),
+    roofs: with_spaced_header(edit rng, unspaced.roofs, separator),
+    pylons: with_spaced_header(edit rng, unspaced.pylons, separator),
+    cases: with_spaced_header(edit rng, unspaced.cases, separator),
   }
 
   loaded = read_design(files, criteria)

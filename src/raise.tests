@@ -5,7 +5,7 @@ import ./fixtures { needing, plain, pylons, roof, sagging, two_spans }
 import ./samples { sample }
 import ./survey { Roof, Survey }
 import ./units { Stretch }
-import ./viewer { Viewer, hold, sample_after, words_after }
+import ./viewer { Viewer, down, hold, sample_after, words_after }
 
 // Opens the design afresh with the pylon raised, and looks through its findings.
 fn works(design: Profile, number: Size, tenths: Int) -> Bool {
@@ -77,7 +77,7 @@ test "a clears the spans, names the neighbour that it lifts, and is undone by on
   expect screen.contains("239 pass, 5 too close, 4 beyond the stations")
   expect viewer.press("a").contains("No raise is needed")
   expect not viewer.press("z").contains("TRIAL")
-  expect viewer.press("ass\x1b[B").contains("Its spans: TIGHT 4.99 m")
+  expect viewer.press("ass{down}").contains("Its spans: TIGHT 4.99 m")
 }
 
 test "uplift can decide the raise" {

@@ -7,7 +7,7 @@ import ./designs { any_design, with_spaced_header }
 import ./samples { open, sample, sample_files }
 import ./viewer { Viewer, any_trial_keys, home, up }
 
-const plain = "name,distance_m,rope_elevation_m\nA,-5,10\nB,20.0004,12.50\nC,2000,10\n"
+const pylons_csv = "name,distance_m,rope_elevation_m\nA,-5,10\nB,20.0004,12.50\nC,2000,10\n"
 
 fn moved(text: Str, at: Int, rope: Int) -> List<Pylon> {
   var pylons = read_pylons(text)
@@ -22,7 +22,8 @@ test "only a number that has changed is written again" {
     (1_200_000, 12_500, "B,1200,12.50"),
     (-1, 0, "B,-0.001,0"),
   )
-  expect with_pylons(plain, moved(plain, at, rope)) == plain.replace("B,20.0004,12.50", row)
+  expect with_pylons(pylons_csv, moved(pylons_csv, at, rope))
+    == pylons_csv.replace("B,20.0004,12.50", row)
 }
 
 test "a spreadsheet's mark, line ends, blank lines, quotes and other columns are kept" {
@@ -44,7 +45,7 @@ test "a header with a no-break space opens, and is saved as it was" {
 
 test "any spaces around the columns' names are kept" (seed: u64) {
   var rng = random.new(seed)
-  text = with_spaced_header(edit rng, plain, ',')
+  text = with_spaced_header(edit rng, pylons_csv, ',')
   expect with_pylons(text, moved(text, 21_000, 13_500)) == text.replace("20.0004,12.50", "21,13.5")
 }
 
@@ -77,17 +78,17 @@ test "after any keys, the trial is what its saved file opens as" (seed: u64) {
   for count in expected.lines()[1].split_text(" · ") { expect shown.lines()[1].contains(count) }
 }
 
-fn disk_with_design() -> FakeDisk {
+fn disk_with_pylon_files() -> FakeDisk {
   var disk = FakeDisk.new()
-  disk.files["design/pylons.csv"] = copy plain.bytes
+  disk.files["design/pylons.csv"] = copy pylons_csv.bytes
   disk.files["design/pylons-2.csv"] = copy "an earlier trial".bytes
   disk
 }
 
-with Fs, Disk, FileInfo, FileControl = disk_with_design()
+with Fs, Disk, FileInfo, FileControl = disk_with_pylon_files()
 
 fn save_at(at: Int) -> Text {
-  PylonFile { folder: "design", text: plain }.save(moved(plain, at, 0))
+  PylonFile { folder: "design", text: pylons_csv }.save(moved(pylons_csv, at, 0))
 }
 
 test "it takes the lowest number that's free" {
@@ -118,7 +119,7 @@ test "designers who save at the same time each get a file of their own" {
 }
 
 fn keeps_old_files() -> Bool {
-  Fs.files.get("design/pylons.csv") == plain.bytes
+  Fs.files.get("design/pylons.csv") == pylons_csv.bytes
     and Fs.files.get("design/pylons-2.csv") == "an earlier trial".bytes
 }
 
@@ -133,7 +134,7 @@ test "whatever fails, no old file changes and no trial is left half written" {
 
   for path, bytes in Fs.files {
     if path.starts_with("design/pylons-") and path != "design/pylons-2.csv" {
-      expect bytes == plain.replace("20.0004,12.50", "0.001,0").bytes
+      expect bytes == pylons_csv.replace("20.0004,12.50", "0.001,0").bytes
     }
   }
 }

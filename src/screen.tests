@@ -37,10 +37,10 @@ fn any_screen_of(profile: Profile, edit rng: random.Rng) -> Screen {
   viewer.editor.app.go_to(rng.between(route.from, route.to))
   zoom = "0" + "+".repeat(rng.below([3, 12][rng.below(2)]))
   moves = ["", "n", "u", "g", "p", "mL", "mn-"][rng.below(7)]
-  screen_after(edit viewer, zoom + moves)
+  Screen.after(edit viewer, zoom + moves)
 }
 
-fn screen_after(edit viewer: Viewer, keys: Str) -> Screen {
+fn Screen.after(edit viewer: Viewer, keys: Str) -> Screen {
   frame = viewer.frame_after(keys)
   lines = frame.text().lines().map(line => line.pad_end(frame.columns))
   width = frame.columns - gutter
@@ -265,7 +265,7 @@ test "after any zoom or resize, a measurement is that of the highlighted columns
   moves = ["h", "l"][rng.below(2)].repeat(rng.below(9))
   _ = viewer.press("0{"+".repeat(rng.below(4))}m{moves}")
   if rng.chance(0.5) { viewer.session.resize((rng.between(90, 160), 24)) }
-  screen = screen_after(edit viewer, ["", "0", "-", "--", "+"][rng.below(5)])
+  screen = Screen.after(edit viewer, ["", "0", "-", "--", "+"][rng.below(5)])
   (words, columns) = (unwrapped(screen.text), screen.highlighted())
   cells = columns.map(column => screen.view.cell(column))
 

@@ -1,6 +1,6 @@
 import ./fixtures { ground, plain, roof, two_spans }
 import ./samples { sample }
-import ./viewer { Viewer, hold, left, sample_after, up, words_after }
+import ./viewer { Viewer, enter, hold, left, sample_after, up, words_after }
 
 test "a held pylon has its height, its spans and three loads, which follow each step" {
   var viewer = Viewer(sample())
@@ -27,7 +27,7 @@ test "a pylon can be moved onto a roof, and into a gap" {
   expect on_roof.contains("Its spans: CLEAR 6.03 m, worst case Full and slack")
   expect on_roof.contains("P1 is pulled UP by 4.6 kN, worst case Bare and taut")
 
-  in_gap = viewer.press("\r" + hold(4) + left.repeat(7))
+  in_gap = viewer.press(enter + hold(4) + left.repeat(7))
   expect in_gap.contains("Holding P4 · step 10 m · at 750.00 m")
   expect in_gap.contains("Its height is unknown") and not in_gap.contains("above the ground")
 }

@@ -9,12 +9,8 @@ import ./rope { LoadCase, Pylon }
 import ./samples { open, sample, sample_files }
 import ./survey { GroundPoint, Roof, Survey }
 import ./units { Length, Stretch }
-import ./viewer { Viewer, any_trial_keys, end, home, page_down, page_up, strip }
-
-// Returns the text on the screen after these keys are typed.
-fn screen_after(profile: Profile, keys: Str, size: (Int, Int) = (80, 24)) -> Text {
-  var viewer = Viewer(profile, size)
-  viewer.frame_after(keys).text()
+import ./viewer {
+  Viewer, any_trial_keys, down, end, enter, escape, home, page_down, page_up, strip, text_after,
 }
 
 // A mast that's too tall, a low house, and no survey from 250 m to 330 m.
@@ -23,7 +19,7 @@ fn town() -> Profile {
 }
 
 test "it opens at the closest place, and names the worst case" {
-  screen = screen_after(town(), "")
+  screen = text_after(town(), "")
   expect screen.contains("Closest surveyed: 3.00 m, worst case Full · needs 5.00 m")
   expect screen.contains("36 survey points: 35 pass, 1 too close, 0 beyond the stations")
   expect screen.contains(" TIGHT  3.00 m, worst case Full")
@@ -31,10 +27,10 @@ test "it opens at the closest place, and names the worst case" {
 }
 
 test "the cursor pans a column at a time, and stops at the stations" {
-  expect screen_after(town(), "l").contains("Cursor: 105.00 m to 109.99 m · 0 survey points")
-  expect screen_after(town(), "l").contains(" CLEAR  36.02 m, worst case Full")
-  expect screen_after(town(), "HHh").contains("Cursor: 0.00 m to 4.99 m · 1 survey point")
-  expect screen_after(town(), "\x1b[Fl").contains("Cursor: 400.00 m to 400.00 m")
+  expect text_after(town(), "l").contains("Cursor: 105.00 m to 109.99 m · 0 survey points")
+  expect text_after(town(), "l").contains(" CLEAR  36.02 m, worst case Full")
+  expect text_after(town(), "HHh").contains("Cursor: 0.00 m to 4.99 m · 1 survey point")
+  expect text_after(town(), "{end}l").contains("Cursor: 400.00 m to 400.00 m")
 }
 
 test "PgUp and PgDn move half a screen" {
@@ -46,12 +42,12 @@ test "PgUp and PgDn move half a screen" {
 }
 
 test "zooming keeps the cursor's place" {
-  expect screen_after(town(), "++").contains("Cursor: 100.00 m to 100.99 m · 2 survey points")
-  expect screen_after(town(), each("0", "-----", "+++++++++++++", "0+")).contains("over Mast")
+  expect text_after(town(), "++").contains("Cursor: 100.00 m to 100.99 m · 2 survey points")
+  expect text_after(town(), each("0", "-----", "+++++++++++++", "0+")).contains("over Mast")
 }
 
 test "unsurveyed ground has no clearance" {
-  screen = screen_after(town(), "L")
+  screen = text_after(town(), "L")
   expect screen.contains(" UNSURVEYED  The clearance here isn't known.")
   expect screen.contains("its points are over 25.00 m apart")
   expect not screen.contains("CLEAR")
@@ -73,11 +69,11 @@ test "with no survey at all, the whole route is one gap" {
 }
 
 test "a window that's too small says so" {
-  expect screen_after(town(), "l", (39, 24)).contains("The window has to be")
+  expect text_after(town(), "l", (39, 24)).contains("The window has to be")
 }
 
 test "the strips mark roofs, tight spots and gaps" {
-  screen = screen_after(town(), "0", (47, 24))
+  screen = text_after(town(), "0", (47, 24))
   expect screen.contains("roofs   ▬▬▬     ▲")
   expect strip(screen, "check") == "─────────!──────────────?????????───────"
   expect strip(screen, "route") == strip(screen, "check")
@@ -90,7 +86,7 @@ type Zooms = Int where 0 <= it <= 10
 
 test "a wire with no width is marked at any zoom" (at: Position, width: ScreenWidth, zooms: Zooms) {
   wire = Roof { name: "Wire", extent: Stretch.point(at), top: 47_000 }
-  screen = screen_after(two_spans(plain(0, 400), [wire]), "0" + "+".repeat(zooms), (width, 20))
+  screen = text_after(two_spans(plain(0, 400), [wire]), "0" + "+".repeat(zooms), (width, 20))
   expect strip(screen, "roofs").trim() == "▲"
   expect strip(screen, "check").count("X") == 1 and strip(screen, "route").count("X") == 1
 }
@@ -100,12 +96,12 @@ test "a gap of 2 mm is never drawn as clear" (at: Position, width: ScreenWidth) 
   var points = plain(0, 400).filter(point => point.at < from or point.at > from + 2)
   points.push(GroundPoint { at: from, level: 0 })
   points.push(GroundPoint { at: from + 2, level: 0, follows_break: true })
-  screen = screen_after(two_spans(points, []), "0", (width, 20))
+  screen = text_after(two_spans(points, []), "0", (width, 20))
   expect strip(screen, "check").contains("?") and strip(screen, "route").contains("?")
 }
 
 test "a lone ground point at the far station doesn't make its column clear" {
-  screen = screen_after(two_spans(plain(0, 200) + plain(400, 400), []), "\x1b[F")
+  screen = text_after(two_spans(plain(0, 200) + plain(400, 400), []), end)
   expect strip(screen, "check").ends_with("???")
   expect screen.contains(" UNSURVEYED  at most 46.00 m")
 }
@@ -114,23 +110,23 @@ test "a gap of 1 mm on the edge between two columns isn't clear" {
   var points = plain(0, 400)
   points[10].follows_break = true
   points.push(GroundPoint { at: 99_999, level: 0 })
-  screen = screen_after(two_spans(points, []), "g")
+  screen = text_after(two_spans(points, []), "g")
   expect strip(screen, "check").count("?") == 1 and screen.contains(" UNSURVEYED ")
 }
 
 test "n and N visit every tight spot and go round, even where two share a position" {
   roofs: List<Roof> = [roof("A", 100, 100, 34), roof("B", 100, 100, 33), roof("C", 300, 300, 32)]
   (keys, expected) = each(
-    ("\x1b[Hn", "1 of 3: 2.00 m, worst case Full, over A"),
-    ("\x1b[Hnn", "2 of 3: 3.00 m, worst case Full, over B"),
-    ("\x1b[Hnnn", "3 of 3: 4.00 m, worst case Full, over C"),
-    ("\x1b[Hnnnn", "1 of 3"),
+    ("{home}n", "1 of 3: 2.00 m, worst case Full, over A"),
+    ("{home}nn", "2 of 3: 3.00 m, worst case Full, over B"),
+    ("{home}nnn", "3 of 3: 4.00 m, worst case Full, over C"),
+    ("{home}nnnn", "1 of 3"),
     ("N", "3 of 3"),
     ("NN", "2 of 3"),
     ("NNN", "1 of 3"),
     ("nc", "over A at 100.00 m"),
   )
-  expect screen_after(two_spans(plain(0, 400), roofs), keys).contains(expected)
+  expect text_after(two_spans(plain(0, 400), roofs), keys).contains(expected)
 }
 
 test "a jump from the closest place passes over the tight spot that's there" {
@@ -144,7 +140,7 @@ test "a jump from the closest place passes over the tight spot that's there" {
 
 test "a jump that finds nothing doesn't make the next one skip a tight spot" {
   roofs: List<Roof> = [roof("A", 90, 110, 34), roof("B", 95, 105, 33), roof("C", 300, 300, 32)]
-  expect screen_after(two_spans(plain(0, 400), roofs), "\x1b[Hnun").contains("2 of 3")
+  expect text_after(two_spans(plain(0, 400), roofs), "{home}nun").contains("2 of 3")
 }
 
 fn valley() -> Profile {
@@ -153,7 +149,7 @@ fn valley() -> Profile {
 }
 
 test "u goes to a pylon that's pulled upward, and names the case" {
-  screen = screen_after(valley(), "u")
+  screen = text_after(valley(), "u")
   expect screen.contains("0 tight spots · 1 pylon with uplift · 0 survey gaps")
   expect screen.contains("1 of 1: P2 is pulled UP by 125.7 kN, worst case Taut")
   expect screen.contains("Cursor: 200.00 m") and screen.contains("↑P2")
@@ -184,8 +180,7 @@ test "a pylon with uplift has its arrow when its name is crowded out, over unsur
     drop: 4_000,
   }
 
-  screen =
-    screen_after(Profile(Line(towers, [case]), Survey([], [], 25_000), 5_000), "0", (100, 24))
+  screen = text_after(Profile(Line(towers, [case]), Survey([], [], 25_000), 5_000), "0", (100, 24))
   expect screen.contains("1 pylon with uplift")
   expect arrows_in_picture(screen) == [46]
 }
@@ -194,7 +189,7 @@ test "a name with no room to the right of its arrow goes to the left" {
   var towers = pylons([(0, 80), (390, 50), (400, 80)])
   towers[1].name = "Last tower"
   line = Line(towers, [sagging("Taut", 1)])
-  screen = screen_after(Profile(line, Survey([], [], 25_000), 5_000), "0", (47, 24))
+  screen = text_after(Profile(line, Survey([], [], 25_000), 5_000), "0", (47, 24))
   expect screen.contains("Last tower↑") and arrows_in_picture(screen) == [38]
 }
 
@@ -221,22 +216,22 @@ test "n, u and g each visit all of their findings in turn, and the capitals go b
 }
 
 test "g goes to a gap" {
-  expect screen_after(town(), "g").contains("1 of 1: 80.00 m unsurveyed, from 250.00 m to 330.00 m")
+  expect text_after(town(), "g").contains("1 of 1: 80.00 m unsurveyed, from 250.00 m to 330.00 m")
 }
 
 test "p and P go from pylon to pylon" {
-  expect screen_after(town(), "p").contains("P2 is pressed down by at least 19.6 kN")
-  expect screen_after(town(), "ppp").contains("P3 is a station")
-  expect screen_after(town(), "P").contains("P1 is a station")
+  expect text_after(town(), "p").contains("P2 is pressed down by at least 19.6 kN")
+  expect text_after(town(), "ppp").contains("P3 is a station")
+  expect text_after(town(), "P").contains("P1 is a station")
 }
 
 test "a jump with nowhere to go says so, and stays put" {
-  screen = screen_after(town(), "u")
+  screen = text_after(town(), "u")
   expect screen.contains("There are no pylons with uplift.") and screen.contains("Cursor: 100.00 m")
 }
 
 test "the readout has the two elevations" {
-  expect screen_after(town(), "").contains("cabin floor 36.00 m, of what's below it 33.00 m")
+  expect text_after(town(), "").contains("cabin floor 36.00 m, of what's below it 33.00 m")
 }
 
 test "the elevations and a pylon's load are the worst case's, wherever it is in the file" {
@@ -244,15 +239,15 @@ test "the elevations and a pylon's load are the worst case's, wherever it is in 
   if each(false, true) { cases.reverse() }
   line = Line(pylons([(0, 50), (200, 50), (400, 80)]), cases)
   profile = Profile(line, Survey(plain(0, 400), [], 25_000), 5_000)
-  expect screen_after(profile, "").contains("cabin floor 36.00 m")
-  expect screen_after(profile, "u").contains("kN, worst case Taut")
+  expect text_after(profile, "").contains("cabin floor 36.00 m")
+  expect text_after(profile, "u").contains("kN, worst case Taut")
 }
 
 test "m measures the least clearance from the mark to the cursor" {
-  screen = screen_after(town(), each("hhmllll", "llmhhhh"))
+  screen = text_after(town(), each("hhmllll", "llmhhhh"))
   expect screen.contains("Measuring 25.00 m: 90.00 m to 114.99 m · 4 survey points")
   expect screen.contains(" TIGHT  3.00 m, worst case Full") and screen.contains("over Mast")
-  expect screen_after(town(), "ml" + each("m", "\x1b")).contains("Cursor: 105.00 m")
+  expect text_after(town(), "ml" + each("m", escape)).contains("Cursor: 105.00 m")
 }
 
 test "a measurement takes in whole columns after a zoom, and zooming back restores it" {
@@ -289,13 +284,13 @@ test "a measurement takes in whole columns after a resize" {
 }
 
 test "a measurement across a gap isn't clear" {
-  screen = screen_after(town(), "pm\x1b[F")
+  screen = text_after(town(), "pm{end}")
   expect screen.contains(" UNSURVEYED  at most 36.90 m, worst case Full")
   expect screen.contains("Some ground is unsurveyed")
 }
 
 test "measuring the whole route counts each point once, at any zoom" (zooms: Zooms) {
-  screen = screen_after(town(), "0" + "+".repeat(zooms) + "\x1b[Hm\x1b[F")
+  screen = text_after(town(), "0" + "+".repeat(zooms) + "{home}m{end}")
   expect screen.contains("Measuring 400.00 m: 0.00 m to 400.00 m · 36 survey points")
 }
 
@@ -314,21 +309,21 @@ test "a roof that starts before the first station is counted there, if it reache
 }
 
 test "f lists the findings, and Enter goes to one" {
-  screen = screen_after(town(), "f")
+  screen = text_after(town(), "f")
   expect screen.contains("100.00 m  3.00 m, worst case Full, over Mast")
   expect screen.contains("290.00 m  80.00 m unsurveyed")
-  expect screen_after(town(), "f\x1b[B\r").contains("Cursor: 290.00 m")
-  expect screen_after(town(), "\x1b[Ff\r").contains("Cursor: 290.00 m")
-  expect screen_after(two_spans(plain(0, 400), []), "f\r").contains("No tight spots")
+  expect text_after(town(), "f{down}{enter}").contains("Cursor: 290.00 m")
+  expect text_after(town(), "{end}f{enter}").contains("Cursor: 290.00 m")
+  expect text_after(two_spans(plain(0, 400), []), "f{enter}").contains("No tight spots")
 }
 
 test "? shows the help, and it closes again" {
-  expect screen_after(town(), "?").contains("Keys and symbols")
-  expect not screen_after(town(), each("??", "?\x1b")).contains("Keys and symbols")
+  expect text_after(town(), "?").contains("Keys and symbols")
+  expect not text_after(town(), each("??", "?{escape}")).contains("Keys and symbols")
 }
 
 test "all of the help fits 80 by 24" {
-  expect screen_after(town(), "?")
+  expect text_after(town(), "?")
     .contains(each("move the cursor", "save the trial", "on this pylon"))
 }
 
@@ -375,7 +370,7 @@ test "no trial of any design makes it panic" (
 
 test "the smallest window still names the case" {
   line = Line(pylons([(0, 50), (200, 50)]), [sagging("Full cabins on a hot afternoon", 10)])
-  screen = screen_after(Profile(line, Survey(plain(0, 200), [], 25_000), 5_000), "", (40, 18))
+  screen = text_after(Profile(line, Survey(plain(0, 200), [], 25_000), 5_000), "", (40, 18))
   expect screen.count("afternoon") == 2 and screen.contains("? help")
 }
 
@@ -388,27 +383,28 @@ const long_name = "Full cabins uphill and empty downhill at the least tension in
 
 test "a case's name isn't cut off in the heading, the verdict or a finding" {
   (name, size) = each((long_name, (80, 24)), (long_name, (40, 24)), ("Full\nin\nsummer", (80, 24)))
-  expect screen_after(valley_with_case(name), "u", size).count("summer") == 3
+  expect text_after(valley_with_case(name), "u", size).count("summer") == 3
 }
 
 test "a long name takes the room of the tally, and then of the picture" {
-  short = screen_after(valley_with_case("Full and slack"), "u", (40, 18))
+  short = text_after(valley_with_case("Full and slack"), "u", (40, 18))
   expect short.count("slack") == 3 and short.contains("↑P2") and not short.contains("41 pass")
 
-  longer = screen_after(valley_with_case("Full cabins on a hot afternoon"), "u", (40, 18))
+  longer = text_after(valley_with_case("Full cabins on a hot afternoon"), "u", (40, 18))
   expect longer.count("afternoon") == 3 and longer.contains("Enlarge the window")
   expect strip(longer, "route").contains("↑")
 
-  expect screen_after(valley_with_case(long_name), "u", (40, 18)).contains("is too small")
+  expect text_after(valley_with_case(long_name), "u", (40, 18)).contains("is too small")
 }
 
-fn needing(required: Int) -> Profile { Profile(town().line, town().survey, required) }
+fn town_needing(required: Int) -> Profile { Profile(town().line, town().survey, required) }
 
 test "the required clearance isn't rounded down" {
-  expect screen_after(needing(3_009), "").contains("3.00 m, worst case Full · needs 3.009 m")
+  expect text_after(town_needing(3_009), "").contains("3.00 m, worst case Full · needs 3.009 m")
 }
 
 test "the heading gives the required clearance exactly" (required: Length) {
-  shown = screen_after(needing(required), "").cut_text("needs ").1 else panic("it's in the heading")
+  shown =
+    text_after(town_needing(required), "").cut_text("needs ").1 else panic("it's in the heading")
   expect shown.cut(' ').0.replace(",", "").to_float() == F64(required) / 1000.0
 }

@@ -17,6 +17,11 @@ pub const home = "\x1b[H"
 pub const end = "\x1b[F"
 pub const page_up = "\x1b[5~"
 pub const page_down = "\x1b[6~"
+pub const enter = "\r"
+pub const escape = "\x1b"
+pub const tab = "\t"
+pub const ctrl_c = "\x03"
+pub const ctrl_l = "\x0c"
 
 pub data Viewer { editor: Editor, session: ui.Session }
 
@@ -50,10 +55,14 @@ pub fn strip(screen: Str, label: Str) -> Text {
 // Returns the keys that take hold of the pylon with this number.
 pub fn hold(number: Size) -> Text { "{home}{"p".repeat(number)}e" }
 
-pub fn words_after(profile: Profile, keys: Str) -> Text {
-  var viewer = Viewer(profile)
-  viewer.press(keys)
+// Returns the text on the screen after these keys are typed, row by row.
+pub fn text_after(profile: Profile, keys: Str, size: (Int, Int) = (80, 24)) -> Text {
+  var viewer = Viewer(profile, size)
+  viewer.frame_after(keys).text()
 }
+
+// Returns the same with its wrapping undone.
+pub fn words_after(profile: Profile, keys: Str) -> Text { unwrapped(text_after(profile, keys)) }
 
 pub fn sample_after(keys: Str) -> Text { words_after(sample(), keys) }
 

@@ -1,9 +1,10 @@
-// These tests run the real main on a simulated machine, with a copy of the sample.
+// Whole sessions of the real main, on a simulated machine with a copy of the sample. A test can
+// answer the screen, look at the files that were saved, and start the program again.
 import extra/tui
 import server/scenarios { HostProcess, becomes_true, main_host, run_command, start_command }
 import ./main as program
 import ./samples { roofs_with_figure, sample_files }
-import ./viewer { hold, right, unwrapped, up }
+import ./viewer { ctrl_c, enter, hold, right, unwrapped, up }
 
 fn copy_sample() {
   files = sample_files()
@@ -42,7 +43,7 @@ test "a trial is saved beside the design, and opened again" with scenarios {
 
     second = start_command("sample --pylons pylons-1.csv", has_terminal: true)
     press(second, "", "needs 5.00 m 5 tight spots · 3 pylons with uplift")
-    press(second, hold(1) + right + "\rw", "Saved the trial as pylons-2.csv")
+    press(second, hold(1) + right + "{enter}w", "Saved the trial as pylons-2.csv")
     quit(second)
 
     expect scenarios.read_file("sample/pylons.csv") == opened
@@ -118,7 +119,7 @@ test "Ctrl-C ends an unsaved trial at once" with scenarios {
     copy_sample()
     process = start_command("sample", has_terminal: true)
     press(process, hold(1) + up, "TRIAL")
-    process.type_text("\x03")
+    process.type_text(ctrl_c)
     expect process.wait_for_exit(1s) == 130
   })
 }

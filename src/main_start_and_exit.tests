@@ -1,7 +1,10 @@
-// These tests run the real main on a fake terminal. Time is simulated, so waiting takes no time.
+// How the real main starts and ends: its options, refusals, signals and exit codes. Each test calls
+// it once, on a fake terminal. Time is simulated, so waiting takes no time.
 import sockets { FakeSignals }
 import system { FakeDisk, FakeEnv, FakeLog, FakeStdin, FakeStdout }
 import unix { FakeTerminal }
+import ./main as program
+import ./viewer { ctrl_c }
 
 fn disk_with_design() -> FakeDisk {
   var disk = FakeDisk.new()
@@ -30,49 +33,49 @@ test "q quits, and the terminal is put back" {
   run_as_written()
   Stdin.after(1s, "+")
   Stdin.after(2s, "q")
-  expect main() == 0 and Terminal.mode is :normal
+  expect program.main() == 0 and Terminal.mode is :normal
   expect Stdout.out.contains("at most 6.00 m, worst case Full")
 }
 
 test "Ctrl-C isn't a success" {
   run_as_written()
-  Stdin.after(1s, "\x03")
-  expect main() == 130
+  Stdin.after(1s, ctrl_c)
+  expect program.main() == 130
 }
 
 test "the terminal is put back after SIGTERM" {
   run_as_written()  // If the signal were lost, the program would rightly keep running.
   Signals.after(1s, :term)
-  _ = main()
+  _ = program.main()
   expect Terminal.mode is :normal and Signals.exit_signal == :term
 }
 
 test "it says so if there's no terminal" {
   Terminal.attached = false
-  expect main() == 1 and Log.lines.any(line => line.contains("can't use the terminal"))
+  expect program.main() == 1 and Log.lines.any(line => line.contains("can't use the terminal"))
 }
 
 test "the options set the gap and the clearance" {
   run_as_written()
   Env.arguments = ["design", "--max-gap", "40", "--min-clearance", each("6", "6.001")]
   Stdin.after(1s, "q")
-  expect main() == 0 and not Stdout.out.contains("at most")
+  expect program.main() == 0 and not Stdout.out.contains("at most")
   expect Stdout.out.contains(if Env.arguments[4] == "6" { " CLEAR " } else { " TIGHT " })
 }
 
 test "a negative clearance is a wrong option" {
   Env.arguments = ["design", "--min-clearance=-1"]
-  expect main() == 2
+  expect program.main() == 2
 }
 
 test "a missing list of roofs isn't taken for an empty one" {
   _ = Fs.files.swap_remove("design/roofs.csv")
-  expect main() == 1 and Log.lines.any(line => line.contains("roofs.csv"))
+  expect program.main() == 1 and Log.lines.any(line => line.contains("roofs.csv"))
 }
 
 test "a bad row is reported with its file and line" {
   Fs.files["design/ground.csv"] = copy "distance_m,elevation_m\n0,high\n".bytes
-  expect main() == 1
+  expect program.main() == 1
   expect Log.lines == ["clearance: ground.csv: line 2: elevation_m must be a number"]
 }
 
@@ -83,7 +86,7 @@ test "a row that isn't UTF-8 is reported with its file and line" {
     [0xf1],
     "or,3,4,110\r\n".bytes,
   ])
-  expect main() == 1
+  expect program.main() == 1
   expect Log.lines == ["clearance: roofs.csv: line 3: it isn't UTF-8 text"]
 }
 
@@ -93,7 +96,7 @@ test "--pylons opens another file in place of pylons.csv" {
   Fs.files["design/high.csv"] = copy "name,distance_m,rope_elevation_m\nA,0,123\nB,40,123\n".bytes
   Env.arguments = ["design", "--pylons", "high.csv"]
   Stdin.after(1s, "q")
-  expect main() == 0 and Stdout.out.contains("at most 9.00 m, worst case Full")
+  expect program.main() == 0 and Stdout.out.contains("at most 9.00 m, worst case Full")
 }
 
 test "a fault in the file that --pylons names is reported with that name" {
@@ -103,11 +106,11 @@ test "a fault in the file that --pylons names is reported with that name" {
   )
   Fs.files["design/high.csv"] = copy "name,distance_m,rope_elevation_m\n{rows}".bytes
   Env.arguments = ["design", "--pylons", "high.csv"]
-  expect main() == 1 and Log.lines == ["clearance: high.csv: {problem}"]
+  expect program.main() == 1 and Log.lines == ["clearance: high.csv: {problem}"]
 }
 
 test "--pylons has to name a file of the folder" {
   (name, code) = each(("missing.csv", 1), ("design/pylons.csv", 2), ("../design/pylons.csv", 2))
   Env.arguments = ["design", "--pylons", name]
-  expect main() == code
+  expect program.main() == code
 }
