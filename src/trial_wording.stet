@@ -1,4 +1,4 @@
-// The words for the pylon that's held, and for what the last key did. Each line is a list of runs.
+// The words for the pylon that's held, and for what the last key did.
 import extra/tui { Run, Style }
 import ./editor { Editor, Notice, Raise }
 import ./line { Refusal }
@@ -6,9 +6,10 @@ import ./profile { Profile }
 import ./rope { Pylon }
 import ./survey { Survey }
 import ./units { Stretch, max_level, metres }
-import ./wording
+import ./wording { Passage }
 
-pub fn held_lines(editor: Editor, number: Size) -> List<List<Run>> {
+// What the last key said comes last.
+pub fn held_passages(editor: Editor, number: Size) -> List<Passage> {
   profile = editor.trial.review.profile
   pylon = profile.line.pylons[number]
   opened = editor.trial.opened.profile.line.pylons[number]
@@ -26,7 +27,9 @@ pub fn held_lines(editor: Editor, number: Size) -> List<List<Run>> {
     if profile.line.can_change(near) { lines.push(wording.pylon_line(profile, near)) }
   }
 
-  lines
+  var passages = lines.map(runs => Passage.wrapped(runs))
+  if notice_passage(editor) is some(notice) { passages.push(notice) }
+  passages
 }
 
 fn height_text(survey: Survey, pylon: Pylon) -> Text {
@@ -46,6 +49,10 @@ fn roof_text(survey: Survey, pylon: Pylon) -> Text {
 fn with_change(now: Int, opened: Int) -> Text {
   sign = if now >= opened { "+" } else { "" }
   "{metres(now)} ({sign}{metres(now - opened)})"
+}
+
+pub fn notice_passage(editor: Editor) -> Passage? {
+  :wrapped(notice_line(editor.trial.review.profile, try editor.notice))
 }
 
 pub fn notice_line(profile: Profile, notice: Notice) -> List<Run> {

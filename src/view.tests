@@ -1,6 +1,8 @@
 // A Session runs the view with no terminal.
 import random
+import ./app { Review }
 import ./designs { any_design }
+import ./findings { Kind }
 import ./fixtures { plain, pylons, roof, sagging, two_spans }
 import ./line { Line }
 import ./load

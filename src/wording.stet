@@ -1,8 +1,15 @@
-// The words and colours in which results are shown.
+// The words and colours for a single result, such as a clearance or a load. heading, readout,
+// trial_wording and dialogs put them together.
 import extra/tui { Run, Style }
 import ./findings { Finding }
 import ./profile { Assessment, Profile, Reading, Verdict }
 import ./units { Stretch, exact_metres, metres }
+
+// A line of words, before it's laid out. The window's edge may cut `one_row` short, so any line
+// that names a case has to be `wrapped`.
+pub type Passage = wrapped(List<Run>) | one_row(Run)
+
+pub fn one_row(text: Str, style: Style = Style {}) -> Passage { :one_row(Run { text, style }) }
 
 // Each verdict has its own symbol, so that none depends on colour.
 pub data Look { word: Str, symbol: Str, style: Style }
