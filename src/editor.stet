@@ -1,8 +1,9 @@
 // All that keys can change: the trial, the pylon that's held, and where the user is looking. This
 // module draws nothing.
-import ./app { App, Review }
+import ./app { App }
 import ./line { Refusal }
 import ./raise { Tenths }
+import ./review { Review }
 import ./rope { Pylon }
 import ./save { NotSaved }
 import ./trial { Trial }

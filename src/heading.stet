@@ -1,7 +1,7 @@
 // The words above the picture, which sum up the whole line.
 import extra/tui { Run, Style }
-import ./app { Review }
 import ./findings { Kind }
+import ./review { Review }
 import ./trial { Trial }
 import ./units { exact_metres }
 import ./wording { Passage, muted, one_row }

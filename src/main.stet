@@ -7,10 +7,10 @@ import screen_io { ScreenIo }
 import system
 import terminal
 import extra/term_ui as ui
-import ./app { Review }
 import ./editor { Editor }
 import ./load { Criteria, Files }
 import ./profile { Profile }
+import ./review { Review }
 import ./save { PylonFile }
 import ./sheet
 import ./view

@@ -1,7 +1,7 @@
 import random
-import ./app { Review }
 import ./designs { any_design }
 import ./fixtures { needing, plain, pylons, roof, sagging, two_spans }
+import ./review { Review }
 import ./samples { sample }
 import ./survey { Roof, Survey }
 import ./units { Stretch }

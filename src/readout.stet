@@ -1,8 +1,9 @@
 // The words below the picture, which describe the cursor's column or the measurement.
 import extra/tui { Run }
-import ./app { App, Review }
+import ./app { App }
 import ./editor { Editor }
 import ./profile { Assessment, Profile }
+import ./review { Review }
 import ./trial_wording { notice_passage }
 import ./units { Stretch, metres }
 import ./wording { Passage, muted, one_row }

@@ -1,7 +1,7 @@
 // A design whose pylons are being changed, and the way back to the one that was opened.
-import ./app { Review }
 import ./line { Line }
 import ./raise { Tenths, falls_short, is_cured, is_raised, least_raise, one_line_decides, tenth }
+import ./review { Review }
 import ./rope { Pylon }
 import ./units { Distance, Level }
 

@@ -1,12 +1,12 @@
 // A Session runs the view with no terminal.
 import random
-import ./app { Review }
 import ./designs { any_design }
 import ./findings { Kind }
 import ./fixtures { plain, pylons, roof, sagging, two_spans }
 import ./line { Line }
 import ./load
 import ./profile { Profile }
+import ./review { Review }
 import ./rope { LoadCase, Pylon }
 import ./samples { open, sample, sample_files }
 import ./survey { GroundPoint, Roof, Survey }

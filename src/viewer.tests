@@ -2,10 +2,10 @@
 import random
 import extra/term_ui as ui
 import extra/tui
-import ./app { Review }
 import ./chart { gutter }
 import ./editor { Editor }
 import ./profile { Profile }
+import ./review { Review }
 import ./samples { sample }
 import ./view
 

@@ -1,0 +1,57 @@
+// Every result for a design: its closest place, its findings and its counts.
+import ./findings { Finding, Kind, Tally, is_complete }
+import ./line { Line }
+import ./profile { Profile, Reading, is_closest }
+import ./spots { SpotBatches }
+
+// All that's worked out when a design is loaded, and kept up to date as its pylons change.
+pub type Review {
+  pub readonly profile: Profile,
+  pub readonly closest: Reading?,
+  pub readonly findings: List<Finding>,
+  pub readonly tally: Tally,
+  spots: SpotBatches,
+}
+  claim is_closest(
+    @profile.line,
+    @profile.survey,
+    0,
+    @profile.survey.size(),
+    @profile.line.extent(),
+    @closest,
+  )
+  claim is_complete(@findings, @profile)
+  claim @tally.is_right_for(@profile)
+  claim @spots.is_right_for(@profile)
+
+pub fn Review.new(take profile: Profile) -> Review {
+  claim result.profile == old profile
+
+  closest = profile.closest(profile.line.extent())
+  spots = SpotBatches(profile)
+  Review {
+    closest,
+    findings: findings.find_all(profile, spots),
+    tally: findings.tally(profile),
+    spots,
+    profile,
+  }
+}
+
+// Returns the review with a line that has one pylon changed. It's much quicker than a new one.
+pub fn Review.with_line(self, take line: Line, pylon: Size) -> Review {
+  proved require line.differs_only_at(@profile.line, pylon)
+  claim result.profile.line == old line and result.profile.differs_only_at(@profile, pylon)
+
+  profile = @profile.with_line(line, pylon)
+  spots = @spots.updated(@profile, profile, pylon)
+  Review {
+    closest: profile.closest(profile.line.extent()),
+    findings: findings.find_all(profile, spots),
+    tally: @tally.updated(@profile, profile, pylon),
+    spots,
+    profile,
+  }
+}
+
+pub fn Review.count(self, kind: Kind) -> Int { @findings.count(finding => finding.kind() == kind) }
