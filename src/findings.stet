@@ -1,10 +1,8 @@
-// The places that a designer has to look at, and an account of every survey point.
+// The places that a designer has to look at: tight spots, pylons with uplift and survey gaps.
 import ./geometry { Edge }
-import ./line { change_is_local }
 import ./profile { Profile }
 import ./spots { Spot, SpotBatches, absorbing_loses_nothing, lists_point, spot_means_too_close }
-import ./survey { GroundPoint, Roof, ground_in, roofs_in }
-import ./units { Distance, Length, Level, Stretch }
+import ./units { Distance, Length, Stretch }
 
 pub type Problem = tight(Spot) | uplift(pylon: Size) | gap(Stretch)
 
@@ -98,182 +96,4 @@ pub fn find_all(profile: Profile, batches: SpotBatches) -> List<Finding> {
   prove every gap in gaps { gaps_in(findings).has(gap) }
   prove every gap in gaps_in(findings) { gaps.has(gap) }
   findings
-}
-
-// How many survey points have the clearance that they need, how many don't, and how many lie beyond
-// the stations.
-pub data Tally { passing: Int, failing: Int, off_line: Int }
-
-type Outcome = passing | failing | off_line
-
-// A survey point passes if no case has less than it needs over any part of it.
-spec fn true_outcome(profile: Profile, extent: Stretch, level: Level, needed: Length) -> Outcome {
-  route = profile.line.extent()
-  if extent.to < route.from or route.to < extent.from { return :off_line }
-  is_clear = profile.line.stays_above(Edge.flat(extent, level), extent, needed)
-  if is_clear { :passing } else { :failing }
-}
-
-spec fn ground_count(profile: Profile, points: [GroundPoint], wanted: Outcome) -> Int {
-  points.count(point => {
-    true_outcome(profile, Stretch.point(point.at), point.level, profile.required) == wanted
-  })
-}
-
-spec fn roof_count(profile: Profile, roofs: [Roof], wanted: Outcome) -> Int {
-  roofs.count(roof => {
-    true_outcome(profile, roof.extent, roof.top, roof.min_clearance else profile.required) == wanted
-  })
-}
-
-spec fn true_count(profile: Profile, wanted: Outcome) -> Int {
-  ground_count(profile, profile.survey.ground, wanted)
-    + roof_count(profile, profile.survey.roofs, wanted)
-}
-
-pub spec fn Tally.is_right_for(self, profile: Profile) -> Bool {
-  @passing == true_count(profile, :passing)
-    and @failing == true_count(profile, :failing)
-    and @off_line == true_count(profile, :off_line)
-}
-
-// Measuring from station to station counts the points that the heading has under the line, and so
-// do two stretches that share the route between them.
-pub proof fn route_counts_the_tally(tally: Tally, profile: Profile, cut: Distance) {
-  require tally.is_right_for(profile)
-
-  spec route = profile.line.extent()
-  claim profile.survey.count_in(route, route) == tally.passing + tally.failing
-  claim if route.from <= cut < route.to {
-    profile.survey.count_in(Stretch { ..route, to: cut }, route)
-        + profile.survey.count_in(Stretch { ..route, from: cut + 1 }, route)
-      == tally.passing + tally.failing
-  }
-
-  ground_under_the_line(profile, profile.survey.ground, cut)
-  roofs_under_the_line(profile, profile.survey.roofs, cut)
-}
-
-proof fn ground_under_the_line(profile: Profile, points: [GroundPoint], cut: Distance) {
-  spec route = profile.line.extent()
-  claim ground_in(points, route)
-    == ground_count(profile, points, :passing) + ground_count(profile, points, :failing)
-  claim if route.from <= cut < route.to {
-    ground_in(points, route)
-      == ground_in(points, Stretch { ..route, to: cut })
-        + ground_in(points, Stretch { ..route, from: cut + 1 })
-  }
-
-  if points.size > 0 {
-    ground_under_the_line(profile, points[..points.size - 1], cut)
-  }
-}
-
-proof fn roofs_under_the_line(profile: Profile, roofs: [Roof], cut: Distance) {
-  spec route = profile.line.extent()
-  claim roofs_in(roofs, route, route)
-    == roof_count(profile, roofs, :passing) + roof_count(profile, roofs, :failing)
-  claim if route.from <= cut < route.to {
-    roofs_in(roofs, route, route)
-      == roofs_in(roofs, Stretch { ..route, to: cut }, route)
-        + roofs_in(roofs, Stretch { ..route, from: cut + 1 }, route)
-  }
-
-  if roofs.size > 0 { roofs_under_the_line(profile, roofs[..roofs.size - 1], cut) }
-}
-
-fn outcome(profile: Profile, extent: Stretch, level: Level, needed: Length) -> Outcome {
-  claim result == true_outcome(profile, extent, level, needed)
-
-  approach = profile.line.closest(Edge.flat(extent, level), extent) else return :off_line
-  if approach.clearance >= needed { :passing } else { :failing }
-}
-
-fn Tally.add(edit self, outcome: Outcome, count: Int = 1) {
-  match outcome {
-    :passing => @passing += count
-    :failing => @failing += count
-    :off_line => @off_line += count
-  }
-}
-
-// A ground point is judged where it stands, and a roof by its worst part.
-pub fn tally(profile: Profile) -> Tally {
-  claim result.passing + result.failing + result.off_line == profile.survey.size()
-  claim result.is_right_for(profile)
-
-  var counts = Tally { passing: 0, failing: 0, off_line: 0 }
-  for point in profile.survey.ground {
-    counts.add(outcome(profile, Stretch.point(point.at), point.level, profile.required))
-  }
-
-  for roof in profile.survey.roofs {
-    counts.add(outcome(profile, roof.extent, roof.top, roof.needs(profile.required)))
-  }
-
-  counts
-}
-
-// Returns the tally for `after`, given that this one is for `before`. Only the survey points under
-// the changed pylon's spans are judged again.
-pub fn Tally.updated(self, before: Profile, after: Profile, pylon: Size) -> Tally {
-  proved require @is_right_for(before) and after.differs_only_at(before, pylon)
-  claim result.is_right_for(after)
-
-  var counts = self
-  for index, point in before.survey.ground {
-    invariant every wanted: Outcome {
-      counts.of(wanted) - @of(wanted)
-        == ground_count(after, before.survey.ground[..index], wanted)
-          - ground_count(before, before.survey.ground[..index], wanted)
-    }
-
-    counts.recount(before, after, pylon, Stretch.point(point.at), point.level, before.required)
-  }
-
-  spec with_ground = counts
-  for index, roof in before.survey.roofs {
-    invariant every wanted: Outcome {
-      counts.of(wanted) - with_ground.of(wanted)
-        == roof_count(after, before.survey.roofs[..index], wanted)
-          - roof_count(before, before.survey.roofs[..index], wanted)
-    }
-
-    counts.recount(before, after, pylon, roof.extent, roof.top, roof.needs(before.required))
-  }
-
-  counts
-}
-
-spec fn Tally.of(self, outcome: Outcome) -> Int {
-  match outcome {
-    :passing => @passing
-    :failing => @failing
-    :off_line => @off_line
-  }
-}
-
-fn Tally.recount(
-  edit self,
-  before: Profile,
-  after: Profile,
-  pylon: Size,
-  extent: Stretch,
-  level: Level,
-  needed: Length,
-) {
-  proved require after.differs_only_at(before, pylon)
-  claim every wanted: Outcome {
-    @of(wanted) - (old self).of(wanted)
-      == Int(true_outcome(after, extent, level, needed) == wanted)
-        - Int(true_outcome(before, extent, level, needed) == wanted)
-  }
-
-  if extent.overlap(before.line.around(pylon)) is none {
-    proof change_is_local(before.line, after.line, pylon)
-    return
-  }
-
-  @add(outcome(before, extent, level, needed), -1)
-  @add(outcome(after, extent, level, needed))
 }

@@ -1,6 +1,7 @@
+import ./counts { Tally }
 import ./fixtures { ground, needing, plain, pylons, roof, sagging, stretch, two_spans }
 import ./line { Line }
-import ./survey { Survey }
+import ./survey { Roof, Survey }
 
 // Returns each finding's kind and its distance in metres.
 fn outline(profile: Profile) -> List<Text> {
@@ -50,35 +51,20 @@ test "one slope is two spots if different cases are too close to its two ends" {
   expect outline(profile) == ["tight 0", "tight 25"]
 }
 
-test "points at a pylon, at a station and beyond it are each counted once" {
-  roofs: List<Roof> = [roof("under P2", 190, 210, 45), roof("outside", 401, 420, 60)]
-  expect tally(two_spans(plain(-20, 410), roofs)) == Tally { passing: 41, failing: 1, off_line: 4 }
-}
-
-test "a roof is counted by its worst part, and a ground point where it stands" {
-  roofs: List<Roof> = [
-    roof("clear where it starts", 10, 110, 33),
-    roof("starts outside", -9, 0, 45),
-  ]
-  expect tally(two_spans([], roofs)) == Tally { passing: 0, failing: 2, off_line: 0 }
-  expect tally(two_spans(ground([(80, 0), (100, 33)]), []))
-    == Tally { passing: 1, failing: 1, off_line: 0 }
-}
-
 test "a roof with its own figure passes or fails by that alone" (required: Length) {
   // The cabin floors dip to 36 m over it.
   (top, figure, failing) =
     each((33, 3, 0), (33, 4, 1), (28, 8, 0), (28, 9, 1), (36, 0, 0), (37, 0, 1))
   design = two_spans([], [needing(figure, roof("a", 90, 110, top))])
   profile = Profile(design.line, design.survey, required)
-  expect tally(profile) == Tally { passing: 1 - failing, failing, off_line: 0 }
+  expect Tally(profile) == Tally { passing: 1 - failing, failing, off_line: 0 }
   expect outline(profile).count(finding => finding == "tight 100") == failing
 }
 
 test "a roof's figure isn't that of the ground under it, or of another roof" {
   roofs: List<Roof> = [needing(1, roof("canopy", 90, 110, 34)), roof("kiosk", 95, 105, 33)]
   profile = two_spans(ground([(90, 32), (110, 32)]), roofs)
-  expect tally(profile) == Tally { passing: 1, failing: 3, off_line: 0 }
+  expect Tally(profile) == Tally { passing: 1, failing: 3, off_line: 0 }
   expect SpotBatches(profile).joined(profile).map(spot => spot.worst.approach.clearance)
     == [4_000, 3_000]
 }

@@ -1,6 +1,7 @@
 // The words below the picture, which describe the cursor's column or the measurement.
 import extra/tui { Run }
 import ./app { App }
+import ./counts { points_in_stretch }
 import ./editor { Editor }
 import ./profile { Assessment, Profile }
 import ./review { Review }
@@ -39,7 +40,7 @@ pub fn Readout.in_full(self) -> List<Passage> {
 pub fn Readout.in_short(self) -> List<Passage> { [@verdict, @place, @extent, @remark] }
 
 fn extent(profile: Profile, app: App, selection: Stretch) -> Passage {
-  count = profile.survey.count_in(selection, profile.line.extent())
+  count = points_in_stretch(profile.survey, selection, profile.line.extent())
   points = count.with_noun("survey point", "survey points")
   if app.mark is none {
     return one_row("Cursor: {wording.stretch_text(selection)} · {points}", muted)

@@ -1,5 +1,6 @@
 // Every result for a design: its closest place, its findings and its counts.
-import ./findings { Finding, Kind, Tally, is_complete }
+import ./counts { Tally }
+import ./findings { Finding, Kind, is_complete }
 import ./line { Line }
 import ./profile { Profile, Reading, is_closest }
 import ./spots { SpotBatches }
@@ -32,7 +33,7 @@ pub fn Review.new(take profile: Profile) -> Review {
   Review {
     closest,
     findings: findings.find_all(profile, spots),
-    tally: findings.tally(profile),
+    tally: Tally(profile),
     spots,
     profile,
   }

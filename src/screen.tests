@@ -3,6 +3,7 @@
 import random
 import extra/tui { Color, Run }
 import ./chart { gutter }
+import ./counts { points_in_stretch }
 import ./designs { any_design }
 import ./geometry { Edge }
 import ./line { Line }
@@ -272,7 +273,7 @@ test "after any zoom or resize, a measurement is that of the highlighted columns
   // The columns that are out of view can't be read.
   if not screen.view.extent().contains(screen.selection) { return }
   (from, to) = (cells[0].from, cells[cells.size - 1].to)
-  points = cells.sum(cell => profile.survey.count_in(cell, route))
+  points = cells.sum(cell => points_in_stretch(profile.survey, cell, route))
   extent =
     "Measuring {metres(to + 1 - from)}: {metres(from)} to {metres(to)} · {points} survey point"
   shown = screen.lines.first_where(line => line.starts_with("Measuring")) else panic("it's on")

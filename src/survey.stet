@@ -208,44 +208,3 @@ pub proof fn steps_make_up_a_stretch(survey: Survey, stretch: Stretch) {
     }
   }
 }
-
-pub spec fn ground_in(points: [GroundPoint], stretch: Stretch) -> Int {
-  points.count(point => stretch.has(point.at))
-}
-
-// How many roofs have their first part that's under the line in the stretch.
-pub spec fn roofs_in(roofs: [Roof], stretch: Stretch, route: Stretch) -> Int {
-  roofs.count(roof => roof.extent.overlap(route) is some(part) and stretch.has(part.from))
-}
-
-// Returns how many survey points are in a stretch of the route. A roof is counted where it first
-// comes under the line, so that stretches that lie side by side never share one.
-pub fn Survey.count_in(self, stretch: Stretch, route: Stretch) -> Int {
-  require route.contains(stretch)
-  claim result == ground_in(@ground, stretch) + roofs_in(@roofs, stretch, route)
-
-  proof roofs_by_start(@roofs, stretch, route)
-  starting = @count_before(stretch.to + 1) - @count_before(stretch.from)
-  if stretch.from > route.from { return starting }
-  starting + @roofs.count(roof => roof.extent.from < route.from <= roof.extent.to)
-}
-
-proof fn roofs_by_start(roofs: [Roof], stretch: Stretch, route: Stretch) {
-  require route.contains(stretch)
-
-  spec overhanging = roofs.count(roof => roof.extent.from < route.from <= roof.extent.to)
-  claim roofs_in(roofs, stretch, route)
-    == roofs.count(roof => roof.extent.from < stretch.to + 1)
-      - roofs.count(roof => roof.extent.from < stretch.from)
-      + if stretch.from == route.from { overhanging } else { 0 }
-
-  if roofs.size > 0 { roofs_by_start(roofs[..roofs.size - 1], stretch, route) }
-}
-
-fn Survey.count_before(self, end: Int) -> Int {
-  claim result
-    == @ground.count(point => point.at < end) + @roofs.count(roof => roof.extent.from < end)
-
-  @ground.partition_point(point => point.at < end)
-    + @roofs.partition_point(roof => roof.extent.from < end)
-}

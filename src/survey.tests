@@ -32,12 +32,6 @@ test "a wall keeps its top and its foot" {
   expect survey.ground_levels(stretch(15, 30)) == Levels { low: 4_000, high: 6_000 }
 }
 
-test "a point on the border between two stretches is counted in one" {
-  survey = Survey(ground([(0, 0), (10, 0), (10, 5), (20, 0)]), [roof("hall", 5, 15, 9)], 25_000)
-  expect survey.count_in(Stretch { from: 0, to: 9_999 }, stretch(0, 20)) == 2
-  expect survey.count_in(stretch(10, 20), stretch(0, 20)) == 3
-}
-
 type Near = Int where 0 <= it <= 40
 
 test "the listed gaps are just what isn't surveyed" (places: List<(Near, Bool)>, metre: Near) {
