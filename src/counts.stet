@@ -22,13 +22,14 @@ spec fn true_outcome(profile: Profile, extent: Stretch, level: Level, needed: Le
 
 spec fn ground_with_outcome(profile: Profile, points: [GroundPoint], wanted: Outcome) -> Int {
   points.count(point => {
-    true_outcome(profile, Stretch.point(point.at), point.level, profile.required) == wanted
+    true_outcome(profile, Stretch.point(point.at), point.level, profile.usual_clearance) == wanted
   })
 }
 
 spec fn roofs_with_outcome(profile: Profile, roofs: [Roof], wanted: Outcome) -> Int {
   roofs.count(roof => {
-    true_outcome(profile, roof.extent, roof.top, roof.min_clearance else profile.required) == wanted
+    true_outcome(profile, roof.extent, roof.top, roof.own_clearance else profile.usual_clearance)
+      == wanted
   })
 }
 
@@ -65,11 +66,11 @@ pub fn Tally.new(profile: Profile) -> Tally {
 
   var counts = Tally { passing: 0, failing: 0, off_line: 0 }
   for point in profile.survey.ground {
-    counts.add(outcome(profile, Stretch.point(point.at), point.level, profile.required))
+    counts.add(outcome(profile, Stretch.point(point.at), point.level, profile.usual_clearance))
   }
 
   for roof in profile.survey.roofs {
-    counts.add(outcome(profile, roof.extent, roof.top, roof.needs(profile.required)))
+    counts.add(outcome(profile, roof.extent, roof.top, roof.needs(profile.usual_clearance)))
   }
 
   counts
@@ -89,7 +90,14 @@ pub fn Tally.updated(self, before: Profile, after: Profile, pylon: Size) -> Tall
           - ground_with_outcome(before, before.survey.ground[..index], wanted)
     }
 
-    counts.recount(before, after, pylon, Stretch.point(point.at), point.level, before.required)
+    counts.recount(
+      before,
+      after,
+      pylon,
+      Stretch.point(point.at),
+      point.level,
+      before.usual_clearance,
+    )
   }
 
   spec with_ground = counts
@@ -100,7 +108,7 @@ pub fn Tally.updated(self, before: Profile, after: Profile, pylon: Size) -> Tall
           - roofs_with_outcome(before, before.survey.roofs[..index], wanted)
     }
 
-    counts.recount(before, after, pylon, roof.extent, roof.top, roof.needs(before.required))
+    counts.recount(before, after, pylon, roof.extent, roof.top, roof.needs(before.usual_clearance))
   }
 
   counts

@@ -64,7 +64,7 @@ fn any_roofs(edit rng: Rng, line: Line) -> List<Roof> {
       name: "Roof {number}",
       extent,
       top,
-      min_clearance: if rng.chance(0.5) { figure } else { none },
+      own_clearance: if rng.chance(0.5) { figure } else { none },
     }
   })
 }

@@ -6,8 +6,8 @@ import ./samples { open, roofs_with_figure, sample, sample_files }
 import ./survey { Roof }
 import ./viewer { Viewer, down, end, hold, home, words_after }
 
-fn sample_with(name: Str, cell: Str, min_clearance: Int = 5_000) -> Profile {
-  open(Files { ..sample_files(), roofs: roofs_with_figure(name, cell) }, min_clearance)
+fn sample_with(name: Str, cell: Str, usual_clearance: Int = 5_000) -> Profile {
+  open(Files { ..sample_files(), roofs: roofs_with_figure(name, cell) }, usual_clearance)
 }
 
 test "with every cell empty, the screen is the sample's" {
@@ -59,7 +59,7 @@ test "exactly a roof's figure is enough, with either separator" {
 }
 
 test "a roof keeps its figure when --min-clearance is less" {
-  design = sample_with("Colegio Ayacucho", "6", min_clearance: 2_000)
+  design = sample_with("Colegio Ayacucho", "6", usual_clearance: 2_000)
   var viewer = Viewer(design, (100, 24))  // At this width, no line of the list wraps.
   screen = viewer.press("")
   expect screen.contains("3 tight spots") and screen.contains("241 pass, 3 too close")
@@ -88,7 +88,7 @@ test "a raises a pylon until a roof has its own figure" {
 }
 
 // The school is closer to the cabins than its neighbour is, but only the neighbour has too little.
-fn hidden_fault() -> Profile { sample_with("Tumusla 105", "30", min_clearance: 2_000) }
+fn hidden_fault() -> Profile { sample_with("Tumusla 105", "30", usual_clearance: 2_000) }
 
 test "if the closest thing passes and another doesn't, both are given" {
   screen = words_after(hidden_fault(), each("{home}mpp", hold(2)))

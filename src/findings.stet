@@ -57,7 +57,7 @@ pub spec fn is_complete(findings: [Finding], profile: Profile) -> Bool {
 // the rest of the route needs.
 pub proof fn own_figure_decides(findings: [Finding], profile: Profile, number: Size, own: Length) {
   require is_complete(findings, profile), number < profile.survey.roofs.size
-  require profile.survey.roofs[number].min_clearance == own
+  require profile.survey.roofs[number].own_clearance == own
 
   spec roof = profile.survey.roofs[number]
   spec point = profile.survey.ground.size + number

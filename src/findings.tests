@@ -51,12 +51,12 @@ test "one slope is two spots if different cases are too close to its two ends" {
   expect outline(profile) == ["tight 0", "tight 25"]
 }
 
-test "a roof with its own figure passes or fails by that alone" (required: Length) {
+test "a roof with its own figure passes or fails by that alone" (usual_clearance: Length) {
   // The cabin floors dip to 36 m over it.
   (top, figure, failing) =
     each((33, 3, 0), (33, 4, 1), (28, 8, 0), (28, 9, 1), (36, 0, 0), (37, 0, 1))
   design = two_spans([], [needing(figure, roof("a", 90, 110, top))])
-  profile = Profile(design.line, design.survey, required)
+  profile = Profile(design.line, design.survey, usual_clearance)
   expect Tally(profile) == Tally { passing: 1 - failing, failing, off_line: 0 }
   expect outline(profile).count(finding => finding == "tight 100") == failing
 }

@@ -37,7 +37,7 @@ pub fn roof(name: Str, from: Int, to: Int, top: Int) -> Roof {
 
 // Gives a roof its own figure for the clearance that it needs.
 pub fn needing(figure: Int, original: Roof) -> Roof {
-  Roof { ..original, min_clearance: figure * 1000 }
+  Roof { ..original, own_clearance: figure * 1000 }
 }
 
 // Level ground at elevation 0, with a point every 10 m.

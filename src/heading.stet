@@ -23,8 +23,8 @@ fn closest_place(review: Review) -> Passage {
     "Nothing under the line was surveyed"
   }
 
-  figure =
-    review.closest.map(reading => review.profile.needs(reading.point)) else review.profile.required
+  figure = review.closest.map(reading => review.profile.needs(reading.point))
+    else review.profile.usual_clearance
   needed = Run { text: " · needs {exact_metres(figure)}" }
   :wrapped([Run { text: closest, style: Style { bold: true } }, needed])
 }

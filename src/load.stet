@@ -19,7 +19,7 @@ pub data Files {
   pylons_name: Text = "pylons.csv",
 }
 
-pub data Criteria { min_clearance: Length, max_gap: Length }
+pub data Criteria { usual_clearance: Length, max_gap: Length }
 
 pub data BadFile { file: Text, problem: Text }
 
@@ -74,7 +74,7 @@ pub fn read_design(files: Files, criteria: Criteria) -> Profile {
     fail BadFile { file: "cases.csv", problem }
   }
 
-  Profile(line, Survey(ground.ground, roofs, criteria.max_gap), criteria.min_clearance)
+  Profile(line, Survey(ground.ground, roofs, criteria.max_gap), criteria.usual_clearance)
 }
 
 fn read_ground(text: Str) -> List<GroundPoint> {
@@ -128,8 +128,8 @@ fn read_roofs(text: Str, ground: Survey) -> List<Roof> {
     }
 
     name: Text = if row.name.is_empty() { "a roof" } else { row.name }
-    min_clearance = row.min_clearance_m.map(figure => length("min_clearance_m", figure))
-    roofs.push(Roof { name, extent, top, min_clearance })
+    own_clearance = row.min_clearance_m.map(figure => length("min_clearance_m", figure))
+    roofs.push(Roof { name, extent, top, own_clearance })
   })
 
   roofs

@@ -16,7 +16,7 @@ const good = Files {
   cases: "{cases_header}Full,450.5,10.2,1650,60,4.3\n",
 }
 
-const criteria = Criteria { min_clearance: 5_000, max_gap: 25_000 }
+const criteria = Criteria { usual_clearance: 5_000, max_gap: 25_000 }
 
 fn refusal(files: Files, options: Criteria = criteria) -> Text {
   _ = read_design(files, options) catch e { return "{e.file}: {e.problem}" }
@@ -128,7 +128,7 @@ test "a roof's own figure is read like the other numbers" {
     "name, min_clearance_m ,from_m,to_m,elevation_m\nShop,{cell},0,8,3610\n",
     "name,\"min_clearance_m\n\",from_m,to_m,elevation_m\nShop,{cell},0,8,3610\n",
   )
-  expect read_design(Files { ..good, roofs }, criteria).survey.roofs[0].min_clearance == figure
+  expect read_design(Files { ..good, roofs }, criteria).survey.roofs[0].own_clearance == figure
 }
 
 test "a bad figure is refused" {
@@ -145,7 +145,7 @@ test "a bad figure is refused" {
 test "a misspelt header for the figures is ignored like any other column" {
   name = each("min_clearance", "Min_clearance_m", "min_\u{200b}clearance_m")
   roofs = "{roofs_header.trim()},{name}\nShop,0,8,3610,7\n"
-  expect read_design(Files { ..good, roofs }, criteria).survey.roofs[0].min_clearance is none
+  expect read_design(Files { ..good, roofs }, criteria).survey.roofs[0].own_clearance is none
 }
 
 test "a column that's there twice is refused, whatever space one of them has" {
@@ -278,7 +278,7 @@ fn tables_of(line: Line, survey: Survey) -> List<List<List<Text>>> {
   [
     ground,
     survey.roofs.map(roof => {
-      figure: List<Text> = if roof.min_clearance is some(own) { cells([own]) } else { [""] }
+      figure: List<Text> = if roof.own_clearance is some(own) { cells([own]) } else { [""] }
       [roof.name] + cells([roof.extent.from, roof.extent.to, roof.top]) + figure
     }),
     line.pylons.map(pylon => [pylon.name] + cells([pylon.at, pylon.rope])),

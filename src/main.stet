@@ -61,7 +61,11 @@ fn read_files(folder: Path, pylons_name: Str) -> Files {
 fn open(options: Options) -> (Profile, PylonFile) {
   folder = options.folder.path()
   files = read_files(folder, options.pylons)
-  criteria = Criteria { min_clearance: options.min_clearance.units, max_gap: options.max_gap.units }
+  criteria = Criteria {
+    usual_clearance: options.min_clearance.units,
+    max_gap: options.max_gap.units,
+  }
+
   (load.read_design(files, criteria), PylonFile { folder, text: files.pylons })
 }
 

@@ -18,16 +18,16 @@ const group_size = 32
 // Every column looks through all of the extents, which is quicker with the readings kept elsewhere.
 data Group { extent: Stretch, readings: Frozen<Readings> }
 
-// `required` is the least clearance that counts as clear, except over a roof with its own figure.
+// `usual_clearance` is the least that counts as clear, except over a roof with its own figure.
 pub type Profile {
   pub readonly line: Line,
   pub readonly survey: Survey,
-  pub readonly required: Length,
+  pub readonly usual_clearance: Length,
   groups: List<Group>,
 }
   claim @groups.size == @survey.size().ceil_div(group_size)
   claim every index in 0..@groups.size {
-    summarizes(@line, @survey, @required, index, @groups[index])
+    summarizes(@line, @survey, @usual_clearance, index, @groups[index])
   }
 
 // The reading is a real one in `within`, and none of the survey points in `first..end` has less
@@ -59,7 +59,7 @@ pub spec fn is_closest(
 pub spec fn is_worst_shortfall(
   line: Line,
   survey: Survey,
-  required: Length,
+  usual_clearance: Length,
   first: Int,
   end: Int,
   within: Stretch,
@@ -68,14 +68,14 @@ pub spec fn is_worst_shortfall(
   is_real = if reading is some(found) {
     found.point < survey.size()
       and line.gives(survey.edge(found.point), within, found.approach)
-      and found.approach.clearance < survey.needs(found.point, required)
+      and found.approach.clearance < survey.needs(found.point, usual_clearance)
   } else {
     true
   }
 
   is_real and every point in 0..survey.size() {
     if first <= point < end {
-      needed = survey.needs(point, required)
+      needed = survey.needs(point, usual_clearance)
       line.stays_above(
         survey.edge(point),
         within,
@@ -89,54 +89,64 @@ spec fn Readings.are_right(
   self,
   line: Line,
   survey: Survey,
-  required: Length,
+  usual_clearance: Length,
   first: Int,
   end: Int,
   within: Stretch,
 ) -> Bool {
   is_closest(line, survey, first, end, within, @closest)
-    and is_worst_shortfall(line, survey, required, first, end, within, @too_close)
+    and is_worst_shortfall(line, survey, usual_clearance, first, end, within, @too_close)
 }
 
-spec fn summarizes(line: Line, survey: Survey, required: Length, index: Int, group: Group) -> Bool {
+spec fn summarizes(
+  line: Line,
+  survey: Survey,
+  usual_clearance: Length,
+  index: Int,
+  group: Group,
+) -> Bool {
   (first, end) = (index * group_size, (index + 1) * group_size)
-  group.readings.value.are_right(line, survey, required, first, end, group.extent)
+  group.readings.value.are_right(line, survey, usual_clearance, first, end, group.extent)
     and every point in 0..survey.size() {
       if first <= point < end { group.extent.contains(survey.edge(point).extent) }
     }
 }
 
-pub fn Profile.new(take line: Line, take survey: Survey, required: Length) -> Profile {
-  claim result.line == old line and result.survey == old survey and result.required == required
+pub fn Profile.new(take line: Line, take survey: Survey, usual_clearance: Length) -> Profile {
+  claim result.line == old line
+    and result.survey == old survey
+    and result.usual_clearance == usual_clearance
 
   var groups = List<Group>()
   for index in 0..survey.size().ceil_div(group_size) {
-    groups.push(summarize(line, survey, required, index))
+    groups.push(summarize(line, survey, usual_clearance, index))
   }
 
-  Profile { line, survey, required, groups }
+  Profile { line, survey, usual_clearance, groups }
 }
 
-pub fn Profile.needs(self, point: Size) -> Length { @survey.needs(point, @required) }
+pub fn Profile.needs(self, point: Size) -> Length { @survey.needs(point, @usual_clearance) }
 
 // Returns the profile under a line that has one pylon changed. Only the groups that reach under
 // that pylon's spans are worked out again.
 pub fn Profile.with_line(self, take line: Line, pylon: Size) -> Profile {
   proved require line.differs_only_at(@line, pylon)
-  claim result.line == old line and result.survey == @survey and result.required == @required
+  claim result.line == old line
+    and result.survey == @survey
+    and result.usual_clearance == @usual_clearance
 
   changed = @line.around(pylon)
   var groups = List<Group>()
   for index, group in @groups {
     if group.extent.overlap(changed) is none {
-      proof far_group_is_unaffected(@line, line, pylon, @survey, @required, index, group)
+      proof far_group_is_unaffected(@line, line, pylon, @survey, @usual_clearance, index, group)
       groups.push(group)
     } else {
-      groups.push(summarize(line, @survey, @required, index))
+      groups.push(summarize(line, @survey, @usual_clearance, index))
     }
   }
 
-  Profile { line, survey: copy @survey, required: @required, groups }
+  Profile { line, survey: copy @survey, usual_clearance: @usual_clearance, groups }
 }
 
 proof fn far_group_is_unaffected(
@@ -144,13 +154,13 @@ proof fn far_group_is_unaffected(
   after: Line,
   pylon: Size,
   survey: Survey,
-  required: Length,
+  usual_clearance: Length,
   index: Size,
   group: Group,
 ) {
   require after.differs_only_at(before, pylon), group.extent.overlap(before.around(pylon)) is none
-  require summarizes(before, survey, required, index, group)
-  claim summarizes(after, survey, required, index, group)
+  require summarizes(before, survey, usual_clearance, index, group)
+  claim summarizes(after, survey, usual_clearance, index, group)
 
   change_is_local(before, after, pylon)
 }
@@ -158,12 +168,12 @@ proof fn far_group_is_unaffected(
 pub spec fn Profile.differs_only_at(self, other: Profile, pylon: Int) -> Bool {
   @line.differs_only_at(other.line, pylon)
     and @survey == other.survey
-    and @required == other.required
+    and @usual_clearance == other.usual_clearance
 }
 
-fn summarize(line: Line, survey: Survey, required: Length, index: Size) -> Group {
+fn summarize(line: Line, survey: Survey, usual_clearance: Length, index: Size) -> Group {
   require index * group_size < survey.size()
-  claim summarizes(line, survey, required, index, result)
+  claim summarizes(line, survey, usual_clearance, index, result)
 
   first = index * group_size
   var extent = survey.edge(first).extent
@@ -171,13 +181,13 @@ fn summarize(line: Line, survey: Survey, required: Length, index: Size) -> Group
     extent = extent.joined(survey.edge(point).extent)
   }
 
-  Group { extent, readings: Frozen.of(read_group(line, survey, required, index, extent)) }
+  Group { extent, readings: Frozen.of(read_group(line, survey, usual_clearance, index, extent)) }
 }
 
 fn read_group(
   line: Line,
   survey: Survey,
-  required: Length,
+  usual_clearance: Length,
   index: Size,
   within: Stretch,
 ) -> Readings {
@@ -185,7 +195,7 @@ fn read_group(
   claim result.are_right(
     line,
     survey,
-    required,
+    usual_clearance,
     index * group_size,
     (index + 1) * group_size,
     within,
@@ -194,12 +204,12 @@ fn read_group(
   first = index * group_size
   var found = Readings {}
   for point in first..min(first + group_size, survey.size()) {
-    invariant found.are_right(line, survey, required, first, point, within)
+    invariant found.are_right(line, survey, usual_clearance, first, point, within)
 
     approach = line.closest(survey.edge(point), within) else continue
     reading = Reading { approach, point }
     found.closest = closer(found.closest, reading)
-    if approach.clearance < survey.needs(point, required) {
+    if approach.clearance < survey.needs(point, usual_clearance) {
       found.too_close = closer(found.too_close, reading)
     }
   }
@@ -216,17 +226,17 @@ fn closer(first: Reading?, second: Reading?) -> Reading? {
 
 // Returns the readings in the stretch, over all of the ground and every roof, in any case.
 pub fn Profile.readings(self, within: Stretch) -> Readings {
-  claim result.are_right(@line, @survey, @required, 0, @survey.size(), within)
+  claim result.are_right(@line, @survey, @usual_clearance, 0, @survey.size(), within)
 
   var found = Readings {}
   for index, group in @groups {
-    invariant found.are_right(@line, @survey, @required, 0, index * group_size, within)
+    invariant found.are_right(@line, @survey, @usual_clearance, 0, index * group_size, within)
 
     if group.extent.overlap(within) is none { continue }
     next = if within.contains(group.extent) {
       group.readings.value
     } else {
-      read_group(@line, @survey, @required, index, within)
+      read_group(@line, @survey, @usual_clearance, index, within)
     }
 
     found.closest = closer(found.closest, next.closest)
@@ -252,7 +262,15 @@ pub data Assessment { verdict: Verdict, closest: Reading?, too_close: Reading?, 
 spec fn Assessment.is_right_for(self, profile: Profile, within: Stretch) -> Bool {
   (line, survey) = (profile.line, profile.survey)
   is_closest(line, survey, 0, survey.size(), within, @closest)
-    and is_worst_shortfall(line, survey, profile.required, 0, survey.size(), within, @too_close)
+    and is_worst_shortfall(
+      line,
+      survey,
+      profile.usual_clearance,
+      0,
+      survey.size(),
+      within,
+      @too_close,
+    )
     and @verdict == match @closest?.approach.clearance {
       some(least) if least < 0 => Verdict.strikes
       some(_) if @too_close is not none => Verdict.tight
@@ -263,10 +281,10 @@ spec fn Assessment.is_right_for(self, profile: Profile, within: Stretch) -> Bool
 // If no roof has its own figure, the least clearance alone decides the verdict.
 pub proof fn one_figure_serves_all(found: Assessment, profile: Profile, within: Stretch) {
   require found.is_right_for(profile, within)
-  require every roof in profile.survey.roofs { roof.min_clearance is none }
+  require every roof in profile.survey.roofs { roof.own_clearance is none }
   claim found.verdict == match found.closest?.approach.clearance {
     some(least) if least < 0 => Verdict.strikes
-    some(least) if least < profile.required => Verdict.tight
+    some(least) if least < profile.usual_clearance => Verdict.tight
     else => if found.is_surveyed { Verdict.clear } else { Verdict.unsurveyed }
   }
 }

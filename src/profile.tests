@@ -12,7 +12,7 @@ test "a mast with no width is found from any stretch that has it" {
   expect profile.assess(Stretch { from: 100_001, to: 400_000 }).verdict is :clear
 }
 
-test "exactly the required clearance is clear, and touching is only tight" {
+test "exactly the usual clearance is clear, and touching is only tight" {
   (top, verdict) = each(
     (31_000, Verdict.clear),
     (31_001, Verdict.tight),
@@ -67,8 +67,8 @@ test "what's too close is the first of the closest that have less than they need
   (survey, route) = (profile.survey, profile.line.extent())
   from = rng.between(route.from, route.to)
   within = Stretch { from, to: rng.between(from, route.to) }
-  figures = survey.ground.map(_ => profile.required)
-    + survey.roofs.map(roof => roof.min_clearance else profile.required)
+  figures = survey.ground.map(_ => profile.usual_clearance)
+    + survey.roofs.map(roof => roof.own_clearance else profile.usual_clearance)
   var failing = List<Reading>()
   for point, figure in figures {
     approach = profile.line.closest(survey.edge(point), within) else continue

@@ -12,7 +12,7 @@ fn works(design: Profile, number: Size, tenths: Int) -> Bool {
   var raised = copy design.line.pylons
   raised[number].rope += tenths * 100
   (from, to) = (raised[number - 1].at, raised[number + 1].at)
-  review = Review(Profile(Line(raised, design.line.cases), design.survey, design.required))
+  review = Review(Profile(Line(raised, design.line.cases), design.survey, design.usual_clearance))
   review.findings.all(finding => match finding.problem {
     :tight(spot) => spot.extent.to < from or to < spot.extent.from
     :uplift(pylon) => pylon != number
@@ -99,7 +99,7 @@ test "a neighbour that was already pulled upward isn't named as new" {
 }
 
 test "if no raise will do, nothing changes" {
-  screen = words_after(sample(min_clearance: 30_000), hold(2) + "a")
+  screen = words_after(sample(usual_clearance: 30_000), hold(2) + "a")
   expect screen.contains("No raise up to 50 m will do") and not screen.contains("TRIAL")
 }
 

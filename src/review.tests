@@ -8,8 +8,8 @@ test "a review that's kept up to date equals a new one" (seed: u64) {
   design = any_design(edit rng, [3_000, 27_000][rng.below(2)])
 
   // If much is required, one spot runs under many spans.
-  required = [design.required, rng.below(60_000)][rng.below(2)]
-  var review = Review(Profile(design.line, design.survey, required))
+  usual_clearance = [design.usual_clearance, rng.below(60_000)][rng.below(2)]
+  var review = Review(Profile(design.line, design.survey, usual_clearance))
   if design.line.pylons.size == 2 { return }
   for _ in 0..6 {
     number = rng.between(1, design.line.pylons.size - 2)
@@ -17,7 +17,7 @@ test "a review that's kept up to date equals a new one" (seed: u64) {
     level = review.profile.line.pylons[number].rope + rng.between(-30_000, 30_000)
     line = review.profile.line.with_pylon(number, rng.between(room.from + 1, room.to - 1), level)
     review = review.with_line(line, number)
-    expect review == Review(Profile(line, design.survey, required))
+    expect review == Review(Profile(line, design.survey, usual_clearance))
   }
 }
 

@@ -219,7 +219,7 @@ fn clearance_text(profile: Profile, reading: Reading) -> Text {
 }
 
 fn own_figure(profile: Profile, reading: Reading) -> Int? {
-  profile.survey.roof(reading.point)?.min_clearance
+  profile.survey.roof(reading.point)?.own_clearance
 }
 
 // This ends in a space, so that it can't match a text that goes on to give a figure.
@@ -234,7 +234,7 @@ test "the heading and the readout give the least clearance, rounded down, with c
   screen = any_screen(seed)
   (profile, words) = (screen.profile, unwrapped(screen.text))
   if profile.closest(screen.view.route) is some(reading) {
-    figure = exact_metres(own_figure(profile, reading) else profile.required)
+    figure = exact_metres(own_figure(profile, reading) else profile.usual_clearance)
     expect words.starts_with(
       "Closest surveyed: {clearance_text(profile, reading)} · needs {figure}"
     )
@@ -307,7 +307,8 @@ test "measuring from station to station counts what the heading has under the li
   })
 
   survey = Survey(design.survey.ground, design.survey.roofs + canopies, design.survey.max_gap)
-  var viewer = Viewer(Profile(design.line, survey, design.required), (rng.between(90, 160), 24))
+  var viewer =
+    Viewer(Profile(design.line, survey, design.usual_clearance), (rng.between(90, 160), 24))
   keys = ["{home}m{end}", "{end}m{home}"][rng.below(2)]
   words = viewer.press("0{"+".repeat(rng.below(8))}{keys}{["", "-", "0", "+"][rng.below(4)]}")
   tally = viewer.editor.trial.review.tally
@@ -318,7 +319,7 @@ test "measuring from station to station counts what the heading has under the li
 // Returns what has to follow "Too close: ", or none if there should be no such line.
 fn too_close_text(profile: Profile, found: Assessment) -> Text? {
   closest = try found.closest
-  if closest.approach.clearance < (own_figure(profile, closest) else profile.required) {
+  if closest.approach.clearance < (own_figure(profile, closest) else profile.usual_clearance) {
     return none
   }
 
@@ -350,7 +351,7 @@ test "every clearance and load comes with the whole of its case's name" (seed: u
   design = any_design(edit rng)
   prefix = "long ".repeat(rng.below(13))
   cases = design.line.cases.map(case => LoadCase { ..case, name: prefix + case.name })
-  profile = Profile(Line(design.line.pylons, cases), design.survey, design.required)
+  profile = Profile(Line(design.line.pylons, cases), design.survey, design.usual_clearance)
   screen = any_screen_of(profile, edit rng)
   words = unwrapped(screen.text)
   expect screen.lines.size < 24 or not words.starts_with("The window")
@@ -401,7 +402,7 @@ test "a held pylon's spans and loads are the trial's, each with its case" (seed:
   words = viewer.press(any_trial_keys(edit rng))
   number = viewer.editor.held else return
   line = Line(viewer.editor.trial.line().pylons, design.line.cases)
-  profile = Profile(line, design.survey, design.required)
+  profile = Profile(line, design.survey, design.usual_clearance)
   expect viewer.editor.app.cursor == line.pylons[number].at
 
   found = profile.assess_spans(number)

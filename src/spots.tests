@@ -34,7 +34,7 @@ fn tiny_design(seed: u64, point_limit: Int) -> Profile {
       name: "roof",
       extent: Stretch { from, to: from + rng.below(90) },
       top: rng.between(40, 90),
-      min_clearance: if rng.chance(0.5) { rng.below(40) } else { none },
+      own_clearance: if rng.chance(0.5) { rng.below(40) } else { none },
     }
   })
 
@@ -65,10 +65,10 @@ fn walk(profile: Profile, first: Size, end: Size, needed: Int) -> List<(Stretch,
 test "the spots are the runs that a walk along each obstacle finds" (seed: u64) {
   profile = tiny_design(seed, each(16, 4 * batch_size))
   first_roof = profile.survey.ground.size
-  var expected = walk(profile, 0, first_roof, profile.required)
+  var expected = walk(profile, 0, first_roof, profile.usual_clearance)
   for number, roof in profile.survey.roofs {
     point = first_roof + number
-    expected += walk(profile, point, point + 1, roof.min_clearance else profile.required)
+    expected += walk(profile, point, point + 1, roof.own_clearance else profile.usual_clearance)
   }
 
   expect tight_spots(profile).map(spot => (spot.extent, spot.worst.approach.clearance)) == expected

@@ -6,11 +6,12 @@ import ./units { Distance, Length, Level, Levels, Stretch }
 pub data GroundPoint { at: Distance, level: Level, follows_break: Bool = false }
 
 // A roof, or anything else that stands on the ground. A mast or a wire may have no width.
-// `min_clearance` is its own figure for the clearance that it needs, if it has one.
-pub data Roof { name: Text, extent: Stretch, top: Level, min_clearance: Length? = none }
+// `own_clearance` is its own figure for the clearance that it needs, if it has one.
+pub data Roof { name: Text, extent: Stretch, top: Level, own_clearance: Length? = none }
 
-// A roof's own figure takes the place of the usual one, whether it's more or less.
-pub fn Roof.needs(self, usual: Length) -> Length { @min_clearance else usual }
+// The *usual clearance* is the figure that `--min-clearance` sets. A roof's own takes its place,
+// whether it's more or less.
+pub fn Roof.needs(self, usual_clearance: Length) -> Length { @own_clearance else usual_clearance }
 
 // A *survey point* is a ground point or a roof. They're numbered together, with the ground first.
 // Two ground points at one distance are the top and the foot of a wall.
@@ -47,15 +48,15 @@ pub fn Survey.size(self) -> Size { @ground.size + @roofs.size }
 pub fn Survey.roof(self, point: Size) -> read Roof? { @roofs.get(point - @ground.size) }
 
 // Returns the least clearance that counts as clear over a survey point's edge.
-pub fn Survey.needs(self, point: Size, usual: Length) -> Length {
+pub fn Survey.needs(self, point: Size, usual_clearance: Length) -> Length {
   claim if @ground.size <= point < @size()
-      and @roofs[point - @ground.size].min_clearance is some(own) {
+      and @roofs[point - @ground.size].own_clearance is some(own) {
     result == own
   } else {
-    result == usual
+    result == usual_clearance
   }
 
-  if @roof(point) is some(roof) { roof.needs(usual) } else { usual }
+  if @roof(point) is some(roof) { roof.needs(usual_clearance) } else { usual_clearance }
 }
 
 // Returns whether the ground is unknown between this ground point and the next.

@@ -17,7 +17,7 @@ pub type Trial {
   saved: List<Frozen<List<Pylon>>> = [],
 }
   claim @review.profile.survey == @opened.profile.survey
-  claim @review.profile.required == @opened.profile.required
+  claim @review.profile.usual_clearance == @opened.profile.usual_clearance
   claim @review.profile.line.cases == @opened.profile.line.cases
   claim leads_back(@history, @review.profile.line.pylons, @opened.profile.line.pylons)
 

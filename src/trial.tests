@@ -27,7 +27,7 @@ test "after any moves and undos, the review is that of the same pylons afresh" (
     }
 
     line = Line(versions[versions.size - 1], design.line.cases)
-    expect trial.review.value == Review(Profile(line, design.survey, design.required))
+    expect trial.review.value == Review(Profile(line, design.survey, design.usual_clearance))
   }
 }
 

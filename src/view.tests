@@ -62,7 +62,7 @@ test "with no survey at all, the whole route is one gap" {
     roofs: "name,from_m,to_m,elevation_m\n",
   }
 
-  var viewer = Viewer(open(files, min_clearance: 3_000))
+  var viewer = Viewer(open(files, usual_clearance: 3_000))
   opening = viewer.press("")
   expect opening.contains("Nothing under the line was surveyed · needs 3.00 m")
   expect opening.contains("0 tight spots · 3 pylons with uplift · 1 survey gap")
@@ -399,14 +399,16 @@ test "a long name takes the room of the tally, and then of the picture" {
   expect text_after(valley_with_case(long_name), "u", (40, 18)).contains("is too small")
 }
 
-fn town_needing(required: Int) -> Profile { Profile(town().line, town().survey, required) }
+fn town_needing(usual_clearance: Int) -> Profile {
+  Profile(town().line, town().survey, usual_clearance)
+}
 
-test "the required clearance isn't rounded down" {
+test "the usual clearance isn't rounded down" {
   expect text_after(town_needing(3_009), "").contains("3.00 m, worst case Full · needs 3.009 m")
 }
 
-test "the heading gives the required clearance exactly" (required: Length) {
-  shown =
-    text_after(town_needing(required), "").cut_text("needs ").1 else panic("it's in the heading")
-  expect shown.cut(' ').0.replace(",", "").to_float() == F64(required) / 1000.0
+test "the heading gives the usual clearance exactly" (usual_clearance: Length) {
+  shown = text_after(town_needing(usual_clearance), "").cut_text("needs ").1
+    else panic("it's in the heading")
+  expect shown.cut(' ').0.replace(",", "").to_float() == F64(usual_clearance) / 1000.0
 }

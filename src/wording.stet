@@ -32,7 +32,7 @@ pub fn clearance(profile: Profile, reading: Reading) -> Text {
 
 // Writes a clearance, and what's needed there if it's over a roof that has its own figure.
 fn clearance_and_figure(profile: Profile, reading: Reading) -> Text {
-  own = profile.survey.roof(reading.point)?.min_clearance else return clearance(profile, reading)
+  own = profile.survey.roof(reading.point)?.own_clearance else return clearance(profile, reading)
   "{clearance(profile, reading)}, needs {exact_metres(own)}"
 }
 
