@@ -256,24 +256,21 @@ pub fn Profile.closest(self, within: Stretch) -> Reading? {
 pub type Verdict = clear | unsurveyed | tight | strikes
 
 // A stretch can be tight and partly unsurveyed. Then its verdict is `tight`.
-pub data Assessment { verdict: Verdict, closest: Reading?, too_close: Reading?, is_surveyed: Bool }
+pub data Assessment { verdict: Verdict, readings: Readings, is_surveyed: Bool }
 
 // The readings are those of the stretch, and the verdict follows from them.
 spec fn Assessment.is_right_for(self, profile: Profile, within: Stretch) -> Bool {
-  (line, survey) = (profile.line, profile.survey)
-  is_closest(line, survey, 0, survey.size(), within, @closest)
-    and is_worst_shortfall(
-      line,
-      survey,
-      profile.usual_clearance,
-      0,
-      survey.size(),
-      within,
-      @too_close,
-    )
-    and @verdict == match @closest?.approach.clearance {
+  @readings.are_right(
+    profile.line,
+    profile.survey,
+    profile.usual_clearance,
+    0,
+    profile.survey.size(),
+    within,
+  )
+    and @verdict == match @readings.closest?.approach.clearance {
       some(least) if least < 0 => Verdict.strikes
-      some(_) if @too_close is not none => Verdict.tight
+      some(_) if @readings.too_close is not none => Verdict.tight
       else => if @is_surveyed { Verdict.clear } else { Verdict.unsurveyed }
     }
 }
@@ -282,7 +279,7 @@ spec fn Assessment.is_right_for(self, profile: Profile, within: Stretch) -> Bool
 pub proof fn one_figure_serves_all(found: Assessment, profile: Profile, within: Stretch) {
   require found.is_right_for(profile, within)
   require every roof in profile.survey.roofs { roof.own_clearance is none }
-  claim found.verdict == match found.closest?.approach.clearance {
+  claim found.verdict == match found.readings.closest?.approach.clearance {
     some(least) if least < 0 => Verdict.strikes
     some(least) if least < profile.usual_clearance => Verdict.tight
     else => if found.is_surveyed { Verdict.clear } else { Verdict.unsurveyed }
@@ -327,11 +324,11 @@ pub fn Profile.assess_spans(self, pylon: Size) -> Assessment {
   judge(@readings(spans), @survey.is_surveyed(spans))
 }
 
-fn judge(found: Readings, is_surveyed: Bool) -> Assessment {
-  verdict: Verdict = match found.too_close {
+fn judge(readings: Readings, is_surveyed: Bool) -> Assessment {
+  verdict: Verdict = match readings.too_close {
     some(worst) => if worst.approach.clearance < 0 { :strikes } else { :tight }
     none => if is_surveyed { :clear } else { :unsurveyed }
   }
 
-  Assessment { verdict, closest: found.closest, too_close: found.too_close, is_surveyed }
+  Assessment { verdict, readings, is_surveyed }
 }

@@ -8,7 +8,8 @@ test "a mast with no width is found from any stretch that has it" {
   found =
     profile.assess(each(stretch(0, 400), stretch(100, 100), stretch(99, 100), stretch(100, 101)))
   expect found.verdict is :tight
-  expect found.closest?.approach == Approach { at: 100_000, clearance: 3_000, span: 0, case: 1 }
+  expect found.readings.closest?.approach
+    == Approach { at: 100_000, clearance: 3_000, span: 0, case: 1 }
   expect profile.assess(Stretch { from: 100_001, to: 400_000 }).verdict is :clear
 }
 
@@ -31,8 +32,12 @@ test "the ground is checked between its points" {
 test "a gap is never clear, even over a low roof, and doesn't hide a high one" {
   roofs: List<Roof> = [roof("low", 90, 110, 3), roof("high", 120, 125, 35)]
   profile = two_spans(plain(0, 50) + plain(150, 400), roofs)
-  expect profile.assess(stretch(60, 70))
-    == Assessment { verdict: :unsurveyed, closest: none, too_close: none, is_surveyed: false }
+  expect profile.assess(stretch(60, 70)) == Assessment {
+    verdict: :unsurveyed,
+    readings: Readings { closest: none, too_close: none },
+    is_surveyed: false,
+  }
+
   expect profile.assess(stretch(95, 105)).verdict is :unsurveyed
   expect profile.assess(stretch(0, 51)).verdict is :unsurveyed
   expect profile.assess(stretch(120, 125)) is Assessment { verdict: :tight, is_surveyed: false, .. }
@@ -50,9 +55,11 @@ test "a stretch is tight if a roof has less than it needs, though a closer one h
   profile = two_spans(plain(0, 400), roofs)
   found = profile.assess(stretch(0, 400))
   expect found.verdict is :tight
-  expect found.closest?.approach.clearance == 3_000 and found.too_close?.approach.clearance == 7_000
+  expect found.readings.closest?.approach.clearance == 3_000
+    and found.readings.too_close?.approach.clearance == 7_000
   expect profile.assess_spans(1) == found
-  expect profile.assess(stretch(0, 299)) is Assessment { verdict: :clear, too_close: none, .. }
+  expect profile.assess(stretch(0, 299))
+    is Assessment { verdict: :clear, readings: Readings { too_close: none, .. }, .. }
 }
 
 test "a roof that needs nothing may be touched, but not struck" {
@@ -75,5 +82,6 @@ test "what's too close is the first of the closest that have less than they need
     if approach.clearance < figure { failing.push(Reading { approach, point }) }
   }
 
-  expect profile.assess(within).too_close == failing.min_by(reading => reading.approach.clearance)
+  expect profile.assess(within).readings.too_close
+    == failing.min_by(reading => reading.approach.clearance)
 }

@@ -70,7 +70,7 @@ fn remark(review: Review, app: App, selection: Stretch, found: Assessment) -> Pa
   }) else panic("a line has pylons")
 
   if not selection.has(pylons[nearest].at) {
-    text = found.closest.map(reading => wording.elevations(profile, reading)) else ""
+    text = found.readings.closest.map(reading => wording.elevations(profile, reading)) else ""
     return one_row(text, muted)
   }
 

@@ -241,7 +241,7 @@ test "the heading and the readout give the least clearance, rounded down, with c
   }
 
   found = profile.assess(screen.selection)
-  expected = match found.closest {
+  expected = match found.readings.closest {
     some(reading) if found.is_surveyed => clearance_and_figure(profile, reading)
     some(reading) => "at most {clearance_and_figure(profile, reading)}"
     none => "The clearance here isn't"
@@ -318,12 +318,12 @@ test "measuring from station to station counts what the heading has under the li
 
 // Returns what has to follow "Too close: ", or none if there should be no such line.
 fn too_close_text(profile: Profile, found: Assessment) -> Text? {
-  closest = try found.closest
+  closest = try found.readings.closest
   if closest.approach.clearance < (own_figure(profile, closest) else profile.usual_clearance) {
     return none
   }
 
-  worst = try found.too_close
+  worst = try found.readings.too_close
   obstacle = profile.survey.roof(worst.point)?.name else "the ground"
   "{clearance_and_figure(profile, worst).trim()}, over {obstacle} "
 }
@@ -407,7 +407,7 @@ test "a held pylon's spans and loads are the trial's, each with its case" (seed:
 
   found = profile.assess_spans(number)
   limit = if found.is_surveyed { "" } else { "at most " }
-  expected = found.closest.map(reading => limit + clearance_and_figure(profile, reading))
+  expected = found.readings.closest.map(reading => limit + clearance_and_figure(profile, reading))
     else "The clearance here isn't"
   expect words.contains("Its spans: {legend(found.verdict).1} {expected}")
 

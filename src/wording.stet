@@ -58,7 +58,8 @@ pub fn stretch_text(stretch: Stretch) -> Text { "{metres(stretch.from)} to {metr
 pub fn verdict_line(profile: Profile, found: Assessment) -> List<Run> {
   shown = look(found.verdict)
   badge = Run { text: " {shown.word} ", style: Style { ..shown.style, reverse: true } }
-  closest = found.closest else return [badge, Run { text: " The clearance here isn't known." }]
+  closest =
+    found.readings.closest else return [badge, Run { text: " The clearance here isn't known." }]
 
   // With ground missing, what was surveyed can only put an upper limit on the clearance.
   limit = if found.is_surveyed { "" } else { "at most " }
@@ -69,7 +70,7 @@ pub fn verdict_line(profile: Profile, found: Assessment) -> List<Run> {
 }
 
 pub fn place_line(profile: Profile, found: Assessment) -> Text {
-  closest = found.closest else {
+  closest = found.readings.closest else {
     step = exact_metres(profile.survey.max_gap)
     return "The survey stops here, or its points are over {step} apart (--max-gap)."
   }
@@ -80,8 +81,8 @@ pub fn place_line(profile: Profile, found: Assessment) -> Text {
 
 // Says what makes a stretch tight, if its closest thing has all that it needs.
 pub fn too_close_line(profile: Profile, found: Assessment) -> List<Run>? {
-  worst = try found.too_close
-  if found.closest == worst { return none }
+  worst = try found.readings.too_close
+  if found.readings.closest == worst { return none }
   [Run { text: "Too close: {spot_text(profile, worst)}", style: look(:tight).style }]
 }
 
