@@ -26,9 +26,9 @@ pub type App {
 
 // It starts where the cabins come closest to something.
 pub fn App.new(review: Review) -> App {
-  claim result.route == review.profile.line.extent()
+  claim result.route == review.design().line.extent()
 
-  route = review.profile.line.extent()
+  route = review.design().line.extent()
   var app = App { route, cursor: route.from }
   app.jump_to_closest(review)
   app
@@ -89,7 +89,7 @@ spec fn App.is_at_finding(self, review: Review, index: Int) -> Bool {
   @arrival == index
     and @none_of is none
     and index < review.findings.size
-    and (@route != review.profile.line.extent() or @cursor == review.findings[index].at)
+    and (@route != review.design().line.extent() or @cursor == review.findings[index].at)
 }
 
 // A jump in this direction comes to the finding before it has to go round.
@@ -159,7 +159,7 @@ fn previous_of_kind(all: [Finding], kind: Kind, end: Size) -> Size? {
 }
 
 pub fn App.jump_to_pylon(edit self, review: Review, direction: Direction) {
-  pylons = review.profile.line.pylons
+  pylons = review.design().line.pylons
   next = match direction {
     :forward => pylons.first_where(pylon => pylon.at > @cursor)
     :backward => pylons.last_where(pylon => pylon.at < @cursor)

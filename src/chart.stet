@@ -3,7 +3,6 @@
 import extra/tui { Frame, Style }
 import ./columns { Column, sweep }
 import ./line { Line }
-import ./profile { Profile }
 import ./units { Distance, Levels, Stretch }
 import ./viewport { Viewport }
 import ./wording { look, muted }
@@ -53,14 +52,8 @@ fn Ruler.put(self, edit frame: Frame, column: Int, row: Int, text: Str, style: S
 }
 
 // Fills the frame. Later layers cover earlier ones.
-pub fn draw(
-  edit frame: Frame,
-  profile: Profile,
-  view: Viewport,
-  columns: [Column],
-  cursor: Distance,
-) {
-  ruler = Ruler.fitting(levels_in(profile, columns), frame.rows)
+pub fn draw(edit frame: Frame, line: Line, view: Viewport, columns: [Column], cursor: Distance) {
+  ruler = Ruler.fitting(levels_in(line, columns), frame.rows)
   draw_elevations(edit frame, ruler)
   for index, column in columns {
     if index == view.column_of(cursor) {
@@ -72,19 +65,19 @@ pub fn draw(
     draw_city(edit frame, ruler, index, column)
   }
 
-  draw_pylons(edit frame, ruler, profile, view, columns)
+  draw_pylons(edit frame, ruler, line, view, columns)
   for index, column in columns {
-    draw_band(edit frame, ruler, profile, index, column)
+    draw_band(edit frame, ruler, line, index, column)
     draw_roof_tops(edit frame, ruler, index, column)
   }
 
-  draw_labels(edit frame, ruler, profile, view, columns)
+  draw_labels(edit frame, ruler, line, view, columns)
 }
 
 // Returns the elevations of all that's drawn in a run of columns.
-fn levels_in(profile: Profile, columns: [Column]) -> Levels {
+fn levels_in(line: Line, columns: [Column]) -> Levels {
   extent = columns[0].cell.joined(columns[columns.size - 1].cell)
-  swept = sweep(profile, extent) else panic("the view is between the stations")
+  swept = sweep(line, extent) else panic("the view is between the stations")
   var levels = swept.floors.joined(swept.rope)
   for column in columns {
     levels = levels.joined(column.ground)
@@ -142,17 +135,11 @@ fn draw_roof_tops(edit frame: Frame, ruler: Ruler, index: Int, column: Column) {
   ruler.put(edit frame, index, ruler.row(top), if is_tall { "┃" } else { "╻" }, style)
 }
 
-fn draw_pylons(
-  edit frame: Frame,
-  ruler: Ruler,
-  profile: Profile,
-  view: Viewport,
-  columns: [Column],
-) {
-  for number, pylon in profile.line.pylons {
+fn draw_pylons(edit frame: Frame, ruler: Ruler, line: Line, view: Viewport, columns: [Column]) {
+  for number, pylon in line.pylons {
     index = view.column_of(pylon.at)
     column = columns.get(index) else continue
-    style = if profile.line.is_lifted(number) { wording.uplift_style } else { Style {} }
+    style = if line.is_lifted(number) { wording.uplift_style } else { Style {} }
     foot = if column.ground is some(levels) { ruler.row(levels.high) + 1 } else { 0 }
     for row in foot..=ruler.row(pylon.rope) { ruler.put(edit frame, index, row, "║", style) }
   }
@@ -199,25 +186,19 @@ fn labels(line: Line, view: Viewport, width: Int) -> List<Label> {
 }
 
 // A label goes above all else in its columns, so that neither hides the other.
-fn draw_labels(
-  edit frame: Frame,
-  ruler: Ruler,
-  profile: Profile,
-  view: Viewport,
-  columns: [Column],
-) {
-  for label in labels(profile.line, view, frame.columns - gutter) {
-    below = levels_in(profile, columns[label.start..min(label.end() + 1, columns.size)])
+fn draw_labels(edit frame: Frame, ruler: Ruler, line: Line, view: Viewport, columns: [Column]) {
+  for label in labels(line, view, frame.columns - gutter) {
+    below = levels_in(line, columns[label.start..min(label.end() + 1, columns.size)])
     ruler.put(edit frame, label.start, ruler.row(below.high) + 1, label.text, label.style)
   }
 }
 
-fn draw_band(edit frame: Frame, ruler: Ruler, profile: Profile, index: Int, column: Column) {
+fn draw_band(edit frame: Frame, ruler: Ruler, line: Line, index: Int, column: Column) {
   cell = column.cell
   middle = cell.from + cell.length() / 2
   var floor_dots = List.filled(ruler.rows, u8(0)), rope_dots = List.filled(ruler.rows, u8(0))
   for side, half in [Stretch { ..cell, to: middle }, Stretch { ..cell, from: middle }] {
-    swept = sweep(profile, half) else panic("a cell is between the stations")
+    swept = sweep(line, half) else panic("a cell is between the stations")
     set_dots(edit floor_dots, ruler, side, swept.floors)
     set_dots(edit rope_dots, ruler, side, Levels { ..swept.rope, high: swept.rope.low })
   }

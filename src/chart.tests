@@ -1,16 +1,17 @@
 import ./columns { gather }
 import ./fixtures { plain, roof, stretch, two_spans }
+import ./profile { Profile }
 import ./survey { Roof }
 
 fn picture(profile: Profile, view: Viewport, rows: Int) -> Text {
   var frame = Frame.new((gutter + view.columns, rows))
-  draw(edit frame, profile, view, gather(profile, view), 0)
+  draw(edit frame, profile.design.line, view, gather(profile, view), 0)
   frame.text()
 }
 
 test "the picture has the pylons, the band, a house, a mast and a gap" {
   roofs: List<Roof> = [roof("Mast", 100, 100, 25), roof("House", 20, 50, 12)]
-  profile = two_spans(plain(0, 250) + plain(330, 400), roofs)
+  profile = Profile(two_spans(plain(0, 250) + plain(330, 400), roofs))
   expected = [
     `   60m┤┊                       /////////       `,
     `      │P1                P2    /////////     P3`,
@@ -31,7 +32,7 @@ test "the picture has the pylons, the band, a house, a mast and a gap" {
 }
 
 test "a roof that the cabins strike is drawn over the band" {
-  profile = two_spans(plain(0, 400), [roof("Tower", 90, 110, 41)])
+  profile = Profile(two_spans(plain(0, 400), [roof("Tower", 90, 110, 41)]))
   rows = picture(profile, Viewport.whole(stretch(0, 400), 40), 13)
   expect rows.lines().any(line => line.contains("40m┤") and line.contains("⣿▆▆▆⣿"))
 }

@@ -1,6 +1,6 @@
 // What each column of the side view holds, before any of it is drawn.
 import ./geometry { true_level }
-import ./line { Span }
+import ./line { Line, Span }
 import ./profile { Assessment, Profile }
 import ./survey { Roof }
 import ./units { Levels, Stretch }
@@ -39,18 +39,22 @@ pub fn gather(profile: Profile, view: Viewport) -> List<Column> {
     column.cell == view.cell(index) and column.assessment == profile.assess(view.cell(index))
   }
 
-  claim every column in result { marks_all(column, profile.survey.roofs, view.scale) }
+  claim every column in result { marks_all(column, profile.design.survey.roofs, view.scale) }
 
   var columns = List.filled_by(view.columns, index => {
     cell = view.cell(index)
-    Column { cell, assessment: profile.assess(cell), ground: profile.survey.ground_levels(cell) }
+    Column {
+      cell,
+      assessment: profile.assess(cell),
+      ground: profile.design.survey.ground_levels(cell),
+    }
   })
 
   in_view = view.extent()
-  for number, roof in profile.survey.roofs {
+  for number, roof in profile.design.survey.roofs {
     // A later roof never takes away an earlier one's mark.
     invariant every column in columns {
-      marks_all(column, profile.survey.roofs[..number], view.scale)
+      marks_all(column, profile.design.survey.roofs[..number], view.scale)
     }
 
     prove every i, column in columns {
@@ -66,7 +70,7 @@ pub fn gather(profile: Profile, view: Viewport) -> List<Column> {
     first = view.column_of(part.from)
     for index in first..view.column_of(part.to) + 1 {
       invariant every column in columns {
-        marks_all(column, profile.survey.roofs[..number], view.scale)
+        marks_all(column, profile.design.survey.roofs[..number], view.scale)
       }
 
       invariant every i, column in columns {
@@ -97,11 +101,11 @@ spec fn takes_in(levels: Levels?, span: Span, within: Stretch) -> Bool {
 }
 
 // It's none beyond the stations.
-pub fn sweep(profile: Profile, within: Stretch) -> Sweep? {
-  claim every span in profile.line.spans { takes_in(result?.floors, span, within) }
+pub fn sweep(line: Line, within: Stretch) -> Sweep? {
+  claim every span in line.spans { takes_in(result?.floors, span, within) }
 
   var floors: Levels? = none, rope: Levels? = none
-  for span in profile.line.spans {
+  for span in line.spans {
     part = span.extent.overlap(within) else continue
     for floor in span.floors { floors = floor.levels(part).joined(floors) }
 

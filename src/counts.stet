@@ -1,8 +1,8 @@
 // Counts the survey points in two ways: by their outcome, for the heading, and by the stretch that
 // they're in, for the readout. The proofs at the end show that the two agree.
+import ./design { Design }
 import ./geometry { Edge }
 import ./line { change_is_local }
-import ./profile { Profile }
 import ./survey { GroundPoint, Roof, Survey }
 import ./units { Distance, Length, Level, Stretch }
 
@@ -13,41 +13,41 @@ pub data Tally { passing: Int, failing: Int, off_line: Int }
 type Outcome = passing | failing | off_line
 
 // A survey point passes if no case has less than it needs over any part of it.
-spec fn true_outcome(profile: Profile, extent: Stretch, level: Level, needed: Length) -> Outcome {
-  route = profile.line.extent()
+spec fn true_outcome(design: Design, extent: Stretch, level: Level, needed: Length) -> Outcome {
+  route = design.line.extent()
   if extent.to < route.from or route.to < extent.from { return :off_line }
-  is_clear = profile.line.stays_above(Edge.flat(extent, level), extent, needed)
+  is_clear = design.line.stays_above(Edge.flat(extent, level), extent, needed)
   if is_clear { :passing } else { :failing }
 }
 
-spec fn ground_with_outcome(profile: Profile, points: [GroundPoint], wanted: Outcome) -> Int {
+spec fn ground_with_outcome(design: Design, points: [GroundPoint], wanted: Outcome) -> Int {
   points.count(point => {
-    true_outcome(profile, Stretch.point(point.at), point.level, profile.usual_clearance) == wanted
+    true_outcome(design, Stretch.point(point.at), point.level, design.usual_clearance) == wanted
   })
 }
 
-spec fn roofs_with_outcome(profile: Profile, roofs: [Roof], wanted: Outcome) -> Int {
+spec fn roofs_with_outcome(design: Design, roofs: [Roof], wanted: Outcome) -> Int {
   roofs.count(roof => {
-    true_outcome(profile, roof.extent, roof.top, roof.own_clearance else profile.usual_clearance)
+    true_outcome(design, roof.extent, roof.top, roof.own_clearance else design.usual_clearance)
       == wanted
   })
 }
 
-spec fn points_with_outcome(profile: Profile, wanted: Outcome) -> Int {
-  ground_with_outcome(profile, profile.survey.ground, wanted)
-    + roofs_with_outcome(profile, profile.survey.roofs, wanted)
+spec fn points_with_outcome(design: Design, wanted: Outcome) -> Int {
+  ground_with_outcome(design, design.survey.ground, wanted)
+    + roofs_with_outcome(design, design.survey.roofs, wanted)
 }
 
-pub spec fn Tally.is_right_for(self, profile: Profile) -> Bool {
-  @passing == points_with_outcome(profile, :passing)
-    and @failing == points_with_outcome(profile, :failing)
-    and @off_line == points_with_outcome(profile, :off_line)
+pub spec fn Tally.is_right_for(self, design: Design) -> Bool {
+  @passing == points_with_outcome(design, :passing)
+    and @failing == points_with_outcome(design, :failing)
+    and @off_line == points_with_outcome(design, :off_line)
 }
 
-fn outcome(profile: Profile, extent: Stretch, level: Level, needed: Length) -> Outcome {
-  claim result == true_outcome(profile, extent, level, needed)
+fn outcome(design: Design, extent: Stretch, level: Level, needed: Length) -> Outcome {
+  claim result == true_outcome(design, extent, level, needed)
 
-  approach = profile.line.closest(Edge.flat(extent, level), extent) else return :off_line
+  approach = design.line.closest(Edge.flat(extent, level), extent) else return :off_line
   if approach.clearance >= needed { :passing } else { :failing }
 }
 
@@ -60,17 +60,17 @@ fn Tally.add(edit self, outcome: Outcome, count: Int = 1) {
 }
 
 // A ground point is judged where it stands, and a roof by its worst part.
-pub fn Tally.new(profile: Profile) -> Tally {
-  claim result.passing + result.failing + result.off_line == profile.survey.size()
-  claim result.is_right_for(profile)
+pub fn Tally.new(design: Design) -> Tally {
+  claim result.passing + result.failing + result.off_line == design.survey.size()
+  claim result.is_right_for(design)
 
   var counts = Tally { passing: 0, failing: 0, off_line: 0 }
-  for point in profile.survey.ground {
-    counts.add(outcome(profile, Stretch.point(point.at), point.level, profile.usual_clearance))
+  for point in design.survey.ground {
+    counts.add(outcome(design, Stretch.point(point.at), point.level, design.usual_clearance))
   }
 
-  for roof in profile.survey.roofs {
-    counts.add(outcome(profile, roof.extent, roof.top, roof.needs(profile.usual_clearance)))
+  for roof in design.survey.roofs {
+    counts.add(outcome(design, roof.extent, roof.top, roof.needs(design.usual_clearance)))
   }
 
   counts
@@ -78,7 +78,7 @@ pub fn Tally.new(profile: Profile) -> Tally {
 
 // Returns the tally for `after`, given that this one is for `before`. Only the survey points under
 // the changed pylon's spans are judged again.
-pub fn Tally.updated(self, before: Profile, after: Profile, pylon: Size) -> Tally {
+pub fn Tally.updated(self, before: Design, after: Design, pylon: Size) -> Tally {
   proved require @is_right_for(before) and after.differs_only_at(before, pylon)
   claim result.is_right_for(after)
 
@@ -124,8 +124,8 @@ spec fn Tally.of(self, outcome: Outcome) -> Int {
 
 fn Tally.recount(
   edit self,
-  before: Profile,
-  after: Profile,
+  before: Design,
+  after: Design,
   pylon: Size,
   extent: Stretch,
   level: Level,
@@ -193,26 +193,25 @@ fn points_before(survey: Survey, end: Int) -> Int {
 
 // Measuring from station to station counts the points that the heading has under the line, and so
 // do two stretches that share the route between them.
-pub proof fn route_counts_the_tally(tally: Tally, profile: Profile, cut: Distance) {
-  require tally.is_right_for(profile)
+pub proof fn route_counts_the_tally(tally: Tally, design: Design, cut: Distance) {
+  require tally.is_right_for(design)
 
-  spec route = profile.line.extent()
-  claim points_in_stretch(profile.survey, route, route) == tally.passing + tally.failing
+  spec route = design.line.extent()
+  claim points_in_stretch(design.survey, route, route) == tally.passing + tally.failing
   claim if route.from <= cut < route.to {
-    points_in_stretch(profile.survey, Stretch { ..route, to: cut }, route)
-        + points_in_stretch(profile.survey, Stretch { ..route, from: cut + 1 }, route)
+    points_in_stretch(design.survey, Stretch { ..route, to: cut }, route)
+        + points_in_stretch(design.survey, Stretch { ..route, from: cut + 1 }, route)
       == tally.passing + tally.failing
   }
 
-  ground_under_the_line(profile, profile.survey.ground, cut)
-  roofs_under_the_line(profile, profile.survey.roofs, cut)
+  ground_under_the_line(design, design.survey.ground, cut)
+  roofs_under_the_line(design, design.survey.roofs, cut)
 }
 
-proof fn ground_under_the_line(profile: Profile, points: [GroundPoint], cut: Distance) {
-  spec route = profile.line.extent()
+proof fn ground_under_the_line(design: Design, points: [GroundPoint], cut: Distance) {
+  spec route = design.line.extent()
   claim ground_in_stretch(points, route)
-    == ground_with_outcome(profile, points, :passing)
-      + ground_with_outcome(profile, points, :failing)
+    == ground_with_outcome(design, points, :passing) + ground_with_outcome(design, points, :failing)
   claim if route.from <= cut < route.to {
     ground_in_stretch(points, route)
       == ground_in_stretch(points, Stretch { ..route, to: cut })
@@ -220,19 +219,19 @@ proof fn ground_under_the_line(profile: Profile, points: [GroundPoint], cut: Dis
   }
 
   if points.size > 0 {
-    ground_under_the_line(profile, points[..points.size - 1], cut)
+    ground_under_the_line(design, points[..points.size - 1], cut)
   }
 }
 
-proof fn roofs_under_the_line(profile: Profile, roofs: [Roof], cut: Distance) {
-  spec route = profile.line.extent()
+proof fn roofs_under_the_line(design: Design, roofs: [Roof], cut: Distance) {
+  spec route = design.line.extent()
   claim roofs_in_stretch(roofs, route, route)
-    == roofs_with_outcome(profile, roofs, :passing) + roofs_with_outcome(profile, roofs, :failing)
+    == roofs_with_outcome(design, roofs, :passing) + roofs_with_outcome(design, roofs, :failing)
   claim if route.from <= cut < route.to {
     roofs_in_stretch(roofs, route, route)
       == roofs_in_stretch(roofs, Stretch { ..route, to: cut }, route)
         + roofs_in_stretch(roofs, Stretch { ..route, from: cut + 1 }, route)
   }
 
-  if roofs.size > 0 { roofs_under_the_line(profile, roofs[..roofs.size - 1], cut) }
+  if roofs.size > 0 { roofs_under_the_line(design, roofs[..roofs.size - 1], cut) }
 }

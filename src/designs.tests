@@ -1,8 +1,8 @@
 // Makes a whole design from a seed: a sloping line with uneven spans, over rough ground with walls
 // and gaps, and roofs of every width, some with their own figures. Lengths here are in millimetres.
 import random { Rng }
+import ./design { Design }
 import ./line { Line }
-import ./profile { Profile }
 import ./rope { LoadCase, Pylon }
 import ./survey { GroundPoint, Roof, Survey }
 import ./units { Stretch }
@@ -70,10 +70,10 @@ fn any_roofs(edit rng: Rng, line: Line) -> List<Roof> {
 }
 
 // Ground points are less than `longest_step` apart.
-pub fn any_design(edit rng: Rng, longest_step: Int = 27_000) -> Profile {
+pub fn any_design(edit rng: Rng, longest_step: Int = 27_000) -> Design {
   line = Line(any_pylons(edit rng), any_cases(edit rng))
   survey = Survey(any_ground(edit rng, line, longest_step), any_roofs(edit rng, line), 25_000)
-  Profile(line, survey, rng.between(0, 8_000))
+  Design(line, survey, rng.between(0, 8_000))
 }
 
 // The spaces of Unicode's category Zs, and then those that have no width.

@@ -54,7 +54,8 @@ fn findings_dialog(edit editor: Editor, selected: Size) {
 
     chosen = ui.list("findings", findings.size, selected, index => {
       finding = findings[index]
-      text = "{metres(finding.at).pad_start(12)}  {wording.finding_text(review.profile, finding)}"
+      text =
+        "{metres(finding.at).pad_start(12)}  {wording.finding_text(review.value.design(), finding)}"
       ui.text(text, style: wording.finding_style(finding))
     })
 

@@ -93,7 +93,7 @@ pub fn Editor.raise(edit self) {
   tenths = @trial.raise(number)
   neighbours: [Size; 2] = [number - 1, number + 1]
   lifted = neighbours.filter(near => {
-    @trial.line().is_lifted(near) and not before.profile.line.is_lifted(near)
+    @trial.line().is_lifted(near) and not before.value.design().line.is_lifted(near)
   })
 
   @notice = :raise(Raise { pylon: number, tenths, lifted })

@@ -1,7 +1,7 @@
+import ./design { Design }
 import ./fixtures { plain, pylons, sagging }
 import ./line { Line }
 import ./load
-import ./profile { Profile }
 import ./samples { open, sample }
 import ./survey { Survey }
 import ./viewer {
@@ -11,7 +11,7 @@ import ./viewer {
 
 fn viewer_of(places: [(Int, Int)]) -> Viewer {
   Viewer(
-    Profile(Line(pylons(places), [sagging("Full", 10)]), Survey(plain(0, 400), [], 25_000), 5_000)
+    Design(Line(pylons(places), [sagging("Full", 10)]), Survey(plain(0, 400), [], 25_000), 5_000)
   )
 }
 

@@ -1,12 +1,12 @@
 // Roofs with their own figures for clearance, from roofs.csv to the screen.
+import ./design { Design }
 import ./fixtures { needing, plain, roof, two_spans }
 import ./load { Files }
-import ./profile { Profile }
 import ./samples { open, roofs_with_figure, sample, sample_files }
 import ./survey { Roof }
 import ./viewer { Viewer, down, end, hold, home, words_after }
 
-fn sample_with(name: Str, cell: Str, usual_clearance: Int = 5_000) -> Profile {
+fn sample_with(name: Str, cell: Str, usual_clearance: Int = 5_000) -> Design {
   open(Files { ..sample_files(), roofs: roofs_with_figure(name, cell) }, usual_clearance)
 }
 
@@ -88,7 +88,7 @@ test "a raises a pylon until a roof has its own figure" {
 }
 
 // The school is closer to the cabins than its neighbour is, but only the neighbour has too little.
-fn hidden_fault() -> Profile { sample_with("Tumusla 105", "30", usual_clearance: 2_000) }
+fn hidden_fault() -> Design { sample_with("Tumusla 105", "30", usual_clearance: 2_000) }
 
 test "if the closest thing passes and another doesn't, both are given" {
   screen = words_after(hidden_fault(), each("{home}mpp", hold(2)))

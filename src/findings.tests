@@ -4,7 +4,8 @@ import ./line { Line }
 import ./survey { Roof, Survey }
 
 // Returns each finding's kind and its distance in metres.
-fn outline(profile: Profile) -> List<Text> {
+fn outline(design: Design) -> List<Text> {
+  profile = Profile(design)
   find_all(profile, SpotBatches(profile)).map(finding => match finding.problem {
     :tight(_) => "tight {finding.at / 1000}"
     :uplift(_) => "uplift {finding.at / 1000}"
@@ -18,7 +19,7 @@ test "findings of each kind come in order along the route" {
   line = Line(pylons([(0, 80), (200, 50), (400, 80)]), [sagging("taut", 1)])
   roofs: List<Roof> = [roof("b", 300, 300, 59), roof("a", 10, 10, 90)]
   survey = Survey(plain(0, 100) + plain(140, 380), roofs, 25_000)
-  expect outline(Profile(line, survey, 5_000))
+  expect outline(Design(line, survey, 5_000))
     == ["tight 10", "gap 120", "uplift 200", "tight 300", "gap 390"]
 }
 
@@ -46,25 +47,25 @@ test "one slope is two spots if different cases are too close to its two ends" {
   line =
     Line(pylons([(0, 50), (200, 50)]), [sagging("long hanger", 2, drop: 6), sagging("slack", 10)])
   survey = Survey(ground([(0, 40), (25, 37), (25, 0)]) + plain(30, 200), [], 25_000)
-  profile = Profile(line, survey, 5_000)
-  expect profile.assess(stretch(13, 14)).verdict is :clear
-  expect outline(profile) == ["tight 0", "tight 25"]
+  design = Design(line, survey, 5_000)
+  expect Profile(design).assess(stretch(13, 14)).verdict is :clear
+  expect outline(design) == ["tight 0", "tight 25"]
 }
 
 test "a roof with its own figure passes or fails by that alone" (usual_clearance: Length) {
   // The cabin floors dip to 36 m over it.
   (top, figure, failing) =
     each((33, 3, 0), (33, 4, 1), (28, 8, 0), (28, 9, 1), (36, 0, 0), (37, 0, 1))
-  design = two_spans([], [needing(figure, roof("a", 90, 110, top))])
-  profile = Profile(design.line, design.survey, usual_clearance)
-  expect Tally(profile) == Tally { passing: 1 - failing, failing, off_line: 0 }
-  expect outline(profile).count(finding => finding == "tight 100") == failing
+  design = Design { ..two_spans([], [needing(figure, roof("a", 90, 110, top))]), usual_clearance }
+  expect Tally(design) == Tally { passing: 1 - failing, failing, off_line: 0 }
+  expect outline(design).count(finding => finding == "tight 100") == failing
 }
 
 test "a roof's figure isn't that of the ground under it, or of another roof" {
   roofs: List<Roof> = [needing(1, roof("canopy", 90, 110, 34)), roof("kiosk", 95, 105, 33)]
-  profile = two_spans(ground([(90, 32), (110, 32)]), roofs)
-  expect Tally(profile) == Tally { passing: 1, failing: 3, off_line: 0 }
+  design = two_spans(ground([(90, 32), (110, 32)]), roofs)
+  expect Tally(design) == Tally { passing: 1, failing: 3, off_line: 0 }
+  profile = Profile(design)
   expect SpotBatches(profile).joined(profile).map(spot => spot.worst.approach.clearance)
     == [4_000, 3_000]
 }
@@ -72,7 +73,7 @@ test "a roof's figure isn't that of the ground under it, or of another roof" {
 type Height = Int where 0 <= it <= 50
 
 test "every tight place is joined to a spot that's at least as bad" (heights: [Height; 21]) {
-  profile = two_spans(ground(List.filled_by(21, i => (i * 20, heights[i]))), [])
+  profile = Profile(two_spans(ground(List.filled_by(21, i => (i * 20, heights[i]))), []))
   spots = SpotBatches(profile).joined(profile).map(spot => spot.worst)
   for spot in spots { expect spot.approach.clearance < 5_000 }
 

@@ -1,6 +1,6 @@
 // Short ways to write a design in tests. Lengths here are in metres.
+import ./design { Design }
 import ./line { Line }
-import ./profile { Profile }
 import ./rope { LoadCase, Pylon }
 import ./survey { GroundPoint, Roof, Survey }
 import ./units { Stretch }
@@ -47,7 +47,7 @@ pub fn plain(from: Int, to: Int) -> List<GroundPoint> {
 
 // Two level spans of 200 m, with the rope at 50 m. In the worst case, "Full", the cabin floors dip
 // to 36 m at 100 m and at 300 m. They need 5 m of clearance.
-pub fn two_spans(points: [GroundPoint], roofs: [Roof]) -> Profile {
+pub fn two_spans(points: [GroundPoint], roofs: [Roof]) -> Design {
   line = Line(pylons([(0, 50), (200, 50), (400, 50)]), [sagging("Empty", 2), sagging("Full", 10)])
-  Profile(line, Survey(points, roofs, 25_000), 5_000)
+  Design(line, Survey(points, roofs, 25_000), 5_000)
 }

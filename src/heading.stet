@@ -18,13 +18,13 @@ pub fn Heading.new(trial: Trial) -> Heading {
 
 fn closest_place(review: Review) -> Passage {
   closest = if review.closest is some(reading) {
-    "Closest surveyed: {wording.clearance(review.profile, reading)}"
+    "Closest surveyed: {wording.clearance(review.design(), reading)}"
   } else {
     "Nothing under the line was surveyed"
   }
 
-  figure = review.closest.map(reading => review.profile.needs(reading.point))
-    else review.profile.usual_clearance
+  figure = review.closest.map(reading => review.design().needs(reading.point))
+    else review.design().usual_clearance
   needed = Run { text: " · needs {exact_metres(figure)}" }
   :wrapped([Run { text: closest, style: Style { bold: true } }, needed])
 }
@@ -49,6 +49,6 @@ fn point_counts(review: Review) -> Passage {
   tally = review.tally
   (passing, failing) = (tally.passing.with_commas(), tally.failing.with_commas())
   beyond = tally.off_line.with_commas()
-  points = review.profile.survey.size().with_noun("survey point", "survey points")
+  points = review.design().survey.size().with_noun("survey point", "survey points")
   one_row("{points}: {passing} pass, {failing} too close, {beyond} beyond the stations", muted)
 }

@@ -1,8 +1,8 @@
 // The columns of a design's four files, and the rules that their rows have to meet. Any row that
 // makes no sense is a failure, since a skipped one could be the obstacle that matters.
 import csv
+import ./design { Design }
 import ./line { Line, TooSlack }
-import ./profile { Profile }
 import ./rope { LoadCase, Pylon }
 import ./sheet { BadRow, BadSheet, each_row, thousandths }
 import ./survey { GroundPoint, Roof, Survey }
@@ -61,7 +61,7 @@ spec fn is_believable_ground(points: [GroundPoint]) -> Bool {
   }
 }
 
-pub fn read_design(files: Files, criteria: Criteria) -> Profile {
+pub fn read_design(files: Files, criteria: Criteria) -> Design {
   claim if succeeds { has_believable_cabins(result.line.cases) }
   claim if succeeds { is_believable_ground(result.survey.ground) }
 
@@ -74,7 +74,7 @@ pub fn read_design(files: Files, criteria: Criteria) -> Profile {
     fail BadFile { file: "cases.csv", problem }
   }
 
-  Profile(line, Survey(ground.ground, roofs, criteria.max_gap), criteria.usual_clearance)
+  Design(line, Survey(ground.ground, roofs, criteria.max_gap), criteria.usual_clearance)
 }
 
 fn read_ground(text: Str) -> List<GroundPoint> {

@@ -24,16 +24,16 @@ fn refusal(files: Files, options: Criteria = criteria) -> Text {
 }
 
 test "each column is read in its own unit" {
-  profile = read_design(good, criteria)
-  expect profile.survey.ground.map(point => (point.at, point.level))
+  design = read_design(good, criteria)
+  expect design.survey.ground.map(point => (point.at, point.level))
     == [(0, 3_600_000), (20_000, 3_601_500), (30_000, 3_602_123), (40_000, 3_603_000)]
-  expect profile.survey.gaps(profile.line.extent()) == [Stretch { from: 20_000, to: 30_000 }]
-  expect profile.survey.roofs == [
+  expect design.survey.gaps(design.line.extent()) == [Stretch { from: 20_000, to: 30_000 }]
+  expect design.survey.roofs == [
     Roof { name: "a roof", extent: Stretch.point(3_000), top: 3_607_000 },
     Roof { name: "School", extent: Stretch { from: 12_000, to: 18_000 }, top: 3_610_000 },
   ]
-  expect profile.line.pylons[1] == Pylon { name: "Top", at: 40_000, rope: 3_630_000 }
-  expect profile.line.cases[0] == LoadCase {
+  expect design.line.pylons[1] == Pylon { name: "Top", at: 40_000, rope: 3_630_000 }
+  expect design.line.cases[0] == LoadCase {
     name: "Full",
     tension_newtons: 450_500,
     rope_grams_per_metre: 10_200,
@@ -99,8 +99,8 @@ test "a leap is refused beyond the stations" {
 test "a cliff of 500 m plus the distance is kept" {
   (rows, closest) =
     each(("60,3614.5", "1.50 m"), ("60,3080", "15.29 m"), ("50,\n60,3080", "15.29 m"))
-  profile = read_design(with_last_ground(rows), criteria)
-  expect words_after(profile, "").starts_with("Closest surveyed: {closest}")
+  design = read_design(with_last_ground(rows), criteria)
+  expect words_after(design, "").starts_with("Closest surveyed: {closest}")
 }
 
 test "a bad roof is refused" {
@@ -249,13 +249,13 @@ test "a cabin that's too light to be in kilograms is refused" {
 }
 
 test "a cabin of 50 kg and a bare rope are kept" {
-  profile = read_design(sample_with_cabin(each("50", "0")), criteria)
-  expect words_after(profile, "").contains("6 tight spots")
+  design = read_design(sample_with_cabin(each("50", "0")), criteria)
+  expect words_after(design, "").contains("6 tight spots")
 }
 
 test "a cabin's weight is rounded to a gram before its limit is applied" {
-  profile = read_design(sample_with_cabin(each("49.9996", "0.0004")), criteria)
-  expect words_after(profile, "").contains("6 tight spots")
+  design = read_design(sample_with_cabin(each("49.9996", "0.0004")), criteria)
+  expect words_after(design, "").contains("6 tight spots")
   expect refusal(sample_with_cabin(each("49.9994", "0.0006"))).starts_with("cases.csv: line 3: ")
 }
 

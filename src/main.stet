@@ -7,9 +7,9 @@ import screen_io { ScreenIo }
 import system
 import terminal
 import extra/term_ui as ui
+import ./design { Design }
 import ./editor { Editor }
 import ./load { Criteria, Files }
-import ./profile { Profile }
 import ./review { Review }
 import ./save { PylonFile }
 import ./sheet
@@ -58,7 +58,7 @@ fn read_files(folder: Path, pylons_name: Str) -> Files {
 }
 
 // Of the four files' text, only the pylons' is kept.
-fn open(options: Options) -> (Profile, PylonFile) {
+fn open(options: Options) -> (Design, PylonFile) {
   folder = options.folder.path()
   files = read_files(folder, options.pylons)
   criteria = Criteria {
@@ -86,7 +86,7 @@ fn run_on_screen(take review: Review, file: PylonFile) -> ui.Ending {
 
 pub fn main() -> u8 {
   options = cli.read<Options>("clearance") catch e { return cli.report(e) }
-  (profile, file) = open(options) catch e {
+  (design, file) = open(options) catch e {
     return match e {
       io.Error(reason) => io.report(1, "clearance: {reason}")
       load.BadFile(bad) =>
@@ -94,7 +94,7 @@ pub fn main() -> u8 {
     }
   }
 
-  ending = run_on_screen(Review(profile), file) catch e {
+  ending = run_on_screen(Review(design), file) catch e {
     return io.report(1, "clearance: can't use the terminal: {e}")
   }
 

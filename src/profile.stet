@@ -1,8 +1,9 @@
 // The line over the survey. Every clearance on the screen comes from `Profile.assess` or
 // `Profile.readings`, which take a whole stretch and never sample it.
+import ./design { Design }
 import ./line { Approach, Line, change_is_local }
-import ./survey { Survey, steps_make_up_a_stretch }
-import ./units { Length, Stretch }
+import ./survey { steps_make_up_a_stretch }
+import ./units { Stretch }
 
 // A clearance, and the number of the survey point whose edge it's measured from.
 pub data Reading { approach: Approach, point: Size }
@@ -18,37 +19,29 @@ const group_size = 32
 // Every column looks through all of the extents, which is quicker with the readings kept elsewhere.
 data Group { extent: Stretch, readings: Frozen<Readings> }
 
-// `usual_clearance` is the least that counts as clear, except over a roof with its own figure.
-pub type Profile {
-  pub readonly line: Line,
-  pub readonly survey: Survey,
-  pub readonly usual_clearance: Length,
-  groups: List<Group>,
-}
-  claim @groups.size == @survey.size().ceil_div(group_size)
-  claim every index in 0..@groups.size {
-    summarizes(@line, @survey, @usual_clearance, index, @groups[index])
-  }
+pub type Profile { pub readonly design: Design, groups: List<Group> }
+  claim @groups.size == @design.survey.size().ceil_div(group_size)
+  claim every index in 0..@groups.size { summarizes(@design, index, @groups[index]) }
 
 // The reading is a real one in `within`, and none of the survey points in `first..end` has less
 // clearance anywhere in there, in any case. It's none only if the line passes over none of them.
 pub spec fn is_closest(
-  line: Line,
-  survey: Survey,
+  design: Design,
   first: Int,
   end: Int,
   within: Stretch,
   reading: Reading?,
 ) -> Bool {
   is_real = if reading is some(found) {
-    found.point < survey.size() and line.gives(survey.edge(found.point), within, found.approach)
+    found.point < design.survey.size()
+      and design.line.gives(design.survey.edge(found.point), within, found.approach)
   } else {
     true
   }
 
-  is_real and every point in 0..survey.size() {
+  is_real and every point in 0..design.survey.size() {
     if first <= point < end {
-      line.stays_above(survey.edge(point), within, reading?.approach.clearance)
+      design.line.stays_above(design.survey.edge(point), within, reading?.approach.clearance)
     }
   }
 }
@@ -57,27 +50,25 @@ pub spec fn is_closest(
 // the points in `first..end` has less than it needs in there, it has no less than the reading. So
 // it's none only if they all have enough.
 pub spec fn is_worst_shortfall(
-  line: Line,
-  survey: Survey,
-  usual_clearance: Length,
+  design: Design,
   first: Int,
   end: Int,
   within: Stretch,
   reading: Reading?,
 ) -> Bool {
   is_real = if reading is some(found) {
-    found.point < survey.size()
-      and line.gives(survey.edge(found.point), within, found.approach)
-      and found.approach.clearance < survey.needs(found.point, usual_clearance)
+    found.point < design.survey.size()
+      and design.line.gives(design.survey.edge(found.point), within, found.approach)
+      and found.approach.clearance < design.needs(found.point)
   } else {
     true
   }
 
-  is_real and every point in 0..survey.size() {
+  is_real and every point in 0..design.survey.size() {
     if first <= point < end {
-      needed = survey.needs(point, usual_clearance)
-      line.stays_above(
-        survey.edge(point),
+      needed = design.needs(point)
+      design.line.stays_above(
+        design.survey.edge(point),
         within,
         min(reading?.approach.clearance else needed, needed),
       )
@@ -85,131 +76,92 @@ pub spec fn is_worst_shortfall(
   }
 }
 
-spec fn Readings.are_right(
-  self,
-  line: Line,
-  survey: Survey,
-  usual_clearance: Length,
-  first: Int,
-  end: Int,
-  within: Stretch,
-) -> Bool {
-  is_closest(line, survey, first, end, within, @closest)
-    and is_worst_shortfall(line, survey, usual_clearance, first, end, within, @too_close)
+spec fn Readings.are_right(self, design: Design, first: Int, end: Int, within: Stretch) -> Bool {
+  is_closest(design, first, end, within, @closest)
+    and is_worst_shortfall(design, first, end, within, @too_close)
 }
 
-spec fn summarizes(
-  line: Line,
-  survey: Survey,
-  usual_clearance: Length,
-  index: Int,
-  group: Group,
-) -> Bool {
+spec fn summarizes(design: Design, index: Int, group: Group) -> Bool {
   (first, end) = (index * group_size, (index + 1) * group_size)
-  group.readings.value.are_right(line, survey, usual_clearance, first, end, group.extent)
-    and every point in 0..survey.size() {
-      if first <= point < end { group.extent.contains(survey.edge(point).extent) }
+  group.readings.value.are_right(design, first, end, group.extent)
+    and every point in 0..design.survey.size() {
+      if first <= point < end { group.extent.contains(design.survey.edge(point).extent) }
     }
 }
 
-pub fn Profile.new(take line: Line, take survey: Survey, usual_clearance: Length) -> Profile {
-  claim result.line == old line
-    and result.survey == old survey
-    and result.usual_clearance == usual_clearance
+pub fn Profile.new(take design: Design) -> Profile {
+  claim result.design == old design
 
   var groups = List<Group>()
-  for index in 0..survey.size().ceil_div(group_size) {
-    groups.push(summarize(line, survey, usual_clearance, index))
+  for index in 0..design.survey.size().ceil_div(group_size) {
+    groups.push(summarize(design, index))
   }
 
-  Profile { line, survey, usual_clearance, groups }
+  Profile { design, groups }
 }
-
-pub fn Profile.needs(self, point: Size) -> Length { @survey.needs(point, @usual_clearance) }
 
 // Returns the profile under a line that has one pylon changed. Only the groups that reach under
 // that pylon's spans are worked out again.
 pub fn Profile.with_line(self, take line: Line, pylon: Size) -> Profile {
-  proved require line.differs_only_at(@line, pylon)
-  claim result.line == old line
-    and result.survey == @survey
-    and result.usual_clearance == @usual_clearance
+  proved require line.differs_only_at(@design.line, pylon)
+  claim result.design.line == old line and result.design.differs_only_at(@design, pylon)
 
-  changed = @line.around(pylon)
+  changed = @design.line.around(pylon)
+  design = Design(line, copy @design.survey, @design.usual_clearance)
   var groups = List<Group>()
   for index, group in @groups {
     if group.extent.overlap(changed) is none {
-      proof far_group_is_unaffected(@line, line, pylon, @survey, @usual_clearance, index, group)
+      proof far_group_is_unaffected(@design, design, pylon, index, group)
       groups.push(group)
     } else {
-      groups.push(summarize(line, @survey, @usual_clearance, index))
+      groups.push(summarize(design, index))
     }
   }
 
-  Profile { line, survey: copy @survey, usual_clearance: @usual_clearance, groups }
+  Profile { design, groups }
 }
 
 proof fn far_group_is_unaffected(
-  before: Line,
-  after: Line,
+  before: Design,
+  after: Design,
   pylon: Size,
-  survey: Survey,
-  usual_clearance: Length,
   index: Size,
   group: Group,
 ) {
-  require after.differs_only_at(before, pylon), group.extent.overlap(before.around(pylon)) is none
-  require summarizes(before, survey, usual_clearance, index, group)
-  claim summarizes(after, survey, usual_clearance, index, group)
+  require after.differs_only_at(before, pylon),
+    group.extent.overlap(before.line.around(pylon)) is none
+  require summarizes(before, index, group)
+  claim summarizes(after, index, group)
 
-  change_is_local(before, after, pylon)
+  change_is_local(before.line, after.line, pylon)
 }
 
-pub spec fn Profile.differs_only_at(self, other: Profile, pylon: Int) -> Bool {
-  @line.differs_only_at(other.line, pylon)
-    and @survey == other.survey
-    and @usual_clearance == other.usual_clearance
-}
-
-fn summarize(line: Line, survey: Survey, usual_clearance: Length, index: Size) -> Group {
-  require index * group_size < survey.size()
-  claim summarizes(line, survey, usual_clearance, index, result)
+fn summarize(design: Design, index: Size) -> Group {
+  require index * group_size < design.survey.size()
+  claim summarizes(design, index, result)
 
   first = index * group_size
-  var extent = survey.edge(first).extent
-  for point in first..min(first + group_size, survey.size()) {
-    extent = extent.joined(survey.edge(point).extent)
+  var extent = design.survey.edge(first).extent
+  for point in first..min(first + group_size, design.survey.size()) {
+    extent = extent.joined(design.survey.edge(point).extent)
   }
 
-  Group { extent, readings: Frozen.of(read_group(line, survey, usual_clearance, index, extent)) }
+  Group { extent, readings: Frozen.of(read_group(design, index, extent)) }
 }
 
-fn read_group(
-  line: Line,
-  survey: Survey,
-  usual_clearance: Length,
-  index: Size,
-  within: Stretch,
-) -> Readings {
-  require index * group_size < survey.size()
-  claim result.are_right(
-    line,
-    survey,
-    usual_clearance,
-    index * group_size,
-    (index + 1) * group_size,
-    within,
-  )
+fn read_group(design: Design, index: Size, within: Stretch) -> Readings {
+  require index * group_size < design.survey.size()
+  claim result.are_right(design, index * group_size, (index + 1) * group_size, within)
 
   first = index * group_size
   var found = Readings {}
-  for point in first..min(first + group_size, survey.size()) {
-    invariant found.are_right(line, survey, usual_clearance, first, point, within)
+  for point in first..min(first + group_size, design.survey.size()) {
+    invariant found.are_right(design, first, point, within)
 
-    approach = line.closest(survey.edge(point), within) else continue
+    approach = design.line.closest(design.survey.edge(point), within) else continue
     reading = Reading { approach, point }
     found.closest = closer(found.closest, reading)
-    if approach.clearance < survey.needs(point, usual_clearance) {
+    if approach.clearance < design.needs(point) {
       found.too_close = closer(found.too_close, reading)
     }
   }
@@ -226,17 +178,17 @@ fn closer(first: Reading?, second: Reading?) -> Reading? {
 
 // Returns the readings in the stretch, over all of the ground and every roof, in any case.
 pub fn Profile.readings(self, within: Stretch) -> Readings {
-  claim result.are_right(@line, @survey, @usual_clearance, 0, @survey.size(), within)
+  claim result.are_right(@design, 0, @design.survey.size(), within)
 
   var found = Readings {}
   for index, group in @groups {
-    invariant found.are_right(@line, @survey, @usual_clearance, 0, index * group_size, within)
+    invariant found.are_right(@design, 0, index * group_size, within)
 
     if group.extent.overlap(within) is none { continue }
     next = if within.contains(group.extent) {
       group.readings.value
     } else {
-      read_group(@line, @survey, @usual_clearance, index, within)
+      read_group(@design, index, within)
     }
 
     found.closest = closer(found.closest, next.closest)
@@ -248,7 +200,7 @@ pub fn Profile.readings(self, within: Stretch) -> Readings {
 
 // Returns the least clearance in the stretch, whether or not it's enough.
 pub fn Profile.closest(self, within: Stretch) -> Reading? {
-  claim is_closest(@line, @survey, 0, @survey.size(), within, result)
+  claim is_closest(@design, 0, @design.survey.size(), within, result)
 
   @readings(within).closest
 }
@@ -259,15 +211,8 @@ pub type Verdict = clear | unsurveyed | tight | strikes
 pub data Assessment { verdict: Verdict, readings: Readings, is_surveyed: Bool }
 
 // The readings are those of the stretch, and the verdict follows from them.
-spec fn Assessment.is_right_for(self, profile: Profile, within: Stretch) -> Bool {
-  @readings.are_right(
-    profile.line,
-    profile.survey,
-    profile.usual_clearance,
-    0,
-    profile.survey.size(),
-    within,
-  )
+spec fn Assessment.is_right_for(self, design: Design, within: Stretch) -> Bool {
+  @readings.are_right(design, 0, design.survey.size(), within)
     and @verdict == match @readings.closest?.approach.clearance {
       some(least) if least < 0 => Verdict.strikes
       some(_) if @readings.too_close is not none => Verdict.tight
@@ -276,12 +221,12 @@ spec fn Assessment.is_right_for(self, profile: Profile, within: Stretch) -> Bool
 }
 
 // If no roof has its own figure, the least clearance alone decides the verdict.
-pub proof fn one_figure_serves_all(found: Assessment, profile: Profile, within: Stretch) {
-  require found.is_right_for(profile, within)
-  require every roof in profile.survey.roofs { roof.own_clearance is none }
+pub proof fn one_figure_serves_all(found: Assessment, design: Design, within: Stretch) {
+  require found.is_right_for(design, within)
+  require every roof in design.survey.roofs { roof.own_clearance is none }
   claim found.verdict == match found.readings.closest?.approach.clearance {
     some(least) if least < 0 => Verdict.strikes
-    some(least) if least < profile.usual_clearance => Verdict.tight
+    some(least) if least < design.usual_clearance => Verdict.tight
     else => if found.is_surveyed { Verdict.clear } else { Verdict.unsurveyed }
   }
 }
@@ -289,39 +234,41 @@ pub proof fn one_figure_serves_all(found: Assessment, profile: Profile, within: 
 // Returns the ground that a stretch stands for. Each position stands for the millimetre after it,
 // and the far station for the one before.
 fn Profile.ground_under(self, within: Stretch) -> Stretch {
-  end = @line.extent().to
+  end = @design.line.extent().to
   Stretch { from: min(within.from, end - 1), to: min(within.to + 1, end) }
 }
 
 pub fn Profile.assess(self, within: Stretch) -> Assessment {
-  require @line.extent().contains(within)
-  claim result.is_surveyed == @survey.covers(@ground_under(within))
-  claim result.is_right_for(self, within)
+  require @design.line.extent().contains(within)
+  claim result.is_surveyed == @design.survey.covers(@ground_under(within))
+  claim result.is_right_for(@design, within)
 
   // The harm: nothing is called clear where the ground is unknown, or a cabin comes too close.
   claim if result.verdict is :clear {
-    @survey.covers(within) and every point in 0..@survey.size() {
-      @line.stays_above(@survey.edge(point), within, @needs(point))
+    @design.survey.covers(within) and every point in 0..@design.survey.size() {
+      @design.line.stays_above(@design.survey.edge(point), within, @design.needs(point))
     }
   }
 
   // Nor can a listed gap hide between two stretches that lie side by side, or at the far station.
   claim if result.is_surveyed {
-    every at in within.from..=within.to { @survey.knows_step(min(at, @line.extent().to - 1)) }
+    every at in within.from..=within.to {
+      @design.survey.knows_step(min(at, @design.line.extent().to - 1))
+    }
   }
 
-  proof steps_make_up_a_stretch(@survey, @ground_under(within))
-  judge(@readings(within), @survey.is_surveyed(@ground_under(within)))
+  proof steps_make_up_a_stretch(@design.survey, @ground_under(within))
+  judge(@readings(within), @design.survey.is_surveyed(@ground_under(within)))
 }
 
 // Judges a pylon's two spans. Unlike a column's, their ground stops where they do.
 pub fn Profile.assess_spans(self, pylon: Size) -> Assessment {
-  require @line.can_change(pylon)
-  claim result.is_surveyed == @survey.covers(@line.around(pylon))
-  claim result.is_right_for(self, @line.around(pylon))
+  require @design.line.can_change(pylon)
+  claim result.is_surveyed == @design.survey.covers(@design.line.around(pylon))
+  claim result.is_right_for(@design, @design.line.around(pylon))
 
-  spans = @line.around(pylon)
-  judge(@readings(spans), @survey.is_surveyed(spans))
+  spans = @design.line.around(pylon)
+  judge(@readings(spans), @design.survey.is_surveyed(spans))
 }
 
 fn judge(readings: Readings, is_surveyed: Bool) -> Assessment {

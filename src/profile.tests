@@ -4,7 +4,7 @@ import ./fixtures { ground, needing, plain, pylons, roof, sagging, stretch, two_
 import ./survey { GroundPoint, Roof }
 
 test "a mast with no width is found from any stretch that has it" {
-  profile = two_spans(plain(0, 400), [roof("mast", 100, 100, 33)])
+  profile = Profile(two_spans(plain(0, 400), [roof("mast", 100, 100, 33)]))
   found =
     profile.assess(each(stretch(0, 400), stretch(100, 100), stretch(99, 100), stretch(100, 101)))
   expect found.verdict is :tight
@@ -20,18 +20,19 @@ test "exactly the usual clearance is clear, and touching is only tight" {
     (36_000, Verdict.tight),
     (36_001, Verdict.strikes),
   )
-  profile = two_spans(plain(0, 400), [Roof { name: "hall", extent: stretch(90, 110), top }])
+  profile =
+    Profile(two_spans(plain(0, 400), [Roof { name: "hall", extent: stretch(90, 110), top }]))
   expect profile.assess(stretch(0, 400)).verdict == verdict
 }
 
 test "the ground is checked between its points" {
-  profile = two_spans(ground([(90, 31), (110, 31)]), [])
+  profile = Profile(two_spans(ground([(90, 31), (110, 31)]), []))
   expect profile.closest(stretch(0, 400))?.approach.at == 100_000
 }
 
 test "a gap is never clear, even over a low roof, and doesn't hide a high one" {
   roofs: List<Roof> = [roof("low", 90, 110, 3), roof("high", 120, 125, 35)]
-  profile = two_spans(plain(0, 50) + plain(150, 400), roofs)
+  profile = Profile(two_spans(plain(0, 50) + plain(150, 400), roofs))
   expect profile.assess(stretch(60, 70)) == Assessment {
     verdict: :unsurveyed,
     readings: Readings { closest: none, too_close: none },
@@ -44,7 +45,7 @@ test "a gap is never clear, even over a low roof, and doesn't hide a high one" {
 }
 
 test "an empty survey is all unsurveyed" {
-  expect two_spans([], []).assess(stretch(0, 400)).verdict is :unsurveyed
+  expect Profile(two_spans([], [])).assess(stretch(0, 400)).verdict is :unsurveyed
 }
 
 test "a stretch is tight if a roof has less than it needs, though a closer one has enough" {
@@ -52,7 +53,7 @@ test "a stretch is tight if a roof has less than it needs, though a closer one h
     needing(2, roof("canopy", 100, 100, 33)),
     needing(8, roof("wire", 300, 300, 29)),
   ]
-  profile = two_spans(plain(0, 400), roofs)
+  profile = Profile(two_spans(plain(0, 400), roofs))
   found = profile.assess(stretch(0, 400))
   expect found.verdict is :tight
   expect found.readings.closest?.approach.clearance == 3_000
@@ -64,24 +65,24 @@ test "a stretch is tight if a roof has less than it needs, though a closer one h
 
 test "a roof that needs nothing may be touched, but not struck" {
   (top, verdict) = each((36, Verdict.clear), (37, Verdict.strikes))
-  profile = two_spans(plain(0, 400), [needing(0, roof("hall", 90, 110, top))])
+  profile = Profile(two_spans(plain(0, 400), [needing(0, roof("hall", 90, 110, top))]))
   expect profile.assess(stretch(0, 400)).verdict == verdict
 }
 
 test "what's too close is the first of the closest that have less than they need" (seed: u64) {
   var rng = random.new(seed)
-  profile = any_design(edit rng, longest_step: each(2_000, 27_000))
-  (survey, route) = (profile.survey, profile.line.extent())
+  design = any_design(edit rng, longest_step: each(2_000, 27_000))
+  (survey, route) = (design.survey, design.line.extent())
   from = rng.between(route.from, route.to)
   within = Stretch { from, to: rng.between(from, route.to) }
-  figures = survey.ground.map(_ => profile.usual_clearance)
-    + survey.roofs.map(roof => roof.own_clearance else profile.usual_clearance)
+  figures = survey.ground.map(_ => design.usual_clearance)
+    + survey.roofs.map(roof => roof.own_clearance else design.usual_clearance)
   var failing = List<Reading>()
   for point, figure in figures {
-    approach = profile.line.closest(survey.edge(point), within) else continue
+    approach = design.line.closest(survey.edge(point), within) else continue
     if approach.clearance < figure { failing.push(Reading { approach, point }) }
   }
 
-  expect profile.assess(within).readings.too_close
+  expect Profile(design).assess(within).readings.too_close
     == failing.min_by(reading => reading.approach.clearance)
 }

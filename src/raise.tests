@@ -8,11 +8,11 @@ import ./units { Stretch }
 import ./viewer { Viewer, down, hold, sample_after, words_after }
 
 // Opens the design afresh with the pylon raised, and looks through its findings.
-fn works(design: Profile, number: Size, tenths: Int) -> Bool {
+fn works(design: Design, number: Size, tenths: Int) -> Bool {
   var raised = copy design.line.pylons
   raised[number].rope += tenths * 100
   (from, to) = (raised[number - 1].at, raised[number + 1].at)
-  review = Review(Profile(Line(raised, design.line.cases), design.survey, design.usual_clearance))
+  review = Review(Design(Line(raised, design.line.cases), design.survey, design.usual_clearance))
   review.findings.all(finding => match finding.problem {
     :tight(spot) => spot.extent.to < from or to < spot.extent.from
     :uplift(pylon) => pylon != number
@@ -25,7 +25,7 @@ test "the raise is the first that leaves no finding" (seed: u64) {
   design = any_design(edit rng)
   if design.line.pylons.size == 2 { return }
   number = rng.between(1, design.line.pylons.size - 2)
-  least = least_raise(design, number)
+  least = least_raise(Profile(design), number)
   if least is some(tenths) { expect works(design, number, tenths) }
   limit = least else 501
   if limit == 0 { return }
@@ -37,15 +37,15 @@ test "the raise is the first that leaves no finding" (seed: u64) {
 test "a raise is found even if higher ones don't work" {
   line = Line(pylons([(0, 2_000), (100, 2_000), (200, 2_000)]), [sagging("Limp", 1_000)])
   roofs: List<Roof> = [roof("Under the sag", 50, 50, 1_740), roof("At the pylon", 100, 100, 1_993)]
-  design = Profile(line, Survey([], roofs, 25_000), 5_000)
-  expect least_raise(design, 1) is some(tenths) and works(design, 1, tenths)
+  design = Design(line, Survey([], roofs, 25_000), 5_000)
+  expect least_raise(Profile(design), 1) is some(tenths) and works(design, 1, tenths)
   expect not works(design, 1, 250) and not works(design, 1, 500)
 }
 
 test "a raise may be 50 m, and no more" {
   (top, least) = each((91_000, Tenths.of(500)), (91_001, none))
   mast = Roof { name: "Mast", extent: Stretch.point(200_000), top }
-  expect least_raise(two_spans(plain(0, 400), [mast]), 1) == least
+  expect least_raise(Profile(two_spans(plain(0, 400), [mast])), 1) == least
 }
 
 test "a raise gives each roof what it needs, whichever is closest" {
@@ -55,14 +55,16 @@ test "a raise gives each roof what it needs, whichever is closest" {
     needing(1, roof("Canopy", 200, 200, 45)),
     needing(figure, roof("Wire", 200, 200, 38)),
   ]
-  expect least_raise(two_spans(plain(0, 400), roofs), 1) == least
+  expect least_raise(Profile(two_spans(plain(0, 400), roofs)), 1) == least
 }
 
 test "no raise takes the rope out of range" {
   line = Line(pylons([(0, 8_990), (200, 8_990), (400, 8_990)]), [sagging("Full", 10)])
   (top, least) = each((8_991, Tenths.of(100)), (8_992, none))
-  expect least_raise(Profile(line, Survey([], [roof("Mast", 200, 200, top)], 25_000), 5_000), 1)
-    == least
+  expect least_raise(
+    Profile(Design(line, Survey([], [roof("Mast", 200, 200, top)], 25_000), 5_000)),
+    1,
+  ) == least
 }
 
 test "a clears the spans, names the neighbour that it lifts, and is undone by one z" {

@@ -2,8 +2,9 @@
 import extra/tui { Run }
 import ./app { App }
 import ./counts { points_in_stretch }
+import ./design { Design }
 import ./editor { Editor }
-import ./profile { Assessment, Profile }
+import ./profile { Assessment }
 import ./review { Review }
 import ./trial_wording { notice_passage }
 import ./units { Stretch, metres }
@@ -20,13 +21,13 @@ pub type Readout {
 
 pub fn Readout.new(editor: Editor, selection: Stretch) -> Readout {
   review = editor.trial.review.value
-  profile = review.profile
-  found = profile.assess(selection)
+  design = review.design()
+  found = review.profile.assess(selection)
   Readout {
-    verdict: :wrapped(wording.verdict_line(profile, found)),
-    place: one_row(wording.place_line(profile, found)),
-    too_close: wording.too_close_line(profile, found).map(runs => Passage.wrapped(runs)),
-    extent: extent(profile, editor.app, selection),
+    verdict: :wrapped(wording.verdict_line(design, found)),
+    place: one_row(wording.place_line(design, found)),
+    too_close: wording.too_close_line(design, found).map(runs => Passage.wrapped(runs)),
+    extent: extent(design, editor.app, selection),
     remark: notice_passage(editor) else remark(review, editor.app, selection, found),
   }
 }
@@ -39,8 +40,8 @@ pub fn Readout.in_full(self) -> List<Passage> {
 // Leaves out the line on what's too close.
 pub fn Readout.in_short(self) -> List<Passage> { [@verdict, @place, @extent, @remark] }
 
-fn extent(profile: Profile, app: App, selection: Stretch) -> Passage {
-  count = points_in_stretch(profile.survey, selection, profile.line.extent())
+fn extent(design: Design, app: App, selection: Stretch) -> Passage {
+  count = points_in_stretch(design.survey, selection, design.line.extent())
   points = count.with_noun("survey point", "survey points")
   if app.mark is none {
     return one_row("Cursor: {wording.stretch_text(selection)} · {points}", muted)
@@ -54,25 +55,25 @@ fn extent(profile: Profile, app: App, selection: Stretch) -> Passage {
 // Describes the finding that the user jumped to, which may not be the worst in its column, or else
 // a pylon in the selection, or else the two elevations that make up the clearance.
 fn remark(review: Review, app: App, selection: Stretch, found: Assessment) -> Passage {
-  profile = review.profile
+  design = review.design()
   if app.none_of is some(kind) { return one_row("There are no {kind.plural}.") }
   if app.arrival is some(index) {
     finding = review.findings[index]
     kind = finding.kind()
     number = review.findings[..index].count(earlier => earlier.kind() == kind) + 1
-    text = "{number} of {review.count(kind)}: {wording.finding_text(profile, finding)}"
+    text = "{number} of {review.count(kind)}: {wording.finding_text(design, finding)}"
     return :wrapped([Run { text, style: wording.finding_style(finding) }])
   }
 
-  pylons = profile.line.pylons
+  pylons = design.line.pylons
   nearest = pylons.find_min_by(pylon => {
     (not selection.has(pylon.at), (pylon.at - app.cursor).abs())
   }) else panic("a line has pylons")
 
   if not selection.has(pylons[nearest].at) {
-    text = found.readings.closest.map(reading => wording.elevations(profile, reading)) else ""
+    text = found.readings.closest.map(reading => wording.elevations(design, reading)) else ""
     return one_row(text, muted)
   }
 
-  :wrapped(wording.pylon_line(profile, nearest))
+  :wrapped(wording.pylon_line(design, nearest))
 }

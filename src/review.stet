@@ -1,5 +1,6 @@
 // Every result for a design: its closest place, its findings and its counts.
 import ./counts { Tally }
+import ./design { Design }
 import ./findings { Finding, Kind, is_complete }
 import ./line { Line }
 import ./profile { Profile, Reading, is_closest }
@@ -14,26 +15,26 @@ pub type Review {
   spots: SpotBatches,
 }
   claim is_closest(
-    @profile.line,
-    @profile.survey,
+    @profile.design,
     0,
-    @profile.survey.size(),
-    @profile.line.extent(),
+    @profile.design.survey.size(),
+    @profile.design.line.extent(),
     @closest,
   )
-  claim is_complete(@findings, @profile)
-  claim @tally.is_right_for(@profile)
+  claim is_complete(@findings, @profile.design)
+  claim @tally.is_right_for(@profile.design)
   claim @spots.is_right_for(@profile)
 
-pub fn Review.new(take profile: Profile) -> Review {
-  claim result.profile == old profile
+pub fn Review.new(take design: Design) -> Review {
+  claim result.profile.design == old design
 
-  closest = profile.closest(profile.line.extent())
+  profile = Profile(design)
+  closest = profile.closest(profile.design.line.extent())
   spots = SpotBatches(profile)
   Review {
     closest,
     findings: findings.find_all(profile, spots),
-    tally: Tally(profile),
+    tally: Tally(profile.design),
     spots,
     profile,
   }
@@ -41,18 +42,21 @@ pub fn Review.new(take profile: Profile) -> Review {
 
 // Returns the review with a line that has one pylon changed. It's much quicker than a new one.
 pub fn Review.with_line(self, take line: Line, pylon: Size) -> Review {
-  proved require line.differs_only_at(@profile.line, pylon)
-  claim result.profile.line == old line and result.profile.differs_only_at(@profile, pylon)
+  proved require line.differs_only_at(@profile.design.line, pylon)
+  claim result.profile.design.line == old line
+    and result.profile.design.differs_only_at(@profile.design, pylon)
 
   profile = @profile.with_line(line, pylon)
   spots = @spots.updated(@profile, profile, pylon)
   Review {
-    closest: profile.closest(profile.line.extent()),
+    closest: profile.closest(profile.design.line.extent()),
     findings: findings.find_all(profile, spots),
-    tally: @tally.updated(@profile, profile, pylon),
+    tally: @tally.updated(@profile.design, profile.design, pylon),
     spots,
     profile,
   }
 }
+
+pub fn Review.design(self) -> read Design { @profile.design }
 
 pub fn Review.count(self, kind: Kind) -> Int { @findings.count(finding => finding.kind() == kind) }

@@ -1,6 +1,6 @@
 // The design in sample/, as it is or with a file changed.
+import ./design { Design }
 import ./load { Criteria, Files }
-import ./profile { Profile }
 
 const ground: Str = embed "../sample/ground.csv"
 const roofs: Str = embed "../sample/roofs.csv"
@@ -10,11 +10,11 @@ const cases: Str = embed "../sample/cases.csv"
 pub fn sample_files() -> Files { Files { ground, roofs, pylons, cases } }
 
 // Opens the files as the program does when `--max-gap` isn't given.
-pub fn open(files: Files, usual_clearance: Int = 5_000) -> Profile {
+pub fn open(files: Files, usual_clearance: Int = 5_000) -> Design {
   load.read_design(files, Criteria { usual_clearance, max_gap: 25_000 })
 }
 
-pub fn sample(usual_clearance: Int = 5_000) -> Profile { open(sample_files(), usual_clearance) }
+pub fn sample(usual_clearance: Int = 5_000) -> Design { open(sample_files(), usual_clearance) }
 
 // Returns the sample's roofs.csv with a column of figures, which is empty except for this roof.
 pub fn roofs_with_figure(name: Str, cell: Str) -> Text {

@@ -4,6 +4,7 @@ import random
 import extra/tui { Color, Run }
 import ./chart { gutter }
 import ./counts { points_in_stretch }
+import ./design { Design }
 import ./designs { any_design }
 import ./geometry { Edge }
 import ./line { Line }
@@ -15,6 +16,7 @@ import ./viewer { Viewer, any_trial_keys, end, home, strip, strip_row, unwrapped
 import ./viewport { Viewport }
 
 data Screen {
+  design: Design,
   profile: Profile,
   view: Viewport,
   selection: Stretch,
@@ -25,16 +27,16 @@ data Screen {
 
 fn any_screen(seed: u64) -> Screen {
   var rng = random.new(seed)
-  profile = any_design(edit rng)
-  any_screen_of(profile, edit rng)
+  design = any_design(edit rng)
+  any_screen_of(design, edit rng)
 }
 
 fn any_size(edit rng: random.Rng) -> (Int, Int) { (rng.between(40, 160), rng.between(18, 50)) }
 
-fn any_screen_of(profile: Profile, edit rng: random.Rng) -> Screen {
+fn any_screen_of(design: Design, edit rng: random.Rng) -> Screen {
   size = any_size(edit rng)
-  var viewer = Viewer(profile, size)
-  route = profile.line.extent()
+  var viewer = Viewer(design, size)
+  route = design.line.extent()
   viewer.editor.app.go_to(rng.between(route.from, route.to))
   zoom = "0" + "+".repeat(rng.below([3, 12][rng.below(2)]))
   moves = ["", "n", "u", "g", "p", "mL", "mn-"][rng.below(7)]
@@ -46,6 +48,7 @@ fn Screen.after(edit viewer: Viewer, keys: Str) -> Screen {
   lines = frame.text().lines().map(line => line.pad_end(frame.columns))
   width = frame.columns - gutter
   Screen {
+    design: viewer.editor.trial.design(),
     profile: viewer.editor.trial.review.profile,
     view: viewer.editor.app.viewport(width),
     selection: viewer.editor.app.selection(width),
@@ -87,9 +90,9 @@ fn Picture.is_lit(self, column: Int, side: Int, dot: Int) -> Bool {
 }
 
 // Returns the elevation of each case's floor at the ends of the stretch, and at places in between.
-fn floors_in(profile: Profile, within: Stretch) -> List<Int> {
+fn floors_in(design: Design, within: Stretch) -> List<Int> {
   var levels = List<Int>()
-  for span in profile.line.spans {
+  for span in design.line.spans {
     part = span.extent.overlap(within) else continue
     for floor in span.floors {
       for fifth in 0..=5 {
@@ -103,18 +106,18 @@ fn floors_in(profile: Profile, within: Stretch) -> List<Int> {
 
 test "the drawn band takes in every case's floor, and goes no lower" (seed: u64) {
   screen = any_screen(seed)
-  (profile, picture) = (screen.profile, screen.picture())
+  (design, picture) = (screen.design, screen.picture())
   for column in 0..screen.view.columns {
     cell = screen.view.cell(column)
     middle = cell.from + cell.length() / 2
 
     // Only the top of a roof may be drawn over the band.
-    roof_rows = profile.survey.roofs
+    roof_rows = design.survey.roofs
       .filter(roof => roof.extent.overlap(cell) is not none)
       .map(roof => picture.row_at(roof.top))
     for side, half in [Stretch { ..cell, to: middle }, Stretch { ..cell, from: middle }] {
-      lowest = profile.line.closest(Edge.flat(half, 0), half) else panic("it's under the line")
-      for level in floors_in(profile, half) + [lowest.clearance] {
+      lowest = design.line.closest(Edge.flat(half, 0), half) else panic("it's under the line")
+      for level in floors_in(design, half) + [lowest.clearance] {
         expect picture.is_lit(column, side, picture.dot_at(level))
           or (roof_rows.has(picture.row_at(level))
             and "╻┃▁▂▃▄▅▆▇█".char_list().has(picture.rows[picture.row_at(level)][column]))
@@ -132,13 +135,13 @@ test "each roof is marked in all of its columns, and no other column is" (seed: 
   (picture, marks) = (screen.picture(), strip(screen.text, "roofs").char_list())
   for column in 0..screen.view.columns {
     cell = screen.view.cell(column)
-    roofs = screen.profile.survey.roofs.filter(roof => roof.extent.overlap(cell) is not none)
+    roofs = screen.design.survey.roofs.filter(roof => roof.extent.overlap(cell) is not none)
     has_narrow = roofs.any(roof => roof.extent.length() < screen.view.scale)
     expect marks[column] == if has_narrow { '▲' } else if roofs.is_empty() { ' ' } else { '▬' }
 
     // No sky shows through a roof or the ground.
     tops = roofs.map(roof => roof.top)
-      + [screen.profile.survey.ground_levels(cell)?.high else picture.bottom]
+      + [screen.design.survey.ground_levels(cell)?.high else picture.bottom]
     for top in tops {
       for row in 0..picture.row_at(top) {
         expect picture.rows[row][column] is not ' ' | '┊' | '\u{2571}'
@@ -157,10 +160,10 @@ table legend(verdict: Verdict) -> (Char, Str) {
 
 test "the strips have each column's verdict, and none over a gap is clear" (seed: u64) {
   screen = any_screen(seed)
-  (profile, route) = (screen.profile, screen.view.route)
+  (design, profile, route) = (screen.design, screen.profile, screen.view.route)
   (checks, overview) =
     (strip(screen.text, "check").char_list(), strip(screen.text, "route").char_list())
-  gaps = profile.survey.gaps(route)
+  gaps = design.survey.gaps(route)
   for column in 0..screen.view.columns {
     cell = screen.view.cell(column)
     expect checks[column] == legend(profile.assess(cell).verdict).0
@@ -171,8 +174,7 @@ test "the strips have each column's verdict, and none over a gap is clear" (seed
   for column in 0..whole.columns {
     cell = whole.cell(column)
     verdict = profile.assess(cell).verdict
-    has_uplift =
-      profile.line.lifted_pylons().any(number => cell.has(profile.line.pylons[number].at))
+    has_uplift = design.line.lifted_pylons().any(number => cell.has(design.line.pylons[number].at))
     expect overview[column]
       == if has_uplift and verdict is :clear { '↑' } else { legend(verdict).0 }
   }
@@ -205,7 +207,7 @@ test "the band has the colour of each column's verdict" (seed: u64) {
 
 test "a column has an arrow exactly when it has a pylon with uplift" (seed: u64) {
   screen = any_screen(seed)
-  (line, picture) = (screen.profile.line, screen.picture())
+  (line, picture) = (screen.design.line, screen.picture())
   for column in 0..screen.view.columns {
     cell = screen.view.cell(column)
     expect picture.rows.any(row => row[column] == '↑')
@@ -213,37 +215,35 @@ test "a column has an arrow exactly when it has a pylon with uplift" (seed: u64)
   }
 }
 
-fn clearance_text(profile: Profile, reading: Reading) -> Text {
+fn clearance_text(design: Design, reading: Reading) -> Text {
   centimetres = (F64(reading.approach.clearance) / 10.0).floor()
   "{(centimetres / 100.0).to_fixed(2)} m, worst case Case {reading.approach.case}"
 }
 
-fn own_figure(profile: Profile, reading: Reading) -> Int? {
-  profile.survey.roof(reading.point)?.own_clearance
+fn own_figure(design: Design, reading: Reading) -> Int? {
+  design.survey.roof(reading.point)?.own_clearance
 }
 
 // This ends in a space, so that it can't match a text that goes on to give a figure.
-fn clearance_and_figure(profile: Profile, reading: Reading) -> Text {
-  needs = own_figure(profile, reading).map(own => ", needs {exact_metres(own)}") else ""
-  "{clearance_text(profile, reading)}{needs} "
+fn clearance_and_figure(design: Design, reading: Reading) -> Text {
+  needs = own_figure(design, reading).map(own => ", needs {exact_metres(own)}") else ""
+  "{clearance_text(design, reading)}{needs} "
 }
 
 test "the heading and the readout give the least clearance, rounded down, with case and figure" (
   seed: u64,
 ) {
   screen = any_screen(seed)
-  (profile, words) = (screen.profile, unwrapped(screen.text))
+  (design, profile, words) = (screen.design, screen.profile, unwrapped(screen.text))
   if profile.closest(screen.view.route) is some(reading) {
-    figure = exact_metres(own_figure(profile, reading) else profile.usual_clearance)
-    expect words.starts_with(
-      "Closest surveyed: {clearance_text(profile, reading)} · needs {figure}"
-    )
+    figure = exact_metres(own_figure(design, reading) else design.usual_clearance)
+    expect words.starts_with("Closest surveyed: {clearance_text(design, reading)} · needs {figure}")
   }
 
   found = profile.assess(screen.selection)
   expected = match found.readings.closest {
-    some(reading) if found.is_surveyed => clearance_and_figure(profile, reading)
-    some(reading) => "at most {clearance_and_figure(profile, reading)}"
+    some(reading) if found.is_surveyed => clearance_and_figure(design, reading)
+    some(reading) => "at most {clearance_and_figure(design, reading)}"
     none => "The clearance here isn't"
   }
 
@@ -259,9 +259,9 @@ fn Screen.highlighted(self) -> List<Int> {
 
 test "after any zoom or resize, a measurement is that of the highlighted columns" (seed: u64) {
   var rng = random.new(seed)
-  profile = any_design(edit rng)
-  route = profile.line.extent()
-  var viewer = Viewer(profile, any_size(edit rng))
+  design = any_design(edit rng)
+  route = design.line.extent()
+  var viewer = Viewer(design, any_size(edit rng))
   viewer.editor.app.go_to(rng.between(route.from, route.to))
   moves = ["h", "l"][rng.below(2)].repeat(rng.below(9))
   _ = viewer.press("0{"+".repeat(rng.below(4))}m{moves}")
@@ -273,7 +273,7 @@ test "after any zoom or resize, a measurement is that of the highlighted columns
   // The columns that are out of view can't be read.
   if not screen.view.extent().contains(screen.selection) { return }
   (from, to) = (cells[0].from, cells[cells.size - 1].to)
-  points = cells.sum(cell => points_in_stretch(profile.survey, cell, route))
+  points = cells.sum(cell => points_in_stretch(design.survey, cell, route))
   extent =
     "Measuring {metres(to + 1 - from)}: {metres(from)} to {metres(to)} · {points} survey point"
   shown = screen.lines.first_where(line => line.starts_with("Measuring")) else panic("it's on")
@@ -281,12 +281,12 @@ test "after any zoom or resize, a measurement is that of the highlighted columns
 
   symbols = columns.map(column => strip(screen.text, "check").char_list()[column])
   worst = Verdict.all.last_where(verdict => symbols.has(legend(verdict).0)) else panic("it has one")
-  least = cells.filter_map(cell => profile.closest(cell)?.approach.clearance).min() else {
+  least = cells.filter_map(cell => screen.profile.closest(cell)?.approach.clearance).min() else {
     expect words.contains(" UNSURVEYED The clearance here isn't")
     return
   }
 
-  limit = if cells.all(cell => profile.assess(cell).is_surveyed) { "" } else { "at most " }
+  limit = if cells.all(cell => screen.profile.assess(cell).is_surveyed) { "" } else { "at most " }
   expect words.contains(" {legend(worst).1} {limit}{metres(least)}, worst case")
 }
 
@@ -308,7 +308,7 @@ test "measuring from station to station counts what the heading has under the li
 
   survey = Survey(design.survey.ground, design.survey.roofs + canopies, design.survey.max_gap)
   var viewer =
-    Viewer(Profile(design.line, survey, design.usual_clearance), (rng.between(90, 160), 24))
+    Viewer(Design(design.line, survey, design.usual_clearance), (rng.between(90, 160), 24))
   keys = ["{home}m{end}", "{end}m{home}"][rng.below(2)]
   words = viewer.press("0{"+".repeat(rng.below(8))}{keys}{["", "-", "0", "+"][rng.below(4)]}")
   tally = viewer.editor.trial.review.tally
@@ -317,30 +317,31 @@ test "measuring from station to station counts what the heading has under the li
 }
 
 // Returns what has to follow "Too close: ", or none if there should be no such line.
-fn too_close_text(profile: Profile, found: Assessment) -> Text? {
+fn too_close_text(design: Design, found: Assessment) -> Text? {
   closest = try found.readings.closest
-  if closest.approach.clearance < (own_figure(profile, closest) else profile.usual_clearance) {
+  if closest.approach.clearance < (own_figure(design, closest) else design.usual_clearance) {
     return none
   }
 
   worst = try found.readings.too_close
-  obstacle = profile.survey.roof(worst.point)?.name else "the ground"
-  "{clearance_and_figure(profile, worst).trim()}, over {obstacle} "
+  obstacle = design.survey.roof(worst.point)?.name else "the ground"
+  "{clearance_and_figure(design, worst).trim()}, over {obstacle} "
 }
 
 test "what's too close is named exactly when the closest thing has enough" (seed: u64) {
   var rng = random.new(seed)
-  profile = any_design(edit rng)
+  design = any_design(edit rng)
   columns = rng.between(40, 100)
-  var viewer = Viewer(profile, (columns, 36))
+  var viewer = Viewer(design, (columns, 36))
   keys = ["{home}m{end}", "0n", "mn", "e"][rng.below(4)]
   words = viewer.press(keys)
+  profile = Profile(design)
   found = match viewer.editor.held {
     some(number) => profile.assess_spans(number)
     none => profile.assess(viewer.editor.app.selection(columns - gutter))
   }
 
-  match too_close_text(profile, found) {
+  match too_close_text(design, found) {
     some(text) => expect words.contains("Too close: {text}")
     none => expect not words.contains("Too close")
   }
@@ -351,8 +352,8 @@ test "every clearance and load comes with the whole of its case's name" (seed: u
   design = any_design(edit rng)
   prefix = "long ".repeat(rng.below(13))
   cases = design.line.cases.map(case => LoadCase { ..case, name: prefix + case.name })
-  profile = Profile(Line(design.line.pylons, cases), design.survey, design.usual_clearance)
-  screen = any_screen_of(profile, edit rng)
+  renamed = Design { ..design, line: Line(design.line.pylons, cases) }
+  screen = any_screen_of(renamed, edit rng)
   words = unwrapped(screen.text)
   expect screen.lines.size < 24 or not words.starts_with("The window")
 
@@ -363,7 +364,7 @@ test "every clearance and load comes with the whole of its case's name" (seed: u
 
 test "the readout's place and elevations are those of its clearance" (seed: u64) {
   screen = any_screen(seed)
-  (line, survey) = (screen.profile.line, screen.profile.survey)
+  (line, survey) = (screen.design.line, screen.design.survey)
   reading = screen.profile.closest(screen.selection) else return
   (at, span) = (reading.approach.at, reading.approach.span)
   obstacle = survey.roof(reading.point)?.name else "the ground"
@@ -386,7 +387,7 @@ test "the readout's place and elevations are those of its clearance" (seed: u64)
 
 test "a pylon's load comes with the case that presses on it least" (seed: u64) {
   screen = any_screen(seed)
-  (line, words) = (screen.profile.line, unwrapped(screen.text))
+  (line, words) = (screen.design.line, unwrapped(screen.text))
   for number, pylon in line.pylons {
     load = line.least_load(number) else continue
     remark = words.cut_text("{pylon.name} is ").1 else continue
@@ -402,12 +403,12 @@ test "a held pylon's spans and loads are the trial's, each with its case" (seed:
   words = viewer.press(any_trial_keys(edit rng))
   number = viewer.editor.held else return
   line = Line(viewer.editor.trial.line().pylons, design.line.cases)
-  profile = Profile(line, design.survey, design.usual_clearance)
+  profile = Profile(Design { ..design, line })
   expect viewer.editor.app.cursor == line.pylons[number].at
 
   found = profile.assess_spans(number)
   limit = if found.is_surveyed { "" } else { "at most " }
-  expected = found.readings.closest.map(reading => limit + clearance_and_figure(profile, reading))
+  expected = found.readings.closest.map(reading => limit + clearance_and_figure(design, reading))
     else "The clearance here isn't"
   expect words.contains("Its spans: {legend(found.verdict).1} {expected}")
 

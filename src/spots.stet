@@ -1,4 +1,5 @@
 // Finds the tight spots: the unbroken runs of ground, or of one roof, with too little clearance.
+import ./design { Design }
 import ./geometry { Curve, Edge, true_clearance }
 import ./line { Approach, change_is_local }
 import ./profile { Profile, Reading }
@@ -13,10 +14,10 @@ spec fn is_same_obstacle(survey: Survey, a: Int, b: Int) -> Bool {
 }
 
 // The case that the spot names really has that clearance, which is too little, at that place.
-pub spec fn Spot.is_real(self, profile: Profile) -> Bool {
-  @worst.point < profile.survey.size()
-    and profile.line.gives(profile.survey.edge(@worst.point), @extent, @worst.approach)
-    and @worst.approach.clearance < profile.needs(@worst.point)
+pub spec fn Spot.is_real(self, design: Design) -> Bool {
+  @worst.point < design.survey.size()
+    and design.line.gives(design.survey.edge(@worst.point), @extent, @worst.approach)
+    and @worst.approach.clearance < design.needs(@worst.point)
 }
 
 // The spot takes in this place on this survey point's obstacle, and is at least as bad.
@@ -27,24 +28,18 @@ spec fn Spot.stands_for(self, survey: Survey, point: Int, at: Int, clearance: In
 }
 
 // Wherever this floor is too close to the survey point's edge, one of the spots stands for that.
-spec fn lists_floor(
-  spots: [Spot],
-  profile: Profile,
-  point: Size,
-  edge: Edge,
-  floor: Curve,
-) -> Bool {
+spec fn lists_floor(spots: [Spot], design: Design, point: Size, edge: Edge, floor: Curve) -> Bool {
   every at in max(edge.extent.from, floor.extent.from)..=min(edge.extent.to, floor.extent.to) {
     clearance = true_clearance(floor, edge, at)
-    clearance >= profile.needs(point)
-      or any spot in spots { spot.stands_for(profile.survey, point, at, clearance) }
+    clearance >= design.needs(point)
+      or any spot in spots { spot.stands_for(design.survey, point, at, clearance) }
   }
 }
 
 // The same goes for every case in every span.
-pub spec fn lists_point(spots: [Spot], profile: Profile, point: Size) -> Bool {
-  point < profile.survey.size() and every span in profile.line.spans, floor in span.floors {
-    lists_floor(spots, profile, point, profile.survey.edge(point), floor)
+pub spec fn lists_point(spots: [Spot], design: Design, point: Size) -> Bool {
+  point < design.survey.size() and every span in design.line.spans, floor in span.floors {
+    lists_floor(spots, design, point, design.survey.edge(point), floor)
   }
 }
 
@@ -59,38 +54,38 @@ pub spec fn absorbs(spots: [Spot], parts: [Spot], survey: Survey) -> Bool {
   }
 }
 
-pub proof fn absorbing_loses_nothing(spots: [Spot], parts: [Spot], profile: Profile, point: Size) {
-  require absorbs(spots, parts, profile.survey), lists_point(parts, profile, point)
-  claim lists_point(spots, profile, point)
+pub proof fn absorbing_loses_nothing(spots: [Spot], parts: [Spot], design: Design, point: Size) {
+  require absorbs(spots, parts, design.survey), lists_point(parts, design, point)
+  claim lists_point(spots, design, point)
 }
 
 // A roof has a spot exactly when some case gives it less than it needs.
-pub proof fn spot_means_too_close(spots: [Spot], profile: Profile, point: Size) {
-  require point >= profile.survey.ground.size and lists_point(spots, profile, point)
-  require every spot in spots { spot.is_real(profile) }
+pub proof fn spot_means_too_close(spots: [Spot], design: Design, point: Size) {
+  require point >= design.survey.ground.size and lists_point(spots, design, point)
+  require every spot in spots { spot.is_real(design) }
 
-  spec edge = profile.survey.edge(point)
-  spec needed = profile.needs(point)
-  claim profile.line.stays_above(edge, edge.extent, needed)
+  spec edge = design.survey.edge(point)
+  spec needed = design.needs(point)
+  claim design.line.stays_above(edge, edge.extent, needed)
     == every spot in spots { spot.worst.point != point }
 
   if spots.first_where(spot => spot.worst.point == point) is some(spot) {
     // The spot's worst place has too little.
-    prove not profile.line.spans[spot.worst.approach.span].stays_above(edge, edge.extent, needed)
+    prove not design.line.spans[spot.worst.approach.span].stays_above(edge, edge.extent, needed)
   } else {
     // A place with too little would have had a spot.
-    prove every span in profile.line.spans, floor in span.floors {
-      floor.extent == span.extent and lists_floor(spots, profile, point, edge, floor)
+    prove every span in design.line.spans, floor in span.floors {
+      floor.extent == span.extent and lists_floor(spots, design, point, edge, floor)
     }
 
-    prove every span in profile.line.spans { span.stays_above(edge, edge.extent, needed) }
+    prove every span in design.line.spans { span.stays_above(edge, edge.extent, needed) }
   }
 }
 
 // The spots are real, and leave out no tight place of the survey points in `first..end`.
-pub spec fn lists_points(spots: [Spot], profile: Profile, first: Int, end: Int) -> Bool {
-  (every spot in spots { spot.is_real(profile) }) and every point in 0..profile.survey.size() {
-    if first <= point < end { lists_point(spots, profile, point) }
+pub spec fn lists_points(spots: [Spot], design: Design, first: Int, end: Int) -> Bool {
+  (every spot in spots { spot.is_real(design) }) and every point in 0..design.survey.size() {
+    if first <= point < end { lists_point(spots, design, point) }
   }
 }
 
@@ -101,13 +96,13 @@ const batch_size = 32
 pub type SpotBatches { batches: List<List<Spot>> }
 
 pub spec fn SpotBatches.is_right_for(self, profile: Profile) -> Bool {
-  @batches.size == profile.survey.size().ceil_div(batch_size)
-    and every index in 0..@batches.size { lists_batch(@batches[index], profile, index) }
+  @batches.size == profile.design.survey.size().ceil_div(batch_size)
+    and every index in 0..@batches.size { lists_batch(@batches[index], profile.design, index) }
 }
 
-spec fn lists_batch(spots: [Spot], profile: Profile, index: Int) -> Bool {
+spec fn lists_batch(spots: [Spot], design: Design, index: Int) -> Bool {
   (first, end) = (index * batch_size, (index + 1) * batch_size)
-  lists_points(spots, profile, first, end) and are_over(spots, first, end)
+  lists_points(spots, design, first, end) and are_over(spots, first, end)
 }
 
 // Each spot is at its worst over one of the survey points in `first..end`.
@@ -118,22 +113,22 @@ spec fn are_over(spots: [Spot], first: Int, end: Int) -> Bool {
 pub fn SpotBatches.new(profile: Profile) -> SpotBatches {
   claim result.is_right_for(profile)
 
-  count = profile.survey.size().ceil_div(batch_size)
-  SpotBatches { batches: List.filled_by(count, index => spots_in_batch(profile, index)) }
+  count = profile.design.survey.size().ceil_div(batch_size)
+  SpotBatches { batches: List.filled_by(count, index => spots_in_batch(profile.design, index)) }
 }
 
 // Returns the batches for `after`, given that these are for `before`.
 pub fn SpotBatches.updated(self, before: Profile, after: Profile, pylon: Size) -> SpotBatches {
-  proved require @is_right_for(before) and after.differs_only_at(before, pylon)
+  proved require @is_right_for(before) and after.design.differs_only_at(before.design, pylon)
   claim result.is_right_for(after)
 
-  changed = before.line.around(pylon)
+  changed = before.design.line.around(pylon)
   var batches = List<List<Spot>>()
   for index, batch in @batches {
-    if batch_reaches(after.survey, index, changed) {
-      batches.push(spots_in_batch(after, index))
+    if batch_reaches(after.design.survey, index, changed) {
+      batches.push(spots_in_batch(after.design, index))
     } else {
-      proof far_batch_is_unaffected(before, after, pylon, index, batch)
+      proof far_batch_is_unaffected(before.design, after.design, pylon, index, batch)
       batches.push(batch)
     }
   }
@@ -142,8 +137,8 @@ pub fn SpotBatches.updated(self, before: Profile, after: Profile, pylon: Size) -
 }
 
 proof fn far_batch_is_unaffected(
-  before: Profile,
-  after: Profile,
+  before: Design,
+  after: Design,
   pylon: Size,
   index: Size,
   spots: [Spot],
@@ -178,37 +173,37 @@ fn batch_reaches(survey: Survey, index: Size, stretch: Stretch) -> Bool {
 // Returns the spots on the ground in order along the route, and then those on each roof.
 pub fn SpotBatches.joined(self, profile: Profile) -> List<Spot> {
   proved require @is_right_for(profile)
-  claim lists_points(result, profile, 0, profile.survey.size())
+  claim lists_points(result, profile.design, 0, profile.design.survey.size())
 
   var spots = List<Spot>()
   for index, batch in @batches {
-    invariant lists_points(spots, profile, 0, index * batch_size)
+    invariant lists_points(spots, profile.design, 0, index * batch_size)
 
-    add_all(edit spots, batch, profile)
+    add_all(edit spots, batch, profile.design)
   }
 
   spots
 }
 
-fn spots_in_batch(profile: Profile, index: Size) -> List<Spot> {
-  require index * batch_size < profile.survey.size()
-  claim lists_batch(result, profile, index)
+fn spots_in_batch(design: Design, index: Size) -> List<Spot> {
+  require index * batch_size < design.survey.size()
+  claim lists_batch(result, design, index)
 
   first = index * batch_size
   var spots = List<Spot>()
-  for point in first..min(first + batch_size, profile.survey.size()) {
-    invariant lists_points(spots, profile, first, point) and are_over(spots, first, point)
+  for point in first..min(first + batch_size, design.survey.size()) {
+    invariant lists_points(spots, design, first, point) and are_over(spots, first, point)
 
-    add_all(edit spots, tight_pieces(profile, point), profile)
+    add_all(edit spots, tight_pieces(design, point), design)
   }
 
   spots
 }
 
-fn add_all(edit spots: List<Spot>, pieces: [Spot], profile: Profile) {
-  proved require every spot in spots { spot.is_real(profile) }
-  proved require every piece in pieces { piece.is_real(profile) }
-  claim every spot in spots { spot.is_real(profile) }
+fn add_all(edit spots: List<Spot>, pieces: [Spot], design: Design) {
+  proved require every spot in spots { spot.is_real(design) }
+  proved require every piece in pieces { piece.is_real(design) }
+  claim every spot in spots { spot.is_real(design) }
   claim every first: Int, end: Int {
     if are_over(old spots, first, end) and are_over(pieces, first, end) {
       are_over(spots, first, end)
@@ -216,47 +211,45 @@ fn add_all(edit spots: List<Spot>, pieces: [Spot], profile: Profile) {
   }
 
   // Joining spots never loses a point's tight places.
-  claim every point in 0..profile.survey.size() {
-    if lists_point(old spots, profile, point) or lists_point(pieces, profile, point) {
-      lists_point(spots, profile, point)
+  claim every point in 0..design.survey.size() {
+    if lists_point(old spots, design, point) or lists_point(pieces, design, point) {
+      lists_point(spots, design, point)
     }
   }
 
   spec before = spots
   for number, piece in pieces {
-    invariant absorbs(spots, before, profile.survey)
-    invariant absorbs(spots, pieces[..number], profile.survey)
+    invariant absorbs(spots, before, design.survey)
+    invariant absorbs(spots, pieces[..number], design.survey)
 
-    add(edit spots, piece, profile)
+    add(edit spots, piece, design)
   }
 }
 
 // Returns where a survey point's edge is tight in each span and case, in order of where they start.
 // These can't be taken together, since the edge may be clear between two spans' or two cases'.
-fn tight_pieces(profile: Profile, point: Size) -> List<Spot> {
-  require point < profile.survey.size()
-  claim every piece in result { piece.is_real(profile) }
-  claim lists_point(result, profile, point) and are_over(result, point, point + 1)
+fn tight_pieces(design: Design, point: Size) -> List<Spot> {
+  require point < design.survey.size()
+  claim every piece in result { piece.is_real(design) }
+  claim lists_point(result, design, point) and are_over(result, point, point + 1)
 
-  (edge, needed) = (profile.survey.edge(point), profile.needs(point))
+  (edge, needed) = (design.survey.edge(point), design.needs(point))
   var pieces = List<Spot>()
-  for index, span in profile.line.spans {
-    invariant every piece in pieces { piece.is_real(profile) }
+  for index, span in design.line.spans {
+    invariant every piece in pieces { piece.is_real(design) }
 
     // The pieces take in every tight place under the spans so far.
-    invariant every done in profile.line.spans[..index], floor in done.floors {
-      lists_floor(pieces, profile, point, edge, floor)
+    invariant every done in design.line.spans[..index], floor in done.floors {
+      lists_floor(pieces, design, point, edge, floor)
     }
 
     under = edge.extent.overlap(span.extent) else continue
     for case, floor in span.floors {
-      invariant every done in profile.line.spans[..index], other in done.floors {
-        lists_floor(pieces, profile, point, edge, other)
+      invariant every done in design.line.spans[..index], other in done.floors {
+        lists_floor(pieces, design, point, edge, other)
       }
 
-      invariant every done in span.floors[..case] {
-        lists_floor(pieces, profile, point, edge, done)
-      }
+      invariant every done in span.floors[..case] { lists_floor(pieces, design, point, edge, done) }
 
       at = floor.closest_approach(edge, under)
       clearance = floor.clearance(edge, at)
@@ -268,22 +261,22 @@ fn tight_pieces(profile: Profile, point: Size) -> List<Spot> {
 
   spec unsorted = pieces
   pieces.sort_by(piece => piece.extent.from)
-  proof absorbing_loses_nothing(pieces, unsorted, profile, point)
+  proof absorbing_loses_nothing(pieces, unsorted, design, point)
   pieces
 }
 
 // Joins the piece to the last spot if it carries on from there, and otherwise starts a spot.
-fn add(edit spots: List<Spot>, piece: Spot, profile: Profile) {
-  proved require piece.is_real(profile) and every spot in spots { spot.is_real(profile) }
-  claim every spot in spots { spot.is_real(profile) }
-  claim absorbs(spots, old spots, profile.survey) and absorbs(spots, [piece], profile.survey)
+fn add(edit spots: List<Spot>, piece: Spot, design: Design) {
+  proved require piece.is_real(design) and every spot in spots { spot.is_real(design) }
+  claim every spot in spots { spot.is_real(design) }
+  claim absorbs(spots, old spots, design.survey) and absorbs(spots, [piece], design.survey)
   claim every first: Int, end: Int {
     if are_over(old spots, first, end) and first <= piece.worst.point < end {
       are_over(spots, first, end)
     }
   }
 
-  if edit spots.last() is some(last) and last.touches(piece, profile.survey) {
+  if edit spots.last() is some(last) and last.touches(piece, design.survey) {
     last = Spot { extent: last.extent.joined(piece.extent), worst: worse(last.worst, piece.worst) }
   } else {
     spots.push(piece)

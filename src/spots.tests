@@ -4,10 +4,13 @@ import ./line { Line }
 import ./rope { LoadCase, Pylon }
 import ./survey { GroundPoint, Roof }
 
-fn tight_spots(profile: Profile) -> List<Spot> { SpotBatches(profile).joined(profile) }
+fn tight_spots(design: Design) -> List<Spot> {
+  profile = Profile(design)
+  SpotBatches(profile).joined(profile)
+}
 
 // A line of about 10 cm, so that the model can visit each millimetre.
-fn tiny_design(seed: u64, point_limit: Int) -> Profile {
+fn tiny_design(seed: u64, point_limit: Int) -> Design {
   var rng = random.new(seed)
   towers = List.filled_by(3, number => {
     Pylon { name: "P", at: 50 * number + rng.below(20), rope: rng.between(90, 110) }
@@ -38,17 +41,17 @@ fn tiny_design(seed: u64, point_limit: Int) -> Profile {
     }
   })
 
-  Profile(Line(towers, cases), Survey(points, roofs, 40), rng.below(20))
+  Design(Line(towers, cases), Survey(points, roofs, 40), rng.below(20))
 }
 
 // Returns each run of millimetres where the survey points in `first..end` have less than `needed`,
 // and its least clearance.
-fn walk(profile: Profile, first: Size, end: Size, needed: Int) -> List<(Stretch, Int)> {
+fn walk(design: Design, first: Size, end: Size, needed: Int) -> List<(Stretch, Int)> {
   var runs = List<(Stretch, Int)>()
   for at in 0..130 {
     here = Stretch.point(at)
     clearances = List
-      .filled_by(end - first, i => profile.line.closest(profile.survey.edge(first + i), here))
+      .filled_by(end - first, i => design.line.closest(design.survey.edge(first + i), here))
       .filter_map(approach => approach?.clearance)
     least = clearances.min() else continue
     if least >= needed { continue }
@@ -63,21 +66,21 @@ fn walk(profile: Profile, first: Size, end: Size, needed: Int) -> List<(Stretch,
 }
 
 test "the spots are the runs that a walk along each obstacle finds" (seed: u64) {
-  profile = tiny_design(seed, each(16, 4 * batch_size))
-  first_roof = profile.survey.ground.size
-  var expected = walk(profile, 0, first_roof, profile.usual_clearance)
-  for number, roof in profile.survey.roofs {
+  design = tiny_design(seed, each(16, 4 * batch_size))
+  first_roof = design.survey.ground.size
+  var expected = walk(design, 0, first_roof, design.usual_clearance)
+  for number, roof in design.survey.roofs {
     point = first_roof + number
-    expected += walk(profile, point, point + 1, roof.own_clearance else profile.usual_clearance)
+    expected += walk(design, point, point + 1, roof.own_clearance else design.usual_clearance)
   }
 
-  expect tight_spots(profile).map(spot => (spot.extent, spot.worst.approach.clearance)) == expected
+  expect tight_spots(design).map(spot => (spot.extent, spot.worst.approach.clearance)) == expected
 }
 
 test "of cases that tie, a spot names the first, even if another is tight sooner" {
   cases: List<LoadCase> = [sagging("slack", 10), sagging("long hanger", 2, drop: 12)]
   survey = Survey(plain(0, 200), [roof("hall", 10, 190, 33)], 25_000)
-  spots = tight_spots(Profile(Line(pylons([(0, 50), (200, 50)]), cases), survey, 5_000))
+  spots = tight_spots(Design(Line(pylons([(0, 50), (200, 50)]), cases), survey, 5_000))
   expect spots.map(spot => spot.worst.approach)
     == [Approach { at: 100_000, clearance: 3_000, span: 0, case: 0 }]
 }

@@ -49,7 +49,7 @@ fn draw_distances(edit frame: Frame, row: Int, view: Viewport) {
 
 // The part that's in view is in reverse video.
 fn draw_overview(edit frame: Frame, row: Int, profile: Profile, view: Viewport, whole: Viewport) {
-  line = profile.line
+  line = profile.design.line
   lifted = Set.of(line.lifted_pylons().map(number => whole.column_of(line.pylons[number].at)))
   for index in 0..whole.columns {
     cell = whole.cell(index)

@@ -1,4 +1,5 @@
 // A design whose pylons are being changed, and the way back to the one that was opened.
+import ./design { Design }
 import ./line { Line }
 import ./raise { Tenths, falls_short, is_cured, is_raised, least_raise, one_line_decides, tenth }
 import ./review { Review }
@@ -16,10 +17,10 @@ pub type Trial {
   history: List<Place> = [],
   saved: List<Frozen<List<Pylon>>> = [],
 }
-  claim @review.profile.survey == @opened.profile.survey
-  claim @review.profile.usual_clearance == @opened.profile.usual_clearance
-  claim @review.profile.line.cases == @opened.profile.line.cases
-  claim leads_back(@history, @review.profile.line.pylons, @opened.profile.line.pylons)
+  claim @review.profile.design.survey == @opened.profile.design.survey
+  claim @review.profile.design.usual_clearance == @opened.profile.design.usual_clearance
+  claim @review.profile.design.line.cases == @opened.profile.design.line.cases
+  claim leads_back(@history, @review.profile.design.line.pylons, @opened.profile.design.line.pylons)
 
 spec fn put_back(pylons: [Pylon], place: Place) -> [Pylon] {
   pylon = pylons.get(place.pylon) else return pylons
@@ -39,9 +40,11 @@ pub fn Trial.new(take review: Review) -> Trial {
   Trial { opened, review: opened }
 }
 
-pub fn Trial.line(self) -> read Line { @review.profile.line }
+pub fn Trial.design(self) -> read Design { @review.profile.design }
 
-pub fn Trial.is_changed(self) -> Bool { @line().pylons != @opened.profile.line.pylons }
+pub fn Trial.line(self) -> read Line { @design().line }
+
+pub fn Trial.is_changed(self) -> Bool { @line().pylons != @opened.value.design().line.pylons }
 
 pub fn Trial.is_unsaved(self) -> Bool {
   @is_changed() and not @saved.any(pylons => pylons.value == @line().pylons)
@@ -69,17 +72,14 @@ pub fn Trial.move(edit self, number: Size, along: Int, up: Int) {
 pub fn Trial.raise(edit self, number: Size) -> Tenths? {
   require @line().can_change(number)
   claim if result is some(tenths) {
-    is_raised(@line(), (old self).line(), number, tenths)
-      and is_cured(@line(), number, @review.profile)
+    is_raised(@line(), (old self).line(), number, tenths) and is_cured(@line(), number, @design())
   }
 
-  claim every smaller in 0..(result else 501) {
-    falls_short((old self).review.profile, number, smaller)
-  }
+  claim every smaller in 0..(result else 501) { falls_short((old self).design(), number, smaller) }
 
   claim if (result else 0) == 0 { identical(self, old self) }
 
-  spec before = @review.profile
+  spec before = @design()
   tenths = try least_raise(@review.profile, number)
   if tenths > 0 {
     @move(number, 0, tenths * tenth) catch _ { panic("the raise has been tried") }

@@ -1,7 +1,7 @@
 import random
+import ./design { Design }
 import ./designs { any_design }
 import ./fixtures { plain, two_spans }
-import ./profile { Profile }
 
 test "after any moves and undos, the review is that of the same pylons afresh" (seed: u64) {
   var rng = random.new(seed)
@@ -27,7 +27,7 @@ test "after any moves and undos, the review is that of the same pylons afresh" (
     }
 
     line = Line(versions[versions.size - 1], design.line.cases)
-    expect trial.review.value == Review(Profile(line, design.survey, design.usual_clearance))
+    expect trial.review.value == Review(Design(line, design.survey, design.usual_clearance))
   }
 }
 

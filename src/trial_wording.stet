@@ -1,8 +1,8 @@
 // The words for the pylon that's held, and for what the last key did.
 import extra/tui { Run, Style }
+import ./design { Design }
 import ./editor { Editor, Notice, Raise }
 import ./line { Refusal }
-import ./profile { Profile }
 import ./rope { Pylon }
 import ./survey { Survey }
 import ./units { Stretch, max_level, metres }
@@ -10,21 +10,21 @@ import ./wording { Passage }
 
 // What the last key said comes last.
 pub fn held_passages(editor: Editor, number: Size) -> List<Passage> {
-  profile = editor.trial.review.profile
-  pylon = profile.line.pylons[number]
-  opened = editor.trial.opened.profile.line.pylons[number]
+  design = editor.trial.design()
+  pylon = design.line.pylons[number]
+  opened = editor.trial.opened.value.design().line.pylons[number]
   (at, rope) = (with_change(pylon.at, opened.at), with_change(pylon.rope, opened.rope))
   title = Run { text: "Holding {pylon.name}", style: Style { bold: true } }
-  spans = profile.assess_spans(number)
+  spans = editor.trial.review.profile.assess_spans(number)
   var lines: List<List<Run>> = [
     [title, Run { text: " · step {editor.step.label} · at {at} · rope {rope}" }],
-    [Run { text: height_text(profile.survey, pylon) + roof_text(profile.survey, pylon) }],
-    [Run { text: "Its spans: " }] + wording.verdict_line(profile, spans),
+    [Run { text: height_text(design.survey, pylon) + roof_text(design.survey, pylon) }],
+    [Run { text: "Its spans: " }] + wording.verdict_line(design, spans),
   ]
 
-  if wording.too_close_line(profile, spans) is some(line) { lines.push(line) }
+  if wording.too_close_line(design, spans) is some(line) { lines.push(line) }
   for near in number - 1..=number + 1 {
-    if profile.line.can_change(near) { lines.push(wording.pylon_line(profile, near)) }
+    if design.line.can_change(near) { lines.push(wording.pylon_line(design, near)) }
   }
 
   var passages = lines.map(runs => Passage.wrapped(runs))
@@ -52,15 +52,15 @@ fn with_change(now: Int, opened: Int) -> Text {
 }
 
 pub fn notice_passage(editor: Editor) -> Passage? {
-  :wrapped(notice_line(editor.trial.review.profile, try editor.notice))
+  :wrapped(notice_line(editor.trial.design(), try editor.notice))
 }
 
-pub fn notice_line(profile: Profile, notice: Notice) -> List<Run> {
-  pylons = profile.line.pylons
+pub fn notice_line(design: Design, notice: Notice) -> List<Run> {
+  pylons = design.line.pylons
   text: Text = match notice {
     :no_pylon => "There's no pylon to hold, since this line has only its two stations."
     :refused(number, why) => "Refused: {refusal_text(pylons[number].name, why)}."
-    :raise(raise) => raise_text(profile, raise)
+    :raise(raise) => raise_text(design, raise)
     :undone(number) => "Undid the last change, to {pylons[number].name}."
     :nothing_to_undo => "There's nothing to undo."
     :saved(name) => "Saved the trial as {name}."
@@ -72,16 +72,16 @@ pub fn notice_line(profile: Profile, notice: Notice) -> List<Run> {
   [Run { text, style: Style { color: :cyan, bold: true } }]
 }
 
-fn raise_text(profile: Profile, raise: Raise) -> Text {
-  name = profile.line.pylons[raise.pylon].name
+fn raise_text(design: Design, raise: Raise) -> Text {
+  name = design.line.pylons[raise.pylon].name
   var text: Text = match raise.tenths {
     none => "No raise up to 50 m will do for {name}."
     some(0) => "No raise is needed for {name}."
     some(tenths) => "Raised {name} by {tenths / 10}.{tenths % 10} m."
   }
 
-  for near in raise.lifted { text.add(" Now {wording.pylon_text(profile, near)}.") }
-  if not profile.survey.is_surveyed(profile.line.around(raise.pylon)) {
+  for near in raise.lifted { text.add(" Now {wording.pylon_text(design, near)}.") }
+  if not design.survey.is_surveyed(design.line.around(raise.pylon)) {
     text.add(" Part of its spans is unsurveyed.")
   }
 

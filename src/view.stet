@@ -88,9 +88,7 @@ fn picture_height(height: Int, above: Rows, below: Rows) -> Int {
 
 // What the last key said goes first, since there may not be room for more.
 fn too_small(editor: Editor, message: Str) {
-  if editor.notice is some(notice) {
-    ui.styled_text(notice_line(editor.trial.review.profile, notice))
-  }
+  if editor.notice is some(notice) { ui.styled_text(notice_line(editor.trial.design(), notice)) }
 
   ui.text(message)
 }
@@ -104,7 +102,7 @@ fn side_view(profile: Profile, app: App, width: Width, selection: Stretch) {
     if picture.rows < chart.min_rows {
       picture.put(0, 0, "Enlarge the window to see the picture.", muted)
     } else {
-      chart.draw(edit picture, profile, view, columns, app.cursor)
+      chart.draw(edit picture, profile.design.line, view, columns, app.cursor)
     }
 
     frame.put_frame(0, 0, picture)

@@ -1,11 +1,11 @@
 // A Session runs the view with no terminal.
 import random
+import ./design { Design }
 import ./designs { any_design }
 import ./findings { Kind }
 import ./fixtures { plain, pylons, roof, sagging, two_spans }
 import ./line { Line }
 import ./load
-import ./profile { Profile }
 import ./review { Review }
 import ./rope { LoadCase, Pylon }
 import ./samples { open, sample, sample_files }
@@ -16,7 +16,7 @@ import ./viewer {
 }
 
 // A mast that's too tall, a low house, and no survey from 250 m to 330 m.
-fn town() -> Profile {
+fn town() -> Design {
   two_spans(plain(0, 250) + plain(330, 400), [roof("Mast", 100, 100, 33), roof("House", 20, 40, 6)])
 }
 
@@ -145,9 +145,9 @@ test "a jump that finds nothing doesn't make the next one skip a tight spot" {
   expect text_after(two_spans(plain(0, 400), roofs), "{home}nun").contains("2 of 3")
 }
 
-fn valley() -> Profile {
+fn valley() -> Design {
   line = Line(pylons([(0, 80), (200, 50), (400, 80)]), [sagging("Slack", 10), sagging("Taut", 1)])
-  Profile(line, Survey(plain(0, 400), [], 25_000), 5_000)
+  Design(line, Survey(plain(0, 400), [], 25_000), 5_000)
 }
 
 test "u goes to a pylon that's pulled upward, and names the case" {
@@ -182,7 +182,7 @@ test "a pylon with uplift has its arrow when its name is crowded out, over unsur
     drop: 4_000,
   }
 
-  screen = text_after(Profile(Line(towers, [case]), Survey([], [], 25_000), 5_000), "0", (100, 24))
+  screen = text_after(Design(Line(towers, [case]), Survey([], [], 25_000), 5_000), "0", (100, 24))
   expect screen.contains("1 pylon with uplift")
   expect arrows_in_picture(screen) == [46]
 }
@@ -191,7 +191,7 @@ test "a name with no room to the right of its arrow goes to the left" {
   var towers = pylons([(0, 80), (390, 50), (400, 80)])
   towers[1].name = "Last tower"
   line = Line(towers, [sagging("Taut", 1)])
-  screen = text_after(Profile(line, Survey([], [], 25_000), 5_000), "0", (47, 24))
+  screen = text_after(Design(line, Survey([], [], 25_000), 5_000), "0", (47, 24))
   expect screen.contains("Last tower↑") and arrows_in_picture(screen) == [38]
 }
 
@@ -201,7 +201,7 @@ test "n, u and g each visit all of their findings in turn, and the capitals go b
   (key, kind) = [("n", Kind.tight), ("u", Kind.uplift), ("g", Kind.gap)][rng.below(3)]
   expected = review.findings.filter(finding => finding.kind() == kind)
   is_backward = rng.chance(0.5)
-  var viewer = Viewer(review.profile, (120, 18)), numbers = List<Int>()
+  var viewer = Viewer(review.design(), (120, 18)), numbers = List<Int>()
   for _ in expected {
     frame = viewer.frame_after(if is_backward { key.upper_ascii() } else { key })
     remark = frame.text().lines()[16]
@@ -240,9 +240,9 @@ test "the elevations and a pylon's load are the worst case's, wherever it is in 
   var cases: List<LoadCase> = [sagging("Slack", 10), sagging("Taut", 1)]
   if each(false, true) { cases.reverse() }
   line = Line(pylons([(0, 50), (200, 50), (400, 80)]), cases)
-  profile = Profile(line, Survey(plain(0, 400), [], 25_000), 5_000)
-  expect text_after(profile, "").contains("cabin floor 36.00 m")
-  expect text_after(profile, "u").contains("kN, worst case Taut")
+  design = Design(line, Survey(plain(0, 400), [], 25_000), 5_000)
+  expect text_after(design, "").contains("cabin floor 36.00 m")
+  expect text_after(design, "u").contains("kN, worst case Taut")
 }
 
 test "m measures the least clearance from the mark to the cursor" {
@@ -342,13 +342,14 @@ test "no design, keys or window size makes it panic" (
 ) {
   if first.at == second.at { return }
   line = Line([first, second].sorted_by(pylon => pylon.at), [case]) catch _ { return }
-  review = Review(Profile(line, Survey(points, roofs, 25_000), 5_000))
-  var viewer = Viewer(review.profile, size)
+  review = Review(Design(line, Survey(points, roofs, 25_000), 5_000))
+  var viewer = Viewer(review.design(), size)
   for choice in [0] + choices.first_items(15) {
     _ = viewer.frame_after("")
     events = viewer.session.active_events()
     viewer.session.send_event(events[choice % events.size])
-    expect review.profile.line.extent()
+    expect review.design().line
+      .extent()
       .contains(viewer.editor.app.selection(max(size.0 - chart.gutter, 1)))
   }
 }
@@ -363,22 +364,22 @@ test "no trial of any design makes it panic" (
   in_order = towers.sorted_by(pylon => pylon.at)
   if not in_order[0].at < in_order[1].at < in_order[2].at { return }
   line = Line(in_order, [case]) catch _ { return }
-  profile = Profile(line, Survey(points, roofs, 25_000), 5_000)
-  var rng = random.new(seed), viewer = Viewer(profile, (rng.between(40, 100), rng.between(18, 30)))
+  design = Design(line, Survey(points, roofs, 25_000), 5_000)
+  var rng = random.new(seed), viewer = Viewer(design, (rng.between(40, 100), rng.between(18, 30)))
   _ = viewer.press(any_trial_keys(edit rng))
   trial = viewer.editor.trial
-  expect trial.review.value == Review(Profile(trial.line(), profile.survey, 5_000))
+  expect trial.review.value == Review(Design(trial.line(), design.survey, 5_000))
 }
 
 test "the smallest window still names the case" {
   line = Line(pylons([(0, 50), (200, 50)]), [sagging("Full cabins on a hot afternoon", 10)])
-  screen = text_after(Profile(line, Survey(plain(0, 200), [], 25_000), 5_000), "", (40, 18))
+  screen = text_after(Design(line, Survey(plain(0, 200), [], 25_000), 5_000), "", (40, 18))
   expect screen.count("afternoon") == 2 and screen.contains("? help")
 }
 
-fn valley_with_case(name: Str) -> Profile {
+fn valley_with_case(name: Str) -> Design {
   line = Line(pylons([(0, 80), (200, 50), (400, 80)]), [sagging(name, 1)])
-  Profile(line, Survey(plain(0, 400), [], 25_000), 5_000)
+  Design(line, Survey(plain(0, 400), [], 25_000), 5_000)
 }
 
 const long_name = "Full cabins uphill and empty downhill at the least tension in summer"
@@ -399,8 +400,8 @@ test "a long name takes the room of the tally, and then of the picture" {
   expect text_after(valley_with_case(long_name), "u", (40, 18)).contains("is too small")
 }
 
-fn town_needing(usual_clearance: Int) -> Profile {
-  Profile(town().line, town().survey, usual_clearance)
+fn town_needing(usual_clearance: Int) -> Design {
+  Design(town().line, town().survey, usual_clearance)
 }
 
 test "the usual clearance isn't rounded down" {

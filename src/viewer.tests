@@ -3,8 +3,8 @@ import random
 import extra/term_ui as ui
 import extra/tui
 import ./chart { gutter }
+import ./design { Design }
 import ./editor { Editor }
-import ./profile { Profile }
 import ./review { Review }
 import ./samples { sample }
 import ./view
@@ -25,8 +25,8 @@ pub const ctrl_l = "\x0c"
 
 pub data Viewer { editor: Editor, session: ui.Session }
 
-pub fn Viewer.new(profile: Profile, size: (Int, Int) = (80, 24)) -> Viewer {
-  Viewer { editor: Editor(Review(profile)), session: ui.Session.new(size) }
+pub fn Viewer.new(design: Design, size: (Int, Int) = (80, 24)) -> Viewer {
+  Viewer { editor: Editor(Review(design)), session: ui.Session.new(size) }
 }
 
 pub fn Viewer.frame_after(edit self, keys: Str) -> tui.Frame {
@@ -56,13 +56,13 @@ pub fn strip(screen: Str, label: Str) -> Text {
 pub fn hold(number: Size) -> Text { "{home}{"p".repeat(number)}e" }
 
 // Returns the text on the screen after these keys are typed, row by row.
-pub fn text_after(profile: Profile, keys: Str, size: (Int, Int) = (80, 24)) -> Text {
-  var viewer = Viewer(profile, size)
+pub fn text_after(design: Design, keys: Str, size: (Int, Int) = (80, 24)) -> Text {
+  var viewer = Viewer(design, size)
   viewer.frame_after(keys).text()
 }
 
 // Returns the same with its wrapping undone.
-pub fn words_after(profile: Profile, keys: Str) -> Text { unwrapped(text_after(profile, keys)) }
+pub fn words_after(design: Design, keys: Str) -> Text { unwrapped(text_after(design, keys)) }
 
 pub fn sample_after(keys: Str) -> Text { words_after(sample(), keys) }
 

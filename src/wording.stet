@@ -1,8 +1,9 @@
 // The words and colours for a single result, such as a clearance or a load. heading, readout,
 // trial_wording and dialogs put them together.
 import extra/tui { Run, Style }
+import ./design { Design }
 import ./findings { Finding }
-import ./profile { Assessment, Profile, Reading, Verdict }
+import ./profile { Assessment, Reading, Verdict }
 import ./units { Stretch, exact_metres, metres }
 
 // A line of words, before it's laid out. The window's edge may cut `one_row` short, so any line
@@ -25,37 +26,37 @@ pub const muted = Style { dim: true }
 pub const uplift_style = Style { color: :numbered(208), bold: true }
 
 // This is the only way that a clearance is written, so its case always comes with it.
-pub fn clearance(profile: Profile, reading: Reading) -> Text {
-  case = profile.line.cases[reading.approach.case]
+pub fn clearance(design: Design, reading: Reading) -> Text {
+  case = design.line.cases[reading.approach.case]
   "{metres(reading.approach.clearance)}, worst case {case.name}"
 }
 
 // Writes a clearance, and what's needed there if it's over a roof that has its own figure.
-fn clearance_and_figure(profile: Profile, reading: Reading) -> Text {
-  own = profile.survey.roof(reading.point)?.own_clearance else return clearance(profile, reading)
-  "{clearance(profile, reading)}, needs {exact_metres(own)}"
+fn clearance_and_figure(design: Design, reading: Reading) -> Text {
+  own = design.survey.roof(reading.point)?.own_clearance else return clearance(design, reading)
+  "{clearance(design, reading)}, needs {exact_metres(own)}"
 }
 
-fn obstacle(profile: Profile, reading: Reading) -> Text {
-  profile.survey.roof(reading.point)?.name else "the ground"
+fn obstacle(design: Design, reading: Reading) -> Text {
+  design.survey.roof(reading.point)?.name else "the ground"
 }
 
-fn place(profile: Profile, reading: Reading) -> Text {
+fn place(design: Design, reading: Reading) -> Text {
   span = reading.approach.span
-  (left, right) = (profile.line.pylons[span], profile.line.pylons[span + 1])
-  "over {obstacle(profile, reading)} at {metres(reading.approach.at)}, span {left.name}–{right.name}"
+  (left, right) = (design.line.pylons[span], design.line.pylons[span + 1])
+  "over {obstacle(design, reading)} at {metres(reading.approach.at)}, span {left.name}–{right.name}"
 }
 
-pub fn elevations(profile: Profile, reading: Reading) -> Text {
+pub fn elevations(design: Design, reading: Reading) -> Text {
   approach = reading.approach
-  floor = profile.line.spans[approach.span].floors[approach.case].level(approach.at)
-  top = profile.survey.edge(reading.point).level(approach.at)
+  floor = design.line.spans[approach.span].floors[approach.case].level(approach.at)
+  top = design.survey.edge(reading.point).level(approach.at)
   "Elevation of the cabin floor {metres(floor)}, of what's below it {metres(top)}"
 }
 
 pub fn stretch_text(stretch: Stretch) -> Text { "{metres(stretch.from)} to {metres(stretch.to)}" }
 
-pub fn verdict_line(profile: Profile, found: Assessment) -> List<Run> {
+pub fn verdict_line(design: Design, found: Assessment) -> List<Run> {
   shown = look(found.verdict)
   badge = Run { text: " {shown.word} ", style: Style { ..shown.style, reverse: true } }
   closest =
@@ -65,35 +66,35 @@ pub fn verdict_line(profile: Profile, found: Assessment) -> List<Run> {
   limit = if found.is_surveyed { "" } else { "at most " }
   [
     badge,
-    Run { text: " {limit}{clearance_and_figure(profile, closest)}", style: Style { bold: true } },
+    Run { text: " {limit}{clearance_and_figure(design, closest)}", style: Style { bold: true } },
   ]
 }
 
-pub fn place_line(profile: Profile, found: Assessment) -> Text {
+pub fn place_line(design: Design, found: Assessment) -> Text {
   closest = found.readings.closest else {
-    step = exact_metres(profile.survey.max_gap)
+    step = exact_metres(design.survey.max_gap)
     return "The survey stops here, or its points are over {step} apart (--max-gap)."
   }
 
-  if found.is_surveyed { return place(profile, closest) }
-  "Some ground is unsurveyed. Closest known: {place(profile, closest)}"
+  if found.is_surveyed { return place(design, closest) }
+  "Some ground is unsurveyed. Closest known: {place(design, closest)}"
 }
 
 // Says what makes a stretch tight, if its closest thing has all that it needs.
-pub fn too_close_line(profile: Profile, found: Assessment) -> List<Run>? {
+pub fn too_close_line(design: Design, found: Assessment) -> List<Run>? {
   worst = try found.readings.too_close
   if found.readings.closest == worst { return none }
-  [Run { text: "Too close: {spot_text(profile, worst)}", style: look(:tight).style }]
+  [Run { text: "Too close: {spot_text(design, worst)}", style: look(:tight).style }]
 }
 
-fn spot_text(profile: Profile, reading: Reading) -> Text {
-  "{clearance_and_figure(profile, reading)}, over {obstacle(profile, reading)}"
+fn spot_text(design: Design, reading: Reading) -> Text {
+  "{clearance_and_figure(design, reading)}, over {obstacle(design, reading)}"
 }
 
-pub fn pylon_text(profile: Profile, number: Size) -> Text {
-  name = profile.line.pylons[number].name
-  load = profile.line.least_load(number) else return "{name} is a station, which anchors the rope"
-  case = profile.line.cases[load.case].name
+pub fn pylon_text(design: Design, number: Size) -> Text {
+  name = design.line.pylons[number].name
+  load = design.line.least_load(number) else return "{name} is a station, which anchors the rope"
+  case = design.line.cases[load.case].name
 
   // This rounds toward uplift, so that a slight one doesn't read as zero.
   force = ((load.newtons / 100.0).floor().abs() / 10.0).to_fixed(1)
@@ -104,15 +105,15 @@ pub fn pylon_text(profile: Profile, number: Size) -> Text {
   "{name} is pressed down by at least {force} kN, worst case {case}"
 }
 
-pub fn pylon_line(profile: Profile, number: Size) -> List<Run> {
-  style = if profile.line.is_lifted(number) { uplift_style } else { Style {} }
-  [Run { text: pylon_text(profile, number), style }]
+pub fn pylon_line(design: Design, number: Size) -> List<Run> {
+  style = if design.line.is_lifted(number) { uplift_style } else { Style {} }
+  [Run { text: pylon_text(design, number), style }]
 }
 
-pub fn finding_text(profile: Profile, finding: Finding) -> Text {
+pub fn finding_text(design: Design, finding: Finding) -> Text {
   match finding.problem {
-    :tight(spot) => spot_text(profile, spot.worst)
-    :uplift(pylon) => pylon_text(profile, pylon)
+    :tight(spot) => spot_text(design, spot.worst)
+    :uplift(pylon) => pylon_text(design, pylon)
     :gap(gap) => "{metres(gap.length())} unsurveyed, from {stretch_text(gap)}"
   }
 }
