@@ -2,7 +2,7 @@
 import ./design { Design }
 import ./geometry { Edge }
 import ./profile { Profile }
-import ./spots { Spot, SpotBatches, absorbing_loses_nothing, lists_point, spot_means_too_close }
+import ./spots { Spot, SpotsByBatch, absorbing_loses_nothing, lists_point, spot_means_too_close }
 import ./units { Distance, Length, Stretch }
 
 pub type Problem = tight(Spot) | uplift(pylon: Size) | gap(Stretch)
@@ -67,14 +67,14 @@ pub proof fn own_figure_decides(findings: [Finding], design: Design, number: Siz
 }
 
 // Returns all of the findings, in order along the route.
-pub fn find_all(profile: Profile, batches: SpotBatches) -> List<Finding> {
-  proved require batches.is_right_for(profile)
+pub fn find_all(profile: Profile, by_batch: SpotsByBatch) -> List<Finding> {
+  proved require by_batch.is_right_for(profile)
   claim is_complete(result, profile.design)
 
   design = profile.design
   line = design.line
   (spots, lifted, gaps) =
-    (batches.joined(profile), line.lifted_pylons(), design.survey.gaps(line.extent()))
+    (by_batch.joined(profile), line.lifted_pylons(), design.survey.gaps(line.extent()))
   var findings = spots.map(spot => Finding { at: spot.worst.approach.at, problem: :tight(spot) })
     + lifted.map(number => Finding { at: line.pylons[number].at, problem: :uplift(number) })
     + gaps.map(gap => Finding { at: gap.from + gap.length() / 2, problem: :gap(gap) })

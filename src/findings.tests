@@ -6,7 +6,7 @@ import ./survey { Roof, Survey }
 // Returns each finding's kind and its distance in metres.
 fn outline(design: Design) -> List<Text> {
   profile = Profile(design)
-  find_all(profile, SpotBatches(profile)).map(finding => match finding.problem {
+  find_all(profile, SpotsByBatch(profile)).map(finding => match finding.problem {
     :tight(_) => "tight {finding.at / 1000}"
     :uplift(_) => "uplift {finding.at / 1000}"
     :gap(_) => "gap {finding.at / 1000}"
@@ -66,7 +66,7 @@ test "a roof's figure isn't that of the ground under it, or of another roof" {
   design = two_spans(ground([(90, 32), (110, 32)]), roofs)
   expect Tally(design) == Tally { passing: 1, failing: 3, off_line: 0 }
   profile = Profile(design)
-  expect SpotBatches(profile).joined(profile).map(spot => spot.worst.approach.clearance)
+  expect SpotsByBatch(profile).joined(profile).map(spot => spot.worst.approach.clearance)
     == [4_000, 3_000]
 }
 
@@ -74,7 +74,7 @@ type Height = Int where 0 <= it <= 50
 
 test "every tight place is joined to a spot that's at least as bad" (heights: [Height; 21]) {
   profile = Profile(two_spans(ground(List.filled_by(21, i => (i * 20, heights[i]))), []))
-  spots = SpotBatches(profile).joined(profile).map(spot => spot.worst)
+  spots = SpotsByBatch(profile).joined(profile).map(spot => spot.worst)
   for spot in spots { expect spot.approach.clearance < 5_000 }
 
   // Between two clear points of the survey, anything tight needs a spot of its own.

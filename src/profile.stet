@@ -1,5 +1,6 @@
 // The line over the survey. Every clearance on the screen comes from `Profile.assess` or
 // `Profile.readings`, which take a whole stretch and never sample it.
+import ./batches { Batch, batches_of, end_before, make_up }
 import ./design { Design }
 import ./line { Approach, Line, change_is_local }
 import ./survey { steps_make_up_a_stretch }
@@ -12,16 +13,16 @@ pub data Reading { approach: Approach, point: Size }
 // they need. Since roofs may need different figures, the closest may pass while another fails.
 pub data Readings { closest: Reading? = none, too_close: Reading? = none }
 
-// Each run of this many survey points keeps its readings, so that a screen cell that takes in the
-// whole run doesn't have to work them out again.
-const group_size = 32
-
-// Every column looks through all of the extents, which is quicker with the readings kept elsewhere.
-data Group { extent: Stretch, readings: Frozen<Readings> }
-
-pub type Profile { pub readonly design: Design, groups: List<Group> }
-  claim @groups.size == @design.survey.size().ceil_div(group_size)
-  claim every index in 0..@groups.size { summarizes(@design, index, @groups[index]) }
+// `summaries` has each batch's readings, so that a column that takes in the whole batch doesn't
+// have to work them out again. Every column looks through all of the batches, which is quicker with
+// the readings kept apart from them.
+pub type Profile {
+  pub readonly design: Design,
+  pub readonly batches: List<Batch>,
+  summaries: List<Readings>,
+}
+  claim make_up(@batches, @design.survey) and @summaries.size == @batches.size
+  claim every index, batch in @batches { @summaries[index].sum_up(@design, batch) }
 
 // The reading is a real one in `within`, and none of the survey points in `first..end` has less
 // clearance anywhere in there, in any case. It's none only if the line passes over none of them.
@@ -81,82 +82,61 @@ spec fn Readings.are_right(self, design: Design, first: Int, end: Int, within: S
     and is_worst_shortfall(design, first, end, within, @too_close)
 }
 
-spec fn summarizes(design: Design, index: Int, group: Group) -> Bool {
-  (first, end) = (index * group_size, (index + 1) * group_size)
-  group.readings.value.are_right(design, first, end, group.extent)
-    and every point in 0..design.survey.size() {
-      if first <= point < end { group.extent.contains(design.survey.edge(point).extent) }
-    }
+spec fn Readings.sum_up(self, design: Design, batch: Batch) -> Bool {
+  @are_right(design, batch.first, batch.end, batch.extent)
 }
 
 pub fn Profile.new(take design: Design) -> Profile {
   claim result.design == old design
 
-  var groups = List<Group>()
-  for index in 0..design.survey.size().ceil_div(group_size) {
-    groups.push(summarize(design, index))
-  }
-
-  Profile { design, groups }
+  batches = batches_of(design.survey)
+  summaries = batches.map(batch => read_batch(design, batch, batch.extent))
+  Profile { design, batches, summaries }
 }
 
-// Returns the profile under a line that has one pylon changed. Only the groups that reach under
-// that pylon's spans are worked out again.
+// Returns the profile under a line that has one pylon changed. Only the batches that reach under
+// that pylon's spans are read again.
 pub fn Profile.with_line(self, take line: Line, pylon: Size) -> Profile {
   proved require line.differs_only_at(@design.line, pylon)
   claim result.design.line == old line and result.design.differs_only_at(@design, pylon)
+  claim result.batches == @batches
 
   changed = @design.line.around(pylon)
   design = Design(line, copy @design.survey, @design.usual_clearance)
-  var groups = List<Group>()
-  for index, group in @groups {
-    if group.extent.overlap(changed) is none {
-      proof far_group_is_unaffected(@design, design, pylon, index, group)
-      groups.push(group)
+  var summaries = List<Readings>()
+  for index, batch in @batches {
+    if batch.may_reach(changed) {
+      summaries.push(read_batch(design, batch, batch.extent))
     } else {
-      groups.push(summarize(design, index))
+      proof far_summary_is_unaffected(@design, design, pylon, batch, @summaries[index])
+      summaries.push(@summaries[index])
     }
   }
 
-  Profile { design, groups }
+  Profile { design, batches: copy @batches, summaries }
 }
 
-proof fn far_group_is_unaffected(
+proof fn far_summary_is_unaffected(
   before: Design,
   after: Design,
   pylon: Size,
-  index: Size,
-  group: Group,
+  batch: Batch,
+  summary: Readings,
 ) {
-  require after.differs_only_at(before, pylon),
-    group.extent.overlap(before.line.around(pylon)) is none
-  require summarizes(before, index, group)
-  claim summarizes(after, index, group)
+  require after.differs_only_at(before, pylon), not batch.may_reach(before.line.around(pylon))
+  require summary.sum_up(before, batch)
+  claim summary.sum_up(after, batch)
 
   change_is_local(before.line, after.line, pylon)
 }
 
-fn summarize(design: Design, index: Size) -> Group {
-  require index * group_size < design.survey.size()
-  claim summarizes(design, index, result)
+fn read_batch(design: Design, batch: Batch, within: Stretch) -> Readings {
+  require batch.first < batch.end <= design.survey.size()
+  claim result.are_right(design, batch.first, batch.end, within)
 
-  first = index * group_size
-  var extent = design.survey.edge(first).extent
-  for point in first..min(first + group_size, design.survey.size()) {
-    extent = extent.joined(design.survey.edge(point).extent)
-  }
-
-  Group { extent, readings: Frozen.of(read_group(design, index, extent)) }
-}
-
-fn read_group(design: Design, index: Size, within: Stretch) -> Readings {
-  require index * group_size < design.survey.size()
-  claim result.are_right(design, index * group_size, (index + 1) * group_size, within)
-
-  first = index * group_size
   var found = Readings {}
-  for point in first..min(first + group_size, design.survey.size()) {
-    invariant found.are_right(design, first, point, within)
+  for point in batch.first..batch.end {
+    invariant found.are_right(design, batch.first, point, within)
 
     approach = design.line.closest(design.survey.edge(point), within) else continue
     reading = Reading { approach, point }
@@ -181,14 +161,14 @@ pub fn Profile.readings(self, within: Stretch) -> Readings {
   claim result.are_right(@design, 0, @design.survey.size(), within)
 
   var found = Readings {}
-  for index, group in @groups {
-    invariant found.are_right(@design, 0, index * group_size, within)
+  for index, batch in @batches {
+    invariant found.are_right(@design, 0, end_before(@batches, index), within)
 
-    if group.extent.overlap(within) is none { continue }
-    next = if within.contains(group.extent) {
-      group.readings.value
+    if not batch.may_reach(within) { continue }
+    next = if within.contains(batch.extent) {
+      @summaries[index]
     } else {
-      read_group(@design, index, within)
+      read_batch(@design, batch, within)
     }
 
     found.closest = closer(found.closest, next.closest)

@@ -4,7 +4,7 @@ import ./design { Design }
 import ./findings { Finding, Kind, is_complete }
 import ./line { Line }
 import ./profile { Profile, Reading, is_closest }
-import ./spots { SpotBatches }
+import ./spots { SpotsByBatch }
 
 // All that's worked out when a design is loaded, and kept up to date as its pylons change.
 pub type Review {
@@ -12,7 +12,7 @@ pub type Review {
   pub readonly closest: Reading?,
   pub readonly findings: List<Finding>,
   pub readonly tally: Tally,
-  spots: SpotBatches,
+  spots: SpotsByBatch,
 }
   claim is_closest(
     @profile.design,
@@ -30,7 +30,7 @@ pub fn Review.new(take design: Design) -> Review {
 
   profile = Profile(design)
   closest = profile.closest(profile.design.line.extent())
-  spots = SpotBatches(profile)
+  spots = SpotsByBatch(profile)
   Review {
     closest,
     findings: findings.find_all(profile, spots),

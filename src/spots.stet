@@ -1,4 +1,5 @@
 // Finds the tight spots: the unbroken runs of ground, or of one roof, with too little clearance.
+import ./batches { Batch, end_before }
 import ./design { Design }
 import ./geometry { Curve, Edge, true_clearance }
 import ./line { Approach, change_is_local }
@@ -89,20 +90,17 @@ pub spec fn lists_points(spots: [Spot], design: Design, first: Int, end: Int) ->
   }
 }
 
-const batch_size = 32
-
-// The spots of each batch of survey points, before they're joined across batches. A spot may be as
+// The spots of each of a profile's batches, before they're joined across batches. A spot may be as
 // long as the route, so these are what's kept to look at a part of the route again.
-pub type SpotBatches { batches: List<List<Spot>> }
+pub type SpotsByBatch { lists: List<List<Spot>> }
 
-pub spec fn SpotBatches.is_right_for(self, profile: Profile) -> Bool {
-  @batches.size == profile.design.survey.size().ceil_div(batch_size)
-    and every index in 0..@batches.size { lists_batch(@batches[index], profile.design, index) }
+pub spec fn SpotsByBatch.is_right_for(self, profile: Profile) -> Bool {
+  @lists.size == profile.batches.size
+    and every index, batch in profile.batches { lists_batch(@lists[index], profile.design, batch) }
 }
 
-spec fn lists_batch(spots: [Spot], design: Design, index: Int) -> Bool {
-  (first, end) = (index * batch_size, (index + 1) * batch_size)
-  lists_points(spots, design, first, end) and are_over(spots, first, end)
+spec fn lists_batch(spots: [Spot], design: Design, batch: Batch) -> Bool {
+  lists_points(spots, design, batch.first, batch.end) and are_over(spots, batch.first, batch.end)
 }
 
 // Each spot is at its worst over one of the survey points in `first..end`.
@@ -110,89 +108,69 @@ spec fn are_over(spots: [Spot], first: Int, end: Int) -> Bool {
   every spot in spots { first <= spot.worst.point < end }
 }
 
-pub fn SpotBatches.new(profile: Profile) -> SpotBatches {
+pub fn SpotsByBatch.new(profile: Profile) -> SpotsByBatch {
   claim result.is_right_for(profile)
 
-  count = profile.design.survey.size().ceil_div(batch_size)
-  SpotBatches { batches: List.filled_by(count, index => spots_in_batch(profile.design, index)) }
+  SpotsByBatch { lists: profile.batches.map(batch => spots_in_batch(profile.design, batch)) }
 }
 
-// Returns the batches for `after`, given that these are for `before`.
-pub fn SpotBatches.updated(self, before: Profile, after: Profile, pylon: Size) -> SpotBatches {
+// Returns the spots for `after`, given that these are for `before`.
+pub fn SpotsByBatch.updated(self, before: Profile, after: Profile, pylon: Size) -> SpotsByBatch {
   proved require @is_right_for(before) and after.design.differs_only_at(before.design, pylon)
+  proved require after.batches == before.batches
   claim result.is_right_for(after)
 
   changed = before.design.line.around(pylon)
-  var batches = List<List<Spot>>()
-  for index, batch in @batches {
-    if batch_reaches(after.design.survey, index, changed) {
-      batches.push(spots_in_batch(after.design, index))
+  var lists = List<List<Spot>>()
+  for index, batch in after.batches {
+    if batch.may_reach(changed) {
+      lists.push(spots_in_batch(after.design, batch))
     } else {
-      proof far_batch_is_unaffected(before.design, after.design, pylon, index, batch)
-      batches.push(batch)
+      proof far_spots_are_unaffected(before.design, after.design, pylon, batch, @lists[index])
+      lists.push(@lists[index])
     }
   }
 
-  SpotBatches { batches }
+  SpotsByBatch { lists }
 }
 
-proof fn far_batch_is_unaffected(
+proof fn far_spots_are_unaffected(
   before: Design,
   after: Design,
   pylon: Size,
-  index: Size,
+  batch: Batch,
   spots: [Spot],
 ) {
-  require after.differs_only_at(before, pylon),
-    batch_avoids(before.survey, index, before.line.around(pylon))
-  require lists_batch(spots, before, index)
-  claim lists_batch(spots, after, index)
+  require after.differs_only_at(before, pylon), not batch.may_reach(before.line.around(pylon))
+  require batch.is_of(before.survey), lists_batch(spots, before, batch)
+  claim lists_batch(spots, after, batch)
 
   change_is_local(before.line, after.line, pylon)
 }
 
-spec fn batch_avoids(survey: Survey, index: Int, stretch: Stretch) -> Bool {
-  every point in 0..survey.size() {
-    if index * batch_size <= point < (index + 1) * batch_size {
-      survey.edge(point).extent.overlap(stretch) is none
-    }
-  }
-}
-
-fn batch_reaches(survey: Survey, index: Size, stretch: Stretch) -> Bool {
-  claim result or batch_avoids(survey, index, stretch)
-
-  first = index * batch_size
-  for point in first..min(first + batch_size, survey.size()) {
-    if survey.edge(point).extent.overlap(stretch) is not none { return true }
-  }
-
-  false
-}
-
 // Returns the spots on the ground in order along the route, and then those on each roof.
-pub fn SpotBatches.joined(self, profile: Profile) -> List<Spot> {
+pub fn SpotsByBatch.joined(self, profile: Profile) -> List<Spot> {
   proved require @is_right_for(profile)
   claim lists_points(result, profile.design, 0, profile.design.survey.size())
 
   var spots = List<Spot>()
-  for index, batch in @batches {
-    invariant lists_points(spots, profile.design, 0, index * batch_size)
+  for index, list in @lists {
+    invariant lists_points(spots, profile.design, 0, end_before(profile.batches, index))
 
-    add_all(edit spots, batch, profile.design)
+    add_all(edit spots, list, profile.design)
   }
 
   spots
 }
 
-fn spots_in_batch(design: Design, index: Size) -> List<Spot> {
-  require index * batch_size < design.survey.size()
-  claim lists_batch(result, design, index)
+fn spots_in_batch(design: Design, batch: Batch) -> List<Spot> {
+  require batch.first < batch.end <= design.survey.size()
+  claim lists_batch(result, design, batch)
 
-  first = index * batch_size
   var spots = List<Spot>()
-  for point in first..min(first + batch_size, design.survey.size()) {
-    invariant lists_points(spots, design, first, point) and are_over(spots, first, point)
+  for point in batch.first..batch.end {
+    invariant lists_points(spots, design, batch.first, point)
+      and are_over(spots, batch.first, point)
 
     add_all(edit spots, tight_pieces(design, point), design)
   }

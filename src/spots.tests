@@ -1,4 +1,5 @@
 import random
+import ./batches { batch_size }
 import ./fixtures { plain, pylons, roof, sagging }
 import ./line { Line }
 import ./rope { LoadCase, Pylon }
@@ -6,7 +7,7 @@ import ./survey { GroundPoint, Roof }
 
 fn tight_spots(design: Design) -> List<Spot> {
   profile = Profile(design)
-  SpotBatches(profile).joined(profile)
+  SpotsByBatch(profile).joined(profile)
 }
 
 // A line of about 10 cm, so that the model can visit each millimetre.
