@@ -1,5 +1,6 @@
-// The line over the survey. Every clearance on the screen comes from `Profile.assess` or
-// `Profile.readings`, which take a whole stretch and never sample it.
+// Finds the least clearance in a stretch, and judges it. It takes the whole stretch, and never
+// samples it. Every clearance on the screen comes from here, except a tight spot's, which comes
+// from `tight_pieces` in spots.stet.
 import ./batches { Batch, batches_of, end_before, make_up }
 import ./design { Design }
 import ./line { Approach, Line, change_is_local }

@@ -9,6 +9,10 @@ const max_tenths = 500
 
 pub type Tenths = Int where 0 <= it <= max_tenths
 
+// How many raises there are to try: 0 m, 0.1 m and so on up to 50 m. The claims have this apart
+// from `max_tenths`, so that a slip in the code's limit can't change them too.
+pub spec fn raise_count() -> Int { 501 }
+
 // On this line, no case pulls the pylon upward or comes too close to anything under its spans.
 pub spec fn is_cured(line: Line, number: Size, design: Design) -> Bool {
   line.can_change(number)
@@ -50,7 +54,9 @@ pub proof fn one_line_decides(line: Line, design: Design, number: Size, tenths: 
 pub fn least_raise(profile: Profile, number: Size) -> Tenths? {
   require profile.design.line.can_change(number)
   claim if result is some(least) { not falls_short(profile.design, number, least) }
-  claim every tenths in 0..(result else 501) { falls_short(profile.design, number, tenths) }
+  claim every tenths in 0..(result else raise_count()) {
+    falls_short(profile.design, number, tenths)
+  }
 
   design = profile.design
   pylon = design.line.pylons[number]

@@ -27,7 +27,7 @@ test "the raise is the first that leaves no finding" (seed: u64) {
   number = rng.between(1, design.line.pylons.size - 2)
   least = least_raise(Profile(design), number)
   if least is some(tenths) { expect works(design, number, tenths) }
-  limit = least else 501
+  limit = least else 501  // If none will do, that goes for 0 to 500 tenths.
   if limit == 0 { return }
   for smaller in [0, rng.below(limit), rng.below(limit), limit - 1] {
     expect not works(design, number, smaller)

@@ -1,7 +1,9 @@
 // A design whose pylons are being changed, and the way back to the one that was opened.
 import ./design { Design }
 import ./line { Line }
-import ./raise { Tenths, falls_short, is_cured, is_raised, least_raise, one_line_decides, tenth }
+import ./raise {
+  Tenths, falls_short, is_cured, is_raised, least_raise, one_line_decides, raise_count, tenth,
+}
 import ./review { Review }
 import ./rope { Pylon }
 import ./units { Distance, Level }
@@ -75,7 +77,9 @@ pub fn Trial.raise(edit self, number: Size) -> Tenths? {
     is_raised(@line(), (old self).line(), number, tenths) and is_cured(@line(), number, @design())
   }
 
-  claim every smaller in 0..(result else 501) { falls_short((old self).design(), number, smaller) }
+  claim every smaller in 0..(result else raise_count()) {
+    falls_short((old self).design(), number, smaller)
+  }
 
   claim if (result else 0) == 0 { identical(self, old self) }
 
