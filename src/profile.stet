@@ -165,6 +165,7 @@ pub fn Profile.readings(self, within: Stretch) -> Readings {
   for index, batch in @batches {
     invariant found.are_right(@design, 0, end_before(@batches, index), within)
 
+    prove batch.first == end_before(@batches, index) and batch.is_of(@design.survey)
     if not batch.may_reach(within) { continue }
     next = if within.contains(batch.extent) {
       @summaries[index]
@@ -172,6 +173,7 @@ pub fn Profile.readings(self, within: Stretch) -> Readings {
       read_batch(@design, batch, within)
     }
 
+    prove next.are_right(@design, batch.first, batch.end, within)
     found.closest = closer(found.closest, next.closest)
     found.too_close = closer(found.too_close, next.too_close)
   }
