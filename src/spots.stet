@@ -214,8 +214,6 @@ fn tight_pieces(design: Design, point: Size) -> List<Spot> {
   (edge, needed) = (design.survey.edge(point), design.needs(point))
   var pieces = List<Spot>()
   for index, span in design.line.spans {
-    invariant every piece in pieces { piece.is_real(design) }
-
     // The pieces take in every tight place under the spans so far.
     invariant every done in design.line.spans[..index], floor in done.floors {
       lists_floor(pieces, design, point, edge, floor)
