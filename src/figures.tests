@@ -91,7 +91,7 @@ test "a raises a pylon until a roof has its own figure" {
 fn hidden_fault() -> Design { sample_with("Tumusla 105", "30", usual_clearance: 2_000) }
 
 test "if the closest thing passes and another doesn't, both are given" {
-  screen = words_after(hidden_fault(), each("{home}mpp", hold(2)))
+  screen = words_after(hidden_fault(), each("{home}mpp", hold(2), "ne"))
   expect screen.contains("TIGHT 2.59 m, worst case Full and slack")
   expect screen.contains(
     "Too close: 19.23 m, worst case Full and slack, needs 30.00 m, over Tumusla 105"

@@ -52,6 +52,20 @@ test "a trial is saved beside the design, and opened again" with scenarios {
   })
 }
 
+test "the walk through the sample goes as README.md says" with scenarios {
+  scenarios.run(program.main, autostart: false, () => {
+    copy_sample()
+    process = start_command("sample", has_terminal: true)
+    press(process, "", "Cursor: 1,095.00 m to 1,099.99 m · 1 survey point")
+    press(process, "n", "1 of 6: 2.59 m, worst case Full and slack, over Colegio Ayacucho")
+    press(process, "ea", "Raised P2 by 4.8 m. Now P1 is pulled UP by 4.8 kN")
+    press(process, "zPea", "Raised P1 by 5.0 m.")
+    press(process, "", "TRIAL 5 tight spots (6 at opening) · 3 pylons with uplift (3)")
+    press(process, "w", "Saved the trial as pylons-1.csv")
+    quit(process)
+  })
+}
+
 test "a saved trial has the separator, mark and notes of the file as it was opened" with scenarios {
   scenarios.run(program.main, autostart: false, () => {
     copy_sample()
